@@ -26,3 +26,9 @@ pub fn distance_to_stroke(point: Point, stroke: [Point]) -> F64 {
 
   nearest
 }
+
+// The radius of the circle through three points, which is infinite if they're in a line.
+pub fn radius_through(a: Point, b: Point, c: Point) -> F64 {
+  twice_area = ((b.x - a.x) * (c.y - a.y) - (b.y - a.y) * (c.x - a.x)).abs()
+  a.distance_to(b) * b.distance_to(c) * c.distance_to(a) / (2.0 * twice_area)
+}
