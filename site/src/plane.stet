@@ -31,7 +31,10 @@ pub fn Spot.point(self) -> Point { Point { x: F64(@x) / 1000.0, y: F64(@y) / 100
 
 // The step from a to b is no shorter and no longer than these lengths.
 pub spec fn is_step(a: Spot, b: Spot, shortest: Int, longest: Int) -> Bool {
-  (x, y) = (b.x - a.x, b.y - a.y)
+  is_step_of(b.x - a.x, b.y - a.y, shortest, longest)
+}
+
+pub spec fn is_step_of(x: Int, y: Int, shortest: Int, longest: Int) -> Bool {
   shortest * shortest <= x * x + y * y <= longest * longest
 }
 

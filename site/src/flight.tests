@@ -1,0 +1,31 @@
+fn along(from: Int, count: Int) -> List<Point> {
+  List.filled_by(count, i => Point { x: 4.0 * F64(from + i) })
+}
+
+// The plane flies straight to the right. Its smoke is on at ticks 4 and 5, and again at tick 9.
+fn two_dashes(wind: Wind) -> Flight {
+  legs = [
+    Leg { turn: along(2, 2), pass: 1, stroke: along(4, 2) },
+    Leg { turn: along(6, 3), pass: 0, stroke: along(9, 1) },
+  ]
+  Flight(Spot {}, legs, along(10, 3), 30, wind)
+}
+
+fn smoke(flight: Flight, now: Int) -> List<Int> { flight.puffs(now).map(puff => puff.spot.x) }
+
+test "the smoke is on for the passes, and off for the turns" {
+  flight = two_dashes(0)
+  expect List.filled_by(13, tick => tick).filter(tick => flight.is_smoking(tick)) == [4, 5, 9]
+  expect flight.lineup() == 9 and flight.last_tick() == 12
+}
+
+test "early smoke is let out upwind, drifts into place, and then drifts on" {
+  flight = two_dashes(100)
+  expect smoke(flight, 3).is_empty()
+  expect flight.position(4).x == 15_500 and smoke(flight, 4) == [15_500]
+  expect smoke(flight, 8) == [15_900, 19_900]
+  expect smoke(flight, 9) == [16_000, 20_000, 36_000]
+  expect smoke(flight, 19) == [17_000, 21_000, 37_000]
+}
+
+expect smoke(two_dashes(-100), 4) == [16_500]
