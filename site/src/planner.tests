@@ -1,3 +1,4 @@
+import ./lettering
 import ./shapes { distance_to_stroke, line, radius_through, scribble }
 
 // Measures a flight as someone on the ground would, without the spec functions that its claims use.
@@ -54,4 +55,9 @@ test "the same stroke twice, and a stroke that carries straight on, are flown" {
 
 test "any scribbles line up in the sky" (a: [(i8, i8)], b: [(i8, i8)], limit: Limit, wind: Wind) {
   expect_good_flight([scribble(a), scribble(b)], limit, wind)
+}
+
+test "the whole font can be flown" {
+  text = each("abcdefghij", "klmnopqrst", "uvwxyz&?¿!", "0123456789", "♥★☺(ñçå,)", "æœøłđþ")
+  expect_good_flight(lettering.set(text).strokes, each(15, 60), -125)
 }

@@ -1,0 +1,112 @@
+// Sets a typed message in the font, as large as it will go on the board.
+import unicode
+import unicode/wrapping
+import ./board
+import ./font { cap_height }
+import ./geometry { Point }
+
+// These are in the font's units.
+const letter_gap = 3.2
+const word_gap = 9.5
+const line_height = 18.0
+
+// These are in meters.
+const most_width = F64(board.width) - 80.0
+const most_height = F64(board.height) - 140.0  // This leaves room for accents.
+const largest_scale = 220.0 / cap_height
+const smallest_clear_letter = 60.0
+
+pub data Lettering {
+  strokes: List<List<Point>> = [],
+  // The message as it will be flown, a line at a time.
+  lines: List<Text> = [],
+  // The characters that the font doesn't have, each just once.
+  left_out: List<Text> = [],
+  // Whether the letters are so small that the smoke will blur them.
+  is_cramped: Bool = false,
+}
+
+// Some letters side by side, in the font's units.
+data Row { strokes: List<List<Point>> = [], width: F64 = 0.0 }
+
+pub fn set(message: Str) -> Lettering {
+  (spelled, left_out) = spell(message)
+  (lines, scale) = best_fit(spelled)
+  top = (F64(board.height) - height_of(lines.size) * scale) / 2.0
+
+  var strokes = List<List<Point>>()
+  for i, line in lines {
+    row = row_of(line)
+    left = (F64(board.width) - row.width * scale) / 2.0
+    corner = Point { x: left, y: top + F64(i) * line_height * scale }
+    strokes.append(row.strokes.map(stroke => stroke.map(point => corner + point * scale)))
+  }
+
+  is_cramped = cap_height * scale < smallest_clear_letter
+  Lettering { strokes, lines, left_out, is_cramped }
+}
+
+// Returns the message in capitals, and the characters that had to be left out of it.
+fn spell(message: Str) -> (Text, List<Text>) {
+  var spelled = "", left_out = List<Text>()
+  for typed in unicode.graphemes(message) {
+    capital = unicode.upper(typed)
+    if unicode.trim(typed).is_empty() {
+      spelled.add(if typed.has('\n') { "\n" } else { " " })
+    } else if not row_of(capital).strokes.is_empty() {
+      spelled.add(capital)
+    } else if not left_out.has(typed) {
+      left_out.push(typed)
+    }
+  }
+
+  (spelled, left_out)
+}
+
+// Tries narrower and narrower columns, and keeps the first that gives the largest letters. Returns
+// its lines, and how many meters a unit of the font can be.
+fn best_fit(spelled: Str) -> (List<Text>, F64) {
+  var widths = Map<Text, F64>()
+  for word in spelled.words() { widths[word] = row_of(word).width }
+
+  var best = List<Text>(), best_scale = 0.0
+  for column in reverse 4..60 {
+    lines = wrapping
+      .at_spaces(spelled, F64(column) * 5.0, word => widths.get(word) else word_gap)
+      .filter(line => not line.is_blank())
+    widest = lines.map(line => width_of(line, widths)).max() else 0.0
+    scale = min(min(most_width / widest, most_height / height_of(lines.size)), largest_scale)
+    if scale > best_scale { (best, best_scale) = (lines, scale) }
+  }
+
+  (best, best_scale)
+}
+
+fn width_of(line: Str, widths: Map<Text, F64>) -> F64 {
+  line.words().list().sum(word => widths[word] + word_gap) - word_gap
+}
+
+fn height_of(line_count: Int) -> F64 { F64(max(line_count - 1, 0)) * line_height + cap_height }
+
+fn row_of(text: Str) -> Row {
+  var row = Row {}, left = 0.0, accent_at: F64? = none
+  for char in unicode.nfd(text).chars {
+    letter = font.letter(char)
+    if char == ' ' {
+      left = row.width + word_gap
+    } else if not letter.is_empty() {
+      width = letter.flat_map(stroke => stroke.map(point => point.x)).max() else 0.0
+      row.add(letter, left)
+      (row.width, accent_at) = (left + width, left + width / 2.0)
+      left += width + letter_gap
+    } else if accent_at is some(center) {
+      row.add(font.accent(char), center)
+    }
+  }
+
+  row
+}
+
+fn Row.add(edit self, strokes: [List<Point>], x: F64) {
+  @strokes.append(strokes.map(stroke => stroke.map(point => point + Point { x })))
+}

@@ -1,0 +1,39 @@
+fn points(message: Str) -> List<Point> { set(message).strokes.flat_map(stroke => stroke) }
+
+expect set("Welcome home, Sam!").lines == ["WELCOME", "HOME, SAM!"]
+expect set("Hi Jo").lines == ["HI JO"]
+expect set("Hi\n\n  Jo ").lines == ["HI", "JO"]
+expect set("Grüße\u{a0}2").lines == ["GRÜSSE", "2"]
+expect set("") == Lettering {} and set(" \n ") == Lettering {}
+
+test "one letter is 220 meters tall, in the middle of the board" {
+  [[top, bottom]] = set("i").strokes else panic("an I is one straight stroke")
+  expect top.distance_to(Point { x: 600.0, y: 190.0 }) < 1e-6
+  expect bottom.distance_to(Point { x: 600.0, y: 410.0 }) < 1e-6
+}
+
+test "an accent goes over the middle of its letter, however it was typed" {
+  [[top, _], [left, right]] = set(each("ī", "i\u{304}")).strokes else panic("there's no accent")
+  expect left.y < top.y and top.x.is_near((left.x + right.x) / 2.0, 1e-6)
+}
+
+test "characters that the font lacks are left out, and listed once" {
+  lettering = set("Hi 猫 🎉猫 ❤️")
+  expect lettering.lines == ["HI ❤️"] and lettering.left_out == ["猫", "🎉"]
+}
+
+test "every letter and digit is in the font" {
+  expect set("the quick brown fox jumps over a lazy dog 0123456789").left_out.is_empty()
+  expect set(".,:;!¡?¿'’\"“”-–+=/()&♥★☺ æœøłđðþ").left_out.is_empty()
+}
+
+expect set("Supercalifragilisticexpialidocious").is_cramped
+expect not set("Welcome back to the best little town on earth").is_cramped
+
+test "a message always fits on the board" (words: [(u8, Bool)], extra: Text) {
+  choices = ["Welcome", "home", "Åsa,", "ç", "WWWWWWWWWWWWWWWWWWWWWWWW", "☺"]
+  message = words.map(((n, ends_line)) => choices[n % 6] + if ends_line { "\n" } else { " " })
+  for point in points(message.join("") + extra) {
+    expect 0.0 <= point.x <= 1200.0 and 0.0 <= point.y <= 600.0
+  }
+}
