@@ -1,0 +1,44 @@
+// The canvas. It's painted again whenever anything that it shows has changed.
+import browser
+import ./camera { Screen }
+import ./colors { Sky }
+import ./paint/land
+import ./paint/sky as backdrop
+
+// Sharper than this costs more than it shows, since smoke is soft.
+const most_pixel_ratio = 2.0
+
+pub view Stage(sky: Sky) {
+  var screen: Screen? = none
+
+  fn watch_size(canvas: HTMLCanvasElement) {
+    ResizeObserver(_ => {
+      (width, height) = (F64(canvas.client_width), F64(canvas.client_height))
+      @screen = if width > 0.0 and height > 0.0 { Screen { width, height } } else { none }
+    }).observe(canvas)
+  }
+
+  task repaint {
+    restart on @screen, sky
+
+    size = @screen else return
+    pen = pen_for(size) else return
+    backdrop.paint(pen, size, sky, 0.0)
+    land.paint(pen, size, sky, -0.6, 0.5, 0.0)
+  }
+
+  <canvas id="sky" role="img" aria-label="The sky" on.mount={watch_size(element)}></canvas>
+}
+
+// Gives the canvas a pixel for each of the screen's, and returns a pen that works in CSS pixels.
+fn pen_for(screen: Screen) -> CanvasRenderingContext2D? {
+  canvas = document.element("canvas#sky")
+  ratio = min(window.device_pixel_ratio, most_pixel_ratio)
+  width = (screen.width * ratio).to_int_clamped(1, 8192)
+  height = (screen.height * ratio).to_int_clamped(1, 8192)
+  if canvas.width != width { canvas.width = width }
+  if canvas.height != height { canvas.height = height }
+  pen = try canvas.get_context("2d")
+  pen.set_transform(F64(width) / screen.width, 0, 0, F64(height) / screen.height, 0, 0)
+  pen
+}
