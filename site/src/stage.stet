@@ -1,14 +1,13 @@
 // The canvas. It's painted again whenever anything that it shows has changed.
 import browser
-import ./camera { Screen }
-import ./colors { Sky }
-import ./paint/land
-import ./paint/sky as backdrop
+import ./camera { Camera, Screen }
+import ./flight { Flight }
+import ./paint/scene { Look }
 
 // Sharper than this costs more than it shows, since smoke is soft.
 const most_pixel_ratio = 2.0
 
-pub view Stage(sky: Sky) {
+pub view Stage(look: Look, flight: Flight, seconds: F64) {
   var screen: Screen? = none
 
   fn watch_size(canvas: HTMLCanvasElement) {
@@ -19,12 +18,11 @@ pub view Stage(sky: Sky) {
   }
 
   task repaint {
-    restart on @screen, sky
+    restart on @screen, look, seconds
 
     size = @screen else return
     pen = pen_for(size) else return
-    backdrop.paint(pen, size, sky, 0.0)
-    land.paint(pen, size, sky, -0.6, 0.5, 0.0)
+    scene.show(pen, size, Camera(size, camera.reach_of(flight)), look, flight, seconds)
   }
 
   <canvas id="sky" role="img" aria-label="The sky" on.mount={watch_size(element)}></canvas>

@@ -1,0 +1,29 @@
+// Paints one whole moment of a show, from the back to the front.
+import browser
+import ../camera { Camera, Screen }
+import ../colors { Sky, Smoke }
+import ../flight { Flight }
+import ../plane { strongest_wind }
+import ../smoke
+import ../timeline
+import ./aircraft
+import ./land
+import ./pen { Pen, placed }
+import ./sky as backdrop
+import ./wisps
+
+// On a small screen the plane is drawn larger than life, at no less than this many pixels a meter.
+const least_plane_scale = 0.5
+
+pub data Look { sky: Sky, smoke: Smoke }
+
+pub fn show(pen: Pen, screen: Screen, camera: Camera, look: Look, flight: Flight, seconds: F64) {
+  backdrop.paint(pen, screen, look.sky, seconds)
+  placed(pen, camera.origin, camera.scale, () => {
+    wisps.paint(pen, smoke.wisps(flight, seconds), colors.tints(look.smoke, look.sky))
+    aircraft.paint(pen, flight, seconds, max(1.0, least_plane_scale / camera.scale))
+  })
+
+  walked = min(seconds / timeline.lineup(flight), 1.0)
+  land.paint(pen, screen, look.sky, F64(flight.wind) / F64(strongest_wind), walked, seconds)
+}

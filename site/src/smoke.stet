@@ -1,0 +1,80 @@
+// How the smoke looks. The flight says where each puff is, and this spreads it round that place:
+// a little as it ages, and then a lot, as the message gathers into clouds.
+import ./flight { Flight, Puff }
+import ./geometry { Point }
+import ./noise
+import ./timeline
+
+// Clouds form about this far apart.
+const cloud_spacing = Point { x: 330.0, y: 290.0 }
+
+// `tick` is when the wisp was let out, and `home` is where it belongs in the message.
+pub data Wisp { tick: Int, at: Point, home: Point, radius: F64, opacity: F64 }
+
+pub fn wisps(flight: Flight, seconds: F64) -> List<Wisp> {
+  now = timeline.tick_at(seconds)
+  softness = timeline.softness(flight, seconds)
+  flight.puffs(now).filter_map(puff => {
+    home = flight.track.spots[puff.tick].point()
+    wisp = loosened(puff, home, timeline.seconds_at(now - puff.tick))
+    if softness == 0.0 { some(wisp) } else { softened(wisp, softness) }
+  })
+}
+
+// Fresh smoke is a thin, bright line. It swells at once, and then slowly grows ragged.
+fn loosened(puff: Puff, home: Point, age: F64) -> Wisp {
+  swelling = 1.0 - (-age / 0.6).exp()
+  looseness = 1.0 - (-age / 20.0).exp()
+  lump = noise.unit(puff.tick, 1).powi(2)
+  stray = eddy(home, 34.0) * 2.2 + scatter(puff.tick) * 3.6
+  Wisp {
+    tick: puff.tick,
+    at: puff.spot.point() + stray * (0.2 * swelling + 0.8 * looseness),
+    home,
+    radius: 4.2 + swelling * (2.8 + 2.6 * lump) + looseness * (2.6 + 8.0 * lump),
+    opacity: 1.0 - 0.15 * swelling - 0.3 * looseness,
+  }
+}
+
+// A third of the wisps swell and heap up round the nearest cloud. The rest melt away.
+fn softened(wisp: Wisp, softness: F64) -> Wisp? {
+  tick = wisp.tick
+  is_lasting = tick % 3 == 0
+  if not is_lasting and softness > 0.6 { return none }
+
+  (center, size) = nearest_cloud(wisp.home)
+  across = (wisp.home.x - center.x) / cloud_spacing.x * 0.7 + noise.signed(tick, 5) * 0.6
+  heap = max(1.0 - across * across, 0.0).powi(2) * size
+  radius = 18.0 + heap * (6.0 + 28.0 * noise.unit(tick, 4))
+  rise = heap * 66.0 * noise.unit(tick, 6).powi(2) + radius * 0.6
+  in_cloud = center + Point { x: across * 175.0 * size, y: 45.0 - rise }
+  swirl = eddy(wisp.home, 75.0) * (70.0 * softness * (1.0 - softness))
+  Wisp {
+    ..wisp,
+    at: wisp.at + (in_cloud - wisp.home) * softness.pow(1.6) + swirl,
+    radius: wisp.radius + (radius - wisp.radius) * softness.pow(0.8),
+    opacity: wisp.opacity * if is_lasting { 1.0 - 0.25 * softness } else { 1.0 - softness / 0.6 },
+  }
+}
+
+// Returns its center, and its size, which is about 1. Every other row of clouds is staggered.
+fn nearest_cloud(home: Point) -> (Point, F64) {
+  row = (home.y / cloud_spacing.y).floor()
+  stagger = row.floor_mod(2.0) * 0.5 + 0.18
+  column = (home.x / cloud_spacing.x + stagger).floor()
+  seed = (column * 7.0 + row * 101.0).to_int_clamped()
+  center = Point {
+    x: (column - stagger + 0.5 + 0.12 * noise.signed(seed, 7)) * cloud_spacing.x,
+    y: (row + 0.5 + 0.2 * noise.signed(seed, 8)) * cloud_spacing.y,
+  }
+
+  (center, 0.65 + 0.5 * noise.unit(seed, 9))
+}
+
+// A smooth swirl, so that neighboring wisps stray together.
+fn eddy(at: Point, size: F64) -> Point {
+  (x, y) = (at.x / size, at.y / size)
+  Point { x: (y * 1.7 + (x * 1.1).sin() * 2.0).sin(), y: (x * 1.9 + (y * 1.3).cos() * 2.0).cos() }
+}
+
+fn scatter(tick: Int) -> Point { Point { x: noise.signed(tick, 2), y: noise.signed(tick, 3) } }

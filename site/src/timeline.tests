@@ -1,0 +1,22 @@
+import ./planner
+import ./shapes { line }
+
+expect clock(0.0) == "0:00" and clock(65.9) == "1:05"
+
+test "a tick's time leads back to that tick" (tick: u32) {
+  expect tick_at(seconds_at(tick)) == tick
+}
+
+test "a show goes through its phases in order" {
+  strokes = [line([(100, 100), (260, 100)]), line([(180, 100), (180, 300)])]
+  flight = (planner.plan(strokes, 30, 0) else panic("there's a T to write")).flight
+  var phases = List<Phase>()
+  for tick in 0..=flight.lineup() + 1201 {
+    now = phase(flight, seconds_at(tick))
+    if phases.last() != now { phases.push(now) }
+  }
+
+  expect phases
+    == [:arriving, :smoking(1), :turning(2), :smoking(2), :lined_up, :softening, :clouds]
+  expect softness(flight, lineup(flight) + 5.0) < 1e-9 and softness(flight, length(flight)) == 1.0
+}
