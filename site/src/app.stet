@@ -1,20 +1,17 @@
-import ./lettering
-import ./paint/scene { Look }
-import ./planner
-import ./stage { Stage }
+import widgets/tooltips
+import ./player
+import ./showing
+import ./views/stage { Stage }
+import ./views/transport { Transport }
 
-live plan = planner.plan(lettering.set("Welcome home, Sam ♥").strokes, 30, -75)
-var seconds = 0.0
-
-task play {
-  start = await Window.next_frame()
-  loop { @seconds = (await Window.next_frame() - start) / 1000.0 }
-}
+task begin { player.play_from(0.0) }
 
 view Page() {
-  <main class="stage">
-    if @plan is some(plan) {
-      <Stage look={Look { sky: :sunset, smoke: :white }} flight={plan.flight} seconds={@seconds}/>
-    }
-  </main>
+  <div class="dark page">
+    <main class="theater">
+      <div class="stage"><Stage/></div>
+      if showing.flight is some(flight) { <Transport flight={flight}/> }
+    </main>
+    <tooltips.Tooltips/>
+  </div>
 }

@@ -1,13 +1,48 @@
-import test_tabs { css, open_tab, wait }
+import test_tabs { wait }
+import ./tabs { caption, clock, open }
 
 with test_tabs
 
-test "the sky is painted above the hills" {
-  tab = open_tab("/")
-  tab.resize(800, 600)
-  wait(100ms)
-  top = tab.color_at(css("canvas"), 700.0, 1.0)
-  bottom = tab.color_at(css("canvas"), 400.0, 595.0)
-  expect (top.r - 0x24).abs() <= 2 and (top.b - 0x8f).abs() <= 2
-  expect (bottom.r, bottom.g, bottom.b) == (0x2c, 0x27, 0x49)
+test "the flight can be paused and carried on, at another speed" {
+  tab = open("/")
+  tab.type("Time", "3")
+  wait(2s)
+  expect clock(tab) == "0:03"
+  tab.click("Play")
+  wait(2600ms)
+  tab.click("Pause")
+  wait(2s)
+  expect clock(tab) == "0:05"
+  tab.type("Time", "5")
+  tab.click("Speed 1×")
+  tab.click("Play")
+  wait(2300ms)
+  expect clock(tab) == "0:09"
+}
+
+test "the message lines up, softens into clouds, and can be watched again" {
+  tab = open("/")
+  tab.click("Skip to the message")
+  expect caption(tab) == "All lined up"
+  tab.click("Speed 1×")
+  tab.click("Speed 2×")
+  tab.click("Play")
+  wait(2s)
+  expect caption(tab) == "Softening into clouds"
+  wait(4s)
+  expect caption(tab) == "Only clouds now"
+  tab.click("Watch again")
+  expect (caption(tab), clock(tab)) == ("Here comes the plane", "0:00")
+}
+
+test "the plane waits while the tab is hidden" {
+  tab = open("/")
+  tab.type("Time", "3")
+  tab.click("Play")
+  wait(300ms)
+  tab.hide()
+  wait(1m)
+  tab.show()
+  wait(300ms)
+  expect clock(tab) == "0:03"
 }

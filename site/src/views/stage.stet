@@ -1,13 +1,14 @@
 // The canvas. It's painted again whenever anything that it shows has changed.
 import browser
-import ./camera { Camera, Screen }
-import ./flight { Flight }
-import ./paint/scene { Look }
+import ../camera { Camera, Screen }
+import ../paint/scene
+import ../player
+import ../showing
 
 // Sharper than this costs more than it shows, since smoke is soft.
 const most_pixel_ratio = 2.0
 
-pub view Stage(look: Look, flight: Flight, seconds: F64) {
+pub view Stage() {
   var screen: Screen? = none
 
   fn watch_size(canvas: HTMLCanvasElement) {
@@ -18,11 +19,12 @@ pub view Stage(look: Look, flight: Flight, seconds: F64) {
   }
 
   task repaint {
-    restart on @screen, look, seconds
+    restart on @screen, showing.shown, player.seconds
 
     size = @screen else return
     pen = pen_for(size) else return
-    scene.show(pen, size, Camera(size, camera.reach_of(flight)), look, flight, seconds)
+    flight = showing.flight else return
+    scene.show(pen, size, Camera(size, showing.reach), showing.look, flight, player.seconds)
   }
 
   <canvas id="sky" role="img" aria-label="The sky" on.mount={watch_size(element)}></canvas>

@@ -1,0 +1,53 @@
+// Where the show has got to, and whether it's playing.
+import ./showing
+import ./timeline
+
+pub table Speed | label: Str | factor: F64 {
+  normal        | "1×"       | 1.0
+  double        | "2×"       | 2.0
+  quadruple     | "4×"       | 4.0
+  half          | "½×"       | 0.5
+}
+
+// A hidden tab gets no frames, so a longer gap than this many milliseconds counts as a pause.
+const longest_frame = 250.0
+
+pub var seconds = 0.0
+pub var is_playing = false
+pub var speed = Speed.normal
+
+pub live length = showing.flight.map(flight => timeline.length(flight)) else 0.0
+pub live is_over = @seconds >= @length
+
+pub fn play_from(start: F64) {
+  @seconds = start
+  @is_playing = true
+}
+
+pub fn pause_at(moment: F64) {
+  @seconds = moment.clamp(0.0, @length)
+  @is_playing = false
+}
+
+pub fn toggle() {
+  if @is_playing {
+    pause_at(@seconds)
+  } else {
+    play_from(if @is_over { 0.0 } else { @seconds })
+  }
+}
+
+pub fn next_speed() { @speed = Speed.all[(Int(@speed) + 1) % Speed.all.size] }
+
+task advance {
+  run while @is_playing
+
+  var last_frame = await Window.next_frame()
+  loop {
+    now = await Window.next_frame()
+    later = @seconds + min(now - last_frame, longest_frame) / 1000.0 * @speed.factor
+    last_frame = now
+    if later >= @length { return pause_at(@length) }
+    @seconds = later
+  }
+}

@@ -1,0 +1,18 @@
+// The greeting that's in the sky, and what's worked out from it.
+import ./camera
+import ./greeting
+import ./lettering as typesetting
+import ./paint/scene { Look }
+import ./planner
+
+pub live shown = greeting.sample
+pub live look = Look { sky: @shown.sky, smoke: @shown.smoke }
+
+// These are apart from the rest of the greeting so that a new color doesn't plan the flight again.
+live message = @shown.message
+live limit = @shown.limit
+live wind = @shown.wind()
+
+pub live lettering = typesetting.set(@message)
+pub live flight = planner.plan(@lettering.strokes, @limit, @wind)?.flight
+pub live reach = @flight.map(it => camera.reach_of(it)) else camera.board_reach
