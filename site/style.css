@@ -9,9 +9,12 @@
   --hairline: #ffffff1c;
 }
 
-body { background: var(--night) }
+html, body { background: var(--night) }
 
-.page { --background: var(--night); height: 100dvh }
+.page { height: 100dvh }
+.page textarea, .page input:not([type=range], [type=checkbox]) { background: #ffffff0d; border-color: #7b7fa8 }
+.page button:not(.primary, .ghost, .plain, [role=tab]) { background: #ffffff1a; color: white }
+.page button:not(.primary, .ghost, .plain, [role=tab]):hover { background: #ffffff2b }
 
 /* The sky, with a bar of controls under it. */
 
@@ -28,3 +31,70 @@ body { background: var(--night) }
 .progress { flex: 1; min-width: 0; display: grid; grid-template-columns: 1fr auto; gap: 0.15rem 0.5rem }
 .progress p { font-size: 0.875rem; font-variant-numeric: tabular-nums; white-space: nowrap }
 .progress input { grid-column: 1 / -1; width: 100%; margin: 0 }
+
+.hint { flex: 1; font-size: 0.875rem; color: var(--muted-foreground) }
+
+/* The author's screen has the composer beside the sky. */
+
+.workshop { display: grid; grid-template: minmax(0, 1fr) / 20.5rem minmax(0, 1fr); height: 100% }
+.workshop main { position: relative }
+.workshop [role=tabpanel] { margin: 0; padding: 0 }
+
+.workshop [role=tablist] {
+  position: absolute; z-index: 1; top: 0.75rem; left: 50%; translate: -50%;
+  gap: 0; padding: 3px; border: 0; border-radius: 2rem; box-shadow: none; background: #0b0d2466;
+}
+.workshop [role=tab] {
+  height: auto; min-height: 0; margin: 0; padding: 0.35rem 1.15rem;
+  border: 0; border-radius: 2rem; box-shadow: none; color: white;
+}
+.workshop [role=tab][aria-selected=true] { background: white; color: var(--night) }
+
+.composer {
+  display: flex; flex-direction: column; gap: 1rem; padding: 1.5rem 1.5rem 1rem;
+  overflow-y: auto; border-right: 1px solid var(--hairline);
+}
+.composer h1 { margin: 0; font-size: 1.5rem; font-weight: 500; font-style: italic }
+.composer p { margin: 0.4rem 0 0; font-size: 0.875rem }
+.composer footer { display: grid; grid-auto-flow: column; gap: 0.5rem; margin-top: auto }
+.composer footer button { height: 2.5rem }
+
+.message textarea { min-height: 4rem; max-height: 7rem; font-size: 1.125rem; resize: none }
+.symbols { display: flex; align-items: center; margin-top: 0.25rem }
+.symbols button { font-size: 1.125rem }
+.room { margin-left: auto }
+
+.choice { display: flex; align-items: center; gap: 0.65rem }
+.choice > span { flex: 1; font-weight: 500 }
+.swatch {
+  width: 1.9rem; height: 1.9rem; border-radius: 50%;
+  background: linear-gradient(var(--top) 15%, var(--bottom)); box-shadow: inset 0 0 0 1px #fff4;
+}
+.swatch[aria-pressed=true] { box-shadow: 0 0 0 2px var(--night), 0 0 0 4px var(--primary) }
+.swatch:focus-visible { outline-offset: 5px }
+.smoke-white { --top: #fff; --bottom: #d5dcf0 }
+.smoke-rose { --top: #ffd6e4; --bottom: #f073a3 }
+.smoke-gold { --top: #fff0b8; --bottom: #f0a541 }
+.swatch.smoke-rainbow { background: linear-gradient(90deg, #f0617a, #f5b04d, #7fd79a, #58aef0, #a47cf0) }
+
+.slider { display: grid; grid-template-columns: 1fr auto; gap: 0.3rem }
+.slider span { font-size: 0.875rem }
+.slider input { grid-column: 1 / -1; width: 100%; margin: 0 }
+
+.figures {
+  display: flex; justify-content: space-between; gap: 0.5rem;
+  margin: 0; padding-top: 1rem; border-top: 1px solid var(--hairline);
+}
+.figures div { display: block }
+.figures dt { font-size: 0.8rem; color: var(--muted-foreground) }
+.figures dd { margin: 0; font-size: 1.25rem; font-variant-numeric: tabular-nums }
+
+/* On a narrow screen, the sky goes above the composer. */
+
+@media (width < 800px) {
+  .page:has(.workshop) { height: auto }
+  .workshop { display: flex; flex-direction: column-reverse }
+  .workshop .stage { height: min(88vw, 70dvh) }
+  .composer { padding: 1rem; border-right: 0; border-top: 1px solid var(--hairline) }
+  .bar { gap: 0.6rem; padding-inline: 0.75rem }
+}

@@ -79,6 +79,9 @@ pub fn Flight.position(self, tick: Int) -> Spot {
   Spot { x: in_air.x - @wind * (@lineup() - tick), y: in_air.y }
 }
 
+// How far upwind of its place the first smoke is let out, in meters.
+pub fn Flight.head_start(self) -> F64 { F64(@wind.abs() * (@lineup() - @burns[0].first)) / 1000.0 }
+
 pub fn Flight.is_smoking(self, tick: Int) -> Bool {
   @burns.any(burn => burn.first <= tick <= burn.last)
 }

@@ -19,3 +19,13 @@ pub data Greeting {
 pub const sample = Greeting { message: "Welcome home ♥" }
 
 pub fn Greeting.wind(self) -> Wind { @breeze * 25 }
+
+// As much of what was typed as a message can hold.
+pub fn shortened(typed: Str) -> Message {
+  var message = ""
+  for char in typed.chars {
+    if message.char_count() < longest_message { message.push_char(char) }
+  }
+
+  message
+}

@@ -1,12 +1,12 @@
 // The greeting that's in the sky, and what's worked out from it.
 import ./camera
-import ./greeting
+import ./studio
 import ./lettering as typesetting
 import ./paint/scene { Look }
 import ./planner
 
-pub live shown = greeting.sample
-pub live look = Look { sky: @shown.sky, smoke: @shown.smoke }
+pub live shown = studio.draft
+pub live look = Look { sky: @shown.sky, smoke: @shown.smoke, wind: @wind }
 
 // These are apart from the rest of the greeting so that a new color doesn't plan the flight again.
 live message = @shown.message

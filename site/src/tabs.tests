@@ -1,5 +1,5 @@
 // What the page tests share.
-import test_tabs { BrowserTab, css, open_blank_tab, wait }
+import test_tabs { BrowserTab, TestColor, css, open_blank_tab, wait }
 
 // Painting is slow without a graphics card, so the window is small and has few frames.
 pub fn open(address: Str, browser: Str = "tab") -> BrowserTab {
@@ -13,3 +13,22 @@ pub fn open(address: Str, browser: Str = "tab") -> BrowserTab {
 
 pub fn caption(tab: BrowserTab) -> Text { tab.texts(css(".caption")).join("") }
 pub fn clock(tab: BrowserTab) -> Text { tab.texts(css(".clock")).join("").cut(' ').0 }
+
+// The passes, when the message lines up, and how far upwind it starts.
+pub fn figures(tab: BrowserTab) -> List<Text> { tab.texts(css(".figures dd")) }
+
+// Where a point on the board is on the canvas, so long as the view is just wide enough for the
+// board. It then shows 1,280 meters across, and the hills take the bottom fifth.
+pub fn on_canvas(tab: BrowserTab, x: F64, y: F64) -> (F64, F64) {
+  box = tab.bounding_box(css("canvas"))
+  scale = box.width / 1280.0
+  (box.width / 2.0 + (x - 600.0) * scale, box.height * 0.4 + (y - 300.0) * scale)
+}
+
+pub fn color_on_board(tab: BrowserTab, x: F64, y: F64) -> TestColor {
+  (across, down) = on_canvas(tab, x, y)
+  tab.color_at(css("canvas"), across, down)
+}
+
+// Smoke and the plan's passes are much lighter than the sky behind the board.
+pub fn is_marked(tab: BrowserTab, x: F64, y: F64) -> Bool { color_on_board(tab, x, y).g > 165 }

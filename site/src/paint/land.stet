@@ -28,17 +28,7 @@ pub fn paint(pen: Pen, screen: Screen, sky: Sky, wind: F64, walked: F64, seconds
   size = screen.ground_height() / 100.0
   hills(pen, screen, far, sky.far_hills)
   hills(pen, screen, near, sky.near_hills)
-  for i in 0..15 {
-    placed(
-      pen,
-      near.top(screen, 0.12 + 0.56 * noise.unit(i, 4)),
-      size * (0.2 + 0.2 * noise.unit(i, 5)),
-      () => {
-        if i % 4 == 0 { house(pen, sky.near_hills) } else { tree(pen) }
-      },
-    )
-  }
-
+  village(pen, screen, sky.near_hills, size)
   hills(pen, screen, front, sky.ground)
   home = 0.8
   beside_home = home - 52.0 * size / screen.width
@@ -62,6 +52,15 @@ fn hills(pen: Pen, screen: Screen, ridge: Ridge, color: Str) {
 
   pen.line_to(screen.width, screen.height)
   pen.fill()
+}
+
+fn village(pen: Pen, screen: Screen, color: Str, size: F64) {
+  for plot in 0..13 {
+    at = near.top(screen, 0.13 + 0.042 * (F64(plot) + 0.5 * noise.unit(plot, 4)))
+    placed(pen, at, size * (0.2 + 0.18 * noise.unit(plot, 5)), () => {
+      if plot % 4 == 1 { house(pen, color) } else { tree(pen) }
+    })
+  }
 }
 
 fn tree(pen: Pen) {

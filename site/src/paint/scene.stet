@@ -3,19 +3,22 @@ import browser
 import ../camera { Camera, Screen }
 import ../colors { Sky, Smoke }
 import ../flight { Flight }
-import ../plane { strongest_wind }
+import ../plane { Wind, strongest_wind }
 import ../smoke
 import ../timeline
 import ./aircraft
 import ./land
 import ./pen { Pen, placed }
+import ./route
 import ./sky as backdrop
 import ./wisps
 
 // On a small screen the plane is drawn larger than life, at no less than this many pixels a meter.
 const least_plane_scale = 0.5
 
-pub data Look { sky: Sky, smoke: Smoke }
+pub data Look { sky: Sky, smoke: Smoke, wind: Wind }
+
+fn Look.wind_share(self) -> F64 { F64(@wind) / F64(strongest_wind) }
 
 pub fn show(pen: Pen, screen: Screen, camera: Camera, look: Look, flight: Flight, seconds: F64) {
   backdrop.paint(pen, screen, look.sky, seconds)
@@ -25,5 +28,14 @@ pub fn show(pen: Pen, screen: Screen, camera: Camera, look: Look, flight: Flight
   })
 
   walked = min(seconds / timeline.lineup(flight), 1.0)
-  land.paint(pen, screen, look.sky, F64(flight.wind) / F64(strongest_wind), walked, seconds)
+  land.paint(pen, screen, look.sky, look.wind_share(), walked, seconds)
+}
+
+// The flight plan, which is what's shown while a greeting is being written.
+pub fn plan(pen: Pen, screen: Screen, camera: Camera, look: Look, flight: Flight?) {
+  backdrop.paint(pen, screen, look.sky, 0.0)
+  land.paint(pen, screen, look.sky, look.wind_share(), 0.0, 0.0)
+  placed(pen, camera.origin, camera.scale, () => {
+    if flight is some(planned) { route.plan(pen, planned, 1.0 / camera.scale) }
+  })
 }

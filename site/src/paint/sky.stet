@@ -12,7 +12,7 @@ pub fn paint(pen: Pen, screen: Screen, sky: Sky, seconds: F64) {
 
   size = screen.ground_height()
   match sky {
-    :day => glow(pen, Point { x: screen.width * 0.02, y: -size * 0.1 }, size * 0.3, sky)
+    :day => glow(pen, Point { x: size * 0.45, y: size * 0.4 }, size * 0.16, sky)
     :sunset => glow(pen, Point { x: screen.width * 0.2, y: horizon - size * 0.2 }, size * 0.24, sky)
     :night => {
       stars(pen, screen, seconds)

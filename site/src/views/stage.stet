@@ -8,7 +8,7 @@ import ../showing
 // Sharper than this costs more than it shows, since smoke is soft.
 const most_pixel_ratio = 2.0
 
-pub view Stage() {
+pub view Stage(shows_plan: Bool) {
   var screen: Screen? = none
 
   fn watch_size(canvas: HTMLCanvasElement) {
@@ -19,12 +19,15 @@ pub view Stage() {
   }
 
   task repaint {
-    restart on @screen, showing.shown, player.seconds
+    restart on @screen, shows_plan, showing.shown, player.seconds
 
     size = @screen else return
     pen = pen_for(size) else return
-    flight = showing.flight else return
-    scene.show(pen, size, Camera(size, showing.reach), showing.look, flight, player.seconds)
+    if not shows_plan and showing.flight is some(flight) {
+      scene.show(pen, size, Camera(size, showing.reach), showing.look, flight, player.seconds)
+    } else {
+      scene.plan(pen, size, Camera(size, camera.board_reach), showing.look, showing.flight)
+    }
   }
 
   <canvas id="sky" role="img" aria-label="The sky" on.mount={watch_size(element)}></canvas>

@@ -31,7 +31,7 @@ pub view Transport(flight: Flight) {
       <Icon name={@icon}/>
     </button>
     <div class="progress">
-      <p class="caption">{caption(flight, player.seconds)}</p>
+      <p class="caption">{describe(flight, player.seconds)}</p>
       <p class="clock number muted">
         "{timeline.clock(player.seconds)} / {timeline.clock(player.length)}"
       </p>
@@ -67,7 +67,7 @@ pub view Transport(flight: Flight) {
   </div>
 }
 
-fn caption(flight: Flight, seconds: F64) -> Text {
+fn describe(flight: Flight, seconds: F64) -> Text {
   match timeline.phase(flight, seconds) {
     :arriving => "Here comes the plane"
     :smoking(pass) => "Pass {pass} of {flight.burns.size} · smoke on"

@@ -1,5 +1,5 @@
 import test_tabs { wait }
-import ./tabs { caption, clock, open }
+import ../tabs { caption, clock, open }
 
 with test_tabs
 

@@ -1,0 +1,47 @@
+// Paints the plane's route, in the sky's meters. `pixel` is how many meters a pixel is, which keeps
+// lines the same width on any screen.
+import browser
+import ../flight { Burn, Flight }
+import ../geometry { Point }
+import ./pen { Pen, line, placed, polygon }
+
+// Passes take these colors in turn, so that it's plain where a stroke has been split.
+const pass_colors = ["#ffffff", "#ffd27a", "#9ff0e0", "#ffb0c4"]
+
+// Each pass where it belongs in the message, and the smokeless turns between them.
+pub fn plan(pen: Pen, flight: Flight, pixel: F64) {
+  dotted(pen, flight, 0, flight.lineup(), pixel)
+  width = max(6.0, 2.5 * pixel)
+  for i, burn in flight.burns {
+    pen.stroke_style = pass_colors[i % pass_colors.size]
+    pen.fill_style = pass_colors[i % pass_colors.size]
+    pen.line_width = width
+    line(pen, stretch(flight, burn.first - 1, burn.last))
+    arrow(pen, flight, burn, width)
+  }
+}
+
+fn dotted(pen: Pen, flight: Flight, from: Int, to: Int, pixel: F64) {
+  pen.line_cap = :round
+  pen.line_join = :round
+  pen.stroke_style = "#ffffff88"
+  pen.line_width = 1.4 * pixel
+  pen.set_line_dash([0.5 * pixel, 4.5 * pixel])
+  line(pen, stretch(flight, from, to))
+  pen.set_line_dash(List<F64>())
+}
+
+// This shows which way a pass is flown, if it's long enough to have room.
+fn arrow(pen: Pen, flight: Flight, burn: Burn, size: F64) {
+  if burn.last - burn.first < 10 { return }
+  middle = (burn.first + burn.last) / 2
+  (from, to) = (flight.track.spots[middle].point(), flight.track.spots[middle + 1].point())
+  placed(pen, from, size, () => {
+    pen.rotate((to - from).angle())
+    polygon(pen, [(1.9, 0.0), (-1.2, -1.5), (-0.6, 0.0), (-1.2, 1.5)])
+  })
+}
+
+fn stretch(flight: Flight, from: Int, to: Int) -> List<Point> {
+  flight.track.spots[from..to + 1].map(spot => spot.point())
+}

@@ -1,0 +1,53 @@
+// The greeting that's being made, and whether its author is writing it or watching it.
+import ./colors { Sky, Smoke }
+import ./greeting { Breeze, Greeting, Message }
+import ./plane { Limit }
+import ./player
+import ./showing
+import ./timeline
+
+pub table Mode | label: Str {
+  write        | "Write"
+  watch        | "Watch"
+}
+
+pub var draft = greeting.sample
+pub var mode = Mode.watch
+
+// The page opens part of the way through a flight, so that there's something to see at once.
+pub fn open() {
+  flight = showing.flight else return write()
+  @mode = :watch
+  if Window.matches_media("(prefers-reduced-motion: reduce)") {
+    player.pause_at(timeline.lineup(flight))
+  } else {
+    player.play_from(timeline.lineup(flight) * 0.6)
+  }
+}
+
+pub fn write() {
+  @mode = :write
+  player.pause_at(0.0)
+}
+
+pub fn fly() {
+  if showing.flight is none { return }
+  @mode = :watch
+  player.play_from(0.0)
+}
+
+// New colors don't change the flight, so it carries on.
+pub fn set_sky(sky: Sky) { @draft.sky = sky }
+pub fn set_smoke(smoke: Smoke) { @draft.smoke = smoke }
+
+pub fn set_message(typed: Str) {
+  replan(Greeting { ..@draft, message: greeting.shortened(typed) })
+}
+
+pub fn set_breeze(breeze: Breeze) { replan(Greeting { ..@draft, breeze }) }
+pub fn set_limit(limit: Limit) { replan(Greeting { ..@draft, limit }) }
+
+fn replan(take changed: Greeting) {
+  @draft = changed
+  write()
+}

@@ -1,0 +1,150 @@
+// The panel where a greeting is typed, and its weather and plane are chosen.
+import icons { Icon }
+import ../colors { Sky, Smoke }
+import ../flight { Flight }
+import ../greeting { Breeze, longest_message }
+import ../showing
+import ../studio
+import ../timeline
+
+const symbols = [("♥", "heart"), ("★", "star"), ("☺", "smile")]
+
+pub view Composer() {
+  <aside class="composer" aria-label="Your greeting">
+    <header>
+      <h1>"Welcome in Skywriting"</h1>
+      <p class="muted">
+        "Write to someone who's coming home. A small plane works out how to fly it."
+      </p>
+    </header>
+    <MessageField/>
+    <Colors/>
+    <Flying/>
+    if showing.flight is some(flight) { <Figures flight={flight}/> }
+    <footer>
+      <button class="primary" disabled={showing.flight is none} on.click={studio.fly()}>
+        <Icon name={icons.plane}/>
+        "Fly it"
+      </button>
+    </footer>
+  </aside>
+}
+
+view MessageField() {
+  live message = studio.draft.message
+  live room = longest_message - @message.char_count()
+
+  <div class="message">
+    <label>
+      "Message"
+      <textarea
+        id="message"
+        rows="2"
+        maxlength={longest_message}
+        placeholder="Welcome home, Sam"
+        value={@message}
+        on.input={studio.set_message(value)}
+      ></textarea>
+    </label>
+    <div class="symbols">
+      for (symbol, name) in symbols key name {
+        <button
+          class="ghost small"
+          aria-label="Add a {name}"
+          disabled={@room == 0}
+          on.click={studio.set_message(studio.draft.message + symbol)}
+        >
+          {symbol}
+        </button>
+      }
+      <small class="room muted">"{@room} left"</small>
+    </div>
+    <div role="status">
+      if not showing.lettering.left_out.is_empty() {
+        <p class="warning">
+          "The plane can't spell {showing.lettering.left_out.join(" ")}, so it leaves that out."
+        </p>
+      }
+      if showing.lettering.is_cramped {
+        <p class="warning">
+          "These letters are small enough to blur. Try shorter words or fewer lines."
+        </p>
+      }
+    </div>
+  </div>
+}
+
+view Colors() {
+  <div class="choice" role="group" aria-label="Sky">
+    <span aria-hidden="true">"Sky"</span>
+    for sky in Sky.all {
+      <button
+        class="plain swatch"
+        style.--top={sky.zenith}
+        style.--bottom={sky.horizon}
+        aria-label={sky.label}
+        data-tip={sky.label}
+        aria-pressed={sky == studio.draft.sky}
+        on.click={studio.set_sky(sky)}
+      ></button>
+    }
+  </div>
+  <div class="choice" role="group" aria-label="Smoke">
+    <span aria-hidden="true">"Smoke"</span>
+    for smoke in Smoke.all {
+      <button
+        class="plain swatch smoke-{smoke.name}"
+        aria-label={smoke.label}
+        data-tip={smoke.label}
+        aria-pressed={smoke == studio.draft.smoke}
+        on.click={studio.set_smoke(smoke)}
+      ></button>
+    }
+  </div>
+}
+
+view Flying() {
+  live wind = describe_wind(studio.draft.breeze)
+  live turn = "{studio.draft.limit} m radius"
+
+  <div class="slider">
+    <label for="wind">"Wind"</label>
+    <span class="muted">{@wind}</span>
+    <input
+      id="wind"
+      type="range"
+      min="-5"
+      max="5"
+      aria-valuetext={@wind}
+      value={studio.draft.breeze}
+      on.input={studio.set_breeze(value)}
+    />
+  </div>
+  <div class="slider">
+    <label for="limit">"Tightest turn"</label>
+    <span class="muted">{@turn}</span>
+    <input
+      id="limit"
+      type="range"
+      min="15"
+      max="60"
+      aria-valuetext={@turn}
+      value={studio.draft.limit}
+      on.input={studio.set_limit(value)}
+    />
+  </div>
+}
+
+fn describe_wind(breeze: Breeze) -> Text {
+  if breeze == 0 { return "Calm" }
+  strength = ["Faint", "Light", "Gentle", "Fresh", "Strong"][breeze.abs() - 1]
+  "{strength}, from the {if breeze > 0 { "left" } else { "right" }}"
+}
+
+view Figures(flight: Flight) {
+  <dl class="figures">
+    <div><dt>"Passes"</dt><dd>{flight.burns.size}</dd></div>
+    <div><dt>"Lines up at"</dt><dd>{timeline.clock(timeline.lineup(flight))}</dd></div>
+    <div><dt>"Starts upwind"</dt><dd>"{flight.head_start().to_fixed(0)} m"</dd></div>
+  </dl>
+}

@@ -1,0 +1,95 @@
+import test_tabs { css, open_blank_tab, role, wait }
+import ../tabs { caption, clock, color_on_board, figures, is_marked, open }
+
+with test_tabs
+
+test "the page opens in the middle of a flight" {
+  tab = open("/")
+  expect caption(tab).starts_with("Pass 2") and tab.is_visible("Pause")
+}
+
+test "with less motion asked for, it opens on the finished message" {
+  tab = open_blank_tab()
+  tab.set_reduced_motion(true)
+  tab.visit("/")
+  expect caption(tab) == "All lined up" and tab.is_visible("Play")
+}
+
+// A T is 165 meters wide and 220 tall, so its bar is at y = 190 and its stem is at x = 600.
+test "typing shows the plan, and the plane then smokes just those lines" {
+  tab = open("/")
+  tab.type("Message", "t")
+  expect figures(tab)[0] == "2" and tab.is_visible("47 left") and not tab.is_visible("Pause")
+  expect is_marked(tab, 540.0, 190.0) and is_marked(tab, 600.0, 380.0)
+  tab.click("Fly it")
+  expect caption(tab) == "Here comes the plane" and not is_marked(tab, 600.0, 380.0)
+  tab.click("Skip to the message")
+  expect clock(tab) == figures(tab)[1]
+  expect is_marked(tab, 560.0, 190.0) and is_marked(tab, 600.0, 300.0)
+  expect not is_marked(tab, 560.0, 300.0) and not is_marked(tab, 640.0, 300.0)
+}
+
+test "each straight line of a letter is a pass, and a round letter is one" {
+  tab = open("/")
+  tab.type("Message", "WOE")
+  expect figures(tab)[0] == "9"
+}
+
+// The bowls of a 220 meter S have a radius of 55 meters.
+test "a plane that turns less tightly needs more passes" {
+  tab = open("/")
+  tab.type("Message", "S")
+  expect figures(tab)[0] == "1"
+  tab.type("Tightest turn", "60")
+  expect (figures(tab)[0].to_int() else 0) > 1 and tab.is_visible("60 m radius")
+}
+
+// An I takes 54 ticks from its first puff to its last, and each step of the slider is 25 mm a tick.
+test "a stronger wind starts the message further upwind" {
+  tab = open("/")
+  tab.type("Message", "I")
+  tab.type("Wind", "5")
+  expect figures(tab)[2] == "7 m" and tab.is_visible("Strong, from the left")
+  tab.type("Wind", "-2")
+  expect figures(tab)[2] == "3 m" and tab.is_visible("Light, from the right")
+  tab.type("Wind", "0")
+  expect figures(tab)[2] == "0 m" and tab.is_visible("Calm")
+}
+
+test "there's nothing to fly in an empty sky" {
+  tab = open("/")
+  tab.type("Message", each("", " \n ", "猫"))
+  expect tab.is_disabled("Fly it") and figures(tab).is_empty()
+  expect tab.has_text(css(".hint"), "The sky is empty.")
+  tab.click("Add a heart")
+  expect tab.is_enabled("Fly it") and figures(tab)[0] == "2"
+}
+
+test "the page says what it can't write well" {
+  tab = open("/")
+  expect tab.texts(css(".warning")).is_empty()
+  tab.type("Message", "Hi 猫 🎉")
+  expect tab.texts(css(".warning")) == ["The plane can't spell 猫 🎉, so it leaves that out."]
+  tab.type("Message", "w".repeat(48))
+  expect tab.has_text(css(".warning"), "small enough to blur")
+  expect tab.is_visible("0 left") and tab.is_disabled("Add a star")
+}
+
+test "new colors are painted without stopping the flight" {
+  tab = open("/")
+  tab.type("Message", "I")
+  tab.click("Fly it")
+  tab.click("Skip to the message")
+  tab.click("Night")
+  tab.click("Gold")
+  (sky, smoke) = (color_on_board(tab, 300.0, 0.0), color_on_board(tab, 600.0, 300.0))
+  expect sky.b < 90 and smoke.r > smoke.b + 40 and caption(tab) == "All lined up"
+  expect tab.attribute(role(:button, "Gold"), "aria-pressed") == "true"
+}
+
+test "the page fits a phone" {
+  tab = open("/")
+  tab.resize(each(320, 390), 800)
+  wait(300ms)
+  expect not tab.overflows_horizontally(css("html"))
+}

@@ -1,0 +1,45 @@
+// The screen for whoever is making a greeting.
+import widgets/tabs
+import ../showing
+import ../studio { Mode }
+import ./composer { Composer }
+import ./stage { Stage }
+import ./transport { Transport }
+
+pub view Workshop() {
+  task begin { studio.open() }
+
+  <div class="workshop">
+    <Composer/>
+    <main>
+      <tabs.Tabs
+        id="modes"
+        aria-label="Mode"
+        items={Mode.all}
+        selected={studio.mode}
+        disabled={if showing.flight is none { [Int(Mode.watch)] } else { List<Int>() }}
+        on.select={
+          if value == :write { studio.write() } else if studio.mode == :write { studio.fly() }
+        }
+      >
+        view label(mode) { {mode.label} }
+      </tabs.Tabs>
+      <tabs.Panel id="modes" class="theater">
+        <div class="stage"><Stage shows_plan={studio.mode == :write}/></div>
+        if studio.mode == :watch and showing.flight is some(flight) {
+          <Transport flight={flight}/>
+        } else {
+          <div class="bar">
+            <p class="hint">
+              if showing.flight is none {
+                "The sky is empty. Type a message."
+              } else {
+                "Solid lines are passes. Dotted lines are turns, with the smoke off."
+              }
+            </p>
+          </div>
+        }
+      </tabs.Panel>
+    </main>
+  </div>
+}
