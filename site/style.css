@@ -32,6 +32,9 @@ html, body { background: var(--night) }
 .progress p { font-size: 0.875rem; font-variant-numeric: tabular-nums; white-space: nowrap }
 .progress input { grid-column: 1 / -1; width: 100%; margin: 0 }
 
+.stage canvas.writing { cursor: crosshair; touch-action: none }
+.tank { width: 5.5rem; flex: none; gap: 0.2rem; font-size: 0.75rem; color: var(--muted-foreground) }
+.tank meter { width: 100% }
 .hint { flex: 1; font-size: 0.875rem; color: var(--muted-foreground) }
 
 /* The author's screen has the composer beside the sky. */
@@ -61,7 +64,7 @@ html, body { background: var(--night) }
 
 .message textarea { min-height: 4rem; max-height: 7rem; font-size: 1.125rem; resize: none }
 .symbols { display: flex; align-items: center; margin-top: 0.25rem }
-.symbols button { font-size: 1.125rem }
+.symbols button:not(.draw) { font-size: 1.125rem; padding-inline: 0.6rem }
 .room { margin-left: auto }
 
 .choice { display: flex; align-items: center; gap: 0.65rem }
@@ -97,4 +100,6 @@ html, body { background: var(--night) }
   .workshop .stage { height: min(88vw, 70dvh) }
   .composer { padding: 1rem; border-right: 0; border-top: 1px solid var(--hairline) }
   .bar { gap: 0.6rem; padding-inline: 0.75rem }
+  .desk { flex-wrap: wrap; justify-content: space-between; row-gap: 0.25rem }
+  .desk .hint { flex-basis: 100% }
 }

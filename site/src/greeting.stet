@@ -1,5 +1,6 @@
 // Everything that someone chooses about a greeting. The flight is worked out from this alone.
 import ./colors { Sky, Smoke }
+import ./drawing { Drawing }
 import ./plane { Limit, Wind }
 
 pub const longest_message = 48
@@ -10,6 +11,7 @@ pub type Breeze = Int where -5 <= it <= 5
 
 pub data Greeting {
   message: Message = "",
+  drawing: Drawing = [],
   sky: Sky = :sunset,
   smoke: Smoke = :white,
   breeze: Breeze = -3,

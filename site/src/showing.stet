@@ -10,9 +10,11 @@ pub live look = Look { sky: @shown.sky, smoke: @shown.smoke, wind: @wind }
 
 // These are apart from the rest of the greeting so that a new color doesn't plan the flight again.
 live message = @shown.message
+live drawing = @shown.drawing
 live limit = @shown.limit
 live wind = @shown.wind()
 
 pub live lettering = typesetting.set(@message)
-pub live flight = planner.plan(@lettering.strokes, @limit, @wind)?.flight
+live strokes = @lettering.strokes + @drawing.map(stroke => stroke.points())
+pub live flight = planner.plan(@strokes, @limit, @wind)?.flight
 pub live reach = @flight.map(it => camera.reach_of(it)) else camera.board_reach

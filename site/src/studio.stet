@@ -1,5 +1,6 @@
 // The greeting that's being made, and whether its author is writing it or watching it.
 import ./colors { Sky, Smoke }
+import ./drawing { Drawing }
 import ./greeting { Breeze, Greeting, Message }
 import ./plane { Limit }
 import ./player
@@ -44,6 +45,7 @@ pub fn set_message(typed: Str) {
   replan(Greeting { ..@draft, message: greeting.shortened(typed) })
 }
 
+pub fn set_drawing(take drawing: Drawing) { replan(Greeting { ..@draft, drawing }) }
 pub fn set_breeze(breeze: Breeze) { replan(Greeting { ..@draft, breeze }) }
 pub fn set_limit(limit: Limit) { replan(Greeting { ..@draft, limit }) }
 

@@ -32,3 +32,21 @@ pub fn color_on_board(tab: BrowserTab, x: F64, y: F64) -> TestColor {
 
 // Smoke and the plan's passes are much lighter than the sky behind the board.
 pub fn is_marked(tab: BrowserTab, x: F64, y: F64) -> Bool { color_on_board(tab, x, y).g > 165 }
+
+pub fn point_on_board(tab: BrowserTab, x: F64, y: F64) {
+  (across, down) = on_canvas(tab, x, y)
+  tab.point_at(css("canvas"), across, down)
+}
+
+pub fn draw(tab: BrowserTab, corners: [(F64, F64)]) {
+  point_on_board(tab, corners[0].0, corners[0].1)
+  tab.pointer_down()
+  for (x, y) in corners[1..] { point_on_board(tab, x, y) }
+  tab.pointer_up()
+}
+
+pub fn open_empty() -> BrowserTab {
+  tab = open("/")
+  tab.type("Message", "")
+  tab
+}

@@ -1,17 +1,42 @@
 // Paints the plane's route, in the sky's meters. `pixel` is how many meters a pixel is, which keeps
 // lines the same width on any screen.
 import browser
+import ../board
 import ../flight { Burn, Flight }
 import ../geometry { Point }
-import ./pen { Pen, line, placed, polygon }
+import ./pen { Pen, disc, line, placed, polygon }
 
 // Passes take these colors in turn, so that it's plain where a stroke has been split.
 const pass_colors = ["#ffffff", "#ffd27a", "#9ff0e0", "#ffb0c4"]
 
+// The edge of the board, which is where someone can draw.
+pub fn frame(pen: Pen, pixel: F64) {
+  pen.fill_style = "#0a103022"
+  pen.stroke_style = "#ffffff55"
+  pen.line_width = pixel
+  pen.begin_path()
+  pen.round_rect(0, 0, board.width, board.height, 14)
+  pen.fill()
+  pen.stroke()
+}
+
+// The stroke that's being drawn, which hasn't been planned yet.
+pub fn wet_stroke(pen: Pen, points: [Point], pixel: F64) {
+  start = points.first() else return
+  pen.fill_style = "white"
+  pen.stroke_style = "white"
+  pen.line_width = pass_width(pixel)
+  pen.line_cap = :round
+  disc(pen, start.x, start.y, pass_width(pixel) / 2.0)
+  line(pen, points)
+}
+
+fn pass_width(pixel: F64) -> F64 { max(6.0, 2.5 * pixel) }
+
 // Each pass where it belongs in the message, and the smokeless turns between them.
 pub fn plan(pen: Pen, flight: Flight, pixel: F64) {
   dotted(pen, flight, 0, flight.lineup(), pixel)
-  width = max(6.0, 2.5 * pixel)
+  width = pass_width(pixel)
   for i, burn in flight.burns {
     pen.stroke_style = pass_colors[i % pass_colors.size]
     pen.fill_style = pass_colors[i % pass_colors.size]

@@ -3,6 +3,7 @@ import browser
 import ../camera { Camera, Screen }
 import ../colors { Sky, Smoke }
 import ../flight { Flight }
+import ../geometry { Point }
 import ../plane { Wind, strongest_wind }
 import ../smoke
 import ../timeline
@@ -32,10 +33,20 @@ pub fn show(pen: Pen, screen: Screen, camera: Camera, look: Look, flight: Flight
 }
 
 // The flight plan, which is what's shown while a greeting is being written.
-pub fn plan(pen: Pen, screen: Screen, camera: Camera, look: Look, flight: Flight?) {
+pub fn plan(
+  pen: Pen,
+  screen: Screen,
+  camera: Camera,
+  look: Look,
+  flight: Flight?,
+  wet_stroke: [Point],
+) {
   backdrop.paint(pen, screen, look.sky, 0.0)
   land.paint(pen, screen, look.sky, look.wind_share(), 0.0, 0.0)
   placed(pen, camera.origin, camera.scale, () => {
-    if flight is some(planned) { route.plan(pen, planned, 1.0 / camera.scale) }
+    pixel = 1.0 / camera.scale
+    route.frame(pen, pixel)
+    if flight is some(planned) { route.plan(pen, planned, pixel) }
+    route.wet_stroke(pen, wet_stroke, pixel)
   })
 }

@@ -57,6 +57,9 @@ view MessageField() {
           {symbol}
         </button>
       }
+      <button class="ghost small draw" on.click={studio.write()}>
+        <Icon name={icons.pencil}/>"Draw"
+      </button>
       <small class="room muted">"{@room} left"</small>
     </div>
     <div role="status">

@@ -1,14 +1,16 @@
 // The canvas. It's painted again whenever anything that it shows has changed.
 import browser
 import ../camera { Camera, Screen }
+import ../geometry { Point }
 import ../paint/scene
 import ../player
 import ../showing
+import ../sketch
 
 // Sharper than this costs more than it shows, since smoke is soft.
 const most_pixel_ratio = 2.0
 
-pub view Stage(shows_plan: Bool) {
+pub view Stage(is_writing: Bool) {
   var screen: Screen? = none
 
   fn watch_size(canvas: HTMLCanvasElement) {
@@ -19,18 +21,34 @@ pub view Stage(shows_plan: Bool) {
   }
 
   task repaint {
-    restart on @screen, shows_plan, showing.shown, player.seconds
+    restart on @screen, is_writing, sketch.wet_stroke, showing.shown, player.seconds
 
     size = @screen else return
     pen = pen_for(size) else return
-    if not shows_plan and showing.flight is some(flight) {
+    if not is_writing and showing.flight is some(flight) {
       scene.show(pen, size, Camera(size, showing.reach), showing.look, flight, player.seconds)
     } else {
-      scene.plan(pen, size, Camera(size, camera.board_reach), showing.look, showing.flight)
+      wet = sketch.wet_stroke?.points() else []
+      scene.plan(pen, size, Camera(size, camera.board_reach), showing.look, showing.flight, wet)
     }
   }
 
-  <canvas id="sky" role="img" aria-label="The sky" on.mount={watch_size(element)}></canvas>
+  <canvas
+    id="sky"
+    class.writing={is_writing}
+    role="img"
+    aria-label="The sky"
+    on.mount={watch_size(element)}
+    on.pointerdown={if is_writing and event.button == 0 { sketch.begin(event.id, on_board(event)) }}
+    on.pointermove={sketch.move(event.id, on_board(event))}
+    on.pointerup={sketch.finish(event.id)}
+    on.pointercancel={sketch.cancel(event.id)}
+  ></canvas>
+}
+
+fn on_board(event: PointerEvent) -> Point {
+  screen = Screen { width: event.width, height: event.height }
+  Camera(screen, camera.board_reach).to_sky(Point { x: event.x, y: event.y })
 }
 
 // Gives the canvas a pixel for each of the screen's, and returns a pen that works in CSS pixels.

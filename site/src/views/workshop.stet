@@ -3,6 +3,7 @@ import widgets/tabs
 import ../showing
 import ../studio { Mode }
 import ./composer { Composer }
+import ./desk { Desk }
 import ./stage { Stage }
 import ./transport { Transport }
 
@@ -25,19 +26,11 @@ pub view Workshop() {
         view label(mode) { {mode.label} }
       </tabs.Tabs>
       <tabs.Panel id="modes" class="theater">
-        <div class="stage"><Stage shows_plan={studio.mode == :write}/></div>
+        <div class="stage"><Stage is_writing={studio.mode == :write}/></div>
         if studio.mode == :watch and showing.flight is some(flight) {
           <Transport flight={flight}/>
         } else {
-          <div class="bar">
-            <p class="hint">
-              if showing.flight is none {
-                "The sky is empty. Type a message."
-              } else {
-                "Solid lines are passes. Dotted lines are turns, with the smoke off."
-              }
-            </p>
-          </div>
+          <Desk/>
         }
       </tabs.Panel>
     </main>

@@ -1,0 +1,71 @@
+// What someone has drawn by hand. A stroke is kept as its start and then a byte for each little
+// nudge of the pen, which keeps a link short, and puts a limit on how long a flight can be.
+import ./board
+import ./geometry { Point }
+
+// A nudge uses one unit of smoke. Each stroke uses some more, since the plane has to turn for it.
+pub const tank_size = 1600
+const cost_of_stroke = 20
+
+// In meters. A nudge's byte holds its x and its y, each from -8 to 7.
+const nudge_length = 7.0
+
+pub data Stroke { x: Int, y: Int, nudges: List<u8> = [] }
+  where 0 <= x <= board.width and 0 <= y <= board.height
+
+pub type Drawing = List<Stroke> where smoke_used(it) <= tank_size
+
+pub fn smoke_used(strokes: [Stroke]) -> Int { strokes.sum(stroke => stroke.cost()) }
+
+pub fn Stroke.cost(self) -> Int { cost_of_stroke + @nudges.size }
+
+pub fn has_room(drawing: [Stroke]) -> Bool { smoke_used(drawing) + cost_of_stroke <= tank_size }
+
+// Returns none if the point is off the board.
+pub fn Stroke.starting_at(point: Point) -> Stroke? {
+  Stroke {
+    x: try point.x.round().to_int(0, board.width),
+    y: try point.y.round().to_int(0, board.height),
+  }
+}
+
+// Pulls the pen toward a point, for as long as the smoke that's left lasts.
+pub fn Stroke.pull_to(edit self, point: Point, smoke_left: Int) {
+  target = on_board(point)
+  var tip = @corners().last() else panic("a stroke has a start")
+  while tip.distance_to(target) >= nudge_length and @cost() < smoke_left {
+    way = (target - tip) * (nudge_length / tip.distance_to(target))
+    nudge =
+      u8((way.x.round().to_int_clamped(-8, 7) + 8) * 16 + way.y.round().to_int_clamped(-8, 7) + 8)
+    @nudges.push(nudge)
+    tip = nudged(tip, nudge)
+  }
+}
+
+// The stroke with a shaky hand's tremor evened out, which would otherwise be taken for corners.
+pub fn Stroke.points(self) -> List<Point> {
+  corners = @corners()
+  List.filled_by(corners.size, i => {
+    if i == 0 or i == corners.size - 1 { return corners[i] }
+    (corners[i - 1] + corners[i] * 2.0 + corners[i + 1]) / 4.0
+  })
+}
+
+fn Stroke.corners(self) -> List<Point> {
+  var tip = Point { x: F64(@x), y: F64(@y) }
+  var corners: List<Point> = [tip]
+  for nudge in @nudges {
+    tip = nudged(tip, nudge)
+    corners.push(tip)
+  }
+
+  corners
+}
+
+fn nudged(tip: Point, nudge: u8) -> Point {
+  on_board(tip + Point { x: F64(nudge / 16) - 8.0, y: F64(nudge % 16) - 8.0 })
+}
+
+fn on_board(point: Point) -> Point {
+  Point { x: point.x.clamp(0.0, F64(board.width)), y: point.y.clamp(0.0, F64(board.height)) }
+}

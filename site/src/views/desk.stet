@@ -1,0 +1,50 @@
+// The tools under the sky while a greeting is being written.
+import icons { Icon }
+import ../drawing
+import ../showing
+import ../sketch
+import ../studio
+
+pub view Desk() {
+  <div class="bar desk">
+    <p class="hint" role="status">
+      if not drawing.has_room(studio.draft.drawing) {
+        "The smoke tank is empty. Undo a stroke to draw more."
+      } else if showing.flight is none {
+        "The sky is empty. Draw inside the frame, or type a message."
+      } else {
+        "Draw inside the frame to add to it. Dotted lines are turns with the smoke off."
+      }
+    </p>
+    <label class="tank">"Smoke left" <meter value={sketch.share_left}></meter></label>
+    <div class="tools">
+      <button
+        class="ghost icon"
+        aria-label="Undo"
+        data-tip="Undo"
+        disabled={not sketch.can_undo}
+        on.click={sketch.undo()}
+      >
+        <Icon name={icons.undo_2}/>
+      </button>
+      <button
+        class="ghost icon"
+        aria-label="Redo"
+        data-tip="Redo"
+        disabled={not sketch.can_redo}
+        on.click={sketch.redo()}
+      >
+        <Icon name={icons.redo_2}/>
+      </button>
+      <button
+        class="ghost icon"
+        aria-label="Erase the drawing"
+        data-tip="Erase the drawing"
+        disabled={studio.draft.drawing.is_empty()}
+        on.click={sketch.clear()}
+      >
+        <Icon name={icons.eraser}/>
+      </button>
+    </div>
+  </div>
+}
