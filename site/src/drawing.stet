@@ -1,5 +1,6 @@
 // What someone has drawn by hand. A stroke is kept as its start and then a byte for each little
 // nudge of the pen, which keeps a link short, and puts a limit on how long a flight can be.
+import json { Json }
 import ./board
 import ./geometry { Point }
 
@@ -12,6 +13,8 @@ const nudge_length = 7.0
 
 pub data Stroke { x: Int, y: Int, nudges: List<u8> = [] }
   where 0 <= x <= board.width and 0 <= y <= board.height
+
+pub Stroke is Json
 
 pub type Drawing = List<Stroke> where smoke_used(it) <= tank_size
 

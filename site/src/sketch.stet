@@ -57,6 +57,11 @@ pub fn redo() {
   if @history.redo(edit strokes) { show(strokes) }
 }
 
+pub fn forget() {
+  @gesture = none
+  @history.clear()
+}
+
 fn change_to(take strokes: Drawing) {
   @history.record(studio.draft.drawing)
   show(strokes)

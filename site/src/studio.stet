@@ -1,10 +1,12 @@
 // The greeting that's being made, and whether its author is writing it or watching it.
+import storage
 import ./colors { Sky, Smoke }
 import ./drawing { Drawing }
 import ./greeting { Breeze, Greeting, Message }
 import ./plane { Limit }
 import ./player
 import ./showing
+import ./sketch
 import ./timeline
 
 pub table Mode | label: Str {
@@ -12,7 +14,8 @@ pub table Mode | label: Str {
   watch        | "Watch"
 }
 
-pub var draft = greeting.sample
+live saved = storage.slot("draft", greeting.sample, on.outside_change: start_afresh())
+pub live draft = @saved.value
 pub var mode = Mode.watch
 
 // The page opens part of the way through a flight, so that there's something to see at once.
@@ -38,11 +41,11 @@ pub fn fly() {
 }
 
 // New colors don't change the flight, so it carries on.
-pub fn set_sky(sky: Sky) { @draft.sky = sky }
-pub fn set_smoke(smoke: Smoke) { @draft.smoke = smoke }
+pub fn set_sky(sky: Sky) { @saved.change(it => it.sky = sky) }
+pub fn set_smoke(smoke: Smoke) { @saved.change(it => it.smoke = smoke) }
 
 pub fn set_message(typed: Str) {
-  replan(Greeting { ..@draft, message: greeting.shortened(typed) })
+  replan(Greeting { ..@draft, message: greeting.shortened(typed, greeting.longest_message) })
 }
 
 pub fn set_drawing(take drawing: Drawing) { replan(Greeting { ..@draft, drawing }) }
@@ -50,6 +53,12 @@ pub fn set_breeze(breeze: Breeze) { replan(Greeting { ..@draft, breeze }) }
 pub fn set_limit(limit: Limit) { replan(Greeting { ..@draft, limit }) }
 
 fn replan(take changed: Greeting) {
-  @draft = changed
+  @saved.set(changed)
+  write()
+}
+
+// Another tab has changed the draft, and Undo here mustn't erase what was done there.
+fn start_afresh() {
+  sketch.forget()
   write()
 }

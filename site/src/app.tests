@@ -1,0 +1,40 @@
+import test_tabs { role, wait }
+import ./tabs { draw, figures, open, open_empty }
+
+with test_tabs
+
+test "the draft is still there after a reload" {
+  tab = open("/")
+  tab.type("Message", "Hi")
+  draw(tab, [(100.0, 100.0), (200.0, 100.0)])
+  tab.type("Wind", "2")
+  tab.click("Rose")
+  before = figures(tab)
+  tab.reload()
+  expect tab.value("Message") == "Hi" and figures(tab) == before and before[0] == "5"
+  expect tab.attribute(role(:button, "Rose"), "aria-pressed") == "true"
+}
+
+test "an empty draft opens ready for writing" {
+  tab = open_empty()
+  tab.reload()
+  expect tab.is_visible("Undo") and tab.is_disabled("Fly it")
+}
+
+test "Undo doesn't erase what another tab drew" {
+  first = open_empty()
+  draw(first, [(100.0, 100.0), (200.0, 100.0)])
+  second = open("/")
+  second.click("Draw")
+  draw(second, [(100.0, 300.0), (200.0, 300.0)])
+  wait(1s)
+  expect figures(first)[0] == "2" and first.is_disabled("Undo")
+}
+
+test "a greeting can still be made if it can't be saved" {
+  tab = open("/")
+  tab.set_storage_full(true)
+  tab.type("Message", "A much longer one")
+  tab.type("Message", "Hi")
+  expect figures(tab)[0] == "4"
+}

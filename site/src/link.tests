@@ -1,0 +1,45 @@
+import ./drawing { Stroke }
+
+fn code_of(text: Str) -> Text { codec.base64_url(text) }
+
+const full = Greeting {
+  message: "Hé\n♥",
+  sender: "Jo",
+  drawing: [Stroke { x: 5, y: 6, nudges: [0, 255] }],
+  sky: :night,
+  smoke: :rose,
+  breeze: 4,
+  limit: 33,
+}
+
+// Links that have been sent have to go on working.
+test "a link keeps its format" {
+  sent = `{"message":"Hé\n♥","sender":"Jo","drawing":[{"x":5,"y":6,"nudges":"AP8="}],`
+    + `"sky":"night","smoke":"rose","breeze":4,"limit":33}`
+  expect decode(code_of(sent)) == full and encode(full) == code_of(sent)
+}
+
+test "any greeting arrives unchanged" (greeting: Greeting) {
+  expect decode(encode(greeting)) == greeting
+}
+
+test "a link that was cut short is refused" {
+  code = encode(full)
+  for size in 0..code.size { expect decode(code.first_bytes(size)) is none }
+}
+
+test "a link can't ask for more than the page allows" {
+  too_many_dots = List.filled(81, `{"x":1,"y":1}`).join(",")
+  expect decode(code_of(`{"limit":15}`)) is not none
+  expect decode(
+    code_of(
+      each(
+        `{"limit":1}`,
+        `{"breeze":6}`,
+        `{"drawing":[{"x":-1,"y":0}]}`,
+        `{"drawing":[` + too_many_dots + "]}",
+        `{"message":"` + "a".repeat(49) + `"}`,
+      )
+    )
+  ) is none
+}
