@@ -92,6 +92,39 @@ html, body { background: var(--night) }
 .figures dt { font-size: 0.8rem; color: var(--muted-foreground) }
 .figures dd { margin: 0; font-size: 1.25rem; font-variant-numeric: tabular-nums }
 
+.share { width: 30rem }
+.share h2 { font-size: 1.4rem; font-weight: 500; font-style: italic }
+.share [role=status] { min-height: 1.5em; color: var(--primary-text) }
+.share footer { display: flex; flex-wrap: wrap; align-items: center; margin-top: 0 }
+.share footer a { margin-right: auto }
+.page dialog { background: #1d2042 }
+
+/* The friend's screen is all sky. */
+
+.invitation {
+  position: absolute; inset: 0 0 20%; display: grid; place-content: center; justify-items: center;
+  gap: 0.75rem; padding: 1.5rem; color: white; text-align: center; text-shadow: 0 1px 12px #0b0d2466;
+}
+.invitation h1 {
+  margin: 0; font-size: clamp(1.9rem, 5vw, 3.25rem); font-weight: 400; font-style: italic;
+  line-height: 1.15; text-wrap: balance; overflow-wrap: anywhere;
+}
+.invitation p { margin: 0 0 1rem; font-size: 1.125rem }
+.invitation .primary { height: 3rem; padding-inline: 1.75rem; border-radius: 2rem; font-size: 1rem; text-shadow: none }
+
+.signature {
+  position: absolute; top: 0; right: 0; display: grid; justify-items: end; gap: 0.2rem;
+  padding: 1rem 1.25rem; color: white; text-align: right; overflow-wrap: anywhere;
+}
+.signature p { margin: 0; font: italic 1.6rem var(--font-heading) }
+.signature a { color: white; text-decoration: underline }
+
+.lost { height: 100%; background: linear-gradient(#24418f, #8672b4 85%, #e0a79b) }
+
+@media (prefers-reduced-motion: no-preference) {
+  .invitation, .signature { transition: opacity 1.2s; @starting-style { opacity: 0 } }
+}
+
 /* On a narrow screen, the sky goes above the composer. */
 
 @media (width < 800px) {

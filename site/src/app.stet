@@ -1,8 +1,14 @@
+import site
 import widgets/shortcuts
 import widgets/tooltips
+import ./showing
 import ./sketch
 import ./studio
+import ./views/homecoming { Homecoming, LostLink }
 import ./views/workshop { Workshop }
+
+// The page has no other addresses, so it can be served from any folder.
+const config = site.Config { base: "./" }
 
 type Shortcut = undo | redo
 
@@ -14,7 +20,7 @@ const drawing_shortcuts = [
 var listener = shortcuts.Listener()
 
 fn press(key: KeyEvent) {
-  if studio.mode != :write { return }
+  if studio.mode != :write or not showing.code.is_empty() { return }
   shortcut = @listener.press(key, drawing_shortcuts) else return
   match shortcut {
     :undo => sketch.undo()
@@ -24,7 +30,13 @@ fn press(key: KeyEvent) {
 
 view Page() {
   <div class="dark page" on.keydown={press(event)}>
-    <Workshop/>
+    if showing.code.is_empty() {
+      <Workshop/>
+    } else if showing.received is some(greeting) and showing.flight is some(flight) {
+      <Homecoming key={showing.code} flight={flight} sender={greeting.sender.trim()}/>
+    } else {
+      <LostLink/>
+    }
     <tooltips.Tooltips/>
   </div>
 }

@@ -1,11 +1,17 @@
 // The greeting that's in the sky, and what's worked out from it.
+import router
 import ./camera
+import ./link
 import ./studio
 import ./lettering as typesetting
 import ./paint/scene { Look }
 import ./planner
 
-pub live shown = studio.draft
+// What follows the "#" in the address, which is empty unless someone was sent here.
+pub live code = router.fragment()
+pub live received = link.decode(@code)
+
+pub live shown = @received else studio.draft
 pub live look = Look { sky: @shown.sky, smoke: @shown.smoke, wind: @wind }
 
 // These are apart from the rest of the greeting so that a new color doesn't plan the flight again.

@@ -40,9 +40,14 @@ pub fn fly() {
   player.play_from(0.0)
 }
 
-// New colors don't change the flight, so it carries on.
+// New colors or a new name don't change the flight, so it carries on.
 pub fn set_sky(sky: Sky) { @saved.change(it => it.sky = sky) }
 pub fn set_smoke(smoke: Smoke) { @saved.change(it => it.smoke = smoke) }
+
+pub fn set_sender(typed: Str) {
+  sender = greeting.shortened(typed, greeting.longest_name)
+  @saved.change(it => it.sender = copy sender)
+}
 
 pub fn set_message(typed: Str) {
   replan(Greeting { ..@draft, message: greeting.shortened(typed, greeting.longest_message) })
@@ -60,5 +65,5 @@ fn replan(take changed: Greeting) {
 // Another tab has changed the draft, and Undo here mustn't erase what was done there.
 fn start_afresh() {
   sketch.forget()
-  write()
+  if showing.code.is_empty() { write() }
 }

@@ -17,11 +17,11 @@ pub fn clock(tab: BrowserTab) -> Text { tab.texts(css(".clock")).join("").cut(' 
 // The passes, when the message lines up, and how far upwind it starts.
 pub fn figures(tab: BrowserTab) -> List<Text> { tab.texts(css(".figures dd")) }
 
-// Where a point on the board is on the canvas, so long as the view is just wide enough for the
-// board. It then shows 1,280 meters across, and the hills take the bottom fifth.
+// Where a point on the board is on the canvas, so long as the plane keeps to the board. The view
+// then shows at least 1,280 by 680 meters, above hills that take the bottom fifth.
 pub fn on_canvas(tab: BrowserTab, x: F64, y: F64) -> (F64, F64) {
   box = tab.bounding_box(css("canvas"))
-  scale = box.width / 1280.0
+  scale = min(box.width / 1280.0, box.height * 0.8 / 680.0)
   (box.width / 2.0 + (x - 600.0) * scale, box.height * 0.4 + (y - 300.0) * scale)
 }
 

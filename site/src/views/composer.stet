@@ -6,10 +6,13 @@ import ../greeting { Breeze, longest_message }
 import ../showing
 import ../studio
 import ../timeline
+import ./share { Share }
 
 const symbols = [("♥", "heart"), ("★", "star"), ("☺", "smile")]
 
 pub view Composer() {
+  var is_sharing = false
+
   <aside class="composer" aria-label="Your greeting">
     <header>
       <h1>"Welcome in Skywriting"</h1>
@@ -26,7 +29,12 @@ pub view Composer() {
         <Icon name={icons.plane}/>
         "Fly it"
       </button>
+      <button disabled={showing.flight is none} on.click={@is_sharing = true}>
+        <Icon name={icons.send}/>
+        "Send it"
+      </button>
     </footer>
+    if @is_sharing { <Share on.close={@is_sharing = false}/> }
   </aside>
 }
 

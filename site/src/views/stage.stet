@@ -6,6 +6,7 @@ import ../paint/scene
 import ../player
 import ../showing
 import ../sketch
+import ../timeline
 
 // Sharper than this costs more than it shows, since smoke is soft.
 const most_pixel_ratio = 2.0
@@ -37,13 +38,30 @@ pub view Stage(is_writing: Bool) {
     id="sky"
     class.writing={is_writing}
     role="img"
-    aria-label="The sky"
+    aria-label={describe(is_writing)}
     on.mount={watch_size(element)}
     on.pointerdown={if is_writing and event.button == 0 { sketch.begin(event.id, on_board(event)) }}
     on.pointermove={sketch.move(event.id, on_board(event))}
     on.pointerup={sketch.finish(event.id)}
     on.pointercancel={sketch.cancel(event.id)}
   ></canvas>
+}
+
+// Someone who can't see the canvas learns the words when everyone else does, and no sooner.
+fn describe(is_writing: Bool) -> Text {
+  flight = showing.flight else return "An empty sky"
+  words = showing.lettering.lines.join(" ")
+  written = if words.is_empty() {
+    "a drawing"
+  } else if showing.shown.drawing.is_empty() {
+    words
+  } else {
+    "{words}, and a drawing"
+  }
+
+  if is_writing { return "The flight plan for {written}" }
+  if player.seconds < timeline.lineup(flight) { return "A small plane is writing in the sky" }
+  "Written in the sky: {written}"
 }
 
 fn on_board(event: PointerEvent) -> Point {

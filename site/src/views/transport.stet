@@ -22,12 +22,7 @@ pub view Transport(flight: Flight) {
   }
 
   <div class="bar">
-    <button
-      class="icon round"
-      aria-label={@action_name}
-      data-tip={@action_name}
-      on.click={player.toggle()}
-    >
+    <button id="play" class="icon round" aria-label={@action_name} on.click={player.toggle()}>
       <Icon name={@icon}/>
     </button>
     <div class="progress">

@@ -1,0 +1,85 @@
+import test_tabs { BrowserTab, css, role, wait }
+import ../greeting { Greeting }
+import ../link
+import ../tabs { caption, clock, color_on_board, draw, figures, is_marked, open }
+
+with test_tabs
+
+fn address_of(greeting: Greeting) -> Text { "/#{link.encode(greeting)}" }
+fn sky_says(tab: BrowserTab) -> Text { tab.attribute(css("canvas"), "aria-label") else "" }
+
+test "a friend who opens the copied link sees the same flight" {
+  author = open("/")
+  author.type("Message", "T")
+  draw(author, [(200.0, 200.0), (200.0, 400.0)])
+  author.click("Night")
+  author.click("Send it")
+  author.type("Who's it from?", "Ana")
+  author.click("Copy link")
+  expect author.is_visible("Copied. Paste it into a message.")
+  copied = author.copied() else ""
+  expect copied == author.value("Link") and copied.starts_with("http")
+
+  friend = open("/#{copied.cut('#').1 else ""}", browser: "phone")
+  expect friend.is_visible("Ana has sent you a little plane")
+  friend.click("Look up")
+  friend.click("Skip to the message")
+  expect clock(friend) == figures(author)[1] and friend.is_visible("from Ana")
+  expect is_marked(friend, 600.0, 300.0) and is_marked(friend, 200.0, 300.0)
+  expect color_on_board(friend, 400.0, 100.0).b < 90
+  expect sky_says(friend) == "Written in the sky: T, and a drawing"
+}
+
+test "the plane waits for the friend, and the words stay secret until they're written" {
+  tab = open(address_of(Greeting { message: "Hi" }))
+  wait(5s)
+  expect tab.is_visible("Someone has sent you a little plane")
+  tab.click("Look up")
+  expect caption(tab) == "Here comes the plane" and tab.is_focused("Pause")
+  expect sky_says(tab) == "A small plane is writing in the sky"
+  expect not tab.is_visible("Write one back")
+  wait(11s)
+  expect sky_says(tab) == "Written in the sky: HI" and tab.is_visible("Write one back")
+}
+
+test "a greeting that's received leaves the friend's own draft alone" {
+  tab = open("/")
+  tab.type("Message", "Mine")
+  tab.visit(address_of(Greeting { message: "Yours" }))
+  tab.click("Look up")
+  tab.click("Skip to the message")
+  tab.click("Write one back")
+  expect tab.value("Message") == "Mine" and figures(tab)[0] == "12"
+}
+
+test "the author can see what the friend will, and go back" {
+  tab = open("/")
+  tab.click("Send it")
+  tab.click("See what they'll see")
+  expect tab.is_visible("Look up") and not tab.is_visible(role(:dialog))
+  tab.back()
+  expect tab.value("Message") == "Welcome home ♥"
+}
+
+test "a second link starts from its own invitation" {
+  tab = open(address_of(Greeting { message: "A long first one" }))
+  tab.click("Look up")
+  tab.click("Skip to the message")
+  tab.visit(address_of(Greeting { message: "I", sender: "Bo" }))
+  expect tab.is_visible("Bo has sent you a little plane") and not is_marked(tab, 600.0, 400.0)
+}
+
+test "a damaged or empty link says so" {
+  tab = open(each(address_of(Greeting { message: "Hi" }).first_bytes(30), address_of(Greeting {})))
+  expect tab.is_visible("This greeting got lost on the way")
+  tab.click("Write your own")
+  expect tab.is_visible("Fly it")
+}
+
+test "the dialog only says Copied of the link that it shows" {
+  tab = open("/")
+  tab.click("Send it")
+  tab.click("Copy link")
+  tab.type("Who's it from?", "Ana")
+  expect not tab.is_visible("Copied. Paste it into a message.")
+}
