@@ -26,6 +26,8 @@ html, body { background: var(--night) }
 .bar p { margin: 0 }
 .bar .round { width: 2.75rem; height: 2.75rem; border-radius: 50%; flex: none }
 .tools { display: flex; align-items: center; gap: 0.25rem }
+.tools button:enabled { color: white }
+.tools button[aria-pressed=true] { color: var(--primary); background: #ffffff1a }
 .speed { width: 2.75rem; padding-inline: 0 }
 
 .progress { flex: 1; min-width: 0; display: grid; grid-template-columns: 1fr auto; gap: 0.15rem 0.5rem }
@@ -133,6 +135,9 @@ html, body { background: var(--night) }
   .workshop .stage { height: min(88vw, 70dvh) }
   .composer { padding: 1rem; border-right: 0; border-top: 1px solid var(--hairline) }
   .bar { gap: 0.6rem; padding-inline: 0.75rem }
-  .desk { flex-wrap: wrap; justify-content: space-between; row-gap: 0.25rem }
-  .desk .hint { flex-basis: 100% }
+}
+
+@media (width < 560px) {
+  .bar { flex-wrap: wrap; justify-content: space-between; row-gap: 0.25rem; min-height: 7.25rem }
+  .hint, .progress { flex-basis: 100%; order: -1 }
 }

@@ -1,5 +1,6 @@
 import site
 import widgets/shortcuts
+import widgets/toasts
 import widgets/tooltips
 import ./showing
 import ./sketch
@@ -37,6 +38,7 @@ view Page() {
     } else {
       <LostLink/>
     }
+    <toasts.ToastList/>
     <tooltips.Tooltips/>
   </div>
 }

@@ -15,6 +15,7 @@ const longest_frame = 250.0
 pub var seconds = 0.0
 pub var is_playing = false
 pub var speed = Speed.normal
+pub var shows_route = false
 
 pub live length = showing.flight.map(flight => timeline.length(flight)) else 0.0
 pub live is_over = @seconds >= @length
@@ -37,6 +38,7 @@ pub fn toggle() {
   }
 }
 
+pub fn toggle_route() { @shows_route = not @shows_route }
 pub fn next_speed() { @speed = Speed.all[(Int(@speed) + 1) % Speed.all.size] }
 
 task advance {

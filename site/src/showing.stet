@@ -6,13 +6,20 @@ import ./studio
 import ./lettering as typesetting
 import ./paint/scene { Look }
 import ./planner
+import ./player
 
 // What follows the "#" in the address, which is empty unless someone was sent here.
 pub live code = router.fragment()
 pub live received = link.decode(@code)
 
 pub live shown = @received else studio.draft
-pub live look = Look { sky: @shown.sky, smoke: @shown.smoke, wind: @wind }
+
+pub live look = Look {
+  sky: @shown.sky,
+  smoke: @shown.smoke,
+  wind: @wind,
+  has_guide: player.shows_route,
+}
 
 // These are apart from the rest of the greeting so that a new color doesn't plan the flight again.
 live message = @shown.message

@@ -35,7 +35,7 @@ fn pass_width(pixel: F64) -> F64 { max(6.0, 2.5 * pixel) }
 
 // Each pass where it belongs in the message, and the smokeless turns between them.
 pub fn plan(pen: Pen, flight: Flight, pixel: F64) {
-  dotted(pen, flight, 0, flight.lineup(), pixel)
+  dotted(pen, flight, 0, pixel)
   width = pass_width(pixel)
   for i, burn in flight.burns {
     pen.stroke_style = pass_colors[i % pass_colors.size]
@@ -46,13 +46,27 @@ pub fn plan(pen: Pen, flight: Flight, pixel: F64) {
   }
 }
 
-fn dotted(pen: Pen, flight: Flight, from: Int, to: Int, pixel: F64) {
+// Outlines the message where it will end up, which shows how far upwind the smoke still is. The
+// route that's left to fly is dotted, and moves with the air as the smoke does.
+pub fn guide(pen: Pen, flight: Flight, now: Int, pixel: F64) {
+  if now >= flight.lineup() { return }
+  pen.line_cap = :round
+  pen.stroke_style = "#ffd27a99"
+  pen.line_width = 1.5 * pixel
+  for burn in flight.burns { line(pen, stretch(flight, burn.first - 1, burn.last)) }
+
+  drift = flight.position(now).point() - flight.track.spots[now].point()
+  placed(pen, drift, 1.0, () => dotted(pen, flight, now, pixel))
+}
+
+// This is drawn backward from the end of the last pass, so that its dots hold still as it shortens.
+fn dotted(pen: Pen, flight: Flight, from: Int, pixel: F64) {
   pen.line_cap = :round
   pen.line_join = :round
   pen.stroke_style = "#ffffff88"
   pen.line_width = 1.4 * pixel
   pen.set_line_dash([0.5 * pixel, 4.5 * pixel])
-  line(pen, stretch(flight, from, to))
+  line(pen, stretch(flight, from, flight.lineup()).reversed())
   pen.set_line_dash(List<F64>())
 }
 

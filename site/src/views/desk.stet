@@ -6,7 +6,7 @@ import ../sketch
 import ../studio
 
 pub view Desk() {
-  <div class="bar desk">
+  <div class="bar">
     <p class="hint" role="status">
       if not drawing.has_room(studio.draft.drawing) {
         "The smoke tank is empty. Undo a stroke to draw more."

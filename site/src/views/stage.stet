@@ -1,5 +1,6 @@
 // The canvas. It's painted again whenever anything that it shows has changed.
 import browser
+import widgets/toasts
 import ../camera { Camera, Screen }
 import ../geometry { Point }
 import ../paint/scene
@@ -22,7 +23,7 @@ pub view Stage(is_writing: Bool) {
   }
 
   task repaint {
-    restart on @screen, is_writing, sketch.wet_stroke, showing.shown, player.seconds
+    restart on @screen, is_writing, sketch.wet_stroke, showing.shown, showing.look, player.seconds
 
     size = @screen else return
     pen = pen_for(size) else return
@@ -62,6 +63,16 @@ fn describe(is_writing: Bool) -> Text {
   if is_writing { return "The flight plan for {written}" }
   if player.seconds < timeline.lineup(flight) { return "A small plane is writing in the sky" }
   "Written in the sky: {written}"
+}
+
+// Saves the sky as it looks now.
+pub action save_picture() {
+  skip if running
+
+  picture = await document.element("canvas#sky").blob("image/png")
+    else return toasts.show("This browser couldn't make the picture.", kind: :error)
+
+  Files.download(File([picture], "skywriting.png", type: "image/png"))
 }
 
 fn on_board(event: PointerEvent) -> Point {

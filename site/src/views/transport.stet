@@ -3,6 +3,7 @@ import icons { Icon }
 import ../flight { Flight }
 import ../player
 import ../timeline
+import ./stage
 
 pub view Transport(flight: Flight) {
   live action_name = if player.is_playing {
@@ -57,6 +58,23 @@ pub view Transport(flight: Flight) {
         on.click={player.pause_at(timeline.lineup(flight))}
       >
         <Icon name={icons.skip_forward}/>
+      </button>
+      <button
+        class="ghost icon"
+        aria-label="Show the route"
+        data-tip="Show the route"
+        aria-pressed={player.shows_route}
+        on.click={player.toggle_route()}
+      >
+        <Icon name={icons.route}/>
+      </button>
+      <button
+        class="ghost icon"
+        aria-label="Save a picture"
+        data-tip="Save a picture"
+        on.click={stage.save_picture()}
+      >
+        <Icon name={icons.camera}/>
       </button>
     </div>
   </div>

@@ -1,5 +1,5 @@
-import test_tabs { wait }
-import ../tabs { caption, clock, open }
+import test_tabs { becomes_true, css, wait }
+import ../tabs { caption, clock, color_on_board, open }
 
 with test_tabs
 
@@ -45,4 +45,26 @@ test "the plane waits while the tab is hidden" {
   tab.show()
   wait(300ms)
   expect clock(tab) == "0:03"
+}
+
+test "the route shows where the message will end up" {
+  tab = open("/")
+  tab.type("Message", "I")
+  tab.click("Fly it")
+  tab.click("Pause")
+  bare = color_on_board(tab, 600.0, 300.0)
+  tab.click("Show the route")
+  expect color_on_board(tab, 600.0, 300.0).r > bare.r + 40
+  tab.click("Show the route")
+  expect color_on_board(tab, 600.0, 300.0) == bare
+}
+
+test "the sky can be saved as a picture" {
+  tab = open("/")
+  tab.click("Skip to the message")
+  tab.click("Save a picture")
+  expect becomes_true(5s, () => not tab.downloads().is_empty())
+  [picture] = tab.downloads() else panic("one click saves one picture")
+  expect picture.name == "skywriting.png" and picture.body[1..4] == "PNG".bytes
+  expect F64(picture.body.be32(16) else 0) == tab.bounding_box(css("canvas")).width
 }
