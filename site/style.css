@@ -11,7 +11,7 @@
 
 html, body { background: var(--night) }
 
-.page { height: 100dvh }
+.page { --background: var(--night); --muted-foreground: #a9acce; height: 100dvh }
 .page textarea, .page input:not([type=range], [type=checkbox]) { background: #ffffff0d; border-color: #7b7fa8 }
 .page button:not(.primary, .ghost, .plain, [role=tab]) { background: #ffffff1a; color: white }
 .page button:not(.primary, .ghost, .plain, [role=tab]):hover { background: #ffffff2b }
@@ -47,7 +47,7 @@ html, body { background: var(--night) }
 
 .workshop [role=tablist] {
   position: absolute; z-index: 1; top: 0.75rem; left: 50%; translate: -50%;
-  gap: 0; padding: 3px; border: 0; border-radius: 2rem; box-shadow: none; background: #0b0d2466;
+  gap: 0; padding: 3px; border: 0; border-radius: 2rem; box-shadow: none; background: #1b2460;
 }
 .workshop [role=tab] {
   height: auto; min-height: 0; margin: 0; padding: 0.35rem 1.15rem;
@@ -96,8 +96,8 @@ html, body { background: var(--night) }
 
 .share { width: 30rem }
 .share h2 { font-size: 1.4rem; font-weight: 500; font-style: italic }
-.share [role=status] { min-height: 1.5em; color: var(--primary-text) }
-.share footer { display: flex; flex-wrap: wrap; align-items: center; margin-top: 0 }
+.share [role=status] { min-height: 1.5em; margin-block: 0.5rem; color: var(--primary-text) }
+.share footer { display: flex; flex-wrap: wrap; align-items: center; gap: 0.5rem; margin-top: 0 }
 .share footer a { margin-right: auto }
 .page dialog { background: #1d2042 }
 

@@ -25,7 +25,7 @@ pub view Composer() {
     <Flying/>
     if showing.flight is some(flight) { <Figures flight={flight}/> }
     <footer>
-      <button class="primary" disabled={showing.flight is none} on.click={studio.fly()}>
+      <button class="primary" disabled={showing.flight is none} on.click={fly()}>
         <Icon name={icons.plane}/>
         "Fly it"
       </button>
@@ -34,8 +34,19 @@ pub view Composer() {
         "Send it"
       </button>
     </footer>
-    if @is_sharing { <Share on.close={@is_sharing = false}/> }
   </aside>
+  if @is_sharing { <Share on.close={@is_sharing = false}/> }
+}
+
+// On a phone, the sky may have scrolled away by the time that these are pressed.
+fn fly() {
+  studio.fly()
+  Window.scroll_into_view("sky")
+}
+
+fn begin_drawing() {
+  studio.write()
+  Window.scroll_into_view("sky")
 }
 
 view MessageField() {
@@ -65,7 +76,7 @@ view MessageField() {
           {symbol}
         </button>
       }
-      <button class="ghost small draw" on.click={studio.write()}>
+      <button class="ghost small draw" on.click={begin_drawing()}>
         <Icon name={icons.pencil}/>"Draw"
       </button>
       <small class="room muted">"{@room} left"</small>

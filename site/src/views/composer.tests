@@ -87,6 +87,14 @@ test "new colors are painted without stopping the flight" {
   expect tab.attribute(role(:button, "Gold"), "aria-pressed") == "true"
 }
 
+test "on a phone, Fly it brings the sky back into view" {
+  tab = open("/")
+  tab.resize(390, 600)
+  tab.click("Fly it")
+  wait(1s)
+  expect tab.bounding_box(css("canvas")).y.abs() < 1.0
+}
+
 test "the page fits a phone" {
   tab = open("/")
   tab.resize(each(320, 390), 800)

@@ -2,6 +2,7 @@
 import icons { Icon }
 import ../flight { Flight }
 import ../player
+import ../showing
 import ../timeline
 import ./stage { Stage }
 import ./transport { Transport }
@@ -19,14 +20,12 @@ pub view Homecoming(flight: Flight, sender: Str) {
     Window.focus("play")
   }
 
-  <main class="theater homecoming">
+  <main class="theater" style.background-color={showing.look.sky.ground}>
     <div class="stage">
       <Stage is_writing={false}/>
       if not @has_looked_up {
         <div class="invitation">
-          <h1>
-            "{if sender.is_empty() { "Someone" } else { sender }} has sent you a little plane"
-          </h1>
+          <h1>"{if sender.is_empty() { "Someone" } else { sender }} sent you a little plane"</h1>
           <p>"It has something to tell you."</p>
           <button class="primary" autofocus on.click={look_up()}>
             <Icon name={icons.plane}/>"Look up"

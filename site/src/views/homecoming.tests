@@ -21,7 +21,7 @@ test "a friend who opens the copied link sees the same flight" {
   expect copied == author.value("Link") and copied.starts_with("http")
 
   friend = open("/#{copied.cut('#').1 else ""}", browser: "phone")
-  expect friend.is_visible("Ana has sent you a little plane")
+  expect friend.is_visible("Ana sent you a little plane")
   friend.click("Look up")
   friend.click("Skip to the message")
   expect clock(friend) == figures(author)[1] and friend.is_visible("from Ana")
@@ -33,7 +33,7 @@ test "a friend who opens the copied link sees the same flight" {
 test "the plane waits for the friend, and the words stay secret until they're written" {
   tab = open(address_of(Greeting { message: "Hi" }))
   wait(5s)
-  expect tab.is_visible("Someone has sent you a little plane")
+  expect tab.is_visible("Someone sent you a little plane")
   tab.click("Look up")
   expect caption(tab) == "Here comes the plane" and tab.is_focused("Pause")
   expect sky_says(tab) == "A small plane is writing in the sky"
@@ -66,7 +66,7 @@ test "a second link starts from its own invitation" {
   tab.click("Look up")
   tab.click("Skip to the message")
   tab.visit(address_of(Greeting { message: "I", sender: "Bo" }))
-  expect tab.is_visible("Bo has sent you a little plane") and not is_marked(tab, 600.0, 400.0)
+  expect tab.is_visible("Bo sent you a little plane") and not is_marked(tab, 600.0, 400.0)
 }
 
 test "a damaged or empty link says so" {
