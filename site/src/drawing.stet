@@ -34,12 +34,14 @@ pub fn Stroke.starting_at(point: Point) -> Stroke? {
 
 // Pulls the pen toward a point, for as long as the smoke that's left lasts.
 pub fn Stroke.pull_to(edit self, point: Point, smoke_left: Int) {
-  target = on_board(point)
-  var tip = @corners().last() else panic("a stroke has a start")
-  while tip.distance_to(target) >= nudge_length and @cost() < smoke_left {
-    way = (target - tip) * (nudge_length / tip.distance_to(target))
-    nudge =
-      u8((way.x.round().to_int_clamped(-8, 7) + 8) * 16 + way.y.round().to_int_clamped(-8, 7) + 8)
+  start = @corners().last() else panic("a stroke has a start")
+  way = on_board(point) - start
+  count = min((way.length() / nudge_length).floor().to_int_clamped(), smoke_left - @cost())
+
+  // Each nudge aims for its own place on the line, so that rounding doesn't bend a long sweep.
+  var tip = start
+  for i in 1..=count {
+    nudge = nudge_by(start + way * (F64(i) * nudge_length / way.length()) - tip)
     @nudges.push(nudge)
     tip = nudged(tip, nudge)
   }
@@ -63,6 +65,11 @@ fn Stroke.corners(self) -> List<Point> {
   }
 
   corners
+}
+
+fn nudge_by(way: Point) -> u8 {
+  (x, y) = (way.x.round().to_int_clamped(-8, 7), way.y.round().to_int_clamped(-8, 7))
+  u8((x + 8) * 16 + y + 8)
 }
 
 fn nudged(tip: Point, nudge: u8) -> Point {

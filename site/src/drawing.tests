@@ -1,6 +1,6 @@
 import ./noise
 import ./passes
-import ./shapes { circle, line }
+import ./shapes { circle, distance_to_stroke, line }
 
 fn drawn(path: [Point], smoke_left: Int = tank_size) -> Stroke {
   var stroke = Stroke.starting_at(path[0]) else panic("it starts off the board")
@@ -14,6 +14,11 @@ expect Stroke.starting_at(Point { x: 10.0, y: 601.0 }) is none
 test "a quick sweep is filled in with nudges" {
   points = drawn(line([(100, 100), (170, 100)])).points()
   expect points == List.filled_by(11, i => Point { x: 100.0 + 7.0 * F64(i), y: 100.0 })
+}
+
+test "a long sweep stays straight" (x: u8, y: u8) {
+  sweep = line([(600, 300), (Int(x) * 4, Int(y) * 2)])
+  expect drawn(sweep).points().all(point => distance_to_stroke(point, sweep) < 1.0)
 }
 
 test "the pen stops when the smoke runs out" {
