@@ -13,7 +13,7 @@ const line_height = 18.0
 // These are in meters.
 const most_width = F64(board.width) - 80.0
 const most_height = F64(board.height) - 140.0  // This leaves room for accents.
-const largest_scale = 220.0 / cap_height
+const tallest_letter = 220.0
 const smallest_clear_letter = 60.0
 
 pub data Lettering {
@@ -22,9 +22,12 @@ pub data Lettering {
   lines: List<Text> = [],
   // The characters that the font doesn't have, each just once.
   left_out: List<Text> = [],
-  // Whether the letters are so small that the smoke will blur them.
-  is_cramped: Bool = false,
+  // In meters.
+  letter_height: F64 = tallest_letter,
 }
+
+// Whether the letters are so small that the smoke will blur them.
+pub fn Lettering.is_cramped(self) -> Bool { @letter_height < smallest_clear_letter }
 
 // Some letters side by side, in the font's units.
 data Row { strokes: List<List<Point>> = [], width: F64 = 0.0 }
@@ -42,8 +45,7 @@ pub fn set(message: Str) -> Lettering {
     strokes.append(row.strokes.map(stroke => stroke.map(point => corner + point * scale)))
   }
 
-  is_cramped = cap_height * scale < smallest_clear_letter
-  Lettering { strokes, lines, left_out, is_cramped }
+  Lettering { strokes, lines, left_out, letter_height: cap_height * scale }
 }
 
 // Returns the message in capitals, and the characters that had to be left out of it.
@@ -75,7 +77,10 @@ fn best_fit(spelled: Str) -> (List<Text>, F64) {
       .at_spaces(spelled, F64(column) * 5.0, word => widths.get(word) else word_gap)
       .filter(line => not line.is_blank())
     widest = lines.map(line => width_of(line, widths)).max() else 0.0
-    scale = min(min(most_width / widest, most_height / height_of(lines.size)), largest_scale)
+    scale = min(
+      min(most_width / widest, most_height / height_of(lines.size)),
+      tallest_letter / cap_height,
+    )
     if scale > best_scale { (best, best_scale) = (lines, scale) }
   }
 

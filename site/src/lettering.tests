@@ -27,8 +27,8 @@ test "every letter and digit is in the font" {
   expect set(".,:;!¡?¿'’\"“”-–+=/()&♥★☺ æœøłđðþ").left_out.is_empty()
 }
 
-expect set("Supercalifragilisticexpialidocious").is_cramped
-expect not set("Welcome back to the best little town on earth").is_cramped
+expect set("Supercalifragilisticexpialidocious").is_cramped()
+expect not set("Welcome back to the best little town on earth").is_cramped()
 
 test "a message always fits on the board" (words: [(u8, Bool)], extra: Text) {
   choices = ["Welcome", "home", "Åsa,", "ç", "WWWWWWWWWWWWWWWWWWWWWWWW", "☺"]

@@ -7,6 +7,7 @@ import ./lettering as typesetting
 import ./paint/scene { Look }
 import ./planner
 import ./player
+import ./smoke
 
 // What follows the "#" in the address, which is empty unless someone was sent here.
 pub live code = router.fragment()
@@ -17,6 +18,7 @@ pub live shown = @received else studio.draft
 pub live look = Look {
   sky: @shown.sky,
   smoke: @shown.smoke,
+  thickness: smoke.thickness_for(@lettering.letter_height),
   wind: @wind,
   has_guide: player.shows_route,
 }

@@ -11,27 +11,31 @@ const cloud_spacing = Point { x: 330.0, y: 290.0 }
 // `tick` is when the wisp was let out, and `home` is where it belongs in the message.
 pub data Wisp { tick: Int, at: Point, home: Point, radius: F64, opacity: F64 }
 
-pub fn wisps(flight: Flight, seconds: F64) -> List<Wisp> {
+// Small letters are written with thinner smoke, which keeps them from running together.
+pub fn thickness_for(letter_height: F64) -> F64 { (letter_height / 170.0).clamp(0.55, 1.0) }
+
+pub fn wisps(flight: Flight, seconds: F64, thickness: F64 = 1.0) -> List<Wisp> {
   now = timeline.tick_at(seconds)
   softness = timeline.softness(flight, seconds)
   flight.puffs(now).filter_map(puff => {
     home = flight.track.spots[puff.tick].point()
-    wisp = loosened(puff, home, timeline.seconds_at(now - puff.tick))
+    wisp = loosened(puff, home, timeline.seconds_at(now - puff.tick), thickness)
     if softness == 0.0 { some(wisp) } else { softened(wisp, softness) }
   })
 }
 
 // Fresh smoke is a thin, bright line. It swells at once, and then slowly grows ragged.
-fn loosened(puff: Puff, home: Point, age: F64) -> Wisp {
+fn loosened(puff: Puff, home: Point, age: F64, thickness: F64) -> Wisp {
   swelling = 1.0 - (-age / 0.6).exp()
   looseness = 1.0 - (-age / 20.0).exp()
   lump = noise.unit(puff.tick, 1).powi(2)
-  stray = eddy(home, 34.0) * 2.2 + scatter(puff.tick) * 3.6
+  stray = (eddy(home, 34.0) * 2.2 + scatter(puff.tick) * 3.6) * thickness
+  growth = swelling * (2.8 + 2.6 * lump) + looseness * (2.6 + 8.0 * lump)
   Wisp {
     tick: puff.tick,
     at: puff.spot.point() + stray * (0.2 * swelling + 0.8 * looseness),
     home,
-    radius: 4.2 + swelling * (2.8 + 2.6 * lump) + looseness * (2.6 + 8.0 * lump),
+    radius: (4.2 + growth) * thickness,
     opacity: 1.0 - 0.15 * swelling - 0.3 * looseness,
   }
 }

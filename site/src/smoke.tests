@@ -7,7 +7,7 @@ fn welcome(wind: Int) -> Flight {
 
 test "when the last pass ends, each wisp still covers its place in the message" {
   flight = welcome(each(-125, 0, 125))
-  lined_up = wisps(flight, timeline.lineup(flight))
+  lined_up = wisps(flight, timeline.lineup(flight), thickness: thickness_for(each(40.0, 220.0)))
   expect lined_up.size == flight.burns.sum(burn => burn.last - burn.first + 1)
   for wisp in lined_up { expect wisp.at.distance_to(wisp.home) < wisp.radius }
 }

@@ -17,7 +17,7 @@ import ./wisps
 // On a small screen the plane is drawn larger than life, at no less than this many pixels a meter.
 const least_plane_scale = 0.5
 
-pub data Look { sky: Sky, smoke: Smoke, wind: Wind, has_guide: Bool }
+pub data Look { sky: Sky, smoke: Smoke, thickness: F64, wind: Wind, has_guide: Bool }
 
 fn Look.wind_share(self) -> F64 { F64(@wind) / F64(strongest_wind) }
 
@@ -28,7 +28,11 @@ pub fn show(pen: Pen, screen: Screen, camera: Camera, look: Look, flight: Flight
       route.guide(pen, flight, timeline.tick_at(seconds), 1.0 / camera.scale)
     }
 
-    wisps.paint(pen, smoke.wisps(flight, seconds), colors.tints(look.smoke, look.sky))
+    wisps.paint(
+      pen,
+      smoke.wisps(flight, seconds, thickness: look.thickness),
+      colors.tints(look.smoke, look.sky),
+    )
     aircraft.paint(pen, flight, seconds, max(1.0, least_plane_scale / camera.scale))
   })
 

@@ -87,7 +87,7 @@ view MessageField() {
           "The plane can't spell {showing.lettering.left_out.join(" ")}, so it leaves that out."
         </p>
       }
-      if showing.lettering.is_cramped {
+      if showing.lettering.is_cramped() {
         <p class="warning">
           "These letters are small enough to blur. Try shorter words or fewer lines."
         </p>
