@@ -1,5 +1,8 @@
 import test_tabs { role, wait }
-import ./tabs { draw, figures, open, open_empty }
+import ./drawing { Stroke }
+import ./greeting { Greeting }
+import ./link
+import ./tabs { caption, draw, figures, open, open_empty }
 
 with test_tabs
 
@@ -37,4 +40,27 @@ test "a greeting can still be made if it can't be saved" {
   tab.type("Message", "A much longer one")
   tab.type("Message", "Hi")
   expect figures(tab)[0] == "4"
+}
+
+// A stroke that doubles back every 21 meters has a pass for each leg.
+test "the busiest greeting that there can be is planned and flown" {
+  set_time_limit(2m)
+  nudges = List.filled_by(1580, i => u8(if i % 6 < 3 { 0xf8 } else { 0x18 }))
+  busiest = Greeting {
+    message: "8888888 ".repeat(6),
+    drawing: [Stroke { x: 600, y: 20, nudges }],
+    limit: 60,
+    breeze: 5,
+  }
+
+  tab = open("/#{link.encode(busiest)}")
+  tab.click("Look up")
+  tab.click("Skip to the message")
+  expect caption(tab) == "All lined up"
+}
+
+test "nothing that someone might click or type breaks the page" {
+  set_time_limit(2m)
+  tab = open(each("/", "/#{link.encode(Greeting { message: "Hi" })}"))
+  tab.run_random_steps(60)
 }

@@ -2,6 +2,7 @@
 import extra/undo
 import ./drawing { Drawing, Stroke, tank_size }
 import ./geometry { Point }
+import ./showing
 import ./studio
 
 // A stroke joins the drawing only once its pointer lifts. Other pointers are ignored until then.
@@ -38,9 +39,9 @@ pub fn cancel(pointer: Int) {
   if @gesture?.pointer == pointer { @gesture = none }
 }
 
-// The flight may be started from the keyboard, in the middle of a stroke.
-task drop_stroke_on_takeoff {
-  run while studio.mode == :watch
+// Someone may start the flight from the keyboard, or go Back to a link, in the middle of a stroke.
+task drop_interrupted_stroke {
+  run while studio.mode == :watch or not showing.code.is_empty()
 
   @gesture = none
 }
