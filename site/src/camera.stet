@@ -2,6 +2,8 @@
 import ./board
 import ./flight { Flight }
 import ./geometry { Point }
+import ./noise
+import ./plane { ticks_per_second }
 
 const center = Point { x: F64(board.width) / 2.0, y: F64(board.height) / 2.0 }
 
@@ -29,11 +31,35 @@ pub fn Camera.to_sky(self, on_screen: Point) -> Point { (on_screen - @origin) / 
 // The whole board, and a little room round it.
 pub const board_reach = center + Point { x: margin, y: margin }
 
-// Takes in the board, and everywhere that the plane goes from its first pass to its last.
-pub fn reach_of(flight: Flight) -> Point {
+// A long flight begins far upwind, and needs a wide view. The view closes in on the message over
+// this many ticks, as the last passes are flown.
+const closing_ticks = 480
+
+pub data Framing { wide: Point = board_reach, close: Point = board_reach, lineup: Int = 0 }
+
+pub fn Framing.of(flight: Flight) -> Framing {
+  first = flight.burns[0].first
+  closing = max(first, flight.lineup() - closing_ticks)
+  Framing {
+    wide: reach_from(flight, first),
+    close: reach_from(flight, closing),
+    lineup: flight.lineup(),
+  }
+}
+
+pub fn Framing.reach_at(self, seconds: F64) -> Point {
+  ticks_left = F64(@lineup) - seconds * F64(ticks_per_second)
+  @close.blend(@wide, noise.ease(ticks_left / F64(closing_ticks)))
+}
+
+// Takes in the board, the smoke at a tick, and everywhere that the plane goes from then until its
+// last pass ends. Smoke only drifts toward its place on the board, so it stays in view too.
+fn reach_from(flight: Flight, from: Int) -> Point {
+  smoke = flight.puffs(from).map(puff => puff.spot)
+  route = List.filled_by(flight.lineup() + 1 - from, i => flight.position(from + i))
   var reach = center
-  for tick in flight.burns[0].first..=flight.lineup() {
-    offset = flight.position(tick).point() - center
+  for spot in smoke + route {
+    offset = spot.point() - center
     reach = Point { x: max(reach.x, offset.x.abs()), y: max(reach.y, offset.y.abs()) }
   }
 

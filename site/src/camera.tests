@@ -7,13 +7,28 @@ test "the board is centered above the hills, and the pointer maps back onto it" 
   expect camera.to_sky(Point { x: 20.0, y: 170.0 }) == Point {}
 }
 
-test "the plane stays in view while it writes, in any wind and on any screen" {
-  strokes = lettering.set("Welcome home").strokes
-  flight = (planner.plan(strokes, 60, each(-125, 125)) else panic("there's a message")).flight
+fn long_flight(wind: Int) -> Flight {
+  strokes = lettering.set("Welcome back to the best little town on earth").strokes
+  (planner.plan(strokes, 40, wind) else panic("there's a message")).flight
+}
+
+test "the plane and its smoke stay in view while it writes, in any wind and on any screen" {
+  flight = long_flight(each(-125, 125))
   screen = each(Screen { width: 390.0, height: 700.0 }, Screen { width: 1600.0, height: 500.0 })
-  camera = Camera(screen, reach_of(flight))
+  framing = Framing.of(flight)
   for tick in flight.burns[0].first..=flight.lineup() {
-    at = camera.to_screen(flight.position(tick).point())
-    expect 0.0 < at.x < screen.width and 0.0 < at.y < screen.height - screen.ground_height()
+    camera = Camera(screen, framing.reach_at(F64(tick) / 60.0))
+    smoke = if tick % 60 == 0 { flight.puffs(tick).map(puff => puff.spot) } else { [] }
+    for spot in smoke + [flight.position(tick)] {
+      at = camera.to_screen(spot.point())
+      expect 0.0 < at.x < screen.width and 0.0 < at.y < screen.height - screen.ground_height()
+    }
   }
+}
+
+test "however far upwind a message begins, it fills the view when it lines up" {
+  flight = long_flight(each(-125, 125))
+  framing = Framing.of(flight)
+  expect framing.reach_at(0.0).x > 2.0 * board_reach.x
+    and framing.reach_at(F64(flight.lineup()) / 60.0).x < 760.0
 }

@@ -1,6 +1,6 @@
 // The greeting that's in the sky, and what's worked out from it.
 import router
-import ./camera
+import ./camera { Framing }
 import ./link
 import ./studio
 import ./lettering as typesetting
@@ -32,4 +32,4 @@ live wind = @shown.wind()
 pub live lettering = typesetting.set(@message)
 live strokes = @lettering.strokes + @drawing.map(stroke => stroke.points())
 pub live flight = planner.plan(@strokes, @limit, @wind)?.flight
-pub live reach = @flight.map(it => camera.reach_of(it)) else camera.board_reach
+pub live framing = @flight.map(it => Framing.of(it)) else Framing {}

@@ -28,7 +28,8 @@ pub view Stage(is_writing: Bool) {
     size = @screen else return
     pen = pen_for(size) else return
     if not is_writing and showing.flight is some(flight) {
-      scene.show(pen, size, Camera(size, showing.reach), showing.look, flight, player.seconds)
+      reach = showing.framing.reach_at(player.seconds)
+      scene.show(pen, size, Camera(size, reach), showing.look, flight, player.seconds)
     } else {
       wet = sketch.wet_stroke?.points() else []
       scene.plan(pen, size, Camera(size, camera.board_reach), showing.look, showing.flight, wet)
