@@ -135,7 +135,4 @@ pub proof fn keeps_rules_over_ground(flight: Flight, tick: Int) {
 proof fn wind_adds_little(x: Int, y: Int, wind: Wind) {
   require plane.is_step_of(x, y, plane.shortest_step, plane.longest_step)
   claim plane.is_step_of(x + wind, y, plane.shortest_ground_step, plane.longest_ground_step)
-
-  prove x.abs() <= plane.longest_step
-  prove (x * wind).abs() <= plane.longest_step * plane.strongest_wind
 }
