@@ -82,9 +82,11 @@ table accent_outline(accent: Char) -> Str {
   '\u{306}' => "0,-4.8,2.8,2.8,160,20"
   '\u{307}' => "0,-2.5"
   '\u{308}' => "-1.8,-2.5 | 1.8,-2.5"
+  '\u{309}' => "-1,-4.2 1,-3.6 0,-2"
   '\u{30a}' => "0,-4.2 -1.4,-2.8 0,-1.4 1.4,-2.8 0,-4.2"
   '\u{30b}' => "-2,-2 -0.5,-4 | 1,-2 2.5,-4"
   '\u{30c}' => "-2.3,-4 0,-2 2.3,-4"
+  '\u{31b}' => "4,1.6 6,0.6 6.2,-1.2"
   '\u{323}' => "0,14.2"
   '\u{326}' => "0.5,13.4 -0.5,15.4"
   '\u{327}' => "0.6,12 0.9,13.8 -1,15"

@@ -9,6 +9,7 @@ import ./geometry { Point }
 const letter_gap = 3.2
 const word_gap = 9.5
 const line_height = 18.0
+const second_accent_shift = 4.2
 
 // These are in meters.
 const most_width = F64(board.width) - 80.0
@@ -55,7 +56,7 @@ fn spell(message: Str) -> (Text, List<Text>) {
     capital = unicode.upper(typed)
     if unicode.trim(typed).is_empty() {
       spelled.add(if typed.has('\n') { "\n" } else { " " })
-    } else if not row_of(capital).strokes.is_empty() {
+    } else if is_in_font(capital) {
       spelled.add(capital)
     } else if not left_out.has(typed) {
       left_out.push(typed)
@@ -63,6 +64,16 @@ fn spell(message: Str) -> (Text, List<Text>) {
   }
 
   (spelled, left_out)
+}
+
+// A letter with an accent that the font lacks would be a different letter, so that's left out too.
+fn is_in_font(character: Str) -> Bool {
+  for char in unicode.nfd(character).chars {
+    is_drawn = not font.letter(char).is_empty() or not font.accent(char).is_empty()
+    if not is_drawn and not unicode.is_default_ignorable(char) { return false }
+  }
+
+  not row_of(character).strokes.is_empty()
 }
 
 // Tries narrower and narrower columns, and keeps the first that gives the largest letters. Returns
@@ -106,6 +117,9 @@ fn row_of(text: Str) -> Row {
       left += width + letter_gap
     } else if accent_at is some(center) {
       row.add(font.accent(char), center)
+
+      // Vietnamese puts a second accent beside a circumflex or a breve.
+      if char is '\u{302}' | '\u{306}' { accent_at = center + second_accent_shift }
     }
   }
 

@@ -22,6 +22,16 @@ test "characters that the font lacks are left out, and listed once" {
   expect lettering.lines == ["HI ❤️"] and lettering.left_out == ["猫", "🎉"]
 }
 
+test "a letter isn't flown without its accent" {
+  expect set("Nguyễn Hưởng").left_out.is_empty()
+  expect set("ḛa").lines == ["A"] and set("ḛa").left_out == ["ḛ"]
+}
+
+test "a second accent goes beside the first" {
+  [_, _, circumflex, acute] = set("ế").strokes else panic("an E has two strokes")
+  expect acute.all(point => circumflex.all(other => point.x > other.x))
+}
+
 test "every letter and digit is in the font" {
   expect set("the quick brown fox jumps over a lazy dog 0123456789").left_out.is_empty()
   expect set(".,:;!¡?¿'’\"“”-–+=/()&♥★☺ æœøłđðþ").left_out.is_empty()
