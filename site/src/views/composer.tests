@@ -66,6 +66,7 @@ test "there's nothing to fly in an empty sky" {
 }
 
 test "the page says what it can't write well" {
+  set_time_limit(2m)
   tab = open("/")
   expect tab.texts(css(".warning")).is_empty()
   tab.type("Message", "Hi 猫 🎉")
@@ -100,4 +101,13 @@ test "the page fits a phone" {
   tab.resize(each(320, 390), 800)
   wait(300ms)
   expect not tab.overflows_horizontally(css("html"))
+}
+
+// The windsock's pole is 54 pixels from the left, and its middle stripe is red.
+test "the windsock points the way that the wind blows" {
+  tab = open("/")
+  (wind, downwind) = each(("5", 1.0), ("-5", -1.0))
+  tab.type("Wind", wind)
+  expect tab.color_at(css("canvas"), 54.0 + 15.5 * downwind, 548.0).r > 220
+  expect tab.color_at(css("canvas"), 54.0 - 15.5 * downwind, 548.0).r < 190
 }

@@ -1,5 +1,5 @@
 import test_tabs { becomes_true, css, wait }
-import ../tabs { caption, clock, color_on_board, open }
+import ../tabs { caption, clock, color_on_board, draw, figures, is_marked, open, open_empty }
 
 with test_tabs
 
@@ -67,4 +67,22 @@ test "the sky can be saved as a picture" {
   [picture] = tab.downloads() else panic("one click saves one picture")
   expect picture.name == "skywriting.png" and picture.body[1..4] == "PNG".bytes
   expect F64(picture.body.be32(16) else 0) == tab.bounding_box(css("canvas")).width
+}
+
+// The plane enters 424 meters to the left of the board, level with the first line, and flies 240
+// meters a second. So it reaches that line at 2.6 seconds, and leaves it at 5.9.
+test "the plane is painted upwind, at the head of its smoke, and the caption follows it" {
+  tab = open_empty()
+  for y in [380.0, 300.0, 220.0] { draw(tab, [(200.0, y), (1000.0, y)]) }
+  tab.type("Wind", "5")
+  head_start = figures(tab)[2].cut(' ').0.to_float() else 0.0
+  tab.click("Fly it")
+  tab.type("Time", "4")
+  expect caption(tab) == "Pass 1 of 3 · smoke on"
+  plane_x = 536.0 - (head_start - 7.5 * 1.4)
+  fuselage = color_on_board(tab, plane_x + 7.0, 380.0)
+  expect fuselage.r > 200 and fuselage.g < 110
+  expect is_marked(tab, plane_x - 120.0, 380.0) and not is_marked(tab, plane_x + 40.0, 380.0)
+  tab.type("Time", "6.2")
+  expect caption(tab) == "Pass 2 of 3 · turning"
 }
