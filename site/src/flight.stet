@@ -127,9 +127,18 @@ pub proof fn keeps_rules_over_ground(flight: Flight, tick: Int) {
   claim plane.is_step(b, c, plane.shortest_ground_step, plane.longest_ground_step)
   claim plane.is_within_limit(a, b, c, flight.track.limit)
 
+  steps_over_ground(flight, tick - 1)
+  steps_over_ground(flight, tick)
+}
+
+pub proof fn steps_over_ground(flight: Flight, tick: Int) {
+  require 1 <= tick < flight.track.spots.size
+
+  spec (a, b) = (flight.position(tick - 1), flight.position(tick))
+  claim plane.is_step(a, b, 3830, 4170)
+
   spots = flight.track.spots
-  wind_adds_little(spots[tick - 1].x - spots[tick - 2].x, b.y - a.y, flight.wind)
-  wind_adds_little(spots[tick].x - spots[tick - 1].x, c.y - b.y, flight.wind)
+  wind_adds_little(spots[tick].x - spots[tick - 1].x, b.y - a.y, flight.wind)
 }
 
 proof fn wind_adds_little(x: Int, y: Int, wind: Wind) {

@@ -33,6 +33,9 @@ pub fn color_on_board(tab: BrowserTab, x: F64, y: F64) -> TestColor {
 // Smoke and the plan's passes are much lighter than the sky behind the board.
 pub fn is_marked(tab: BrowserTab, x: F64, y: F64) -> Bool { color_on_board(tab, x, y).g > 165 }
 
+// Nothing else in the sky is as red as the plane.
+pub fn is_plane_red(color: TestColor) -> Bool { color.r > 200 and color.g < 110 }
+
 pub fn point_on_board(tab: BrowserTab, x: F64, y: F64) {
   (across, down) = on_canvas(tab, x, y)
   tab.point_at(css("canvas"), across, down)

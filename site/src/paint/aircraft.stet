@@ -1,42 +1,20 @@
 // Paints the plane, in the sky's meters, seen from below with its nose to the right.
 import browser
 import ../flight { Flight }
-import ../geometry { Point, angle_between }
-import ../noise
-import ../plane { ticks_per_second }
+import ../motion
 import ./pen { Pen, oval, placed, polygon }
 
 const red = "#e8402f"
 const dark_red = "#a82420"
 const cream = "#fff3dc"
 
-// The plane fades into the distance over this many ticks, at each end of its flight.
-const fading_ticks = 45.0
-
-// It banks into a turn over this many ticks.
-const banking_ticks = 6.0
-
 pub fn paint(pen: Pen, flight: Flight, seconds: F64, size: F64) {
-  tick = seconds * F64(ticks_per_second)
-  ticks_left = F64(flight.last_tick()) - tick
-  if ticks_left <= 0.0 { return }
-
-  turn = angle_between(heading(flight, tick - banking_ticks), heading(flight, tick + banking_ticks))
-  placed(pen, position(flight, tick), size, () => {
-    pen.global_alpha = noise.ease(min(tick, ticks_left) / fading_ticks)
-    pen.rotate(heading(flight, tick))
-    airframe(pen, (turn * 0.5).clamp(-0.8, 0.8), seconds)
+  seen = motion.sighting(flight, seconds) else return
+  placed(pen, seen.at, size, () => {
+    pen.global_alpha = seen.opacity
+    pen.rotate(seen.heading)
+    airframe(pen, seen.bank, seconds)
   })
-}
-
-// A frame usually falls between two ticks.
-fn position(flight: Flight, tick: F64) -> Point {
-  before = tick.floor().to_int_clamped(0, flight.last_tick() - 1)
-  flight.position(before).point().blend(flight.position(before + 1).point(), tick - F64(before))
-}
-
-fn heading(flight: Flight, tick: F64) -> F64 {
-  (position(flight, tick + 1.0) - position(flight, tick - 1.0)).angle()
 }
 
 // The smoke comes out at the origin, just behind the wings. Banking makes them look shorter.
