@@ -1,6 +1,6 @@
 import test_tabs { role, wait }
-import ./drawing { Stroke }
 import ./greeting { Greeting }
+import ./greetings { busiest }
 import ./link
 import ./tabs { caption, draw, figures, open, open_empty }
 
@@ -42,18 +42,9 @@ test "a greeting can still be made if it can't be saved" {
   expect figures(tab)[0] == "4"
 }
 
-// A stroke that doubles back every 21 meters has a pass for each leg.
 test "the busiest greeting that there can be is planned and flown" {
   set_time_limit(2m)
-  nudges = List.filled_by(1580, i => u8(if i % 6 < 3 { 0xf8 } else { 0x18 }))
-  busiest = Greeting {
-    message: "8888888 ".repeat(6),
-    drawing: [Stroke { x: 600, y: 20, nudges }],
-    limit: 60,
-    breeze: 5,
-  }
-
-  tab = open("/#{link.encode(busiest)}")
+  tab = open("/#{link.encode(busiest())}")
   tab.click("Look up")
   tab.click("Skip to the message")
   expect caption(tab) == "All lined up"

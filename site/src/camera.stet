@@ -48,8 +48,12 @@ pub fn Framing.of(flight: Flight) -> Framing {
 }
 
 pub fn Framing.reach_at(self, seconds: F64) -> Point {
-  ticks_left = F64(@lineup) - seconds * F64(ticks_per_second)
-  @close.blend(@wide, noise.ease(ticks_left / F64(closing_ticks)))
+  @close.blend(@wide, noise.ease(closing_left(@lineup, seconds)))
+}
+
+// This falls from 1 to 0 as the view closes in.
+fn closing_left(lineup: Int, seconds: F64) -> F64 {
+  (F64(lineup) - seconds * F64(ticks_per_second)) / F64(closing_ticks)
 }
 
 // Takes in the board, the smoke at a tick, and everywhere that the plane goes from then until its
@@ -64,4 +68,40 @@ fn reach_from(flight: Flight, from: Int) -> Point {
   }
 
   reach + Point { x: margin, y: margin }
+}
+
+// The view never jumps. However short the time, it closes in by no more than a fifth of the whole
+// way a second. Floats need bounds, and these are far beyond any flight: 1,000 km and four hours.
+pub proof fn closes_in_gradually(framing: Framing, earlier: F64, later: F64) {
+  require is_bounded(framing.wide), is_bounded(framing.close), 0 <= framing.lineup <= 864_000
+  require 0.0 <= earlier <= later <= 14_400.0
+
+  spec (before, after) = (framing.reach_at(earlier), framing.reach_at(later))
+  claim is_gradual(after.x - before.x, framing.wide.x - framing.close.x, later - earlier)
+  claim is_gradual(after.y - before.y, framing.wide.y - framing.close.y, later - earlier)
+
+  (a, b) = (closing_left(framing.lineup, earlier), closing_left(framing.lineup, later))
+  prove a.abs() <= 1e4 and b.abs() <= 1e4
+  prove (a - b).abs() <= (later - earlier) / 8.0 + 1e-10
+  noise.eases_gently(a, b)
+  (from, to) = (noise.ease(a), noise.ease(b))
+  prove from.abs() <= 3.0 and to.abs() <= 3.0
+  prove (from - to).abs() <= (later - earlier) * 0.19 + 5e-10
+  blends_gradually(framing.close.x, framing.wide.x, from, to, later - earlier)
+  blends_gradually(framing.close.y, framing.wide.y, from, to, later - earlier)
+}
+
+spec fn is_bounded(reach: Point) -> Bool { 0.0 <= reach.x <= 1e6 and 0.0 <= reach.y <= 1e6 }
+
+// The millimeter is for rounding.
+spec fn is_gradual(change: F64, whole_way: F64, seconds: F64) -> Bool {
+  change.abs() <= whole_way.abs() * seconds / 5.0 + 0.001
+}
+
+proof fn blends_gradually(close: F64, wide: F64, from: F64, to: F64, seconds: F64) {
+  require 0.0 <= close <= 1e6, 0.0 <= wide <= 1e6, 0.0 <= seconds <= 14_401.0
+  require from.abs() <= 3.0, to.abs() <= 3.0, (from - to).abs() <= seconds * 0.19 + 5e-10
+
+  spec way = wide - close
+  claim is_gradual((close + way * to) - (close + way * from), way, seconds)
 }

@@ -1,5 +1,9 @@
+import ./greeting { Greeting }
+import ./greetings { busiest, flight_of }
 import ./lettering
+import ./motion
 import ./planner
+import ./timeline
 
 test "the board is centered above the hills, and the pointer maps back onto it" {
   camera = Camera(Screen { width: 640.0, height: 800.0 }, board_reach)
@@ -31,4 +35,31 @@ test "however far upwind a message begins, it fills the view when it lines up" {
   framing = Framing.of(flight)
   expect framing.reach_at(0.0).x > 2.0 * board_reach.x
     and framing.reach_at(F64(flight.lineup()) / 60.0).x < 760.0
+}
+
+// The first is written before the view could finish closing in, and the last starts furthest out.
+test "from one frame to the next, neither the view nor the plane in it jumps" {
+  set_time_limit(2m)
+  flight = each(flight_of(Greeting { message: "I" }), long_flight(-125), flight_of(busiest()))
+  framing = Framing.of(flight)
+  for screen in [Screen { width: 390.0, height: 700.0 }, Screen { width: 1600.0, height: 500.0 }] {
+    for frame in 1..=timeline.tick_at(timeline.length(flight)) {
+      (earlier, later) = (F64(frame - 1) / 60.0, F64(frame) / 60.0)
+      before = Camera(screen, framing.reach_at(earlier))
+      after = Camera(screen, framing.reach_at(later))
+      expect (after.scale / before.scale).is_near(1.0, 0.02)
+      expect after.to_screen(center).distance_to(before.to_screen(center)) < 1e-6
+
+      from = motion.sighting(flight, earlier) else continue
+      to = motion.sighting(flight, later) else continue
+      expect after.to_screen(to.at).distance_to(before.to_screen(from.at)) < screen.width / 100.0
+    }
+  }
+}
+
+test "the longest flight is well within the bounds that the view's proof assumes" {
+  set_time_limit(2m)
+  flight = flight_of(busiest())
+  framing = Framing.of(flight)
+  expect timeline.length(flight) < 3600.0 and framing.wide.length() < 100_000.0
 }

@@ -1,5 +1,9 @@
 // What the page tests share.
 import test_tabs { BrowserTab, TestColor, css, open_blank_tab, wait }
+import ./camera { Camera, Framing, Screen }
+import ./flight { Flight }
+import ./geometry { toward }
+import ./motion
 
 // Painting is slow without a graphics card, so the window is small and has few frames.
 pub fn open(address: Str, browser: Str = "tab") -> BrowserTab {
@@ -35,6 +39,18 @@ pub fn is_marked(tab: BrowserTab, x: F64, y: F64) -> Bool { color_on_board(tab, 
 
 // Nothing else in the sky is as red as the plane.
 pub fn is_plane_red(color: TestColor) -> Bool { color.r > 200 and color.g < 110 }
+
+// Moves the show to a time, and looks for the plane's nose just where that flight would have it.
+pub fn shows_plane_of(tab: BrowserTab, flight: Flight, tenths_of_second: Int) -> Bool {
+  seconds = F64(tenths_of_second) / 10.0
+  tab.type("Time", seconds.to_fixed(1))
+  box = tab.bounding_box(css("canvas"))
+  screen = Screen { width: box.width, height: box.height }
+  camera = Camera(screen, Framing.of(flight).reach_at(seconds))
+  seen = motion.sighting(flight, seconds) else panic("the plane has gone by then")
+  nose = camera.to_screen(seen.at) + toward(seen.heading) * (14.0 * max(camera.scale, 0.5))
+  is_plane_red(tab.color_at(css("canvas"), nose.x, nose.y))
+}
 
 pub fn point_on_board(tab: BrowserTab, x: F64, y: F64) {
   (across, down) = on_canvas(tab, x, y)

@@ -1,0 +1,28 @@
+// Greetings that several tests share, and the flights that they should have.
+import ./drawing { Stroke }
+import ./flight { Flight }
+import ./geometry { Point }
+import ./greeting { Greeting }
+import ./lettering
+import ./planner
+
+// A stroke that doubles back every 21 meters has a pass for each leg.
+pub fn busiest() -> Greeting {
+  nudges = List.filled_by(1580, i => u8(if i % 6 < 3 { 0xf8 } else { 0x18 }))
+  Greeting {
+    message: "8888888 ".repeat(6),
+    drawing: [Stroke { x: 600, y: 20, nudges }],
+    limit: 60,
+    breeze: 5,
+  }
+}
+
+pub fn strokes_of(greeting: Greeting) -> List<List<Point>> {
+  lettering.set(greeting.message).strokes + greeting.drawing.map(stroke => stroke.points())
+}
+
+// This is worked out apart from the page's own state, so that tests can compare the two.
+pub fn flight_of(greeting: Greeting) -> Flight {
+  (planner.plan(strokes_of(greeting), greeting.limit, greeting.breeze * 25)
+    else panic("there's something to write")).flight
+}
