@@ -33,3 +33,8 @@ pub live lettering = typesetting.set(@message)
 live strokes = @lettering.strokes + @drawing.map(stroke => stroke.points())
 pub live flight = planner.plan(@strokes, @limit, @wind)?.flight
 pub live framing = @flight.map(it => Framing.of(it)) else Framing {}
+
+// After every event of a page test, a link's plane has that link's limit and wind.
+tested claim if @received is some(sent) and @flight is some(flown) {
+  flown.track.limit == sent.limit and flown.wind == sent.wind()
+}

@@ -1,5 +1,5 @@
 // What the page tests share.
-import test_tabs { BrowserTab, TestColor, css, open_blank_tab, wait }
+import test_tabs { BrowserTab, TestColor, TestFile, css, open_blank_tab, wait }
 import ./camera { Camera, Framing, Screen }
 import ./flight { Flight }
 import ./geometry { toward }
@@ -68,4 +68,18 @@ pub fn open_empty() -> BrowserTab {
   tab = open("/")
   tab.type("Message", "")
   tab
+}
+
+// The browser makes a picture in real time, when it's idle, and the page's clock doesn't wait for
+// that. `becomes_true` would skip to its deadline and look just twice, however long it was given.
+// Each look here is a trip to the browser, and together they take a minute or more.
+pub fn save_picture(tab: BrowserTab) -> TestFile {
+  tab.click("Save a picture")
+  for _ in 0..100_000 {
+    if not tab.downloads().is_empty() { break }
+    wait(1ms)
+  }
+
+  [picture] = tab.downloads() else panic("one click saves one picture")
+  picture
 }

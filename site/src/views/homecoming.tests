@@ -1,7 +1,12 @@
+import json
 import test_tabs { BrowserTab, css, role, wait }
+import ../drawing { Stroke }
 import ../greeting { Greeting }
+import ../greetings { flight_of }
 import ../link
-import ../tabs { caption, clock, color_on_board, draw, figures, is_marked, open }
+import ../tabs {
+  caption, clock, color_on_board, draw, figures, is_marked, open, save_picture, shows_plane_of,
+}
 
 with test_tabs
 
@@ -28,6 +33,64 @@ test "a friend who opens the copied link sees the same flight" {
   expect is_marked(friend, 600.0, 300.0) and is_marked(friend, 200.0, 300.0)
   expect color_on_board(friend, 400.0, 100.0).b < 90
   expect sky_says(friend) == "Written in the sky: T, and a drawing"
+}
+
+// These two differ in every way that a greeting can, and from a new draft too.
+const sent = Greeting {
+  message: "So",
+  sender: "Ana",
+  drawing: [Stroke { x: 100, y: 500, nudges: List.filled(40, u8(0xf8)) }],
+  sky: :night,
+  smoke: :gold,
+  breeze: 5,
+  limit: 60,
+}
+
+const own_draft = Greeting {
+  message: "Small\nletters\nhere",
+  sender: "Bo",
+  drawing: [Stroke { x: 900, y: 50 }],
+  sky: :day,
+  smoke: :rainbow,
+  breeze: -5,
+  limit: 15,
+}
+
+fn look_up_at_sent(draft: Greeting, browser: Str) -> BrowserTab {
+  tab = open("/", browser: browser)
+  tab.store(:local, "draft", json.encode(draft))
+  expect tab.value("Message") == draft.message
+  tab.visit(address_of(sent))
+  tab.click("Look up")
+  tab
+}
+
+test "a friend's plane keeps to the link's limit and wind, and not to those of their own draft" {
+  tab = look_up_at_sent(own_draft, "phone")
+  flight = flight_of(sent)
+  for tenths in 30..flight.lineup() / 6 by 20 { expect shows_plane_of(tab, flight, tenths) }
+
+  expect not shows_plane_of(tab, flight_of(Greeting { ..sent, limit: own_draft.limit }), 70)
+  expect not shows_plane_of(tab, flight_of(Greeting { ..sent, breeze: own_draft.breeze }), 70)
+}
+
+test "a friend sees what the author's preview shows, to the pixel, whatever their own draft is" {
+  set_time_limit(3m)
+  (author, friend) = (look_up_at_sent(sent, "laptop"), look_up_at_sent(own_draft, "phone"))
+  for tab in [author, friend] { tab.click("Skip to the message") }
+  expect friend.screen() == author.screen() and friend.is_visible("from Ana")
+  is_same_picture = save_picture(friend).body == save_picture(author).body
+  expect is_same_picture
+}
+
+test "a friend's flight carries on while they change their own draft in another tab" {
+  tab = look_up_at_sent(own_draft, "phone")
+  other = open("/", browser: "phone")
+  other.type("Wind", "0")
+  other.type("Tightest turn", "30")
+  wait(2500ms)
+  expect tab.is_visible("Pause") and clock(tab) == "0:02"
+  expect shows_plane_of(tab, flight_of(sent), 70)
 }
 
 test "the plane waits for the friend, and the words stay secret until they're written" {

@@ -1,5 +1,7 @@
-import test_tabs { BrowserTab, css, wait }
-import ../tabs { caption, clock, color_on_board, draw, figures, is_marked, open, open_empty }
+import test_tabs { css, wait }
+import ../tabs {
+  caption, clock, color_on_board, draw, figures, is_marked, open, open_empty, save_picture,
+}
 
 with test_tabs
 
@@ -59,24 +61,11 @@ test "the route shows where the message will end up" {
   expect color_on_board(tab, 600.0, 300.0) == bare
 }
 
-// The browser makes a picture in real time, when it's idle, and the page's clock doesn't wait for
-// that. `becomes_true` would skip to its deadline and look just twice, however long it was given.
-// Each look here is a trip to the browser, and together they take a minute or more.
-fn wait_for_download(tab: BrowserTab) {
-  for _ in 0..100_000 {
-    if not tab.downloads().is_empty() { return }
-    wait(1ms)
-  }
-}
-
 test "the sky can be saved as a picture" {
   set_time_limit(2m)
   tab = open("/")
   tab.click("Skip to the message")
-  tab.click("Save a picture")
-  wait_for_download(tab)
-  expect tab.downloads().size == 1
-  [picture] = tab.downloads() else panic("one click saves one picture")
+  picture = save_picture(tab)
   expect picture.name == "skywriting.png" and picture.body[1..4] == "PNG".bytes
   expect F64(picture.body.be32(16) else 0) == tab.bounding_box(css("canvas")).width
 }
