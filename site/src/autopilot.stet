@@ -12,15 +12,40 @@ const fastest = 4.03
 const share_of_limit = 0.97
 
 // Flies for one tick to each waypoint.
-pub fn follow(edit track: Track, waypoints: [Point]) {
+pub fn follow(edit track: Track, waypoints: [Spot]) {
   claim track.limit == old track.limit
   claim track.spots.size == old track.spots.size + waypoints.size
 
+  // If the plane can pass through every waypoint, it does.
+  spec route = old track.spots + waypoints
+  claim if plane.is_flyable(route, track.limit) { track.spots == route }
+
   for i, waypoint in waypoints {
-    previous = if i == 0 { track.here().point() } else { waypoints[i - 1] }
-    error = previous - track.here().point()
-    track.fly(Spot.of(eased(track, waypoint - previous + error * correction)))
+    invariant if plane.is_flyable(route, track.limit) {
+      track.spots == old track.spots + waypoints[..i]
+    }
+
+    direct = Spot { x: waypoint.x - track.here().x, y: waypoint.y - track.here().y }
+    spec at = track.spots.size
+    prove if plane.is_flyable(route, track.limit) {
+      route[at] == waypoint
+        and route[at - 1] == track.spots[at - 1]
+        and route[at - 2] == track.spots[at - 2]
+    }
+
+    prove if plane.is_flyable(route, track.limit) { track.can_take(direct) }
+    if track.can_take(direct) {
+      track.fly(direct)
+    } else {
+      previous = if i == 0 { track.here() } else { waypoints[i - 1] }
+      track.fly(step_to_rejoin(track, previous.point(), waypoint.point()))
+    }
   }
+}
+
+fn step_to_rejoin(track: Track, previous: Point, waypoint: Point) -> Spot {
+  error = previous - track.here().point()
+  Spot.of(eased(track, waypoint - previous + error * correction))
 }
 
 // The nearest step to the wanted one that the plane should be able to take.

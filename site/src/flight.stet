@@ -4,11 +4,10 @@
 // gets to the right place as the last pass ends, so each stroke is upwind by as far as it will
 // drift.
 import ./autopilot
-import ./geometry { Point }
 import ./plane { Limit, Spot, Track, Wind }
 
 // A connecting turn, and the pass that it leads into, with a waypoint for each tick.
-pub data Leg { turn: List<Point>, pass: Int, stroke: List<Point> } where stroke.size > 0
+pub data Leg { turn: List<Spot>, pass: Int, stroke: List<Spot> } where stroke.size > 0
 
 // The smoke is on from the first tick to the last.
 pub data Burn { pass: Int, first: Int, last: Int }
@@ -25,13 +24,7 @@ pub type Flight {
   claim every burn in @burns { 0 <= burn.first <= burn.last < @track.spots.size }
   claim every i in 1..@burns.size { @burns[i - 1].last < @burns[i].first }
 
-pub fn Flight.new(
-  start: Spot,
-  legs: [Leg],
-  departure: [Point],
-  limit: Limit,
-  wind: Wind,
-) -> Flight {
+pub fn Flight.new(start: Spot, legs: [Leg], departure: [Spot], limit: Limit, wind: Wind) -> Flight {
   require legs.size > 0
   claim result.track.limit == limit and result.wind == wind
 
@@ -39,15 +32,33 @@ pub fn Flight.new(
   claim result.burns.size == legs.size
   claim every i in 0..legs.size { is_burn_of(legs[i], result.burns, i) }
 
-  var track = Track(start, limit), burns = List<Burn>()
-  for leg in legs {
-    autopilot.follow(edit track, leg.turn)
-    first = track.spots.size
-    autopilot.follow(edit track, leg.stroke)
-    burns.push(Burn { pass: leg.pass, first, last: track.spots.size - 1 })
+  // If the route is one that the plane can fly, it flies just that, and it smokes just the strokes.
+  spec route = Track(start, limit).spots + legs.flat_map(leg => leg.turn + leg.stroke) + departure
+  claim if plane.is_flyable(route, limit) {
+    result.track.spots == route and result.written() == legs.flat_map(leg => leg.stroke)
   }
 
-  autopilot.follow(edit track, departure)
+  var track = Track(start, limit), waypoints = List<Spot>(), burns = List<Burn>()
+  for i, leg in legs {
+    invariant every j in 0..i { 2 <= burns[j].first <= burns[j].last < waypoints.size + 2 }
+    invariant every j in 0..i {
+      waypoints[burns[j].first - 2..burns[j].last - 1] == legs[j].stroke
+    }
+
+    waypoints.extend(leg.turn)
+    first = track.spots.size + waypoints.size
+    waypoints.extend(leg.stroke)
+    burns.push(Burn { pass: leg.pass, first, last: first + leg.stroke.size - 1 })
+  }
+
+  waypoints.extend(departure)
+  autopilot.follow(edit track, waypoints)
+  prove if plane.is_flyable(route, limit) {
+    every j in 0..legs.size {
+      track.spots[burns[j].first..burns[j].last + 1] == legs[j].stroke
+    }
+  }
+
   Flight { track, wind, burns }
 }
 
@@ -59,6 +70,15 @@ spec fn is_burn_of(leg: Leg, burns: [Burn], i: Int) -> Bool {
   burns[i].pass == leg.pass
     and burns[i].first == turn_begins + leg.turn.size
     and burns[i].last == burns[i].first + leg.stroke.size - 1
+}
+
+// The message as the plane wrote it in the air: everywhere that it was with its smoke on.
+pub spec fn Flight.written(self) -> [Spot] { smoked(@track.spots, @burns) }
+
+spec fn smoked(spots: [Spot], burns: [Burn]) -> [Spot] {
+  require every burn in burns { 0 <= burn.first <= burn.last < spots.size }
+
+  burns.flat_map(burn => spots[burn.first..burn.last + 1])
 }
 
 pub fn Flight.last_tick(self) -> Int { @track.spots.size - 1 }
@@ -107,9 +127,36 @@ pub fn Flight.puffs(self, now: Int) -> List<Puff> {
     every puff in result { puff.spot == @track.spots[puff.tick] }
   }
 
+  claim if now == @lineup() { result.map(puff => puff.spot) == @written() }
+
   var puffs = List<Puff>()
-  for burn in @burns {
+  for i, burn in @burns {
+    invariant every puff in puffs { i > 0 and puff.tick <= @burns[i - 1].last }
+    invariant every j in 1..puffs.size { puffs[j - 1].tick < puffs[j].tick }
+    invariant if now == @lineup() {
+      every puff in puffs {
+        0 <= puff.tick < @track.spots.size and puff.spot == @track.spots[puff.tick]
+      }
+    }
+
+    invariant if now == @lineup() {
+      puffs.map(puff => puff.spot) == smoked(@track.spots, @burns[..i])
+    }
+
     for tick in burn.first..min(burn.last, now) + 1 {
+      invariant every puff in puffs { puff.tick < tick }
+      invariant every j in 1..puffs.size { puffs[j - 1].tick < puffs[j].tick }
+      invariant if now == @lineup() {
+        every puff in puffs {
+          0 <= puff.tick < @track.spots.size and puff.spot == @track.spots[puff.tick]
+        }
+      }
+
+      invariant if now == @lineup() {
+        puffs.map(puff => puff.spot)
+          == smoked(@track.spots, @burns[..i]) + @track.spots[burn.first..tick]
+      }
+
       let_out = @position(tick)
       puffs.push(Puff { tick, spot: Spot { x: let_out.x + @wind * (now - tick), y: let_out.y } })
     }

@@ -1,5 +1,5 @@
-fn along(from: Int, count: Int) -> List<Point> {
-  List.filled_by(count, i => Point { x: 4.0 * F64(from + i) })
+fn along(from: Int, count: Int) -> List<Spot> {
+  List.filled_by(count, i => Spot { x: 4000 * (from + i) })
 }
 
 // The plane flies straight to the right. Its smoke is on at ticks 4 and 5, and again at tick 9.

@@ -22,13 +22,19 @@ pub fn Pass.end(self) -> Pose { @arcs[@arcs.size - 1].end() }
 pub fn Pass.reversed(self) -> Pass { Pass { arcs: @arcs.reversed().map(arc => arc.reversed()) } }
 
 pub fn split(stroke: [Point], radius: F64) -> List<Pass> {
+  claim result.is_empty() == stroke.is_empty()
+
   if stroke.is_empty() { return [] }
   marks = marks_along(stroke)
   if marks.size <= corner_reach { return [dot(marks[marks.size / 2])] }
 
   var passes = List<Pass>(), from = 0
-  for to in corners(marks) + [marks.size - 1] {
+  for piece, to in corners(marks) + [marks.size - 1] {
+    invariant if passes.is_empty() { piece == 0 and from == 0 }
+
     while not is_at_end(marks[..to + 1], from) {
+      invariant if passes.is_empty() { from == 0 }
+
       (pass, covered) = follow(marks[from..to + 1], radius)
       passes.push(pass)
       from += covered
@@ -64,6 +70,8 @@ fn marks_along(stroke: [Point]) -> List<Point> {
 
 // The marks where the stroke bends sharply, and more than it does nearby.
 fn corners(marks: [Point]) -> List<Int> {
+  claim every at in result { corner_reach <= at < marks.size - corner_reach }
+
   bends = List.filled_by(marks.size, at => bend_at(marks, at))
   var found = List<Int>(), at = corner_reach
   while at < marks.size - corner_reach {

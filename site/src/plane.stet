@@ -47,6 +47,12 @@ pub spec fn is_within_limit(a: Spot, b: Spot, c: Spot, limit: Int) -> Bool {
   x * x + y * y <= most_change * most_change
 }
 
+// The plane could fly through these spots, one at each tick, without breaking either rule.
+pub spec fn is_flyable(spots: [Spot], limit: Limit) -> Bool {
+  (every i in 1..spots.size { is_step(spots[i - 1], spots[i], shortest_step, longest_step) })
+    and (every i in 2..spots.size { is_within_limit(spots[i - 2], spots[i - 1], spots[i], limit) })
+}
+
 // Where the plane has been at each tick, measured in the air, which the wind carries along.
 pub type Track { pub readonly limit: Limit, pub readonly spots: List<Spot> }
   claim @spots.size >= 2
@@ -80,12 +86,13 @@ pub fn Track.most_change(self) -> Int {
 pub fn Track.fly(edit self, wanted: Spot) {
   claim @limit == old @limit
   claim @spots.size == old @spots.size + 1 and @spots[..old @spots.size] == old @spots
+  claim @last_step() == if (old self).can_take(wanted) { wanted } else { (old self).last_step() }
 
   step = if @can_take(wanted) { wanted } else { @last_step() }
   @spots.push(Spot { x: @here().x + step.x, y: @here().y + step.y })
 }
 
-fn Track.can_take(self, step: Spot) -> Bool {
+pub fn Track.can_take(self, step: Spot) -> Bool {
   if step.x.abs() > longest_step or step.y.abs() > longest_step { return false }
   (x, y) = (step.x - @last_step().x, step.y - @last_step().y)
   length_squared = step.x * step.x + step.y * step.y

@@ -24,6 +24,7 @@ pub type Plan { pub readonly passes: List<Pass>, pub readonly flight: Flight }
 
 // Returns none if there's nothing to write.
 pub fn plan(strokes: [List<Point>], limit: Limit, wind: Wind) -> Plan? {
+  claim (result is none) == every stroke in strokes { stroke.is_empty() }
   claim if result is some(it) { it.flight.track.limit == limit and it.flight.wind == wind }
 
   radius = F64(limit) * turn_margin
@@ -71,11 +72,11 @@ fn Route.legs(edit self, all_passes: [Pass], visits: [Visit]) -> List<Leg> {
   legs
 }
 
-fn Route.turn_to(edit self, goal: Pose) -> List<Point> {
-  var waypoints = List<Point>()
+fn Route.turn_to(edit self, goal: Pose) -> List<Spot> {
+  var waypoints = List<Spot>()
   for arc in turns.shortest(@end, goal, @radius) {
     while @to_next <= arc.length {
-      waypoints.push(arc.pose_at(@to_next).at)
+      waypoints.push(Spot.of(arc.pose_at(@to_next).at))
       @to_next += arc_length
     }
 
@@ -87,7 +88,7 @@ fn Route.turn_to(edit self, goal: Pose) -> List<Point> {
 }
 
 // A pass's arcs are each a step long, so each has one waypoint.
-fn Route.along(edit self, pass: Pass) -> List<Point> {
+fn Route.along(edit self, pass: Pass) -> List<Spot> {
   @end = pass.end()
-  pass.arcs.map(arc => arc.pose_at(@to_next).at)
+  pass.arcs.map(arc => Spot.of(arc.pose_at(@to_next).at))
 }

@@ -26,6 +26,18 @@ pub fn expect_good_flight(strokes: [List<Point>], limit: Limit, wind: Wind) {
 
   // The plane keeps to its route to the very end, so it never had to fly straight on instead.
   expect flight.track.here().point().distance_to(exit.at) <= 4.1
+  is_on_route = flight.track.spots[2..] == route_through(found.passes, limit)
+  expect is_on_route
+}
+
+// The proof that the smoke lines up on its waypoints assumes that the plane can fly through them.
+// A track can always be flown, so that's true of a route that the track is equal to.
+fn route_through(all_passes: [Pass], limit: Limit) -> List<Spot> {
+  radius = F64(limit) * turn_margin
+  visits = order.choose(all_passes.size, (from, to) => turn_length(all_passes, from, to, radius))
+  var route = Route { radius }
+  legs = route.legs(all_passes, visits)
+  legs.flat_map(leg => leg.turn + leg.stroke) + route.turn_to(exit)
 }
 
 expect plan([], 30, 0) is none
