@@ -1,12 +1,7 @@
+import ./greetings { drawn }
 import ./noise
 import ./passes
 import ./shapes { circle, distance_to_stroke, line }
-
-fn drawn(path: [Point], smoke_left: Int = tank_size) -> Stroke {
-  var stroke = Stroke.starting_at(path[0]) else panic("it starts off the board")
-  for point in path { stroke.pull_to(point, smoke_left) }
-  stroke
-}
 
 expect Stroke.starting_at(Point { x: -3.0, y: 10.0 }) is none
 expect Stroke.starting_at(Point { x: 10.0, y: 601.0 }) is none

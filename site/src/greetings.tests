@@ -1,10 +1,17 @@
 // Greetings that several tests share, and the flights that they should have.
-import ./drawing { Stroke }
+import ./drawing { Stroke, tank_size }
 import ./flight { Flight }
 import ./geometry { Point }
 import ./greeting { Greeting }
 import ./lettering
 import ./planner
+
+// The stroke that a pointer leaves if it follows this path.
+pub fn drawn(path: [Point], smoke_left: Int = tank_size) -> Stroke {
+  var stroke = Stroke.starting_at(path[0]) else panic("it starts off the board")
+  for point in path { stroke.pull_to(point, smoke_left) }
+  stroke
+}
 
 // A stroke that doubles back every 21 meters has a pass for each leg.
 pub fn busiest() -> Greeting {

@@ -1,5 +1,11 @@
+import math { tau }
+import ./drawing { Stroke, tank_size }
+import ./font
+import ./geometry { toward }
+import ./greeting { Greeting }
+import ./greetings { busiest, drawn, flight_of, strokes_of }
 import ./lettering
-import ./shapes { distance_to_stroke, line, radius_through, scribble }
+import ./shapes { all_along, first_alone, length_of, line, radius_through, scribble }
 
 // Measures a flight as someone on the ground would, without the spec functions that its claims use.
 pub fn expect_good_flight(strokes: [List<Point>], limit: Limit, wind: Wind) {
@@ -15,19 +21,24 @@ pub fn expect_good_flight(strokes: [List<Point>], limit: Limit, wind: Wind) {
     expect radius_through(seen[i - 2], seen[i - 1], seen[i]) >= F64(limit)
   }
 
-  smoke = flight.puffs(flight.lineup()).map(puff => puff.spot.point())
-  for puff in smoke {
-    expect strokes.any(stroke => distance_to_stroke(puff, stroke) <= 4.1)
-  }
+  // There's no smoke away from the strokes, and no gap anywhere along them.
+  smoke = lined_up(flight)
+  written = strokes.flat_map(stroke => all_along(stroke))
+  expect first_alone(smoke, written, 4.1) is none
+  expect first_alone(written, smoke, 9.0) is none
 
-  for point in strokes.flat_map(stroke => stroke) {
-    expect smoke.any(puff => puff.distance_to(point) <= 9.0)
-  }
+  // Nothing is gone over twice. A puff is four meters of line, and a pass may round up by two.
+  length = strokes.sum(stroke => length_of(stroke))
+  expect 4.0 * F64(smoke.size - 2 * flight.burns.size) <= length * 1.02
 
   // The plane keeps to its route to the very end, so it never had to fly straight on instead.
   expect flight.track.here().point().distance_to(exit.at) <= 4.1
   is_on_route = flight.track.spots[2..] == route_through(found.passes, limit)
   expect is_on_route
+}
+
+fn lined_up(flight: Flight) -> List<Point> {
+  flight.puffs(flight.lineup()).map(puff => puff.spot.point())
 }
 
 // The proof that the smoke lines up on its waypoints assumes that the plane can fly through them.
@@ -69,7 +80,119 @@ test "any scribbles line up in the sky" (a: [(i8, i8)], b: [(i8, i8)], limit: Li
   expect_good_flight([scribble(a), scribble(b)], limit, wind)
 }
 
-test "the whole font can be flown" {
+test "a line of letters can be flown" {
   text = each("abcdefghij", "klmnopqrst", "uvwxyz&?¿!", "0123456789", "♥★☺(ñçå,)", "æœøłđþ")
   expect_good_flight(lettering.set(text).strokes, each(15, 60), -125)
+}
+
+// These are found in the font, so that any that are added later are flown too.
+fn every_character() -> List<Text> {
+  var characters = List<Text>()
+  for code in 0..0x20000 {
+    char = Char.of(code) else continue
+    if not font.letter(char).is_empty() { characters.push("{char}") }
+    if not font.accent(char).is_empty() { characters.push("A{char}") }
+  }
+
+  characters
+}
+
+test "every letter, sign and accent in the font can be flown, both large and small" {
+  set_time_limit(2m)
+  limit = each(15, 24, 60)
+  characters = every_character()
+  expect characters.size > 90
+  for count in [1, 40] {
+    for some_of_them in characters.chunks(count) {
+      strokes = lettering.set(some_of_them.join("")).strokes
+      expect strokes.size >= some_of_them.size
+      expect_good_flight(strokes, limit, -125)
+    }
+  }
+}
+
+// A hand that swings from edge to edge, so many times across and so many times down.
+fn swings(across: Int, down: Int, phase: F64) -> List<Point> {
+  List.filled_by(1201, i => {
+    angle = tau * F64(i) / 1200.0
+    Point {
+      x: 600.0 + 600.0 * (F64(across) * angle + phase).sin(),
+      y: 300.0 + 300.0 * (F64(down) * angle).sin(),
+    }
+  })
+}
+
+fn spiral(turns: F64) -> List<Point> {
+  List.filled_by(2001, i => {
+    out = toward(tau * turns * F64(i) / 2000.0) * (1.0 - F64(i) / 2000.0)
+    Point { x: 600.0 + 600.0 * out.x, y: 300.0 + 300.0 * out.y }
+  })
+}
+
+// Joined-up loops, from one side to the other, that are about this wide.
+fn loops(size: F64) -> List<Point> {
+  List.filled_by(2001, i => {
+    x = size + (1200.0 - 2.0 * size) * F64(i) / 2000.0
+    Point { x, y: 300.0 } + toward(x / size * 3.0) * size
+  })
+}
+
+// The pen trails the pointer by up to a nudge, which is 7 meters and some rounding. Where the hand
+// doubles back, smoothing takes off half a nudge more.
+fn expect_good_drawing(path: [Point], limit: Limit, wind: Wind) {
+  stroke = drawn(path)
+  expect stroke.cost() < tank_size
+  expect first_alone(stroke.points(), all_along(path), 7.75) is none
+  expect first_alone(all_along(path), all_along(stroke.points()), 11.25) is none
+  expect_good_flight([stroke.points()], limit, wind)
+}
+
+test "a curve that's drawn across the whole board is flown where the pointer went" {
+  path = each(swings(1, 2, 0.0), spiral(6.0), loops(20.0), loops(70.0))
+  greeting = Greeting { drawing: [drawn(path)], limit: each(15, 24, 60), breeze: each(-5, 5) }
+  expect_good_drawing(path, greeting.limit, greeting.wind())
+  expect first_alone(lined_up(flight_of(greeting)), all_along(path), 4.1) is none
+}
+
+test "a line round the board's very edge is flown" {
+  edge = line([(0, 0), (1200, 0), (1200, 600), (0, 600), (0, 0), (1200, 600)])
+  expect_good_drawing(edge, each(15, 24, 60), each(-125, 125))
+}
+
+type Swings = Int where 1 <= it <= 3
+
+test "any sweep from edge to edge is flown" (
+  across: Swings,
+  down: Swings,
+  phase: u8,
+  limit: Limit,
+) {
+  set_time_limit(2m)
+  expect_good_drawing(swings(across, down, F64(phase) / 40.0), limit, 125)
+}
+
+test "a full tank is flown beside the longest message" {
+  set_time_limit(2m)
+  dots = List.filled_by(80, i => Stroke { x: i * 15, y: i * 131 % 601 })
+  jitter = Stroke { x: 600, y: 300, nudges: List.filled_by(1580, i => u8.wrap(i * i * 37 / 11)) }
+  strokes = each([drawn(spiral(9.0))], dots, [jitter], busiest().drawing)
+  expect drawing.smoke_used(strokes) == tank_size
+
+  greeting = Greeting {
+    message: "Welcome back to the best little town on earth ♥★",
+    drawing: strokes,
+  }
+
+  (limit, wind) = each((15, -125), (60, 125))
+  expect_good_flight(strokes_of(greeting), limit, wind)
+}
+
+test "the busiest greeting is flown as it's written" {
+  set_time_limit(2m)
+  expect_good_flight(strokes_of(busiest()), 60, 125)
+}
+
+test "any greeting that a link can hold is flown as it's written" (greeting: Greeting) {
+  set_time_limit(2m)
+  expect_good_flight(strokes_of(greeting), greeting.limit, greeting.wind())
 }
