@@ -13,7 +13,8 @@ const second_accent_shift = 4.2
 
 // These are in meters.
 const most_width = F64(board.width) - 80.0
-const most_height = F64(board.height) - 140.0  // This leaves room for accents.
+const most_height = F64(board.height) - 140.0         // This leaves room for accents.
+const furthest_accent = F64(board.width) / 2.0 - 1.0  // This is from the middle of the board.
 const tallest_letter = 220.0
 const smallest_clear_letter = 60.0
 
@@ -35,12 +36,13 @@ data Row { strokes: List<List<Point>> = [], width: F64 = 0.0 }
 
 pub fn set(message: Str) -> Lettering {
   (spelled, left_out) = spell(message)
-  (lines, scale) = best_fit(spelled)
+  (lines, fitted_scale) = best_fit(spelled)
+  rows = lines.map(line => row_of(line))
+  scale = min(fitted_scale, furthest_accent / (rows.map(row => row.reach()).max() else 0.0))
   top = (F64(board.height) - height_of(lines.size) * scale) / 2.0
 
   var strokes = List<List<Point>>()
-  for i, line in lines {
-    row = row_of(line)
+  for i, row in rows {
     left = (F64(board.width) - row.width * scale) / 2.0
     corner = Point { x: left, y: top + F64(i) * line_height * scale }
     strokes.append(row.strokes.map(stroke => stroke.map(point => corner + point * scale)))
@@ -124,6 +126,11 @@ fn row_of(text: Str) -> Row {
   }
 
   row
+}
+
+// How far it goes from its middle. An accent can hang well beyond the letters' own width.
+fn Row.reach(self) -> F64 {
+  @strokes.flat_map(stroke => stroke.map(point => (point.x - @width / 2.0).abs())).max() else 0.0
 }
 
 fn Row.add(edit self, strokes: [List<Point>], x: F64) {

@@ -47,3 +47,18 @@ test "a message always fits on the board" (words: [(u8, Bool)], extra: Text) {
     expect 0.0 <= point.x <= 1200.0 and 0.0 <= point.y <= 600.0
   }
 }
+
+test "an accent that hangs over the end of a line stays on the board" {
+  for point in points(each("WWWWĨ", "ĨWWWW", "wwwwi\u{31b}", "a" + "\u{302}".repeat(47))) {
+    expect 0.0 <= point.x <= 1200.0 and 0.0 <= point.y <= 600.0
+  }
+}
+
+test "any accents on any letters stay on the board" (letters: [(u8, u8)]) {
+  bases = ["I", "W", ".", "\nI", " I", ""]
+  accents = "\u{302}\u{303}\u{306}\u{308}\u{30a}\u{31b}\u{326}\u{328}".chars.list()
+  message = letters.map(((base, accent)) => "{bases[base % 6]}{accents[accent % 8]}")
+  for point in points(message.join("")) {
+    expect 0.0 <= point.x <= 1200.0 and 0.0 <= point.y <= 600.0
+  }
+}
