@@ -4,6 +4,7 @@
 // gets to the right place as the last pass ends, so each stroke is upwind by as far as it will
 // drift.
 import ./autopilot
+import ./circles
 import ./plane { Limit, Spot, Track, Wind }
 
 // A connecting turn, and the pass that it leads into, with a waypoint for each tick.
@@ -173,9 +174,11 @@ pub proof fn keeps_rules_over_ground(flight: Flight, tick: Int) {
   claim plane.is_step(a, b, plane.shortest_ground_step, plane.longest_ground_step)
   claim plane.is_step(b, c, plane.shortest_ground_step, plane.longest_ground_step)
   claim plane.is_within_limit(a, b, c, flight.track.limit)
+  claim circles.is_no_tighter_than(a, b, c, flight.track.limit * 1000)
 
   steps_over_ground(flight, tick - 1)
   steps_over_ground(flight, tick)
+  circles.limit_is_a_radius(a, b, c, flight.track.limit)
 }
 
 pub proof fn steps_over_ground(flight: Flight, tick: Int) {
