@@ -11,6 +11,9 @@ import ./views/workshop { Workshop }
 // The page has no other addresses, so it can be served from any folder.
 const config = site.Config { base: "./" }
 
+// A greeting and a draft stay in the browser.
+claim never uses network
+
 type Shortcut = undo | redo
 
 const drawing_shortcuts = [

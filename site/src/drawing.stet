@@ -16,7 +16,21 @@ pub data Stroke { x: Int, y: Int, nudges: List<u8> = [] }
 
 pub Stroke is Json
 
-pub type Drawing = List<Stroke> where smoke_used(it) <= tank_size
+pub type Drawing = List<Stroke> where fits_in_tank(it)
+
+// This counts down, so that no drawing in a link can make it overflow.
+fn fits_in_tank(strokes: [Stroke]) -> Bool {
+  claim result == (strokes.sum(stroke => cost_of_stroke + stroke.nudges.size) <= tank_size)
+  claim never panics
+
+  var left = tank_size
+  for stroke in strokes {
+    left -= stroke.cost()
+    if left < 0 { return false }
+  }
+
+  true
+}
 
 pub fn smoke_used(strokes: [Stroke]) -> Int { strokes.sum(stroke => stroke.cost()) }
 
@@ -34,6 +48,8 @@ pub fn Stroke.starting_at(point: Point) -> Stroke? {
 
 // Pulls the pen toward a point, for as long as the smoke that's left lasts.
 pub fn Stroke.pull_to(edit self, point: Point, smoke_left: Int) {
+  claim @cost() <= max(old @cost(), smoke_left)
+
   start = @corners().last() else panic("a stroke has a start")
   way = on_board(point) - start
   count = min((way.length() / nudge_length).floor().to_int_clamped(), smoke_left - @cost())

@@ -43,3 +43,17 @@ test "a link can't ask for more than the page allows" {
     )
   ) is none
 }
+
+fn code_of_one_stroke(nudges: Size) -> Text {
+  code_of(`{"drawing":[{"x":1,"y":1,"nudges":"` + codec.base64(List.filled(nudges, u8(0))) + `"}]}`)
+}
+
+test "a link can fill the tank, and no more" {
+  expect decode(code_of_one_stroke(1580)) is not none and decode(code_of_one_stroke(1581)) is none
+}
+
+test "a link can reach each of the page's limits, and no further" {
+  (field, most, too_much) = each(("limit", 15, 14), ("limit", 60, 61), ("breeze", -5, -6))
+  expect decode(code_of("\{\"{field}\":{most}}")) is not none
+  expect decode(code_of("\{\"{field}\":{too_much}}")) is none
+}
