@@ -15,6 +15,16 @@ pub data Wisp { tick: Int, at: Point, home: Point, radius: F64, opacity: F64 }
 pub fn thickness_for(letter_height: F64) -> F64 { (letter_height / 170.0).clamp(0.55, 1.0) }
 
 pub fn wisps(flight: Flight, seconds: F64, thickness: F64 = 1.0) -> List<Wisp> {
+  // Nothing is painted for a tick that had its smoke off, or that hasn't come yet.
+  claim every wisp in result {
+    flight.is_smoking(wisp.tick) and wisp.tick <= timeline.tick_at(seconds)
+  }
+
+  // Until the message begins to soften, each puff is painted, once.
+  claim if timeline.softness(flight, seconds) == 0.0 {
+    result.map(wisp => wisp.tick) == flight.puffs(timeline.tick_at(seconds)).map(puff => puff.tick)
+  }
+
   now = timeline.tick_at(seconds)
   softness = timeline.softness(flight, seconds)
   flight.puffs(now).filter_map(puff => {

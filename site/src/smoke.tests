@@ -25,3 +25,18 @@ test "in the end there are only clouds, far from the letters' lines" {
   expect clouds.size > 100 and clouds.all(wisp => wisp.radius >= 15.0 and wisp.opacity > 0.3)
   expect clouds.count(wisp => wisp.at.distance_to(wisp.home) > 20.0) > clouds.size / 2
 }
+
+// A wind of 125 is 7.5 meters a second.
+test "until it softens, each wisp covers the place that the wind has carried it to" {
+  wind = each(-125, 125)
+  flight = welcome(wind)
+  for now in flight.burns[0].first..flight.lineup() + 300 by 37 {
+    drift = Point { x: F64(wind) / 1000.0 * F64(now - flight.lineup()) }
+    painted = wisps(flight, F64(now) / 60.0)
+    expect not painted.is_empty()
+    for wisp in painted {
+      expect wisp.at.distance_to(flight.track.spots[wisp.tick].point() + drift) < wisp.radius
+      expect wisp.radius < 25.0 and wisp.opacity > 0.5
+    }
+  }
+}

@@ -25,6 +25,10 @@ pub fn softness(flight: Flight, seconds: F64) -> F64 {
 }
 
 pub fn phase(flight: Flight, seconds: F64) -> Phase {
+  // The caption says "smoke on" and "turning" only when they're true.
+  claim if result is :smoking(_) { flight.is_smoking(tick_at(seconds)) }
+  claim if result is :turning(_) | :arriving { not flight.is_smoking(tick_at(seconds)) }
+
   tick = tick_at(seconds)
   if seconds >= length(flight) { return :clouds }
   if seconds > lineup(flight) + seconds_to_read { return :softening }
@@ -39,4 +43,13 @@ pub fn phase(flight: Flight, seconds: F64) -> Phase {
 pub fn clock(seconds: F64) -> Text {
   whole = seconds.floor().to_int_clamped(0)
   "{whole / 60}:{(whole % 60).zero_pad(2)}"
+}
+
+// "Skip to the message" goes to a tick's time, and has to land on that very tick.
+pub proof fn time_leads_back(tick: Int) {
+  require 0 <= tick <= 864_000  // Four hours is far longer than any flight.
+  claim tick_at(seconds_at(tick)) == tick
+
+  spec nudged = seconds_at(tick) * F64(ticks_per_second) + 1e-6
+  prove F64(tick) <= nudged < F64(tick) + 0.5
 }
