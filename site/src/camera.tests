@@ -1,5 +1,5 @@
 import ./greeting { Greeting }
-import ./greetings { busiest, flight_of }
+import ./greetings { busiest, flight_of, strokes_of }
 import ./lettering
 import ./motion
 import ./planner
@@ -62,4 +62,22 @@ test "the longest flight is well within the bounds that the view's proof assumes
   flight = flight_of(busiest())
   framing = Framing.of(flight)
   expect timeline.length(flight) < 3600.0 and framing.wide.length() < 100_000.0
+}
+
+test "any greeting is in view as it's written and when it lines up" (greeting: Greeting) {
+  set_time_limit(2m)
+  if strokes_of(greeting).is_empty() { return }
+  flight = flight_of(greeting)
+  framing = Framing.of(flight)
+  for tick in flight.burns[0].first..=flight.lineup() {
+    expect is_within(flight.position(tick).point(), framing.reach_at(F64(tick) / 60.0))
+  }
+
+  reach = framing.reach_at(timeline.lineup(flight))
+  expect flight.puffs(flight.lineup()).all(puff => is_within(puff.spot.point(), reach))
+}
+
+// This leaves room for the plane's wings, and for the smoke to spread.
+fn is_within(point: Point, reach: Point) -> Bool {
+  (point.x - 600.0).abs() + 25.0 < reach.x and (point.y - 300.0).abs() + 25.0 < reach.y
 }

@@ -53,3 +53,19 @@ test "the order is as short as any that's allowed" {
   expect total(passes, visits)
     == shortest_by_trying_all(passes, List.filled_by(count, i => i), none)
 }
+
+test "however many passes there are, none jumps five places ahead" (ends: [(i8, i8)]) {
+  passes = ends.map(((from, to)) => (Int(from), Int(to)))
+  expect_close_to_writing(choose(passes.size, (from, to) => gap(passes, from, to)))
+}
+
+test "none jumps ahead even if it would be shortest to fly them all backward" {
+  passes = List.filled_by(200, i => (2000 - 10 * i, 2005 - 10 * i))
+  expect_close_to_writing(choose(passes.size, (from, to) => gap(passes, from, to)))
+}
+
+fn expect_close_to_writing(visits: [Visit]) {
+  for place, visit in visits {
+    expect visits[place..].all(later => later.pass > visit.pass - 5)
+  }
+}
