@@ -36,11 +36,13 @@ proof fn small_change_is_wide(x: Int, y: Int, u: Int, v: Int, change: Int, radiu
 
   (twice_area, chord, swerve) = (x * v - y * u, squared(x + u, y + v), squared(u - x, v - y))
   spread = squared(u, v) - squared(x, y)
+
+  // The area is limited by the chord from a to c, and by how far the plane swerves.
   prove 4 * twice_area * twice_area + spread * spread == chord * swerve
   prove 4 * twice_area * twice_area <= chord * swerve
-  prove (change * radius) * (change * radius) <= 3830 * 3830 * 3830 * 3830
+
+  // The swerve, times the radius, is limited by the lengths of the two steps.
   prove swerve * (radius * radius) <= (change * change) * (radius * radius)
   prove swerve * radius * radius <= squared(x, y) * squared(u, v)
-  prove 4 * twice_area * twice_area * (radius * radius) <= chord * swerve * (radius * radius)
   prove chord * (swerve * radius * radius) <= chord * (squared(x, y) * squared(u, v))
 }

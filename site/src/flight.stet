@@ -133,26 +133,8 @@ pub fn Flight.puffs(self, now: Int) -> List<Puff> {
   var puffs = List<Puff>()
   for i, burn in @burns {
     invariant every puff in puffs { i > 0 and puff.tick <= @burns[i - 1].last }
-    invariant every j in 1..puffs.size { puffs[j - 1].tick < puffs[j].tick }
-    invariant if now == @lineup() {
-      every puff in puffs {
-        0 <= puff.tick < @track.spots.size and puff.spot == @track.spots[puff.tick]
-      }
-    }
-
-    invariant if now == @lineup() {
-      puffs.map(puff => puff.spot) == smoked(@track.spots, @burns[..i])
-    }
 
     for tick in burn.first..min(burn.last, now) + 1 {
-      invariant every puff in puffs { puff.tick < tick }
-      invariant every j in 1..puffs.size { puffs[j - 1].tick < puffs[j].tick }
-      invariant if now == @lineup() {
-        every puff in puffs {
-          0 <= puff.tick < @track.spots.size and puff.spot == @track.spots[puff.tick]
-        }
-      }
-
       invariant if now == @lineup() {
         puffs.map(puff => puff.spot)
           == smoked(@track.spots, @burns[..i]) + @track.spots[burn.first..tick]
@@ -176,6 +158,7 @@ pub proof fn keeps_rules_over_ground(flight: Flight, tick: Int) {
   claim plane.is_within_limit(a, b, c, flight.track.limit)
   claim circles.is_no_tighter_than(a, b, c, flight.track.limit * 1000)
 
+  // Both steps are long enough for the limit on their difference to be a limit on the radius.
   steps_over_ground(flight, tick - 1)
   steps_over_ground(flight, tick)
   circles.limit_is_a_radius(a, b, c, flight.track.limit)

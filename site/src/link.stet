@@ -7,11 +7,7 @@ import ./greeting { Greeting }
 pub fn encode(greeting: Greeting) -> Text {
   claim is_code_of(result, greeting)
 
-  text = json.encode(greeting)
-  prove json.is_lossless<Greeting>()
-  prove json.spells(text, greeting)
-  proof codec.base64_round_trip(text, codec.base64_url_safe)
-  codec.base64_url(text)
+  codec.base64_url(json.encode(greeting))
 }
 
 // Returns none if the code was cut short, or breaks any of a greeting's limits.

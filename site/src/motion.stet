@@ -66,22 +66,17 @@ pub proof fn glides(flight: Flight, moment: Int) {
   (from, to) = (flight.position(tick), flight.position(tick + 1))
   (here, next) = (spot_at(flight, moment), spot_at(flight, moment + 1))
   steps_over_ground(flight, tick + 1)
+
+  // Both moments are on the same step, even if the second is the start of the next.
   prove here.x == part_way(from.x, to.x, passed) and here.y == part_way(from.y, to.y, passed)
   prove next.x == part_way(from.x, to.x, passed + 1)
     and next.y == part_way(from.y, to.y, passed + 1)
-  moves_its_share(from.x, to.x, passed)
-  moves_its_share(from.y, to.y, passed)
   share_of_a_step(to.x - from.x, to.y - from.y, next.x - here.x, next.y - here.y)
 }
 
 // This holds to within the millimeter that rounding loses.
 spec fn is_share_of(part: Int, whole: Int) -> Bool {
   (part * moments_per_tick - whole).abs() < moments_per_tick
-}
-
-proof fn moves_its_share(from: Int, to: Int, passed: Int) {
-  require 0 <= passed < moments_per_tick, (to - from).abs() <= 4170
-  claim is_share_of(part_way(from, to, passed + 1) - part_way(from, to, passed), to - from)
 }
 
 proof fn share_of_a_step(x: Int, y: Int, part_x: Int, part_y: Int) {

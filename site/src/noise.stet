@@ -15,6 +15,7 @@ pub fn ease(x: F64) -> F64 {
   share * share * (3.0 - 2.0 * share)
 }
 
+// The curve never rises more than one and a half times as fast as x does.
 pub proof fn eases_gently(a: F64, b: F64) {
   require a.abs() <= 1e4, b.abs() <= 1e4
   claim (ease(a) - ease(b)).abs() <= 1.5 * (a - b).abs() + 1e-10
@@ -30,12 +31,12 @@ proof fn slope_is_gentle(x: F64, y: F64) {
   require 0.0 <= x <= 1.0, 0.0 <= y <= 1.0
   claim (x * x * (3.0 - 2.0 * x) - y * y * (3.0 - 2.0 * y)).abs() <= 1.5 * (x - y).abs() + 1e-11
 
+  // This is the slope of the line between the two points on the curve.
   slope = 3.0 * (x + y) - 2.0 * (x * x + x * y + y * y)
   prove (x * x * (3.0 - 2.0 * x) - y * y * (3.0 - 2.0 * y) - (x - y) * slope).abs() <= 1e-13
-  prove slope.abs() <= 6.1
-  prove slope >= -1.5
+
+  // It's 1.5 less two squares.
   prove (slope - (1.5 - 1.5 * (x + y - 1.0) * (x + y - 1.0) - 0.5 * (x - y) * (x - y))).abs()
     <= 1e-13
   prove slope <= 1.5 + 1e-12
-  prove ((x - y) * slope).abs() <= 1.5 * (x - y).abs() + 5e-12
 }

@@ -33,8 +33,6 @@ pub fn split(stroke: [Point], radius: F64) -> List<Pass> {
     invariant if passes.is_empty() { piece == 0 and from == 0 }
 
     while not is_at_end(marks[..to + 1], from) {
-      invariant if passes.is_empty() { from == 0 }
-
       (pass, covered) = follow(marks[from..to + 1], radius)
       passes.push(pass)
       from += covered

@@ -49,7 +49,4 @@ pub fn clock(seconds: F64) -> Text {
 pub proof fn time_leads_back(tick: Int) {
   require 0 <= tick <= 864_000  // Four hours is far longer than any flight.
   claim tick_at(seconds_at(tick)) == tick
-
-  spec nudged = seconds_at(tick) * F64(ticks_per_second) + 1e-6
-  prove F64(tick) <= nudged < F64(tick) + 0.5
 }
