@@ -40,13 +40,16 @@ pub fn is_marked(tab: BrowserTab, x: F64, y: F64) -> Bool { color_on_board(tab, 
 // Nothing else in the sky is as red as the plane.
 pub fn is_plane_red(color: TestColor) -> Bool { color.r > 200 and color.g < 110 }
 
+pub fn camera_for(tab: BrowserTab, flight: Flight, seconds: F64) -> Camera {
+  box = tab.bounding_box(css("canvas"))
+  Camera(Screen { width: box.width, height: box.height }, Framing.of(flight).reach_at(seconds))
+}
+
 // Moves the show to a time, and looks for the plane's nose just where that flight would have it.
 pub fn shows_plane_of(tab: BrowserTab, flight: Flight, tenths_of_second: Int) -> Bool {
   seconds = F64(tenths_of_second) / 10.0
   tab.type("Time", seconds.to_fixed(1))
-  box = tab.bounding_box(css("canvas"))
-  screen = Screen { width: box.width, height: box.height }
-  camera = Camera(screen, Framing.of(flight).reach_at(seconds))
+  camera = camera_for(tab, flight, seconds)
   seen = motion.sighting(flight, seconds) else panic("the plane has gone by then")
   nose = camera.to_screen(seen.at) + toward(seen.heading) * (14.0 * max(camera.scale, 0.5))
   is_plane_red(tab.color_at(css("canvas"), nose.x, nose.y))

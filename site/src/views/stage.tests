@@ -1,9 +1,14 @@
-import test_tabs { BrowserTab, wait }
-import ../drawing { Stroke }
+import test_tabs { BrowserTab, css, wait }
+import ../drawing { Stroke, tank_size }
+import ../geometry { Point }
 import ../greeting { Greeting }
-import ../greetings { flight_of }
+import ../greetings { flight_of, strokes_of }
 import ../link
-import ../tabs { color_on_board, is_plane_red, open, shows_plane_of }
+import ../tabs {
+  camera_for, caption, color_on_board, draw, is_marked, is_plane_red, open, open_empty,
+  shows_plane_of,
+}
+import ../timeline
 
 with test_tabs
 
@@ -17,7 +22,7 @@ fn is_nose_at(tab: BrowserTab, x: F64) -> Bool {
 
 // The plane enters at x = -424, and its nose is 18 meters ahead. The slider only stops at whole
 // ticks, but at 25 frames a second, four frames in five fall between two of them.
-test "the painted plane moves evenly from frame to frame, across a pause and a change of speed" {
+test "the plane and its smoke move evenly from frame to frame, across a pause and a new speed" {
   tab = open("/#{link.encode(Greeting { drawing: [level_line], breeze: 0 })}")
   tab.set_frame_rate(25)
   tab.click("Look up")
@@ -27,6 +32,7 @@ test "the painted plane moves evenly from frame to frame, across a pause and a c
     tab.click(button)
     for _ in 0..5 {
       expect is_nose_at(tab, nose)
+      expect is_marked(tab, nose - 45.0, 380.0) and not is_marked(tab, nose + 6.0, 380.0)
       wait(40ms)
       nose += 9.6 * speed
     }
@@ -44,4 +50,52 @@ test "the plane is painted where the camera has it, all through the closing in" 
   for tenths_left in [300, 85, 75, 60, 45, 30, 15, 1, 0, -1] {
     expect shows_plane_of(tab, flight, lineup - tenths_left)
   }
+}
+
+test "every stroke of a full tank and a long message is in the sky when they line up" {
+  set_time_limit(2m)
+  dashes = List.filled_by(64, i => Stroke {
+    x: 20 + i / 2 * 36,
+    y: 5 + i % 2 * 590,
+    nudges: List.filled(5, u8(0xc8)),
+  })
+
+  expect drawing.smoke_used(dashes) == tank_size
+  message = "Welcome back to the best little town on earth ♥★"
+  greeting = Greeting { message, drawing: dashes, sky: :night, breeze: 5 }
+  flight = flight_of(greeting)
+  tab = open("/#{link.encode(greeting)}")
+  tab.click("Look up")
+  tab.click("Skip to the message")
+  expect caption(tab) == "All lined up"
+
+  // The plane is still over the end of the last stroke, and hides it.
+  (camera, plane) =
+    (camera_for(tab, flight, timeline.lineup(flight)), flight.position(flight.lineup()))
+  for stroke in strokes_of(greeting) {
+    middle = stroke[(stroke.size - 1) / 2].blend(stroke[stroke.size / 2], 0.5)
+    if middle.distance_to(plane.point()) < 30.0 { continue }
+    at = camera.to_screen(middle)
+    expect tab.color_at(css("canvas"), at.x, at.y).g > 100
+  }
+
+  // Old, thin smoke is dim, but the night sky beside it is far darker.
+  for bare in [Point { x: -22.0, y: 5.0 }, Point { x: -22.0, y: 595.0 }] {
+    at = camera.to_screen(bare)
+    expect tab.color_at(css("canvas"), at.x, at.y).g < 80
+  }
+}
+
+test "the plan paints its passes solid, and leaves gaps all along a turn" {
+  tab = open_empty()
+  for y in [380.0, 300.0] { draw(tab, [(200.0, y), (1005.0, y)]) }
+  lines = [380, 300].map(y => Stroke { x: 200, y, nudges: List.filled(115, u8(0xf8)) })
+  flight = flight_of(Greeting { drawing: lines })
+  [out, back] = flight.burns else panic("there are two passes")
+  is_painted = flight.track.spots[..back.last]
+    .map(spot => spot.point())
+    .map(at => at.x > 900.0 and is_marked(tab, at.x, at.y))
+  expect not is_painted[out.last - 20..out.last - 2].has(false)
+  expect not is_painted[back.first + 2..back.first + 20].has(false)
+  for tick in out.last + 2..back.first - 8 { expect is_painted[tick..tick + 6].has(false) }
 }
