@@ -99,3 +99,6 @@ pub fn Track.can_take(self, step: Spot) -> Bool {
   shortest_step * shortest_step <= length_squared <= longest_step * longest_step
     and x * x + y * y <= @most_change() * @most_change()
 }
+
+// So "if the route can be flown" leaves out no route that a plane could take.
+pub proof fn every_track_is_flyable(track: Track) { claim is_flyable(track.spots, track.limit) }

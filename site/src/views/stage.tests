@@ -69,11 +69,12 @@ test "every stroke of a full tank and a long message is in the sky when they lin
   tab.click("Skip to the message")
   expect caption(tab) == "All lined up"
 
-  // The plane is still over the end of the last stroke, and hides it.
-  (camera, plane) =
-    (camera_for(tab, flight, timeline.lineup(flight)), flight.position(flight.lineup()))
+  camera = camera_for(tab, flight, timeline.lineup(flight))
+  plane = flight.position(flight.lineup())
   for stroke in strokes_of(greeting) {
     middle = stroke[(stroke.size - 1) / 2].blend(stroke[stroke.size / 2], 0.5)
+
+    // The plane is still over the end of the last stroke, and hides it.
     if middle.distance_to(plane.point()) < 30.0 { continue }
     at = camera.to_screen(middle)
     expect tab.color_at(css("canvas"), at.x, at.y).g > 100
