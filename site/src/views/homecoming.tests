@@ -146,3 +146,12 @@ test "the dialog only says Copied of the link that it shows" {
   tab.type("Who's it from?", "Ana")
   expect not tab.is_visible("Copied. Paste it into a message.")
 }
+
+test "a route that was showing doesn't give away the next link's words" {
+  tab = open(address_of(Greeting { message: "T" }))
+  bare = color_on_board(tab, 600.0, 300.0)
+  tab.click("Look up")
+  tab.click("Show the route")
+  tab.visit(address_of(Greeting { message: "I" }))
+  expect tab.is_visible("Look up") and color_on_board(tab, 600.0, 300.0) == bare
+}
