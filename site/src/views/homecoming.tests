@@ -1,5 +1,5 @@
 import json
-import test_tabs { BrowserTab, css, role, wait }
+import test_tabs { BrowserTab, TestColor, css, role, wait }
 import ../drawing { Stroke }
 import ../greeting { Greeting }
 import ../greetings { flight_of }
@@ -154,4 +154,29 @@ test "a route that was showing doesn't give away the next link's words" {
   tab.click("Show the route")
   tab.visit(address_of(Greeting { message: "I" }))
   expect tab.is_visible("Look up") and color_on_board(tab, 600.0, 300.0) == bare
+}
+
+// The words on the screen, and the sky where an I is written.
+fn seen(tab: BrowserTab) -> (Text, TestColor) { (tab.screen(), color_on_board(tab, 600.0, 300.0)) }
+
+// The tools are found on the page, so that any that are added later are pressed too.
+test "a link opens as it would in a new browser, whatever was pressed before" {
+  set_time_limit(2m)
+  was_at_link = each(false, true)
+  used = open(if was_at_link { address_of(Greeting { message: "T" }) } else { "/" })
+  if was_at_link { used.click("Look up") }
+  tools = used.count(css(".tools button"))
+  expect tools >= 4
+  for tool in 1..=tools { used.click(css(".tools button:nth-child({tool})")) }
+
+  address = address_of(Greeting { message: "I" })
+  used.visit(address)
+  fresh = open(address, browser: "phone")
+  expect seen(used) == seen(fresh)
+  for tab in [used, fresh] {
+    tab.click("Look up")
+    tab.click("Pause")
+  }
+
+  expect seen(used) == seen(fresh)
 }
