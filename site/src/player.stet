@@ -30,6 +30,13 @@ pub fn pause_at(moment: F64) {
   @is_playing = false
 }
 
+// A link's show takes nothing from the one before it. The route would give its words away.
+pub fn reset() {
+  pause_at(0.0)
+  @speed = :normal
+  @shows_route = false
+}
+
 pub fn toggle() {
   if @is_playing {
     pause_at(@seconds)

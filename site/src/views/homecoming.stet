@@ -12,7 +12,7 @@ pub view Homecoming(flight: Flight, sender: Str) {
 
   live is_written = player.seconds >= timeline.lineup(flight)
 
-  task wait_for_friend { player.pause_at(0.0) }
+  task wait_for_friend { player.reset() }
 
   fn look_up() {
     @has_looked_up = true
