@@ -1,4 +1,6 @@
-import test_tabs { role, wait }
+import json
+import test_tabs { BrowserTab, role, wait }
+import ./drawing { Stroke }
 import ./greeting { Greeting }
 import ./greetings { busiest }
 import ./link
@@ -32,6 +34,28 @@ test "Undo doesn't erase what another tab drew" {
   draw(second, [(100.0, 300.0), (200.0, 300.0)])
   wait(1s)
   expect figures(first)[0] == "2" and first.is_disabled("Undo")
+}
+
+// Another tab saved this. It differs in every way from the draft that the first tab is showing.
+const newer_draft = Greeting {
+  message: "Newer",
+  sender: "Bo",
+  drawing: [Stroke { x: 900, y: 50 }],
+  sky: :day,
+  smoke: :gold,
+  breeze: 4,
+  limit: 40,
+}
+
+fn saved_draft(tab: BrowserTab) -> Greeting? {
+  json.try_decode<Greeting>(try tab.stored(:local, "draft"))
+}
+
+test "a tab that missed another's save doesn't erase it by changing the wind" {
+  tab = open("/")
+  tab.store(:local, "draft", json.encode(newer_draft), is_heard: false)
+  tab.type("Wind", "2")
+  expect saved_draft(tab) == Greeting { ..newer_draft, breeze: 2 }
 }
 
 test "a greeting can still be made if it can't be saved" {
