@@ -58,6 +58,48 @@ test "a tab that missed another's save doesn't erase it by changing the wind" {
   expect saved_draft(tab) == Greeting { ..newer_draft, breeze: 2 }
 }
 
+type Edit = message | symbol | sender | sky | smoke | wind | limit | stroke | erase | undo | redo
+
+fn make(tab: BrowserTab, change: Edit) {
+  match change {
+    :message => tab.type("Message", "Yo")
+    :symbol => tab.click("Add a star")
+    :sender => {
+      tab.click("Send it")
+      tab.type("Who's it from?", "Ana")
+    }
+    :sky => tab.click("Night")
+    :smoke => tab.click("Rose")
+    :wind => tab.type("Wind", "2")
+    :limit => tab.type("Tightest turn", "30")
+    :stroke => draw(tab, [(100.0, 500.0), (200.0, 500.0)])
+    :erase => tab.click("Erase the drawing")
+    :undo => tab.press("ctrl+z")
+    :redo => tab.press("ctrl+shift+z")
+  }
+}
+
+// This leaves one stroke to undo, and one to redo.
+fn open_with_history(browser: Str) -> BrowserTab {
+  tab = open("/", browser: browser)
+  tab.type("Message", "")
+  for y in [100.0, 200.0] { draw(tab, [(100.0, y), (200.0, y)]) }
+  tab.click("Undo")
+  tab
+}
+
+test "any edit, and its Undo, ends the same whether or not the tab heard of another's save" {
+  set_time_limit(2m)
+  change = each(Edit.all)
+  (aware, unaware) = (open_with_history("laptop"), open_with_history("phone"))
+  aware.store(:local, "draft", json.encode(newer_draft))
+  unaware.store(:local, "draft", json.encode(newer_draft), is_heard: false)
+  for step in [change, :undo] {
+    for tab in [aware, unaware] { make(tab, step) }
+    expect saved_draft(unaware) == saved_draft(aware)
+  }
+}
+
 test "a greeting can still be made if it can't be saved" {
   tab = open("/")
   tab.set_storage_full(true)
