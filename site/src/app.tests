@@ -67,6 +67,7 @@ fn make(tab: BrowserTab, change: Edit) {
     :sender => {
       tab.click("Send it")
       tab.type("Who's it from?", "Ana")
+      tab.click("Close")
     }
     :sky => tab.click("Night")
     :smoke => tab.click("Rose")
@@ -74,8 +75,9 @@ fn make(tab: BrowserTab, change: Edit) {
     :limit => tab.type("Tightest turn", "30")
     :stroke => draw(tab, [(100.0, 500.0), (200.0, 500.0)])
     :erase => tab.click("Erase the drawing")
-    :undo => tab.press("ctrl+z")
-    :redo => tab.press("ctrl+shift+z")
+    // In a text field, these keys would be the browser's own.
+    :undo => tab.press_in("Draw", "ctrl+z")
+    :redo => tab.press_in("Draw", "ctrl+shift+z")
   }
 }
 
@@ -106,6 +108,9 @@ test "a greeting can still be made if it can't be saved" {
   tab.type("Message", "A much longer one")
   tab.type("Message", "Hi")
   expect figures(tab)[0] == "4"
+  for y in [100.0, 200.0] { draw(tab, [(100.0, y), (200.0, y)]) }
+  tab.click("Undo")
+  expect tab.value("Message") == "Hi" and figures(tab)[0] == "5"
 }
 
 test "the busiest greeting that there can be is planned and flown" {

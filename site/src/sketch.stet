@@ -20,6 +20,7 @@ pub live share_left = F64(@smoke_left - (@wet_stroke?.cost() else 0)) / F64(tank
 
 pub fn begin(pointer: Int, at: Point) {
   if @gesture is some(other) and other.pointer != pointer { return }
+  studio.catch_up()
   if not drawing.has_room(studio.draft.drawing) { return }
   @gesture = Stroke.starting_at(at).map(stroke => Gesture { pointer, stroke })
 }
@@ -46,14 +47,19 @@ task drop_interrupted_stroke {
   @gesture = none
 }
 
-pub fn clear() { change_to([]) }
+pub fn clear() {
+  studio.catch_up()
+  change_to([])
+}
 
 pub fn undo() {
+  studio.catch_up()
   var strokes: Drawing = studio.draft.drawing
   if @history.undo(edit strokes) { show(strokes) }
 }
 
 pub fn redo() {
+  studio.catch_up()
   var strokes: Drawing = studio.draft.drawing
   if @history.redo(edit strokes) { show(strokes) }
 }

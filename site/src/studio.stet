@@ -50,17 +50,26 @@ pub fn set_sender(typed: Str) {
 }
 
 pub fn set_message(typed: Str) {
-  replan(Greeting { ..@draft, message: greeting.shortened(typed, greeting.longest_message) })
+  message = greeting.shortened(typed, greeting.longest_message)
+  replan(it => it.message = copy message)
 }
 
-pub fn set_drawing(take drawing: Drawing) { replan(Greeting { ..@draft, drawing }) }
-pub fn set_breeze(breeze: Breeze) { replan(Greeting { ..@draft, breeze }) }
-pub fn set_limit(limit: Limit) { replan(Greeting { ..@draft, limit }) }
+pub fn add_to_message(symbol: Str) {
+  replan(it => it.message = greeting.shortened(it.message + symbol, greeting.longest_message))
+}
 
-fn replan(take changed: Greeting) {
-  @saved.set(changed)
+pub fn set_drawing(drawing: Drawing) { replan(it => it.drawing = copy drawing) }
+pub fn set_breeze(breeze: Breeze) { replan(it => it.breeze = breeze) }
+pub fn set_limit(limit: Limit) { replan(it => it.limit = limit) }
+
+fn replan(change: pure fn(edit Greeting)) {
+  @saved.change(change)
   write()
 }
+
+// A tab that was frozen may have missed another's save. So call this before working out a change
+// from `draft`.
+pub fn catch_up() { @saved.read_again() }
 
 // Another tab has changed the draft, and Undo here mustn't erase what was done there.
 fn start_afresh() {

@@ -71,7 +71,7 @@ view MessageField() {
           class="ghost small"
           aria-label="Add a {name}"
           disabled={@room == 0}
-          on.click={studio.set_message(studio.draft.message + symbol)}
+          on.click={studio.add_to_message(symbol)}
         >
           {symbol}
         </button>
