@@ -12,6 +12,11 @@ test "a Z is flown as three straight passes" {
   expect passes.all(pass => pass.arcs.all(arc => arc.curvature.abs() < 1e-6))
 }
 
+test "a line that's gone back over is two passes, with no stray one at its tip" {
+  passes = split(line([(100, 100), (100, 300), (100, 100)]), 30.0)
+  expect passes.map(pass => pass.arcs.size) == [50, 50]
+}
+
 test "a gentle bend isn't split" {
   expect split(line([(0, 0), (100, 0), (200, 25)]), 30.0).size == 1
 }
