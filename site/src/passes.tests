@@ -17,6 +17,34 @@ test "a line that's gone back over is two passes, with no stray one at its tip" 
   expect passes.map(pass => pass.arcs.size) == [50, 50]
 }
 
+type Sharpness = Int where 40 <= it <= 180
+
+fn expect_split_at_corner(heading: F64, bend: Sharpness, before: F64, after: F64, radius: F64) {
+  corner = Point { x: 600.0, y: 300.0 }
+  start = corner - toward(heading) * before
+  end = corner + toward(heading + F64(bend).to_radians()) * after
+  passes = split([start, corner, end], radius)
+  expect passes.size == 2 and passes[1].start().at.distance_to(corner) <= 1.0
+}
+
+test "two lines are split just where they meet, however sharply" (
+  heading: u8,
+  bend: Sharpness,
+  before: u8,
+  after: u8,
+  tightness: u8,
+) {
+  for degrees in [bend, 178, 179, 180] {
+    expect_split_at_corner(
+      (F64(heading) * 1.5).to_radians(),
+      degrees,
+      20.0 + F64(before) * 0.37,
+      20.0 + F64(after) * 0.37,
+      15.0 + F64(tightness) / 4.0,
+    )
+  }
+}
+
 test "a gentle bend isn't split" {
   expect split(line([(0, 0), (100, 0), (200, 25)]), 30.0).size == 1
 }
