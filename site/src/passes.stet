@@ -85,11 +85,13 @@ fn corners(marks: [Point]) -> List<Int> {
   found
 }
 
+// At a corner, this is its angle. The angle between the two chords wouldn't do, since where a line
+// doubles back, that's as large several marks from the tip as it is at the tip.
 fn bend_at(marks: [Point], at: Int) -> F64 {
   if at < corner_reach or at >= marks.size - corner_reach { return 0.0 }
   before = marks[at] - marks[at - corner_reach]
   after = marks[at + corner_reach] - marks[at]
-  angle_between(before.angle(), after.angle()).abs()
+  2.0 * min(before.distance_to(after) / F64(2 * corner_reach), 1.0).asin()
 }
 
 // Returns the longest pass from the first mark, and the mark that it gets to. On a tight curve, a
