@@ -13,9 +13,9 @@ pub fn drawn(path: [Point], smoke_left: Int = tank_size) -> Stroke {
   stroke
 }
 
-// A stroke that doubles back every 21 meters has a pass for each leg.
+// A stroke that goes round and round a tiny square has the most passes of any that's been found.
 pub fn busiest() -> Greeting {
-  nudges = List.filled_by(1580, i => u8(if i % 6 < 3 { 0xf8 } else { 0x18 }))
+  nudges = List.filled_by(1580, i => u8([0x12, 0x2f, 0xfe, 0xe1][i % 4]))
   Greeting {
     message: "8888888 ".repeat(6),
     drawing: [Stroke { x: 600, y: 20, nudges }],
