@@ -57,11 +57,25 @@ test "from one frame to the next, neither the view nor the plane in it jumps" {
   }
 }
 
-test "the longest flight is well within the bounds that the view's proof assumes" {
+// In meters. An hour of the strongest wind carries smoke 27 km.
+const widest_reach = 30_000
+type Reach = Int where 640 <= it <= widest_reach
+
+test "however wide the view begins, it grows by under 2% in a frame" (drawn_reach: Reach) {
+  for wide in [drawn_reach, widest_reach] {
+    framing = Framing { wide: Point { ..board_reach, x: F64(wide) }, lineup: 3600 }
+    reaches = List.filled_by(3700, frame => framing.reach_at(F64(frame) / 60.0).x)
+    for frame in 1..reaches.size {
+      expect (reaches[frame - 1] / reaches[frame]).is_near(1.0, 0.02)
+    }
+  }
+}
+
+test "the longest flight is within the bounds that the view's proof and its tests assume" {
   set_time_limit(2m)
   flight = flight_of(busiest())
   framing = Framing.of(flight)
-  expect timeline.length(flight) < 3600.0 and framing.wide.length() < 100_000.0
+  expect timeline.length(flight) < 3600.0 and framing.wide.length() < F64(widest_reach)
 }
 
 test "any greeting is in view as it's written and when it lines up" (greeting: Greeting) {
