@@ -33,7 +33,7 @@ pub const board_reach = center + Point { x: margin, y: margin }
 
 // A long flight begins far upwind, and needs a wide view. The view closes in on the message over
 // this many ticks, as the last passes are flown.
-const closing_ticks = 480
+const closing_ticks = 600
 
 pub data Framing { wide: Point = board_reach, close: Point = board_reach, lineup: Int = 0 }
 

@@ -39,7 +39,7 @@ test "the plane and its smoke move evenly from frame to frame, across a pause an
   }
 }
 
-// The view is wide until eight seconds before the lineup, and has closed in by the time it comes.
+// The view is wide until ten seconds before the lineup, and has closed in by the time it comes.
 test "the plane is painted where the camera has it, all through the closing in" {
   set_time_limit(2m)
   greeting = Greeting { message: "Welcome home, Sam", breeze: each(-5, 5) }
@@ -47,7 +47,7 @@ test "the plane is painted where the camera has it, all through the closing in" 
   tab = open("/#{link.encode(greeting)}")
   tab.click("Look up")
   lineup = flight.lineup() / 6
-  for tenths_left in [300, 85, 75, 60, 45, 30, 15, 1, 0, -1] {
+  for tenths_left in [300, 105, 95, 85, 75, 60, 45, 30, 15, 1, 0, -1] {
     expect shows_plane_of(tab, flight, lineup - tenths_left)
   }
 }
