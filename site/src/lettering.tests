@@ -22,6 +22,12 @@ test "characters that the font lacks are left out, and listed once" {
   expect lettering.lines == ["HI ❤️"] and lettering.left_out == ["猫", "🎉"]
 }
 
+// Deleting a heart can leave its invisible half, U+FE0F, behind.
+test "an invisible character doesn't join two words, or get a warning" {
+  lettering = set(each("Hi \u{fe0f}Jo", "Hi \u{202a}Jo\u{202c}"))
+  expect lettering.lines == ["HI JO"] and lettering.left_out.is_empty()
+}
+
 test "a letter isn't flown without its accent" {
   expect set("Nguyễn Hưởng").left_out.is_empty()
   expect set("ḛa").lines == ["A"] and set("ḛa").left_out == ["ḛ"]
