@@ -28,6 +28,28 @@ test "an invisible character doesn't join two words, or get a warning" {
   expect lettering.lines == ["HI JO"] and lettering.left_out.is_empty()
 }
 
+fn words_of(lettering: Lettering) -> List<Text> {
+  lettering.lines.flat_map(line => line.words().list().map(word => copy word))
+}
+
+test "whatever follows a space, it still parts two words" (extra: Text, kind: u8) {
+  mark = ["", "\u{301}", "\u{200d}", "\u{fe0f}", "\u{1f3fd}"][kind % 5]
+  expect words_of(set("Hi {mark}{extra}Jo"))[0] == "HI"
+}
+
+test "no invisible character changes what's flown, or gets a warning, wherever it is" {
+  set_time_limit(2m)
+  plain = set("Hi Jo")
+  for code in 0..0xe0200 {
+    char = Char.of(code) else continue
+    if not unicode.is_default_ignorable(char) { continue }
+    lettering = set("{char}H{char}i{char} {char}Jo{char}")
+    expect lettering.left_out.is_empty()
+    is_flown_the_same = lettering.strokes == plain.strokes
+    expect is_flown_the_same
+  }
+}
+
 test "a letter isn't flown without its accent" {
   expect set("Nguyễn Hưởng").left_out.is_empty()
   expect set("ḛa").lines == ["A"] and set("ḛa").left_out == ["ḛ"]
