@@ -54,11 +54,17 @@ pub fn set(message: Str) -> Lettering {
 // Returns the message in capitals, and the characters that had to be left out of it.
 fn spell(message: Str) -> (Text, List<Text>) {
   var spelled = "", left_out = List<Text>()
-  for typed in unicode.graphemes(message) {
+  for grapheme in unicode.graphemes(message) {
+    // A mark that follows a space is in the same grapheme, but the space still ends a word.
+    if grapheme.char_list().any(char => char.is_space()) {
+      spelled.add(if grapheme.has('\n') { "\n" } else { " " })
+    }
+
+    typed = unicode.trim(grapheme)
+    if typed.char_list().all(char => unicode.is_default_ignorable(char)) { continue }
+
     capital = unicode.upper(typed)
-    if unicode.trim(typed).is_empty() {
-      spelled.add(if typed.has('\n') { "\n" } else { " " })
-    } else if is_in_font(capital) {
+    if is_in_font(capital) {
       spelled.add(capital)
     } else if not left_out.has(typed) {
       left_out.push(typed)
