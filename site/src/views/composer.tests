@@ -76,6 +76,13 @@ test "the page says what it can't write well" {
   expect tab.is_visible("0 left") and tab.is_disabled("Add a star")
 }
 
+test "a message that takes no more letters doesn't say that there's room" {
+  set_time_limit(2m)
+  tab = open("/")
+  tab.type("Message", "🙂".repeat(20) + "i".repeat(28))
+  expect tab.texts(css(".room")) == ["0 left"] and tab.is_disabled("Add a star")
+}
+
 test "new colors are painted without stopping the flight" {
   tab = open("/")
   tab.type("Message", "I")
