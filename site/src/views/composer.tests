@@ -83,6 +83,18 @@ test "a message that takes no more letters doesn't say that there's room" {
   expect tab.texts(css(".room")) == ["0 left"] and tab.is_disabled("Add a star")
 }
 
+// These take from one to four bytes, and the last two are made of several characters.
+test "the field takes just as many more letters as the page says are left" {
+  set_time_limit(2m)
+  tab = open("/")
+  begun = "{each("i", "é", "♥", "🙂", "❤️", "👩‍🚀")}\n".repeat(3)
+  tab.type("Message", begun)
+  [counter] = tab.texts(css(".room")) else panic("there's one counter")
+  left = counter.cut(' ').0.to_int() else panic("it begins with a number")
+  tab.paste("Message", ".".repeat(48))
+  expect tab.value("Message") == begun + ".".repeat(left) and tab.is_visible("0 left")
+}
+
 test "new colors are painted without stopping the flight" {
   tab = open("/")
   tab.type("Message", "I")
