@@ -51,7 +51,9 @@ fn begin_drawing() {
 
 view MessageField() {
   live message = studio.draft.message
-  live room = longest_message - @message.char_count()
+
+  // This counts as `maxlength` does, where most emoji are two. A saved draft can be longer.
+  live room = max(longest_message - @message.utf16_size(), 0)
 
   <div class="message">
     <label>
