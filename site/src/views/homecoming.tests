@@ -105,6 +105,11 @@ test "the plane waits for the friend, and the words stay secret until they're wr
   expect sky_says(tab) == "Written in the sky: HI" and tab.is_visible("Write one back")
 }
 
+test "a name that's only spaces is no name, whichever keyboard typed them" {
+  tab = open(address_of(Greeting { message: "I", sender: each(" ", "\u{a0}", "\u{3000}") }))
+  expect tab.texts(css("h1")) == ["Someone sent you a little plane"]
+}
+
 test "a greeting that's received leaves the friend's own draft alone" {
   tab = open("/")
   tab.type("Message", "Mine")
