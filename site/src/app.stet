@@ -1,4 +1,5 @@
 import site
+import unicode
 import widgets/shortcuts
 import widgets/toasts
 import widgets/tooltips
@@ -37,7 +38,7 @@ view Page() {
     if showing.code.is_empty() {
       <Workshop/>
     } else if showing.received is some(greeting) and showing.flight is some(flight) {
-      <Homecoming key={showing.code} flight={flight} sender={greeting.sender.trim()}/>
+      <Homecoming key={showing.code} flight={flight} sender={unicode.trim(greeting.sender)}/>
     } else {
       <LostLink/>
     }
