@@ -1,7 +1,9 @@
 import json
-import test_tabs { BrowserTab, TestColor, css, role, wait }
+import test_tabs { BoundingBox, BrowserTab, TestColor, css, role, wait }
+import ../camera { Camera, Screen, board_reach }
 import ../drawing { Stroke }
-import ../greeting { Greeting }
+import ../geometry { Point }
+import ../greeting { Greeting, Name }
 import ../greetings { flight_of }
 import ../link
 import ../tabs {
@@ -184,4 +186,32 @@ test "a link opens as it would in a new browser, whatever was pressed before" {
   }
 
   expect seen(used) == seen(fresh)
+}
+
+// Whether anything of the signature is over the board, at the largest that the board is shown.
+fn is_board_covered(tab: BrowserTab) -> Bool {
+  canvas = tab.bounding_box(css("canvas"))
+  camera = Camera(Screen { width: canvas.width, height: canvas.height }, board_reach)
+  corner = camera.to_screen(Point {})
+  board = BoundingBox {
+    x: canvas.x + corner.x,
+    y: canvas.y + corner.y,
+    width: 1200.0 * camera.scale,
+    height: 600.0 * camera.scale,
+  }
+
+  tab.bounding_boxes(css(".signature > *")).any(box => box.overlaps(board))
+}
+
+fn open_signed(sender: Name) -> BrowserTab {
+  tab = open(address_of(Greeting { message: "I", sender }))
+  tab.click("Look up")
+  tab.click("Skip to the message")
+  tab
+}
+
+test "on a phone that's held sideways, the sender's name isn't written over the message" {
+  tab = open_signed("Aunt Margaret and Uncle Robert")
+  tab.resize(844, 390)
+  expect not is_board_covered(tab)
 }
