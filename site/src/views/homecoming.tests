@@ -215,3 +215,15 @@ test "on a phone that's held sideways, the sender's name isn't written over the 
   tab.resize(844, 390)
   expect not is_board_covered(tab)
 }
+
+type Width = Int where 320 <= it <= 2000
+type Height = Int where 320 <= it <= 1200
+
+test "in any window, even the widest name is clear of the board" (width: Width, height: Height) {
+  set_time_limit(2m)
+  tab = open_signed("W".repeat(30))
+  for (across, down) in [(width, height), (320, 568), (568, 320), (500, 500), (1920, 950)] {
+    tab.resize(across, down)
+    expect not is_board_covered(tab)
+  }
+}
