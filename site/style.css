@@ -114,11 +114,15 @@ html, body { background: var(--night) }
 .invitation p { margin: 0 0 1rem; font-size: 1.125rem }
 .invitation .primary { height: 3rem; padding-inline: 1.75rem; border-radius: 2rem; font-size: 1rem; text-shadow: none }
 
+/* This is on the ground, since a message can fill any part of the sky. */
 .signature {
-  position: absolute; top: 0; right: 0; display: grid; justify-items: end; gap: 0.2rem;
-  padding: 1rem 1.25rem; color: white; text-align: right; overflow-wrap: anywhere;
+  position: absolute; inset: auto 0 0; display: flex; flex-wrap: wrap; align-items: baseline;
+  justify-content: center; gap: 0 1rem; padding: 0 1rem; color: white; text-shadow: 0 1px 6px #0b0d24;
 }
-.signature p { margin: 0; font: italic 1.6rem var(--font-heading) }
+.signature p {
+  margin: 0; padding-inline: 0.25rem; font: italic clamp(1.1rem, 5vmin, 1.6rem) var(--font-heading);
+  overflow: hidden; white-space: nowrap; text-overflow: ellipsis;
+}
 .signature a { color: white; text-decoration: underline }
 
 .lost { height: 100%; background: linear-gradient(#24418f, #8672b4 85%, #e0a79b) }

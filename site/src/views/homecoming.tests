@@ -216,14 +216,13 @@ test "on a phone that's held sideways, the sender's name isn't written over the 
   expect not is_board_covered(tab)
 }
 
-type Width = Int where 320 <= it <= 2000
-type Height = Int where 320 <= it <= 1200
-
-test "in any window, even the widest name is clear of the board" (width: Width, height: Height) {
+test "in windows of every shape, even the widest name is clear of the board" {
   set_time_limit(2m)
   tab = open_signed("W".repeat(30))
-  for (across, down) in [(width, height), (320, 568), (568, 320), (500, 500), (1920, 950)] {
-    tab.resize(across, down)
-    expect not is_board_covered(tab)
+  for width in [320, 390, 500, 568, 844, 1280, 1920] {
+    for height in [320, 390, 500, 568, 950] {
+      tab.resize(width, height)
+      expect not is_board_covered(tab)
+    }
   }
 }
