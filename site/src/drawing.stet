@@ -50,6 +50,10 @@ pub fn Stroke.starting_at(point: Point) -> Stroke? {
 pub fn Stroke.pull_to(edit self, point: Point, smoke_left: Int) {
   claim @cost() <= max(old @cost(), smoke_left)
 
+  // What has been drawn stays as it is.
+  claim @x == old @x and @y == old @y
+  claim @nudges.size >= old @nudges.size and @nudges[..old @nudges.size] == old @nudges
+
   start = @corners().last() else panic("a stroke has a start")
   way = on_board(point) - start
   count = min((way.length() / nudge_length).floor().to_int_clamped(), smoke_left - @cost())

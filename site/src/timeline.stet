@@ -29,10 +29,14 @@ pub fn phase(flight: Flight, seconds: F64) -> Phase {
   claim if result is :smoking(_) { flight.is_smoking(tick_at(seconds)) }
   claim if result is :turning(_) | :arriving { not flight.is_smoking(tick_at(seconds)) }
 
+  // It says that the message is finished once the last pass has ended, and no sooner.
+  claim (result is :lined_up | :softening | :clouds) == (tick_at(seconds) >= flight.lineup())
+
   tick = tick_at(seconds)
-  if seconds >= length(flight) { return :clouds }
-  if seconds > lineup(flight) + seconds_to_read { return :softening }
-  if tick >= flight.lineup() { return :lined_up }
+  if tick >= flight.lineup() {
+    if seconds >= length(flight) { return :clouds }
+    return if seconds > lineup(flight) + seconds_to_read { :softening } else { :lined_up }
+  }
 
   begun = flight.burns.count(burn => burn.first <= tick)
   if begun == 0 { return :arriving }
