@@ -3,6 +3,7 @@ import unicode
 import widgets/shortcuts
 import widgets/toasts
 import widgets/tooltips
+import ./device { BrowserDevice, Device }
 import ./showing
 import ./sketch
 import ./studio
@@ -11,6 +12,8 @@ import ./views/workshop { Workshop }
 
 // The page has no other addresses, so it can be served from any folder.
 const config = site.Config { base: "./" }
+
+with Device = BrowserDevice {}
 
 // A greeting and a draft stay in the browser.
 claim never uses network

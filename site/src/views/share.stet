@@ -3,6 +3,7 @@ import browser
 import icons { Icon }
 import router
 import widgets/dialog
+import ../device { Device }
 import ../greeting { longest_name }
 import ../link
 import ../studio
@@ -20,7 +21,7 @@ pub view Share(on.close) {
     skip if running
 
     wanted = @address
-    @copied = (wanted, await Clipboard.write(wanted))
+    @copied = (wanted, await Device.copy_text(wanted) is :done)
   }
 
   <dialog.Dialog class="share" aria-label="Send your greeting" on.close={on.close()}>

@@ -2,6 +2,7 @@
 import browser
 import widgets/toasts
 import ../camera { Camera, Screen }
+import ../device { Device }
 import ../geometry { Point }
 import ../paint/scene
 import ../player
@@ -70,10 +71,9 @@ fn describe(is_writing: Bool) -> Text {
 pub action save_picture() {
   skip if running
 
-  picture = await document.element("canvas#sky").blob("image/png")
-    else return toasts.show("This browser couldn't make the picture.", kind: :error)
-
-  Files.download(File([picture], "skywriting.png", type: "image/png"))
+  if await Device.save_sky("skywriting.png") is not :done {
+    toasts.show("This browser couldn't make the picture.", kind: :error)
+  }
 }
 
 fn on_board(event: PointerEvent) -> Point {
