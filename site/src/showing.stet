@@ -4,7 +4,7 @@ import ./camera { Framing }
 import ./link
 import ./studio
 import ./lettering as typesetting
-import ./paint/scene { Look }
+import ./paint/picture { Look }
 import ./planner
 import ./player
 import ./smoke

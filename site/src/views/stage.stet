@@ -4,7 +4,7 @@ import widgets/toasts
 import ../camera { Camera, Screen }
 import ../device { Device }
 import ../geometry { Point }
-import ../paint/scene
+import ../paint/picture
 import ../player
 import ../showing
 import ../sketch
@@ -30,10 +30,10 @@ pub view Stage(is_writing: Bool) {
     pen = pen_for(size) else return
     if not is_writing and showing.flight is some(flight) {
       reach = showing.framing.reach_at(player.seconds)
-      scene.show(pen, size, Camera(size, reach), showing.look, flight, player.seconds)
+      picture.show(pen, size, Camera(size, reach), showing.look, flight, player.seconds)
     } else {
       wet = sketch.wet_stroke?.points() else []
-      scene.plan(pen, size, Camera(size, camera.board_reach), showing.look, showing.flight, wet)
+      picture.plan(pen, size, Camera(size, camera.board_reach), showing.look, showing.flight, wet)
     }
   }
 
