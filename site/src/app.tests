@@ -1,8 +1,8 @@
 import json
 import test_tabs { BrowserTab, role, wait }
 import ./drawing { Stroke }
-import ./greeting { Greeting }
-import ./greetings { busiest }
+import ./greeting { Greeting, Scene }
+import ./greetings { busiest, saying }
 import ./link
 import ./tabs { caption, draw, figures, open, open_empty }
 
@@ -18,6 +18,24 @@ test "the draft is still there after a reload" {
   tab.reload()
   expect tab.value("Message") == "Hi" and figures(tab) == before and before[0] == "5"
   expect tab.attribute(role(:button, "Rose"), "aria-pressed") == "true"
+}
+
+test "a draft from before there were scenes opens as one, with its words, drawing and colors" {
+  tab = open("/")
+  old_draft = `{"message":"Hi","sender":"Al","drawing":[{"x":5,"y":6,"nudges":"+Pj4"}],`
+    + `"sky":"night","smoke":"gold","breeze":2,"limit":33}`
+  tab.store(:local, "draft", old_draft)
+  tab.reload()
+  expect tab.value("Message") == "Hi" and figures(tab)[0] == "5"
+  tab.type("Wind", "1")
+  drawing = [Stroke { x: 5, y: 6, nudges: [0xf8, 0xf8, 0xf8] }]
+  expect saved_draft(tab) == Greeting {
+    scenes: [Scene { message: "Hi", drawing, smoke: :gold }],
+    sender: "Al",
+    sky: :night,
+    breeze: 1,
+    limit: 33,
+  }
 }
 
 test "an empty draft opens ready for writing" {
@@ -38,11 +56,9 @@ test "Undo doesn't erase what another tab drew" {
 
 // Another tab saved this. It differs in every way from the draft that the first tab is showing.
 const newer_draft = Greeting {
-  message: "Newer",
+  scenes: [Scene { message: "Newer", drawing: [Stroke { x: 900, y: 50 }], smoke: :gold }],
   sender: "Bo",
-  drawing: [Stroke { x: 900, y: 50 }],
   sky: :day,
-  smoke: :gold,
   breeze: 4,
   limit: 40,
 }
@@ -123,6 +139,6 @@ test "the busiest greeting that there can be is planned and flown" {
 
 test "nothing that someone might click or type breaks the page" {
   set_time_limit(2m)
-  tab = open(each("/", "/#{link.encode(Greeting { message: "Hi" })}"))
+  tab = open(each("/", "/#{link.encode(saying("Hi"))}"))
   tab.run_random_steps(60)
 }

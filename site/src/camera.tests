@@ -1,5 +1,5 @@
 import ./greeting { Greeting }
-import ./greetings { busiest, flight_of, strokes_of }
+import ./greetings { busiest, flight_of, saying, strokes_of }
 import ./lettering
 import ./motion
 import ./planner
@@ -40,7 +40,7 @@ test "however far upwind a message begins, it fills the view when it lines up" {
 // The first is written before the view could finish closing in, and the last starts furthest out.
 test "from one frame to the next, neither the view nor the plane in it jumps" {
   set_time_limit(2m)
-  flight = each(flight_of(Greeting { message: "I" }), long_flight(-125), flight_of(busiest()))
+  flight = each(flight_of(saying("I")), long_flight(-125), flight_of(busiest()))
   framing = Framing.of(flight)
   for screen in [Screen { width: 390.0, height: 700.0 }, Screen { width: 1600.0, height: 500.0 }] {
     for frame in 1..=timeline.tick_at(timeline.length(flight)) {
@@ -80,7 +80,7 @@ test "the longest flight is within the bounds that the view's proof and its test
 
 test "any greeting is in view as it's written and when it lines up" (greeting: Greeting) {
   set_time_limit(2m)
-  if strokes_of(greeting).is_empty() { return }
+  if strokes_of(greeting.scenes[0]).is_empty() { return }
   flight = flight_of(greeting)
   framing = Framing.of(flight)
   for tick in flight.burns[0].first..=flight.lineup() {

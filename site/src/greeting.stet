@@ -1,7 +1,7 @@
 // Everything that someone chooses about a greeting. The flight is worked out from this alone.
 import json { Json }
 import ./colors { Sky, Smoke }
-import ./drawing { Drawing }
+import ./drawing { Drawing, tank_size }
 import ./plane { Limit, Wind }
 
 pub const longest_message = 48
@@ -13,7 +13,57 @@ pub type Name = Text where it.char_count() <= longest_name
 // The wind's strength. It's positive if it blows to the right.
 pub type Breeze = Int where -5 <= it <= 5
 
+// One sky's worth of a greeting.
+pub data Scene { message: Message = "", drawing: Drawing = [], smoke: Smoke = :white }
+
+pub Scene is Json
+
+pub const most_scenes = 4
+
+// They share one tank of smoke.
+pub type Scenes = List<Scene> where 1 <= it.size <= most_scenes and share_one_tank(it)
+
+// This counts down, so that no scenes in a link can make it overflow.
+fn share_one_tank(scenes: [Scene]) -> Bool {
+  claim result == (scenes.sum(scene => scene.drawing.sum(stroke => stroke.cost())) <= tank_size)
+  claim never panics
+
+  var left = tank_size
+  for scene in scenes {
+    for stroke in scene.drawing {
+      left -= stroke.cost()
+      if left < 0 { return false }
+    }
+  }
+
+  true
+}
+
 pub data Greeting {
+  scenes: Scenes = [Scene {}],
+  sender: Name = "",
+  sky: Sky = :sunset,
+  breeze: Breeze = -3,
+  limit: Limit = 24,
+}
+
+pub Greeting is Json {
+  is_saved = true
+  version = 2
+
+  fn upgrade(take old: GreetingV1) -> Greeting {
+    Greeting {
+      scenes: [Scene { message: old.message, drawing: old.drawing, smoke: old.smoke }],
+      sender: old.sender,
+      sky: old.sky,
+      breeze: old.breeze,
+      limit: old.limit,
+    }
+  }
+}
+
+// This is what links and drafts held before there were scenes.
+data GreetingV1 {
   message: Message = "",
   sender: Name = "",
   drawing: Drawing = [],
@@ -23,9 +73,9 @@ pub data Greeting {
   limit: Limit = 24,
 }
 
-pub Greeting is Json
+pub GreetingV1 is Json
 
-pub const sample = Greeting { message: "Welcome home ♥" }
+pub const sample = Greeting { scenes: [Scene { message: "Welcome home ♥" }] }
 
 pub fn Greeting.wind(self) -> Wind { @breeze * 25 }
 

@@ -2,7 +2,7 @@
 import ./drawing { Stroke, tank_size }
 import ./flight { Flight }
 import ./geometry { Point }
-import ./greeting { Greeting }
+import ./greeting { Greeting, Message, Scene }
 import ./lettering
 import ./planner
 
@@ -17,19 +17,20 @@ pub fn drawn(path: [Point], smoke_left: Int = tank_size) -> Stroke {
 pub fn busiest() -> Greeting {
   nudges = List.filled_by(1580, i => u8([0x12, 0x2f, 0xfe, 0xe1][i % 4]))
   Greeting {
-    message: "8888888 ".repeat(6),
-    drawing: [Stroke { x: 600, y: 20, nudges }],
+    scenes: [Scene { message: "8888888 ".repeat(6), drawing: [Stroke { x: 600, y: 20, nudges }] }],
     limit: 60,
     breeze: 5,
   }
 }
 
-pub fn strokes_of(greeting: Greeting) -> List<List<Point>> {
-  lettering.set(greeting.message).strokes + greeting.drawing.map(stroke => stroke.points())
+pub fn saying(message: Message) -> Greeting { Greeting { scenes: [Scene { message }] } }
+
+pub fn strokes_of(scene: Scene) -> List<List<Point>> {
+  lettering.set(scene.message).strokes + scene.drawing.map(stroke => stroke.points())
 }
 
 // This is worked out apart from the page's own state, so that tests can compare the two.
 pub fn flight_of(greeting: Greeting) -> Flight {
-  (planner.plan(strokes_of(greeting), greeting.limit, greeting.breeze * 25)
+  (planner.plan(strokes_of(greeting.scenes[0]), greeting.limit, greeting.breeze * 25)
     else panic("there's something to write")).flight
 }

@@ -1,22 +1,32 @@
 import ./drawing { Stroke }
+import ./greeting { Scene }
 
 fn code_of(text: Str) -> Text { codec.base64_url(text) }
 
 const full = Greeting {
-  message: "Hé\n♥",
+  scenes: [
+    Scene { message: "Hé\n♥", drawing: [Stroke { x: 5, y: 6, nudges: [0, 255] }], smoke: :rose },
+  ],
   sender: "Jo",
-  drawing: [Stroke { x: 5, y: 6, nudges: [0, 255] }],
   sky: :night,
-  smoke: :rose,
   breeze: 4,
   limit: 33,
 }
 
 // Links that have been sent have to go on working.
-test "a link keeps its format" {
+test "a link from before there were scenes opens as one scene" {
   sent = `{"message":"Hé\n♥","sender":"Jo","drawing":[{"x":5,"y":6,"nudges":"AP8="}],`
     + `"sky":"night","smoke":"rose","breeze":4,"limit":33}`
-  expect decode(code_of(sent)) == full and encode(full) == code_of(sent)
+  expect decode(code_of(sent)) == full
+}
+
+test "a link keeps its format" {
+  greeting = Greeting { ..full, scenes: [full.scenes[0], Scene {}] }
+  sent = `{"stet_version":2,"scenes":[`
+    + `{"message":"Hé\n♥","drawing":[{"x":5,"y":6,"nudges":"AP8="}],"smoke":"rose"},`
+    + `{"message":"","drawing":[],"smoke":"white"}],`
+    + `"sender":"Jo","sky":"night","breeze":4,"limit":33}`
+  expect decode(code_of(sent)) == greeting and encode(greeting) == code_of(sent)
 }
 
 test "any greeting arrives unchanged" (greeting: Greeting) {
@@ -56,4 +66,30 @@ test "a link can reach each of the page's limits, and no further" {
   (field, most, too_much) = each(("limit", 15, 14), ("limit", 60, 61), ("breeze", -5, -6))
   expect decode(code_of("\{\"{field}\":{most}}")) is not none
   expect decode(code_of("\{\"{field}\":{too_much}}")) is none
+}
+
+fn code_of_scenes(scenes: [Text]) -> Text {
+  code_of(`{"stet_version":2,"scenes":[` + scenes.join(",") + "]}")
+}
+
+test "a link has one to four scenes" {
+  count = each(0..=5)
+  code = code_of_scenes(List.filled(count, `{"message":"Hi"}`))
+  expect (decode(code) is not none) == (1 <= count <= 4)
+}
+
+fn scene_with_stroke(nudges: Size) -> Text {
+  `{"drawing":[{"x":1,"y":1,"nudges":"` + codec.base64(List.filled(nudges, u8(0))) + `"}]}`
+}
+
+test "a link's scenes can fill one tank between them, and no more" {
+  (second, fits) = each((780, true), (781, false))
+  code = code_of_scenes([scene_with_stroke(780), "\{}", scene_with_stroke(second)])
+  expect (decode(code) is not none) == fits
+}
+
+test "a later scene's message has the same limit as the first's" {
+  (size, fits) = each((48, true), (49, false))
+  code = code_of_scenes(["\{}", `{"message":"` + "a".repeat(size) + `"}`])
+  expect (decode(code) is not none) == fits
 }

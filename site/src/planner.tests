@@ -2,7 +2,7 @@ import math { tau }
 import ./drawing { Stroke, tank_size }
 import ./font
 import ./geometry { toward }
-import ./greeting { Greeting }
+import ./greeting { Greeting, Scene }
 import ./greetings { busiest, drawn, flight_of, strokes_of }
 import ./lettering
 import ./shapes { all_along, first_alone, length_of, line, radius_through, scribble }
@@ -149,7 +149,12 @@ fn expect_good_drawing(path: [Point], limit: Limit, wind: Wind) {
 
 test "a curve that's drawn across the whole board is flown where the pointer went" {
   path = each(swings(1, 2, 0.0), spiral(6.0), loops(20.0), loops(70.0))
-  greeting = Greeting { drawing: [drawn(path)], limit: each(15, 24, 60), breeze: each(-5, 5) }
+  greeting = Greeting {
+    scenes: [Scene { drawing: [drawn(path)] }],
+    limit: each(15, 24, 60),
+    breeze: each(-5, 5),
+  }
+
   expect_good_drawing(path, greeting.limit, greeting.wind())
   expect first_alone(lined_up(flight_of(greeting)), all_along(path), 4.1) is none
 }
@@ -175,24 +180,25 @@ test "a full tank is flown beside the longest message" {
   set_time_limit(2m)
   dots = List.filled_by(80, i => Stroke { x: i * 15, y: i * 131 % 601 })
   jitter = Stroke { x: 600, y: 300, nudges: List.filled_by(1580, i => u8.wrap(i * i * 37 / 11)) }
-  strokes = each([drawn(spiral(9.0))], dots, [jitter], busiest().drawing)
+  strokes = each([drawn(spiral(9.0))], dots, [jitter], busiest().scenes[0].drawing)
   expect drawing.smoke_used(strokes) == tank_size
 
   greeting = Greeting {
-    message: "Welcome back to the best little town on earth ♥★",
-    drawing: strokes,
+    scenes: [
+      Scene { message: "Welcome back to the best little town on earth ♥★", drawing: strokes },
+    ],
   }
 
   (limit, wind) = each((15, -125), (60, 125))
-  expect_good_flight(strokes_of(greeting), limit, wind)
+  expect_good_flight(strokes_of(greeting.scenes[0]), limit, wind)
 }
 
 test "the busiest greeting is flown as it's written" {
   set_time_limit(2m)
-  expect_good_flight(strokes_of(busiest()), 60, 125)
+  expect_good_flight(strokes_of(busiest().scenes[0]), 60, 125)
 }
 
 test "any greeting that a link can hold is flown as it's written" (greeting: Greeting) {
   set_time_limit(2m)
-  expect_good_flight(strokes_of(greeting), greeting.limit, greeting.wind())
+  expect_good_flight(strokes_of(greeting.scenes[0]), greeting.limit, greeting.wind())
 }

@@ -17,15 +17,15 @@ pub live shown = @received else studio.draft
 
 pub live look = Look {
   sky: @shown.sky,
-  smoke: @shown.smoke,
+  smoke: @shown.scenes[0].smoke,
   thickness: smoke.thickness_for(@lettering.letter_height),
   wind: @wind,
   has_guide: player.shows_route,
 }
 
 // These are apart from the rest of the greeting so that a new color doesn't plan the flight again.
-live message = @shown.message
-live drawing = @shown.drawing
+live message = @shown.scenes[0].message
+live drawing = @shown.scenes[0].drawing
 live limit = @shown.limit
 live wind = @shown.wind()
 

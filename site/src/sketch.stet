@@ -15,13 +15,13 @@ pub live wet_stroke = @gesture?.stroke
 pub live can_undo = @history.can_undo()
 pub live can_redo = @history.can_redo()
 
-live smoke_left = tank_size - drawing.smoke_used(studio.draft.drawing)
+live smoke_left = tank_size - drawing.smoke_used(studio.scene.drawing)
 pub live share_left = F64(@smoke_left - (@wet_stroke?.cost() else 0)) / F64(tank_size)
 
 pub fn begin(pointer: Int, at: Point) {
   if @gesture is some(other) and other.pointer != pointer { return }
   studio.catch_up()
-  if not drawing.has_room(studio.draft.drawing) { return }
+  if not drawing.has_room(studio.scene.drawing) { return }
   @gesture = Stroke.starting_at(at).map(stroke => Gesture { pointer, stroke })
 }
 
@@ -32,7 +32,7 @@ pub fn move(pointer: Int, to: Point) {
 
 pub fn finish(pointer: Int) {
   if @gesture is some(held) and held.pointer == pointer {
-    change_to(studio.draft.drawing + [held.stroke])
+    change_to(studio.scene.drawing + [held.stroke])
   }
 }
 
@@ -54,13 +54,13 @@ pub fn clear() {
 
 pub fn undo() {
   studio.catch_up()
-  var strokes: Drawing = studio.draft.drawing
+  var strokes: Drawing = studio.scene.drawing
   if @history.undo(edit strokes) { show(strokes) }
 }
 
 pub fn redo() {
   studio.catch_up()
-  var strokes: Drawing = studio.draft.drawing
+  var strokes: Drawing = studio.scene.drawing
   if @history.redo(edit strokes) { show(strokes) }
 }
 
@@ -70,7 +70,7 @@ pub fn forget() {
 }
 
 fn change_to(take strokes: Drawing) {
-  @history.record(studio.draft.drawing)
+  @history.record(studio.scene.drawing)
   show(strokes)
 }
 

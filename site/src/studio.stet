@@ -16,6 +16,7 @@ pub table Mode | label: Str {
 
 live saved = storage.slot("draft", greeting.sample, on.outside_change: start_afresh())
 pub live draft = @saved.value
+pub live scene = @draft.scenes[0]
 pub var mode = Mode.watch
 
 // The page opens part of the way through a flight, so that there's something to see at once.
@@ -42,7 +43,7 @@ pub fn fly() {
 
 // New colors or a new name don't change the flight, so it carries on.
 pub fn set_sky(sky: Sky) { @saved.change(it => it.sky = sky) }
-pub fn set_smoke(smoke: Smoke) { @saved.change(it => it.smoke = smoke) }
+pub fn set_smoke(smoke: Smoke) { @saved.change(it => it.scenes[0].smoke = smoke) }
 
 pub fn set_sender(typed: Str) {
   sender = greeting.shortened(typed, greeting.longest_name)
@@ -51,14 +52,17 @@ pub fn set_sender(typed: Str) {
 
 pub fn set_message(typed: Str) {
   message = greeting.shortened(typed, greeting.longest_message)
-  replan(it => it.message = copy message)
+  replan(it => it.scenes[0].message = copy message)
 }
 
 pub fn add_to_message(symbol: Str) {
-  replan(it => it.message = greeting.shortened(it.message + symbol, greeting.longest_message))
+  replan(
+    it => it.scenes[0].message =
+      greeting.shortened(it.scenes[0].message + symbol, greeting.longest_message)
+  )
 }
 
-pub fn set_drawing(drawing: Drawing) { replan(it => it.drawing = copy drawing) }
+pub fn set_drawing(drawing: Drawing) { replan(it => it.scenes[0].drawing = copy drawing) }
 pub fn set_breeze(breeze: Breeze) { replan(it => it.breeze = breeze) }
 pub fn set_limit(limit: Limit) { replan(it => it.limit = limit) }
 

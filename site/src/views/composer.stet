@@ -50,7 +50,7 @@ fn begin_drawing() {
 }
 
 view MessageField() {
-  live message = studio.draft.message
+  live message = studio.scene.message
 
   // This counts as `maxlength` does, where most emoji are two. A saved draft can be longer.
   live room = max(longest_message - @message.utf16_size(), 0)
@@ -120,7 +120,7 @@ view Colors() {
         class="plain swatch smoke-{smoke.name}"
         aria-label={smoke.label}
         data-tip={smoke.label}
-        aria-pressed={smoke == studio.draft.smoke}
+        aria-pressed={smoke == studio.scene.smoke}
         on.click={studio.set_smoke(smoke)}
       ></button>
     }

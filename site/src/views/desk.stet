@@ -8,7 +8,7 @@ import ../studio
 pub view Desk() {
   <div class="bar">
     <p class="hint" role="status">
-      if not drawing.has_room(studio.draft.drawing) {
+      if not drawing.has_room(studio.scene.drawing) {
         "The smoke tank is empty. Undo a stroke to draw more."
       } else if showing.flight is none {
         "The sky is empty. Draw inside the frame, or type a message."
@@ -40,7 +40,7 @@ pub view Desk() {
         class="ghost icon"
         aria-label="Erase the drawing"
         data-tip="Erase the drawing"
-        disabled={studio.draft.drawing.is_empty()}
+        disabled={studio.scene.drawing.is_empty()}
         on.click={sketch.clear()}
       >
         <Icon name={icons.eraser}/>

@@ -3,8 +3,8 @@ import test_tabs { BoundingBox, BrowserTab, TestColor, css, role, wait }
 import ../camera { Camera, Screen, board_reach }
 import ../drawing { Stroke }
 import ../geometry { Point }
-import ../greeting { Greeting, Name }
-import ../greetings { flight_of }
+import ../greeting { Greeting, Name, Scene }
+import ../greetings { flight_of, saying }
 import ../link
 import ../tabs {
   caption, clock, color_on_board, draw, figures, is_marked, open, save_picture, shows_plane_of,
@@ -39,21 +39,25 @@ test "a friend who opens the copied link sees the same flight" {
 
 // These two differ in every way that a greeting can, and from a new draft too.
 const sent = Greeting {
-  message: "So",
+  scenes: [
+    Scene {
+      message: "So",
+      drawing: [Stroke { x: 100, y: 500, nudges: List.filled(40, u8(0xf8)) }],
+      smoke: :gold,
+    },
+  ],
   sender: "Ana",
-  drawing: [Stroke { x: 100, y: 500, nudges: List.filled(40, u8(0xf8)) }],
   sky: :night,
-  smoke: :gold,
   breeze: 5,
   limit: 60,
 }
 
 const own_draft = Greeting {
-  message: "Small\nletters\nhere",
+  scenes: [
+    Scene { message: "Small\nletters\nhere", drawing: [Stroke { x: 900, y: 50 }], smoke: :rainbow },
+  ],
   sender: "Bo",
-  drawing: [Stroke { x: 900, y: 50 }],
   sky: :day,
-  smoke: :rainbow,
   breeze: -5,
   limit: 15,
 }
@@ -61,7 +65,7 @@ const own_draft = Greeting {
 fn look_up_at_sent(draft: Greeting, browser: Str) -> BrowserTab {
   tab = open("/", browser: browser)
   tab.store(:local, "draft", json.encode(draft))
-  expect tab.value("Message") == draft.message
+  expect tab.value("Message") == draft.scenes[0].message
   tab.visit(address_of(sent))
   tab.click("Look up")
   tab
@@ -96,7 +100,7 @@ test "a friend's flight carries on while they change their own draft in another 
 }
 
 test "the plane waits for the friend, and the words stay secret until they're written" {
-  tab = open(address_of(Greeting { message: "Hi" }))
+  tab = open(address_of(saying("Hi")))
   wait(5s)
   expect tab.is_visible("Someone sent you a little plane")
   tab.click("Look up")
@@ -108,14 +112,18 @@ test "the plane waits for the friend, and the words stay secret until they're wr
 }
 
 test "a name that's only spaces is no name, whichever keyboard typed them" {
-  tab = open(address_of(Greeting { message: "I", sender: each(" ", "\u{a0}", "\u{3000}") }))
+  tab = open(address_of(Greeting {
+    scenes: [Scene { message: "I" }],
+    sender: each(" ", "\u{a0}", "\u{3000}"),
+  }))
+
   expect tab.texts(css("h1")) == ["Someone sent you a little plane"]
 }
 
 test "a greeting that's received leaves the friend's own draft alone" {
   tab = open("/")
   tab.type("Message", "Mine")
-  tab.visit(address_of(Greeting { message: "Yours" }))
+  tab.visit(address_of(saying("Yours")))
   tab.click("Look up")
   tab.click("Skip to the message")
   tab.click("Write one back")
@@ -132,15 +140,15 @@ test "the author can see what the friend will, and go back" {
 }
 
 test "a second link starts from its own invitation" {
-  tab = open(address_of(Greeting { message: "A long first one" }))
+  tab = open(address_of(saying("A long first one")))
   tab.click("Look up")
   tab.click("Skip to the message")
-  tab.visit(address_of(Greeting { message: "I", sender: "Bo" }))
+  tab.visit(address_of(Greeting { scenes: [Scene { message: "I" }], sender: "Bo" }))
   expect tab.is_visible("Bo sent you a little plane") and not is_marked(tab, 600.0, 400.0)
 }
 
 test "a damaged or empty link says so" {
-  tab = open(each(address_of(Greeting { message: "Hi" }).first_bytes(30), address_of(Greeting {})))
+  tab = open(each(address_of(saying("Hi")).first_bytes(30), address_of(Greeting {})))
   expect tab.is_visible("This greeting got lost on the way")
   tab.click("Write your own")
   expect tab.is_visible("Fly it")
@@ -155,11 +163,11 @@ test "the dialog only says Copied of the link that it shows" {
 }
 
 test "a route that was showing doesn't give away the next link's words" {
-  tab = open(address_of(Greeting { message: "T" }))
+  tab = open(address_of(saying("T")))
   bare = color_on_board(tab, 600.0, 300.0)
   tab.click("Look up")
   tab.click("Show the route")
-  tab.visit(address_of(Greeting { message: "I" }))
+  tab.visit(address_of(saying("I")))
   expect tab.is_visible("Look up") and color_on_board(tab, 600.0, 300.0) == bare
 }
 
@@ -170,13 +178,13 @@ fn seen(tab: BrowserTab) -> (Text, TestColor) { (tab.screen(), color_on_board(ta
 test "a link opens as it would in a new browser, whatever was pressed before" {
   set_time_limit(2m)
   was_at_link = each(false, true)
-  used = open(if was_at_link { address_of(Greeting { message: "T" }) } else { "/" })
+  used = open(if was_at_link { address_of(saying("T")) } else { "/" })
   if was_at_link { used.click("Look up") }
   tools = used.count(css(".tools button"))
   expect tools >= 4
   for tool in 1..=tools { used.click(css(".tools button:nth-child({tool})")) }
 
-  address = address_of(Greeting { message: "I" })
+  address = address_of(saying("I"))
   used.visit(address)
   fresh = open(address, browser: "phone")
   expect seen(used) == seen(fresh)
@@ -204,7 +212,7 @@ fn is_board_covered(tab: BrowserTab) -> Bool {
 }
 
 fn open_signed(sender: Name) -> BrowserTab {
-  tab = open(address_of(Greeting { message: "I", sender }))
+  tab = open(address_of(Greeting { scenes: [Scene { message: "I" }], sender }))
   tab.click("Look up")
   tab.click("Skip to the message")
   tab

@@ -56,7 +56,7 @@ fn describe(is_writing: Bool) -> Text {
   words = showing.lettering.lines.join(" ")
   written = if words.is_empty() {
     "a drawing"
-  } else if showing.shown.drawing.is_empty() {
+  } else if showing.shown.scenes[0].drawing.is_empty() {
     words
   } else {
     "{words}, and a drawing"

@@ -1,7 +1,7 @@
 import test_tabs { BrowserTab, css, wait }
 import ../drawing { Stroke, tank_size }
 import ../geometry { Point }
-import ../greeting { Greeting }
+import ../greeting { Greeting, Scene }
 import ../greetings { flight_of, strokes_of }
 import ../link
 import ../tabs {
@@ -23,7 +23,7 @@ fn is_nose_at(tab: BrowserTab, x: F64) -> Bool {
 // The plane enters at x = -424, and its nose is 18 meters ahead. The slider only stops at whole
 // ticks, but at 25 frames a second, four frames in five fall between two of them.
 test "the plane and its smoke move evenly from frame to frame, across a pause and a new speed" {
-  tab = open("/#{link.encode(Greeting { drawing: [level_line], breeze: 0 })}")
+  tab = open("/#{link.encode(Greeting { scenes: [Scene { drawing: [level_line] }], breeze: 0 })}")
   tab.set_frame_rate(25)
   tab.click("Look up")
   tab.type("Time", "3")
@@ -42,7 +42,7 @@ test "the plane and its smoke move evenly from frame to frame, across a pause an
 // The view is wide until ten seconds before the lineup, and has closed in by the time it comes.
 test "the plane is painted where the camera has it, all through the closing in" {
   set_time_limit(2m)
-  greeting = Greeting { message: "Welcome home, Sam", breeze: each(-5, 5) }
+  greeting = Greeting { scenes: [Scene { message: "Welcome home, Sam" }], breeze: each(-5, 5) }
   flight = flight_of(greeting)
   tab = open("/#{link.encode(greeting)}")
   tab.click("Look up")
@@ -62,7 +62,7 @@ test "every stroke of a full tank and a long message is in the sky when they lin
 
   expect drawing.smoke_used(dashes) == tank_size
   message = "Welcome back to the best little town on earth ♥★"
-  greeting = Greeting { message, drawing: dashes, sky: :night, breeze: 5 }
+  greeting = Greeting { scenes: [Scene { message, drawing: dashes }], sky: :night, breeze: 5 }
   flight = flight_of(greeting)
   tab = open("/#{link.encode(greeting)}")
   tab.click("Look up")
@@ -71,7 +71,7 @@ test "every stroke of a full tank and a long message is in the sky when they lin
 
   camera = camera_for(tab, flight, timeline.lineup(flight))
   plane = flight.position(flight.lineup())
-  for stroke in strokes_of(greeting) {
+  for stroke in strokes_of(greeting.scenes[0]) {
     middle = stroke[(stroke.size - 1) / 2].blend(stroke[stroke.size / 2], 0.5)
 
     // The plane is still over the end of the last stroke, and hides it.
@@ -91,7 +91,7 @@ test "the plan paints its passes solid, and leaves gaps all along a turn" {
   tab = open_empty()
   for y in [380.0, 300.0] { draw(tab, [(200.0, y), (1005.0, y)]) }
   lines = [380, 300].map(y => Stroke { x: 200, y, nudges: List.filled(115, u8(0xf8)) })
-  flight = flight_of(Greeting { drawing: lines })
+  flight = flight_of(Greeting { scenes: [Scene { drawing: lines }] })
   [out, back] = flight.burns else panic("there are two passes")
   is_painted = flight.track.spots[..back.last]
     .map(spot => spot.point())
