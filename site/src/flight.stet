@@ -7,6 +7,10 @@ import ./autopilot
 import ./circles
 import ./plane { Limit, Spot, Track, Wind }
 
+// From one scene's last puff to the next one's first is at least 11.5 seconds. That's time for the
+// scene to be read and to fade, and for the view to open.
+pub const ticks_between_scenes = 690
+
 // A connecting turn, and the pass that it leads into, with a waypoint for each tick.
 pub data Leg { turn: List<Spot>, pass: Int, stroke: List<Spot> } where stroke.size > 0
 
