@@ -38,12 +38,12 @@ const closing_ticks = 600
 pub data Framing { wide: Point = board_reach, close: Point = board_reach, lineup: Int = 0 }
 
 pub fn Framing.of(flight: Flight) -> Framing {
-  first = flight.burns[0].first
-  closing = max(first, flight.lineup() - closing_ticks)
+  first = flight.scenes[0].first_puff()
+  closing = max(first, flight.lineup(0) - closing_ticks)
   Framing {
     wide: reach_from(flight, first),
     close: reach_from(flight, closing),
-    lineup: flight.lineup(),
+    lineup: flight.lineup(0),
   }
 }
 
@@ -59,8 +59,8 @@ fn closing_left(lineup: Int, seconds: F64) -> F64 {
 // Takes in the board, the smoke at a tick, and everywhere that the plane goes from then until its
 // last pass ends. Smoke only drifts toward its place on the board, so it stays in view too.
 fn reach_from(flight: Flight, from: Int) -> Point {
-  smoke = flight.puffs(from).map(puff => puff.spot)
-  route = List.filled_by(flight.lineup() + 1 - from, i => flight.position(from + i))
+  smoke = flight.puffs(0, from).map(puff => puff.spot)
+  route = List.filled_by(flight.lineup(0) + 1 - from, i => flight.position(from + i))
   var reach = center
   for spot in smoke + route {
     offset = spot.point() - center

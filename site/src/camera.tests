@@ -13,16 +13,16 @@ test "the board is centered above the hills, and the pointer maps back onto it" 
 
 fn long_flight(wind: Int) -> Flight {
   strokes = lettering.set("Welcome back to the best little town on earth").strokes
-  (planner.plan(strokes, 40, wind) else panic("there's a message")).flight
+  (planner.plan([strokes], 40, wind) else panic("there's a message")).flight
 }
 
 test "the plane and its smoke stay in view while it writes, in any wind and on any screen" {
   flight = long_flight(each(-125, 125))
   screen = each(Screen { width: 390.0, height: 700.0 }, Screen { width: 1600.0, height: 500.0 })
   framing = Framing.of(flight)
-  for tick in flight.burns[0].first..=flight.lineup() {
+  for tick in flight.scenes[0].first_puff()..=flight.lineup(0) {
     camera = Camera(screen, framing.reach_at(F64(tick) / 60.0))
-    smoke = if tick % 60 == 0 { flight.puffs(tick).map(puff => puff.spot) } else { [] }
+    smoke = if tick % 60 == 0 { flight.puffs(0, tick).map(puff => puff.spot) } else { [] }
     for spot in smoke + [flight.position(tick)] {
       at = camera.to_screen(spot.point())
       expect 0.0 < at.x < screen.width and 0.0 < at.y < screen.height - screen.ground_height()
@@ -34,7 +34,7 @@ test "however far upwind a message begins, it fills the view when it lines up" {
   flight = long_flight(each(-125, 125))
   framing = Framing.of(flight)
   expect framing.reach_at(0.0).x > 2.0 * board_reach.x
-    and framing.reach_at(F64(flight.lineup()) / 60.0).x < 760.0
+    and framing.reach_at(F64(flight.lineup(0)) / 60.0).x < 760.0
 }
 
 // The first is written before the view could finish closing in, and the last starts furthest out.
@@ -83,12 +83,12 @@ test "any greeting is in view as it's written and when it lines up" (greeting: G
   if strokes_of(greeting.scenes[0]).is_empty() { return }
   flight = flight_of(greeting)
   framing = Framing.of(flight)
-  for tick in flight.burns[0].first..=flight.lineup() {
+  for tick in flight.scenes[0].first_puff()..=flight.lineup(0) {
     expect is_within(flight.position(tick).point(), framing.reach_at(F64(tick) / 60.0))
   }
 
   reach = framing.reach_at(timeline.lineup(flight))
-  expect flight.puffs(flight.lineup()).all(puff => is_within(puff.spot.point(), reach))
+  expect flight.puffs(0, flight.lineup(0)).all(puff => is_within(puff.spot.point(), reach))
 }
 
 // This leaves room for the plane's wings, and for the smoke to spread.

@@ -1,8 +1,8 @@
 // A whole flight: where the plane goes, when its smoke is on, and where the wind takes both.
 //
-// The plane writes the message in the air, just as it's meant to look. That air is moving, and it
-// gets to the right place as the last pass ends, so each stroke is upwind by as far as it will
-// drift.
+// The plane writes each scene on a board of air, just as it's meant to look. That air is moving,
+// and it gets to the right place as the scene's last pass ends, so each stroke is upwind by as far
+// as it will drift.
 import ./autopilot
 import ./circles
 import ./plane { Limit, Spot, Track, Wind }
@@ -11,7 +11,8 @@ import ./plane { Limit, Spot, Track, Wind }
 // scene to be read and to fade, and for the view to open.
 pub const ticks_between_scenes = 690
 
-// A connecting turn, and the pass that it leads into, with a waypoint for each tick.
+// A connecting turn, and the pass that it leads into, with a waypoint for each tick. They're
+// measured on their own scene's board.
 pub data Leg { turn: List<Spot>, pass: Int, stroke: List<Spot> } where stroke.size > 0
 
 // The smoke is on from the first tick to the last.
@@ -20,65 +21,153 @@ pub data Burn { pass: Int, first: Int, last: Int }
 // The smoke that was let out at a tick, and where it is now.
 pub data Puff { tick: Int, spot: Spot }
 
+// The burns that write one scene.
+pub type Writing { pub readonly burns: List<Burn> }
+  claim @burns.size > 0
+  claim every burn in @burns { 0 <= burn.first <= burn.last }
+  claim every i in 1..@burns.size { @burns[i - 1].last < @burns[i].first }
+
+pub fn Writing.first_puff(self) -> Int {
+  claim every burn in @burns { result <= burn.first }
+
+  @burns[0].first
+}
+
+// The tick at which the last pass ends.
+pub fn Writing.lineup(self) -> Int {
+  claim any burn in @burns { burn.last == result }
+  claim every burn in @burns { burn.last <= result }
+
+  @burns[@burns.size - 1].last
+}
+
+pub fn Writing.is_smoking(self, tick: Int) -> Bool {
+  @burns.any(burn => burn.first <= tick <= burn.last)
+}
+
+// The track is measured in the air that the first scene is written on.
 pub type Flight {
   pub readonly track: Track,
   pub readonly wind: Wind,
-  pub readonly burns: List<Burn>,
+  pub readonly scenes: List<Writing>,
 }
-  claim @burns.size > 0
-  claim every burn in @burns { 0 <= burn.first <= burn.last < @track.spots.size }
-  claim every i in 1..@burns.size { @burns[i - 1].last < @burns[i].first }
-
-pub fn Flight.new(start: Spot, legs: [Leg], departure: [Spot], limit: Limit, wind: Wind) -> Flight {
-  require legs.size > 0
-  claim result.track.limit == limit and result.wind == wind
-
-  // Each leg has one burn, which begins once its turn is over and lasts for just its stroke.
-  claim result.burns.size == legs.size
-  claim every i in 0..legs.size { is_burn_of(legs[i], result.burns, i) }
-
-  // If the route is one that the plane can fly, it flies just that, and it smokes just the strokes.
-  spec route = Track(start, limit).spots + legs.flat_map(leg => leg.turn + leg.stroke) + departure
-  claim if plane.is_flyable(route, limit) {
-    result.track.spots == route and result.written() == legs.flat_map(leg => leg.stroke)
+  claim @scenes.size > 0
+  claim every scene in @scenes { scene.lineup() < @track.spots.size }
+  claim every i in 1..@scenes.size {
+    @scenes[i - 1].lineup() + ticks_between_scenes <= @scenes[i].first_puff()
   }
 
-  var track = Track(start, limit), waypoints = List<Spot>(), burns = List<Burn>()
-  for i, leg in legs {
-    invariant every j in 0..i { 2 <= burns[j].first <= burns[j].last < waypoints.size + 2 }
-    invariant every j in 0..i {
-      waypoints[burns[j].first - 2..burns[j].last - 1] == legs[j].stroke
-    }
+// Writes the first scene.
+pub fn Flight.new(start: Spot, legs: [Leg], limit: Limit, wind: Wind) -> Flight {
+  require legs.size > 0
+  claim result.track.limit == limit and result.wind == wind
+  claim result.scenes.size == 1 and has_burns_of(result.scenes[0], legs, 2)
+  claim result.last_lineup() == result.last_tick()
 
+  // If the route is one that the plane can fly, it flies just that, and it smokes just the strokes.
+  spec route = Track(start, limit).spots + waypoints_of(legs)
+  claim if plane.is_flyable(route, limit) {
+    result.track.spots == route and result.written(0) == legs.flat_map(leg => leg.stroke)
+  }
+
+  var track = Track(start, limit)
+  writing = write(edit track, legs, 0)
+  Flight { track, wind, scenes: [writing] }
+}
+
+// Flies on, and writes another scene.
+pub fn Flight.add_scene(edit self, legs: [Leg]) {
+  require legs.size > 0 and legs[0].turn.size + 1 >= ticks_between_scenes
+  claim @carries_on(old self) and @scenes.size == old @scenes.size + 1
+  claim has_burns_of(@scenes[@last_scene()], legs, old @track.spots.size)
+  claim @last_lineup() == @last_tick()
+
+  spec waypoints = waypoints_of(legs)
+  spec route = old @track.spots
+    + moved(waypoints, old @wind * (old @lineup(0) - old @last_tick() - waypoints.size))
+  claim if plane.is_flyable(route, @track.limit) {
+    @track.spots == route and @written(@last_scene()) == legs.flat_map(leg => leg.stroke)
+  }
+
+  lineup = @last_tick() + legs.sum(leg => leg.turn.size + leg.stroke.size)
+  writing = write(edit @track, legs, @wind * (@lineup(0) - lineup))
+  @scenes.push(writing)
+}
+
+// Flies away with the smoke off. The waypoints are on the last scene's board.
+pub fn Flight.depart(edit self, waypoints: [Spot]) {
+  claim @carries_on(old self) and @scenes == old @scenes
+
+  spec route = old @track.spots + moved(waypoints, old @offset(@last_scene()))
+  claim if plane.is_flyable(route, @track.limit) { @track.spots == route }
+
+  offset = @offset(@last_scene())
+  autopilot.follow(edit @track, waypoints.map(spot => spot.moved(offset)))
+}
+
+// Nothing that had been flown has changed.
+pub spec fn Flight.carries_on(self, earlier: Flight) -> Bool {
+  @wind == earlier.wind
+    and @track.limit == earlier.track.limit
+    and @track.spots.size >= earlier.track.spots.size
+    and @track.spots[..earlier.track.spots.size] == earlier.track.spots
+    and @scenes.size >= earlier.scenes.size
+    and @scenes[..earlier.scenes.size] == earlier.scenes
+}
+
+// Flies the legs, on a board that's `offset` along the air.
+fn write(edit track: Track, legs: [Leg], offset: Int) -> Writing {
+  require legs.size > 0
+  claim track.limit == old track.limit
+  claim track.spots.size == old track.spots.size + legs.sum(leg => leg.turn.size + leg.stroke.size)
+  claim track.spots[..old track.spots.size] == old track.spots
+  claim has_burns_of(result, legs, old track.spots.size)
+  claim result.lineup() == track.spots.size - 1
+
+  spec route = old track.spots + moved(waypoints_of(legs), offset)
+  claim if plane.is_flyable(route, track.limit) {
+    track.spots == route
+      and moved(smoked(track.spots, result.burns), -offset) == legs.flat_map(leg => leg.stroke)
+  }
+
+  begins = track.spots.size
+  var waypoints = List<Spot>(), burns = List<Burn>()
+  for leg in legs {
     waypoints.extend(leg.turn)
-    first = track.spots.size + waypoints.size
+    first = begins + waypoints.size
     waypoints.extend(leg.stroke)
     burns.push(Burn { pass: leg.pass, first, last: first + leg.stroke.size - 1 })
   }
 
-  waypoints.extend(departure)
-  autopilot.follow(edit track, waypoints)
-  prove if plane.is_flyable(route, limit) {
-    every j in 0..legs.size {
-      track.spots[burns[j].first..burns[j].last + 1] == legs[j].stroke
-    }
-  }
-
-  Flight { track, wind, burns }
+  autopilot.follow(edit track, waypoints.map(spot => spot.moved(offset)))
+  Writing { burns }
 }
 
-// A track begins with two spots, and so the first turn begins at tick 2.
-spec fn is_burn_of(leg: Leg, burns: [Burn], i: Int) -> Bool {
+spec fn waypoints_of(legs: [Leg]) -> [Spot] { legs.flat_map(leg => leg.turn + leg.stroke) }
+
+spec fn moved(spots: [Spot], by: Int) -> [Spot] { spots.map(spot => spot.moved(by)) }
+
+// Each leg has one burn, which begins once its turn is over and lasts for just its stroke.
+pub spec fn has_burns_of(scene: Writing, legs: [Leg], begins: Int) -> Bool {
+  scene.burns.size == legs.size
+    and every i in 0..legs.size { is_burn_of(legs[i], scene.burns, i, begins) }
+}
+
+spec fn is_burn_of(leg: Leg, burns: [Burn], i: Int, begins: Int) -> Bool {
   require 0 <= i < burns.size
 
-  turn_begins = if i == 0 { 2 } else { burns[i - 1].last + 1 }
+  turn_begins = if i == 0 { begins } else { burns[i - 1].last + 1 }
   burns[i].pass == leg.pass
     and burns[i].first == turn_begins + leg.turn.size
     and burns[i].last == burns[i].first + leg.stroke.size - 1
 }
 
-// The message as the plane wrote it in the air: everywhere that it was with its smoke on.
-pub spec fn Flight.written(self) -> [Spot] { smoked(@track.spots, @burns) }
+// A scene as the plane wrote it on its board: everywhere that it was with its smoke on.
+pub spec fn Flight.written(self, scene: Int) -> [Spot] {
+  require 0 <= scene < @scenes.size
+
+  moved(smoked(@track.spots, @scenes[scene].burns), -@offset(scene))
+}
 
 spec fn smoked(spots: [Spot], burns: [Burn]) -> [Spot] {
   require every burn in burns { 0 <= burn.first <= burn.last < spots.size }
@@ -87,36 +176,40 @@ spec fn smoked(spots: [Spot], burns: [Burn]) -> [Spot] {
 }
 
 pub fn Flight.last_tick(self) -> Int { @track.spots.size - 1 }
+pub fn Flight.last_scene(self) -> Int { @scenes.size - 1 }
+pub fn Flight.lineup(self, scene: Int) -> Int { @scenes[scene].lineup() }
+pub fn Flight.last_lineup(self) -> Int { @lineup(@last_scene()) }
 
-// The tick at which the last pass ends.
-pub fn Flight.lineup(self) -> Int {
-  claim any burn in @burns { burn.last == result }
-  claim every burn in @burns { burn.last <= result }
+// How far along the air a scene's board is. The later that it lines up, the further upwind.
+fn Flight.offset(self, scene: Int) -> Int { @wind * (@lineup(0) - @lineup(scene)) }
 
-  @burns[@burns.size - 1].last
+// Where the plane is on a scene's board.
+pub fn Flight.on_board(self, scene: Int, tick: Int) -> Spot {
+  @track.spots[tick].moved(-@offset(scene))
 }
 
 // Where the plane is over the ground.
 pub fn Flight.position(self, tick: Int) -> Spot {
   require 0 <= tick < @track.spots.size
 
-  in_air = @track.spots[tick]
-  Spot { x: in_air.x - @wind * (@lineup() - tick), y: in_air.y }
+  @track.spots[tick].moved(@wind * (tick - @lineup(0)))
 }
 
-// How far upwind of its place the first smoke is let out, in meters.
-pub fn Flight.head_start(self) -> F64 { F64(@wind.abs() * (@lineup() - @burns[0].first)) / 1000.0 }
-
-pub fn Flight.is_smoking(self, tick: Int) -> Bool {
-  @burns.any(burn => burn.first <= tick <= burn.last)
+// How far upwind of its place a scene's first smoke is let out, in meters.
+pub fn Flight.head_start(self, scene: Int) -> F64 {
+  F64(@wind.abs() * (@lineup(scene) - @scenes[scene].first_puff())) / 1000.0
 }
 
-// All the smoke that's in the sky at a tick, which may be long after the plane has gone.
-pub fn Flight.puffs(self, now: Int) -> List<Puff> {
+pub fn Flight.is_smoking(self, tick: Int) -> Bool { @scenes.any(scene => scene.is_smoking(tick)) }
+
+// All of a scene's smoke at a tick, which may be long after the plane has gone.
+pub fn Flight.puffs(self, scene: Int, now: Int) -> List<Puff> {
+  require 0 <= scene < @scenes.size
+
   // There's smoke from every tick that the smoke has been on for, once, and from no other.
-  claim every puff in result { puff.tick <= now and @is_smoking(puff.tick) }
+  claim every puff in result { puff.tick <= now and @scenes[scene].is_smoking(puff.tick) }
   claim every tick in 0..=now {
-    if @is_smoking(tick) { result.any(puff => puff.tick == tick) }
+    if @scenes[scene].is_smoking(tick) { result.any(puff => puff.tick == tick) }
   }
 
   claim every i in 1..result.size { result[i - 1].tick < result[i].tick }
@@ -127,25 +220,21 @@ pub fn Flight.puffs(self, now: Int) -> List<Puff> {
       and puff.spot.y == @position(puff.tick).y
   }
 
-  // When the last pass ends, all of it is just where the plane wrote it in the message.
-  claim if now == @lineup() {
-    every puff in result { puff.spot == @track.spots[puff.tick] }
+  // When the scene's last pass ends, all of it is just where the plane wrote it on the board.
+  claim if now == @lineup(scene) {
+    every puff in result { puff.spot == @on_board(scene, puff.tick) }
   }
 
-  claim if now == @lineup() { result.map(puff => puff.spot) == @written() }
+  claim if now == @lineup(scene) { result.map(puff => puff.spot) == @written(scene) }
 
+  burns = @scenes[scene].burns
+  drift = @wind * (now - @lineup(0))
   var puffs = List<Puff>()
-  for i, burn in @burns {
-    invariant every puff in puffs { i > 0 and puff.tick <= @burns[i - 1].last }
+  for i, burn in burns {
+    invariant every puff in puffs { i > 0 and puff.tick <= burns[i - 1].last }
 
     for tick in burn.first..min(burn.last, now) + 1 {
-      invariant if now == @lineup() {
-        puffs.map(puff => puff.spot)
-          == smoked(@track.spots, @burns[..i]) + @track.spots[burn.first..tick]
-      }
-
-      let_out = @position(tick)
-      puffs.push(Puff { tick, spot: Spot { x: let_out.x + @wind * (now - tick), y: let_out.y } })
+      puffs.push(Puff { tick, spot: @track.spots[tick].moved(drift) })
     }
   }
 

@@ -23,7 +23,28 @@ pub fn busiest() -> Greeting {
   }
 }
 
+// The longest scene comes last, so that the plane has to fly furthest upwind for it.
+pub fn busiest_show() -> Greeting {
+  last = busiest().scenes[0]
+  Greeting { ..busiest(), scenes: List.filled(3, Scene { message: last.message }) + [last] }
+}
+
 pub fn saying(message: Message) -> Greeting { Greeting { scenes: [Scene { message }] } }
+
+pub fn telling(messages: [Str]) -> Greeting {
+  Greeting { scenes: messages.map(message => Scene { message }) }
+}
+
+pub const long_message = "Welcome back to the best little town on earth"
+
+pub const three_scenes = Greeting {
+  scenes: [
+    Scene { message: "Welcome home" },
+    Scene { message: "Siobhán!", smoke: :gold },
+    Scene { message: "We missed you", smoke: :rose },
+  ],
+  sender: "Al",
+}
 
 pub fn strokes_of(scene: Scene) -> List<List<Point>> {
   lettering.set(scene.message).strokes + scene.drawing.map(stroke => stroke.points())
@@ -31,6 +52,6 @@ pub fn strokes_of(scene: Scene) -> List<List<Point>> {
 
 // This is worked out apart from the page's own state, so that tests can compare the two.
 pub fn flight_of(greeting: Greeting) -> Flight {
-  (planner.plan(strokes_of(greeting.scenes[0]), greeting.limit, greeting.breeze * 25)
+  (planner.plan(greeting.scenes.map(strokes_of), greeting.limit, greeting.breeze * 25)
     else panic("there's something to write")).flight
 }

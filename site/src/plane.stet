@@ -29,6 +29,9 @@ fn millimeters(meters: F64) -> Int {
 
 pub fn Spot.point(self) -> Point { Point { x: F64(@x) / 1000.0, y: F64(@y) / 1000.0 } }
 
+// The spot that's this far to the right.
+pub fn Spot.moved(self, distance: Int) -> Spot { Spot { x: @x + distance, y: @y } }
+
 // The step from a to b is no shorter and no longer than these lengths.
 pub spec fn is_step(a: Spot, b: Spot, shortest: Int, longest: Int) -> Bool {
   is_step_of(b.x - a.x, b.y - a.y, shortest, longest)

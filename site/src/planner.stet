@@ -1,6 +1,7 @@
-// Turns strokes into a flight: splits them into passes, puts those in order, and joins them.
+// Turns each scene's strokes into passes, puts those in order, and joins them all into one flight.
 import ./board
-import ./flight { Flight, Leg }
+import ./changeover
+import ./flight { Burn, Flight, Leg }
 import ./geometry { Arc, Point, Pose }
 import ./order { Visit }
 import ./passes { Pass, arc_length }
@@ -15,29 +16,83 @@ const exit = Pose { at: Point { x: F64(board.width) + 700.0, y: -60.0 }, heading
 // makes a turn look tighter from the ground, and for the autopilot's corrections.
 const turn_margin = 1.15
 
-pub type Plan { pub readonly passes: List<Pass>, pub readonly flight: Flight }
-  // Every pass is smoked exactly once, for as many ticks as it takes to fly, and nothing else is.
-  claim is_permutation(@flight.burns.map(burn => burn.pass), range_list(0, @passes.size))
-  claim every burn in @flight.burns {
-    0 <= burn.pass < @passes.size and burn.last - burn.first + 1 == @passes[burn.pass].arcs.size
-  }
+// `places` says which of the greeting's scenes each of the flight's is, and `passes` has its
+// passes.
+pub type Plan {
+  pub readonly places: List<Int>,
+  pub readonly passes: List<List<Pass>>,
+  pub readonly flight: Flight,
+}
+  claim @places.size == @passes.size == @flight.scenes.size
+  claim every i in 0..@passes.size { smokes_each_once(@flight.scenes[i].burns, @passes[i]) }
+
+// Every pass is smoked exactly once, for as many ticks as it takes to fly, and nothing else is.
+spec fn smokes_each_once(burns: [Burn], all_passes: [Pass]) -> Bool {
+  is_permutation(burns.map(burn => burn.pass), range_list(0, all_passes.size))
+    and every burn in burns {
+      0 <= burn.pass < all_passes.size
+        and burn.last - burn.first + 1 == all_passes[burn.pass].arcs.size
+    }
+}
+
+pub type Strokes = List<List<Point>>
 
 // Returns none if there's nothing to write.
-pub fn plan(strokes: [List<Point>], limit: Limit, wind: Wind) -> Plan? {
-  claim (result is none) == every stroke in strokes { stroke.is_empty() }
+pub fn plan(scenes: [Strokes], limit: Limit, wind: Wind) -> Plan? {
+  claim (result is none) == every strokes in scenes {
+    every stroke in strokes { stroke.is_empty() }
+  }
+
   claim if result is some(it) { it.flight.track.limit == limit and it.flight.wind == wind }
 
-  radius = F64(limit) * turn_margin
-  all_passes = strokes.flat_map(stroke => passes.split(stroke, radius))
-  if all_passes.is_empty() { return none }
-  visits = order.choose(all_passes.size, (from, to) => turn_length(all_passes, from, to, radius))
+  // Just the scenes that have something to write are flown, in order.
+  claim if result is some(it) {
+    it.places
+      == range_list(0, scenes.size).filter(i => scenes[i].any(stroke => not stroke.is_empty()))
+  }
 
+  radius = F64(limit) * turn_margin
+  places =
+    List.filled_by(scenes.size, i => i).filter(i => scenes[i].any(stroke => not stroke.is_empty()))
+  layouts = places.map(place => Layout(scenes[place], radius))
+  if layouts.is_empty() { return none }
+
+  start = Spot.of(entry.at - Point { x: arc_length })
+  var flown = Flight(start, layouts[0].legs, limit, wind)
+  for i in 1..layouts.size {
+    flown.add_scene(layouts[i].legs_after(layouts[i - 1], wind, radius))
+  }
+
+  flown.depart(layouts[layouts.size - 1].departure)
+  Plan { places, passes: layouts.map(layout => layout.passes), flight: flown }
+}
+
+// A scene as it would be flown alone, with the plane's pose at its first puff and at its last.
+type Layout { passes: List<Pass>, legs: List<Leg>, departure: List<Spot>, first: Pose, last: Pose }
+  claim @legs.size > 0
+  claim is_permutation(@legs.map(leg => leg.pass), range_list(0, @passes.size))
+  claim every leg in @legs {
+    0 <= leg.pass < @passes.size and leg.stroke.size == @passes[leg.pass].arcs.size
+  }
+
+fn Layout.new(strokes: [List<Point>], radius: F64) -> Layout {
+  require strokes.any(stroke => not stroke.is_empty())
+
+  all_passes = strokes.flat_map(stroke => passes.split(stroke, radius))
+  visits = order.choose(all_passes.size, (from, to) => turn_length(all_passes, from, to, radius))
   var route = Route { radius }
   legs = route.legs(all_passes, visits)
-  start = Spot.of(entry.at - Point { x: arc_length })
-  flown = Flight(start, legs, route.turn_to(exit), limit, wind)
-  prove flown.burns.map(burn => burn.pass) == visits.map(visit => visit.pass)
-  Plan { passes: all_passes, flight: flown }
+  departure = route.turn_to(exit)
+  (first, last) = route.smoked else panic("there's a pass")
+  Layout { passes: all_passes, legs, departure, first, last }
+}
+
+// The same legs, for a plane that comes from another scene and not out of the distance.
+fn Layout.legs_after(self, before: Layout, wind: Wind, radius: F64) -> List<Leg> {
+  writing = @legs.sum(leg => leg.turn.size + leg.stroke.size) - @legs[0].turn.size - 1
+  var legs = @legs
+  legs[0].turn = changeover.waypoints(before.last, @first, writing, wind, radius)
+  legs
 }
 
 fn turn_length(all_passes: [Pass], from: Visit?, to: Visit, radius: F64) -> F64 {
@@ -51,8 +106,14 @@ fn end_of(pass: Pass, is_backward: Bool) -> Pose {
 }
 
 // Lays waypoints a step apart along one arc after another. `to_next` is how far the next one is
-// beyond `end`, which keeps the spacing even across the joins.
-type Route { radius: F64, end: Pose = entry, to_next: F64 = arc_length }
+// beyond `end`, which keeps the spacing even across the joins. `smoked` has the poses at the first
+// puff and the latest.
+type Route {
+  radius: F64,
+  end: Pose = entry,
+  to_next: F64 = arc_length,
+  smoked: (Pose, Pose)? = none,
+}
 
 fn Route.legs(edit self, all_passes: [Pass], visits: [Visit]) -> List<Leg> {
   claim result.size == visits.size
@@ -90,5 +151,7 @@ fn Route.turn_to(edit self, goal: Pose) -> List<Spot> {
 // A pass's arcs are each a step long, so each has one waypoint.
 fn Route.along(edit self, pass: Pass) -> List<Spot> {
   @end = pass.end()
-  pass.arcs.map(arc => Spot.of(arc.pose_at(@to_next).at))
+  poses = pass.arcs.map(arc => arc.pose_at(@to_next))
+  @smoked = (@smoked?.0 else poses[0], poses[poses.size - 1])
+  poses.map(pose => Spot.of(pose.at))
 }

@@ -3,14 +3,21 @@ import ./drawing { Stroke, tank_size }
 import ./font
 import ./geometry { toward }
 import ./greeting { Greeting, Scene }
-import ./greetings { busiest, drawn, flight_of, strokes_of }
+import ./greetings {
+  busiest, busiest_show, drawn, flight_of, long_message, saying, strokes_of, telling, three_scenes,
+}
 import ./lettering
 import ./shapes { all_along, first_alone, length_of, line, radius_through, scribble }
 
-// Measures a flight as someone on the ground would, without the spec functions that its claims use.
 pub fn expect_good_flight(strokes: [List<Point>], limit: Limit, wind: Wind) {
-  found = plan(strokes, limit, wind) else {
-    expect strokes.all(stroke => stroke.is_empty())
+  expect_good_show([strokes], limit, wind)
+}
+
+// Measures a flight as someone on the ground would, without the spec functions that its claims use.
+fn expect_good_show(scenes: [Strokes], limit: Limit, wind: Wind) {
+  to_fly = scenes.filter(strokes => not strokes.all(stroke => stroke.is_empty()))
+  found = plan(scenes, limit, wind) else {
+    expect to_fly.is_empty()
     return
   }
 
@@ -21,43 +28,53 @@ pub fn expect_good_flight(strokes: [List<Point>], limit: Limit, wind: Wind) {
     expect radius_through(seen[i - 2], seen[i - 1], seen[i]) >= F64(limit)
   }
 
-  // There's no smoke away from the strokes, and no gap anywhere along them.
-  smoke = lined_up(flight)
-  written = strokes.flat_map(stroke => all_along(stroke))
-  expect first_alone(smoke, written, 4.1) is none
-  expect first_alone(written, smoke, 9.0) is none
+  expect flight.scenes.size == to_fly.size
+  for scene, strokes in to_fly {
+    // There's no smoke away from the strokes, and no gap anywhere along them.
+    smoke = lined_up(flight, scene)
+    written = strokes.flat_map(stroke => all_along(stroke))
+    expect first_alone(smoke, written, 4.1) is none
+    expect first_alone(written, smoke, 9.0) is none
 
-  // Nothing is gone over twice. A puff is four meters of line, and a pass may round up by two.
-  length = strokes.sum(stroke => length_of(stroke))
-  expect 4.0 * F64(smoke.size - 2 * flight.burns.size) <= length * 1.02
+    // Nothing is gone over twice. A puff is four meters of line, and a pass may round up by two.
+    length = strokes.sum(stroke => length_of(stroke))
+    expect 4.0 * F64(smoke.size - 2 * flight.scenes[scene].burns.size) <= length * 1.02
+  }
 
   // The plane keeps to its route to the very end, so it never had to fly straight on instead.
-  expect flight.track.here().point().distance_to(exit.at) <= 4.1
-  is_on_route = flight.track.spots[2..] == route_through(found.passes, limit)
+  end = flight.on_board(flight.last_scene(), flight.last_tick())
+  expect end.point().distance_to(exit.at) <= 4.1
+  is_on_route = flight.track.spots[2..] == route_through(to_fly, limit, wind)
   expect is_on_route
 }
 
-fn lined_up(flight: Flight) -> List<Point> {
-  flight.puffs(flight.lineup()).map(puff => puff.spot.point())
+fn lined_up(flight: Flight, scene: Int) -> List<Point> {
+  flight.puffs(scene, flight.lineup(scene)).map(puff => puff.spot.point())
 }
 
 // The proof that the smoke lines up on its waypoints assumes that the plane can fly through them.
 // A track can always be flown, so that's true of a route that the track is equal to.
-fn route_through(all_passes: [Pass], limit: Limit) -> List<Spot> {
+fn route_through(scenes: [Strokes], limit: Limit, wind: Wind) -> List<Spot> {
   radius = F64(limit) * turn_margin
-  visits = order.choose(all_passes.size, (from, to) => turn_length(all_passes, from, to, radius))
-  var route = Route { radius }
-  legs = route.legs(all_passes, visits)
-  legs.flat_map(leg => leg.turn + leg.stroke) + route.turn_to(exit)
+  layouts = scenes.map(strokes => Layout(strokes, radius))
+  var route = layouts[0].legs.flat_map(leg => leg.turn + leg.stroke), upwind = 0
+  for i in 1..layouts.size {
+    legs = layouts[i].legs_after(layouts[i - 1], wind, radius)
+    waypoints = legs.flat_map(leg => leg.turn + leg.stroke)
+    upwind -= wind * waypoints.size
+    route.append(waypoints.map(spot => spot.moved(upwind)))
+  }
+
+  route + layouts[layouts.size - 1].departure.map(spot => spot.moved(upwind))
 }
 
 expect plan([], 30, 0) is none
-expect plan([List<Point>()], 30, 0) is none
+expect plan([[List<Point>()]], 30, 0) is none
 
 test "a T takes two passes, with a smokeless loop between them" {
   strokes = [line([(100, 100), (260, 100)]), line([(180, 100), (180, 300)])]
-  found = plan(strokes, 30, 0) else panic("there's a T to write")
-  [bar, stem] = found.flight.burns else panic("a T has two passes")
+  found = plan([strokes], 30, 0) else panic("there's a T to write")
+  [bar, stem] = found.flight.scenes[0].burns else panic("a T has two passes")
   expect (bar.pass, bar.last - bar.first + 1) == (0, 40)
   expect (stem.pass, stem.last - stem.first + 1) == (1, 50)
   expect stem.first - bar.last > 25
@@ -65,8 +82,8 @@ test "a T takes two passes, with a smokeless loop between them" {
 
 test "parallel lines are flown back and forth" {
   strokes = [line([(100, 380), (500, 380)]), line([(100, 300), (500, 300)])]
-  flight = (plan(strokes, 30, 0) else panic("there are lines to write")).flight
-  [out, back] = flight.burns else panic("there are two passes")
+  flight = (plan([strokes], 30, 0) else panic("there are lines to write")).flight
+  [out, back] = flight.scenes[0].burns else panic("there are two passes")
   expect flight.position(out.first).x < flight.position(out.last).x
   expect flight.position(back.first).x > flight.position(back.last).x
 }
@@ -156,7 +173,7 @@ test "a curve that's drawn across the whole board is flown where the pointer wen
   }
 
   expect_good_drawing(path, greeting.limit, greeting.wind())
-  expect first_alone(lined_up(flight_of(greeting)), all_along(path), 4.1) is none
+  expect first_alone(lined_up(flight_of(greeting), 0), all_along(path), 4.1) is none
 }
 
 test "a line round the board's very edge is flown" {
@@ -198,7 +215,63 @@ test "the busiest greeting is flown as it's written" {
   expect_good_flight(strokes_of(busiest().scenes[0]), 60, 125)
 }
 
+test "the busiest show is flown as it's written" {
+  set_time_limit(2m)
+  expect_good_show(busiest_show().scenes.map(strokes_of), 60, 125)
+}
+
 test "any greeting that a link can hold is flown as it's written" (greeting: Greeting) {
   set_time_limit(2m)
-  expect_good_flight(strokes_of(greeting.scenes[0]), greeting.limit, greeting.wind())
+  expect_good_show(greeting.scenes.map(strokes_of), greeting.limit, greeting.wind())
+}
+
+// The sums are of every position, and were taken from the page as it was before it had scenes.
+test "a greeting with one scene flies just as it always has" {
+  (greeting, lineup, last_tick, expected_sum) = each(
+    (saying("Hi Jo"), 854, 1117, 418_366_819),
+    (saying("Welcome home"), 2633, 2919, 741_033_907),
+    (Greeting { ..saying(long_message), breeze: 5, limit: 60 }, 14_741, 15_065, 868_162_006),
+  )
+  flight = flight_of(greeting)
+  var sum = 0
+  for tick in 0..=flight.last_tick() {
+    at = flight.position(tick)
+    sum = (sum * 31 + at.x * 7 + at.y).floor_mod(1_000_000_007)
+  }
+
+  expect (flight.lineup(0), flight.last_tick(), sum) == (lineup, last_tick, expected_sum)
+}
+
+test "the first scene is flown as it would be alone, and the others look as they would" {
+  flight = flight_of(three_scenes)
+  expect flight.scenes.map(scene => scene.burns.size) == [32, 18, 26]
+  first = flight_of(saying("Welcome home"))
+  expect flight.scenes[0] == first.scenes[0]
+  for tick in 0..=first.lineup(0) { expect flight.position(tick) == first.position(tick) }
+
+  for i in 1..3 {
+    alone = flight_of(Greeting { scenes: [three_scenes.scenes[i]] })
+    expect lined_up(flight, i) == lined_up(alone, 0)
+    expect 300 < flight.scenes[i].first_puff() - flight.lineup(i - 1) <= 720
+  }
+}
+
+test "the plane flies upwind to begin a long scene" {
+  greeting = Greeting { ..telling(["I", long_message]), breeze: each(-5, 5), limit: 60 }
+  expect_good_show(greeting.scenes.map(strokes_of), 60, greeting.wind())
+  flight = flight_of(greeting)
+  begins = flight.position(flight.scenes[1].first_puff()).point()
+  expect (600.0 - begins.x) * F64(greeting.breeze) / 5.0 > 1200.0
+}
+
+test "any scribbles line up one after another" (scribbles: [[(i8, i8)]], limit: Limit, wind: Wind) {
+  set_time_limit(2m)
+  scenes = scribbles[..min(scribbles.size, 4)].map(corners => List.filled(1, scribble(corners)))
+  expect_good_show(scenes, limit, wind)
+}
+
+test "a scene with nothing to fly is passed over" {
+  greeting = telling(["", "Hi", "猫", "Jo"])
+  found = plan(greeting.scenes.map(strokes_of), 24, -75) else panic("there's something to write")
+  expect found.places == [1, 3] and found.flight == flight_of(telling(["Hi", "Jo"]))
 }

@@ -31,7 +31,7 @@ live wind = @shown.wind()
 
 pub live lettering = typesetting.set(@message)
 live strokes = @lettering.strokes + @drawing.map(stroke => stroke.points())
-pub live flight = planner.plan(@strokes, @limit, @wind)?.flight
+pub live flight = planner.plan([@strokes], @limit, @wind)?.flight
 pub live framing = @flight.map(it => Framing.of(it)) else Framing {}
 
 // After every event of a page test, a link's plane has that link's limit and wind.

@@ -22,12 +22,13 @@ pub fn wisps(flight: Flight, seconds: F64, thickness: F64 = 1.0) -> List<Wisp> {
 
   // Until the message begins to soften, each puff is painted, once.
   claim if timeline.softness(flight, seconds) == 0.0 {
-    result.map(wisp => wisp.tick) == flight.puffs(timeline.tick_at(seconds)).map(puff => puff.tick)
+    result.map(wisp => wisp.tick)
+      == flight.puffs(0, timeline.tick_at(seconds)).map(puff => puff.tick)
   }
 
   now = timeline.tick_at(seconds)
   softness = timeline.softness(flight, seconds)
-  flight.puffs(now).filter_map(puff => {
+  flight.puffs(0, now).filter_map(puff => {
     home = flight.track.spots[puff.tick].point()
     wisp = loosened(puff, home, timeline.seconds_at(now - puff.tick), thickness)
     if softness == 0.0 { some(wisp) } else { softened(wisp, softness) }

@@ -2,13 +2,14 @@ import ./lettering
 import ./planner
 
 fn welcome(wind: Int) -> Flight {
-  (planner.plan(lettering.set("Welcome").strokes, 30, wind) else panic("there's a message")).flight
+  (planner.plan([lettering.set("Welcome").strokes], 30, wind)
+    else panic("there's a message")).flight
 }
 
 test "when the last pass ends, each wisp still covers its place in the message" {
   flight = welcome(each(-125, 0, 125))
   lined_up = wisps(flight, timeline.lineup(flight), thickness: thickness_for(each(40.0, 220.0)))
-  expect lined_up.size == flight.burns.sum(burn => burn.last - burn.first + 1)
+  expect lined_up.size == flight.scenes[0].burns.sum(burn => burn.last - burn.first + 1)
   for wisp in lined_up { expect wisp.at.distance_to(wisp.home) < wisp.radius }
 }
 
@@ -30,8 +31,8 @@ test "in the end there are only clouds, far from the letters' lines" {
 test "until it softens, each wisp covers the place that the wind has carried it to" {
   wind = each(-125, 125)
   flight = welcome(wind)
-  for now in flight.burns[0].first..flight.lineup() + 300 by 37 {
-    drift = Point { x: F64(wind) / 1000.0 * F64(now - flight.lineup()) }
+  for now in flight.scenes[0].first_puff()..flight.lineup(0) + 300 by 37 {
+    drift = Point { x: F64(wind) / 1000.0 * F64(now - flight.lineup(0)) }
     painted = wisps(flight, F64(now) / 60.0)
     expect not painted.is_empty()
     for wisp in painted {

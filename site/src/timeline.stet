@@ -16,7 +16,7 @@ pub fn tick_at(seconds: F64) -> Int {
 
 pub fn seconds_at(tick: Int) -> F64 { F64(tick) / F64(ticks_per_second) }
 
-pub fn lineup(flight: Flight) -> F64 { seconds_at(flight.lineup()) }
+pub fn lineup(flight: Flight) -> F64 { seconds_at(flight.lineup(0)) }
 pub fn length(flight: Flight) -> F64 { lineup(flight) + seconds_to_read + seconds_to_soften }
 
 // How far the message has turned into clouds, from 0 to 1.
@@ -30,15 +30,15 @@ pub fn phase(flight: Flight, seconds: F64) -> Phase {
   claim if result is :turning(_) | :arriving { not flight.is_smoking(tick_at(seconds)) }
 
   // It says that the message is finished once the last pass has ended, and no sooner.
-  claim (result is :lined_up | :softening | :clouds) == (tick_at(seconds) >= flight.lineup())
+  claim (result is :lined_up | :softening | :clouds) == (tick_at(seconds) >= flight.lineup(0))
 
   tick = tick_at(seconds)
-  if tick >= flight.lineup() {
+  if tick >= flight.lineup(0) {
     if seconds >= length(flight) { return :clouds }
     return if seconds > lineup(flight) + seconds_to_read { :softening } else { :lined_up }
   }
 
-  begun = flight.burns.count(burn => burn.first <= tick)
+  begun = flight.scenes[0].burns.count(burn => burn.first <= tick)
   if begun == 0 { return :arriving }
   if flight.is_smoking(tick) { :smoking(begun) } else { :turning(begun + 1) }
 }

@@ -9,9 +9,9 @@ test "a tick's time leads back to that tick" (tick: u32) {
 
 test "a show goes through its phases in order" {
   strokes = [line([(100, 100), (260, 100)]), line([(180, 100), (180, 300)])]
-  flight = (planner.plan(strokes, 30, 0) else panic("there's a T to write")).flight
+  flight = (planner.plan([strokes], 30, 0) else panic("there's a T to write")).flight
   var phases = List<Phase>()
-  for tick in 0..=flight.lineup() + 1201 {
+  for tick in 0..=flight.lineup(0) + 1201 {
     now = phase(flight, seconds_at(tick))
     if phases.last() != now { phases.push(now) }
   }

@@ -37,7 +37,7 @@ fn pass_width(pixel: F64) -> F64 { max(6.0, 2.5 * pixel) }
 pub fn plan(pen: Pen, flight: Flight, pixel: F64) {
   dotted(pen, flight, 0, pixel)
   width = pass_width(pixel)
-  for i, burn in flight.burns {
+  for i, burn in flight.scenes[0].burns {
     pen.stroke_style = pass_colors[i % pass_colors.size]
     pen.fill_style = pass_colors[i % pass_colors.size]
     pen.line_width = width
@@ -49,11 +49,11 @@ pub fn plan(pen: Pen, flight: Flight, pixel: F64) {
 // Outlines the message where it will end up, which shows how far upwind the smoke still is. The
 // route that's left to fly is dotted, and moves with the air as the smoke does.
 pub fn guide(pen: Pen, flight: Flight, now: Int, pixel: F64) {
-  if now >= flight.lineup() { return }
+  if now >= flight.lineup(0) { return }
   pen.line_cap = :round
   pen.stroke_style = "#ffd27a99"
   pen.line_width = 1.5 * pixel
-  for burn in flight.burns { line(pen, stretch(flight, burn.first - 1, burn.last)) }
+  for burn in flight.scenes[0].burns { line(pen, stretch(flight, burn.first - 1, burn.last)) }
 
   drift = flight.position(now).point() - flight.track.spots[now].point()
   placed(pen, drift, 1.0, () => dotted(pen, flight, now, pixel))
@@ -66,7 +66,7 @@ fn dotted(pen: Pen, flight: Flight, from: Int, pixel: F64) {
   pen.stroke_style = "#ffffff88"
   pen.line_width = 1.4 * pixel
   pen.set_line_dash([0.5 * pixel, 4.5 * pixel])
-  line(pen, stretch(flight, from, flight.lineup()).reversed())
+  line(pen, stretch(flight, from, flight.lineup(0)).reversed())
   pen.set_line_dash(List<F64>())
 }
 

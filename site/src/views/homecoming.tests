@@ -74,7 +74,7 @@ fn look_up_at_sent(draft: Greeting, browser: Str) -> BrowserTab {
 test "a friend's plane keeps to the link's limit and wind, and not to those of their own draft" {
   tab = look_up_at_sent(own_draft, "phone")
   flight = flight_of(sent)
-  for tenths in 30..flight.lineup() / 6 by 20 { expect shows_plane_of(tab, flight, tenths) }
+  for tenths in 30..flight.lineup(0) / 6 by 20 { expect shows_plane_of(tab, flight, tenths) }
 
   expect not shows_plane_of(tab, flight_of(Greeting { ..sent, limit: own_draft.limit }), 70)
   expect not shows_plane_of(tab, flight_of(Greeting { ..sent, breeze: own_draft.breeze }), 70)

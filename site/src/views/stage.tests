@@ -46,7 +46,7 @@ test "the plane is painted where the camera has it, all through the closing in" 
   flight = flight_of(greeting)
   tab = open("/#{link.encode(greeting)}")
   tab.click("Look up")
-  lineup = flight.lineup() / 6
+  lineup = flight.lineup(0) / 6
   for tenths_left in [300, 105, 95, 85, 75, 60, 45, 30, 15, 1, 0, -1] {
     expect shows_plane_of(tab, flight, lineup - tenths_left)
   }
@@ -70,7 +70,7 @@ test "every stroke of a full tank and a long message is in the sky when they lin
   expect caption(tab) == "All lined up"
 
   camera = camera_for(tab, flight, timeline.lineup(flight))
-  plane = flight.position(flight.lineup())
+  plane = flight.position(flight.lineup(0))
   for stroke in strokes_of(greeting.scenes[0]) {
     middle = stroke[(stroke.size - 1) / 2].blend(stroke[stroke.size / 2], 0.5)
 
@@ -92,7 +92,7 @@ test "the plan paints its passes solid, and leaves gaps all along a turn" {
   for y in [380.0, 300.0] { draw(tab, [(200.0, y), (1005.0, y)]) }
   lines = [380, 300].map(y => Stroke { x: 200, y, nudges: List.filled(115, u8(0xf8)) })
   flight = flight_of(Greeting { scenes: [Scene { drawing: lines }] })
-  [out, back] = flight.burns else panic("there are two passes")
+  [out, back] = flight.scenes[0].burns else panic("there are two passes")
   is_painted = flight.track.spots[..back.last]
     .map(spot => spot.point())
     .map(at => at.x > 900.0 and is_marked(tab, at.x, at.y))

@@ -83,8 +83,8 @@ pub view Transport(flight: Flight) {
 fn describe(flight: Flight, seconds: F64) -> Text {
   match timeline.phase(flight, seconds) {
     :arriving => "Here comes the plane"
-    :smoking(pass) => "Pass {pass} of {flight.burns.size} · smoke on"
-    :turning(pass) => "Pass {pass} of {flight.burns.size} · turning"
+    :smoking(pass) => "Pass {pass} of {flight.scenes[0].burns.size} · smoke on"
+    :turning(pass) => "Pass {pass} of {flight.scenes[0].burns.size} · turning"
     :lined_up => "All lined up"
     :softening => "Softening into clouds"
     :clouds => "Only clouds now"
