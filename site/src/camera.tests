@@ -87,7 +87,7 @@ test "any greeting is in view as it's written and when it lines up" (greeting: G
     expect is_within(flight.position(tick).point(), framing.reach_at(F64(tick) / 60.0))
   }
 
-  reach = framing.reach_at(timeline.lineup(flight))
+  reach = framing.reach_at(timeline.lineup(flight, 0))
   expect flight.puffs(0, flight.lineup(0)).all(puff => is_within(puff.spot.point(), reach))
 }
 

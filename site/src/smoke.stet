@@ -14,25 +14,54 @@ pub data Wisp { tick: Int, at: Point, home: Point, radius: F64, opacity: F64 }
 // Small letters are written with thinner smoke, which keeps them from running together.
 pub fn thickness_for(letter_height: F64) -> F64 { (letter_height / 170.0).clamp(0.55, 1.0) }
 
-pub fn wisps(flight: Flight, seconds: F64, thickness: F64 = 1.0) -> List<Wisp> {
+// What there is of one scene in the sky.
+pub fn wisps(flight: Flight, scene: Int, seconds: F64, thickness: F64 = 1.0) -> List<Wisp> {
+  require 0 <= scene < flight.scenes.size
+
   // Nothing is painted for a tick that had its smoke off, or that hasn't come yet.
+  spec tick = timeline.tick_at(seconds)
   claim every wisp in result {
-    flight.is_smoking(wisp.tick) and wisp.tick <= timeline.tick_at(seconds)
+    flight.scenes[scene].is_smoking(wisp.tick) and wisp.tick <= tick
   }
 
-  // Until the message begins to soften, each puff is painted, once.
-  claim if timeline.softness(flight, seconds) == 0.0 {
-    result.map(wisp => wisp.tick)
-      == flight.puffs(0, timeline.tick_at(seconds)).map(puff => puff.tick)
+  // Until the scene has had its five seconds, each puff is painted, once.
+  claim if tick < flight.lineup(scene) + 5 * 60 {
+    result.map(wisp => wisp.tick) == flight.puffs(scene, tick).map(puff => puff.tick)
+  }
+
+  // It's gone before the next scene's smoke begins.
+  claim if scene < flight.last_scene() and tick >= flight.scenes[scene + 1].first_puff() {
+    result.is_empty()
   }
 
   now = timeline.tick_at(seconds)
-  softness = timeline.softness(flight, seconds)
-  flight.puffs(0, now).filter_map(puff => {
-    home = flight.track.spots[puff.tick].point()
-    wisp = loosened(puff, home, timeline.seconds_at(now - puff.tick), thickness)
-    if softness == 0.0 { some(wisp) } else { softened(wisp, softness) }
+  softness = timeline.softness(flight, scene, seconds)
+  fading = timeline.fading(flight, scene, seconds)
+  if fading == 1.0 { return [] }
+  flight.puffs(scene, now).filter_map(puff => {
+    home = flight.on_board(scene, puff.tick).point()
+    loose = loosened(puff, home, timeline.seconds_at(now - puff.tick), thickness)
+    if softness == 0.0 { return some(loose) }
+
+    // Wisps lie several deep, so each has to thin out well ahead of the whole.
+    softened(loose, softness)
+      .map(wisp => Wisp { ..wisp, opacity: wisp.opacity * (1.0 - fading).powi(2) })
   })
+}
+
+// From the moment that a scene lines up until its five seconds are over, the sky holds all of its
+// smoke, and none of any other's.
+pub proof fn is_read_alone(flight: Flight, read: Int, scene: Int, seconds: F64, thickness: F64) {
+  require 0 <= read < flight.scenes.size, 0 <= scene < flight.scenes.size
+  require flight.lineup(read) <= timeline.tick_at(seconds) < flight.lineup(read) + 5 * 60
+
+  spec painted = wisps(flight, scene, seconds, thickness: thickness)
+  claim if scene != read { painted.is_empty() }
+  claim if scene == read {
+    every tick in 0..flight.track.spots.size {
+      flight.scenes[read].is_smoking(tick) == painted.any(wisp => wisp.tick == tick)
+    }
+  }
 }
 
 // Fresh smoke is a thin, bright line. It swells at once, and then slowly grows ragged.

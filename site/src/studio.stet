@@ -24,9 +24,9 @@ pub fn open() {
   flight = showing.flight else return write()
   @mode = :watch
   if Window.matches_media("(prefers-reduced-motion: reduce)") {
-    player.pause_at(timeline.lineup(flight))
+    player.pause_at(timeline.lineup(flight, 0))
   } else {
-    player.play_from(timeline.lineup(flight) * 0.6)
+    player.play_from(timeline.lineup(flight, 0) * 0.6)
   }
 }
 

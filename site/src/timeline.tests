@@ -1,3 +1,4 @@
+import ./greetings { flight_of, telling }
 import ./planner
 import ./shapes { line }
 
@@ -18,5 +19,29 @@ test "a show goes through its phases in order" {
 
   expect phases
     == [:arriving, :smoking(1), :turning(2), :smoking(2), :lined_up, :softening, :clouds]
-  expect softness(flight, lineup(flight) + 5.0) < 1e-9 and softness(flight, length(flight)) == 1.0
+  expect softness(flight, 0, lineup(flight, 0) + 5.0) < 1e-9
+    and softness(flight, 0, length(flight)) == 1.0
+}
+
+test "each scene goes through its own phases, and only the last turns into clouds" {
+  flight = flight_of(telling(["T", "I"]))
+  var phases = List<(Int, Phase)>()
+  for tick in 0..=flight.last_lineup() + 1201 {
+    now = (current(flight, seconds_at(tick)), phase(flight, seconds_at(tick)))
+    if phases.last() != now { phases.push(now) }
+    expect now.0 == if tick < flight.lineup(0) + 300 { 0 } else { 1 }
+  }
+
+  expect phases.filter(it => it.0 == 0).map(it => it.1)
+    == [:arriving, :smoking(1), :turning(2), :smoking(2), :lined_up]
+  expect phases.filter(it => it.0 == 1).map(it => it.1)
+    == [:arriving, :smoking(1), :lined_up, :softening, :clouds]
+}
+
+test "the next lineup is the first that's later, or else the last" {
+  flight = flight_of(telling(["I", "I", "I"]))
+  (first, second, third) = (lineup(flight, 0), lineup(flight, 1), lineup(flight, 2))
+  times = [0.0, first - 0.001, first, first + 6.0, second, third, length(flight)]
+  expect times.map(seconds => next_lineup(flight, seconds))
+    == [first, first, second, second, third, third, third]
 }

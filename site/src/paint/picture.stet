@@ -30,13 +30,13 @@ pub fn show(pen: Pen, screen: Screen, camera: Camera, look: Look, flight: Flight
 
     wisps.paint(
       pen,
-      smoke.wisps(flight, seconds, thickness: look.thickness),
+      smoke.wisps(flight, 0, seconds, thickness: look.thickness),
       colors.tints(look.smoke, look.sky),
     )
     aircraft.paint(pen, flight, seconds, max(1.0, least_plane_scale / camera.scale))
   })
 
-  walked = min(seconds / timeline.lineup(flight), 1.0)
+  walked = min(seconds / timeline.last_lineup(flight), 1.0)
   land.paint(pen, screen, look.sky, look.wind_share(), walked, seconds)
 }
 

@@ -168,7 +168,7 @@ fn describe_wind(breeze: Breeze) -> Text {
 view Figures(flight: Flight) {
   <dl class="figures">
     <div><dt>"Passes"</dt><dd>{flight.scenes[0].burns.size}</dd></div>
-    <div><dt>"Lines up at"</dt><dd>{timeline.clock(timeline.lineup(flight))}</dd></div>
+    <div><dt>"Lines up at"</dt><dd>{timeline.clock(timeline.lineup(flight, 0))}</dd></div>
     <div><dt>"Starts upwind"</dt><dd>"{flight.head_start(0).to_fixed(0)} m"</dd></div>
   </dl>
 }

@@ -63,7 +63,7 @@ fn describe(is_writing: Bool) -> Text {
   }
 
   if is_writing { return "The flight plan for {written}" }
-  if player.seconds < timeline.lineup(flight) { return "A small plane is writing in the sky" }
+  if player.seconds < timeline.lineup(flight, 0) { return "A small plane is writing in the sky" }
   "Written in the sky: {written}"
 }
 

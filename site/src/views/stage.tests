@@ -69,7 +69,7 @@ test "every stroke of a full tank and a long message is in the sky when they lin
   tab.click("Skip to the message")
   expect caption(tab) == "All lined up"
 
-  camera = camera_for(tab, flight, timeline.lineup(flight))
+  camera = camera_for(tab, flight, timeline.lineup(flight, 0))
   plane = flight.position(flight.lineup(0))
   for stroke in strokes_of(greeting.scenes[0]) {
     middle = stroke[(stroke.size - 1) / 2].blend(stroke[stroke.size / 2], 0.5)

@@ -55,7 +55,7 @@ pub view Transport(flight: Flight) {
         class="ghost icon"
         aria-label="Skip to the message"
         data-tip="Skip to the message"
-        on.click={player.pause_at(timeline.lineup(flight))}
+        on.click={player.pause_at(timeline.lineup(flight, 0))}
       >
         <Icon name={icons.skip_forward}/>
       </button>
