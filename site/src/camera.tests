@@ -1,8 +1,12 @@
-import ./greeting { Greeting }
-import ./greetings { busiest, flight_of, saying, strokes_of }
+import ./drawing { Stroke }
+import ./greeting { Greeting, Scene }
+import ./greetings {
+  busiest, busiest_show, flight_of, long_message, saying, strokes_of, telling, three_scenes,
+}
 import ./lettering
 import ./motion
 import ./planner
+import ./smoke as painted
 import ./timeline
 
 test "the board is centered above the hills, and the pointer maps back onto it" {
@@ -63,8 +67,17 @@ type Reach = Int where 640 <= it <= widest_reach
 
 test "however wide the view begins, it grows by under 2% in a frame" (drawn_reach: Reach) {
   for wide in [drawn_reach, widest_reach] {
-    framing = Framing { wide: Point { ..board_reach, x: F64(wide) }, lineup: 3600 }
-    reaches = List.filled_by(3700, frame => framing.reach_at(F64(frame) / 60.0).x)
+    far = Point { ..board_reach, x: F64(wide) }
+    shot = Shot {
+      before: far,
+      wide: far,
+      close: board_reach,
+      begins: 0,
+      first_puff: 99,
+      lineup: 3600,
+    }
+
+    reaches = List.filled_by(3700, frame => shot.reach_at(F64(frame) / 60.0).x)
     for frame in 1..reaches.size {
       expect (reaches[frame - 1] / reaches[frame]).is_near(1.0, 0.02)
     }
@@ -75,20 +88,76 @@ test "the longest flight is within the bounds that the view's proof and its test
   set_time_limit(2m)
   flight = flight_of(busiest())
   framing = Framing.of(flight)
-  expect timeline.length(flight) < 3600.0 and framing.wide.length() < F64(widest_reach)
+  expect timeline.length(flight) < 3600.0 and framing.shots[0].wide.length() < F64(widest_reach)
 }
 
-test "any greeting is in view as it's written and when it lines up" (greeting: Greeting) {
+test "so is the longest show" {
   set_time_limit(2m)
-  if strokes_of(greeting.scenes[0]).is_empty() { return }
-  flight = flight_of(greeting)
-  framing = Framing.of(flight)
-  for tick in flight.scenes[0].first_puff()..=flight.lineup(0) {
-    expect is_within(flight.position(tick).point(), framing.reach_at(F64(tick) / 60.0))
-  }
+  flight = flight_of(busiest_show())
+  expect timeline.length(flight) < 7200.0
+  expect Framing.of(flight).shots.all(shot => shot.wide.length() < F64(widest_reach))
+}
 
-  reach = framing.reach_at(timeline.lineup(flight, 0))
-  expect flight.puffs(0, flight.lineup(0)).all(puff => is_within(puff.spot.point(), reach))
+fn expect_in_view(flight: Flight) {
+  framing = Framing.of(flight)
+  for scene, writing in flight.scenes {
+    for tick in writing.first_puff()..=writing.lineup() {
+      expect is_within(flight.position(tick).point(), framing.reach_at(F64(tick) / 60.0))
+    }
+
+    // The view holds still while a scene is read.
+    reach = framing.reach_at(timeline.lineup(flight, scene))
+    for tick in writing.lineup()..=writing.lineup() + 300 by 100 {
+      expect framing.reach_at(F64(tick) / 60.0).distance_to(reach) < 1e-6
+      expect flight.puffs(scene, tick).all(puff => is_within(puff.spot.point(), reach))
+    }
+  }
+}
+
+test "any greeting is in view as it's written and while it's read" (greeting: Greeting) {
+  set_time_limit(2m)
+  if greeting.scenes.flat_map(strokes_of).is_empty() { return }
+  expect_in_view(flight_of(greeting))
+}
+
+test "between scenes, the view never jumps, and it has the plane back before any smoke" {
+  set_time_limit(2m)
+  flight = flight_of(
+    each(
+      Greeting { ..telling(["I", long_message, "."]), breeze: 5, limit: 60 },
+      Greeting { ..telling(["I", long_message, "."]), breeze: -5, limit: 60 },
+      three_scenes,
+      busiest_show(),
+    )
+  )
+  expect_in_view(flight)
+  framing = Framing.of(flight)
+  for frame in 1..=timeline.tick_at(timeline.length(flight)) {
+    (before, after) = (framing.reach_at(F64(frame - 1) / 60.0), framing.reach_at(F64(frame) / 60.0))
+    expect (after.x / before.x).is_near(1.0, 0.02) and (after.y / before.y).is_near(1.0, 0.02)
+  }
+}
+
+test "each scene is as large when it lines up as it is alone" {
+  flight = flight_of(three_scenes)
+  for i, scene in three_scenes.scenes {
+    alone = flight_of(Greeting { scenes: [scene] })
+    expect Framing.of(flight).reach_at(timeline.lineup(flight, i))
+      == Framing.of(alone).reach_at(timeline.lineup(alone, 0))
+  }
+}
+
+// The wind carries it 37.5 meters past the edge, and the plane has long since left it.
+test "old smoke on the board's downwind edge is wholly in view for its five seconds" {
+  (x, breeze) = each((0, -5), (1200, 5))
+  edge = Stroke { x, y: 100, nudges: List.filled(50, u8(0x8f)) }
+  dots = List.filled_by(30, i => Stroke { x: 400 + i * 10, y: 300 })
+  flight = flight_of(Greeting { scenes: [Scene { drawing: [edge] + dots }], breeze })
+  seconds = timeline.lineup(flight, 0) + 5.0
+  reach = Framing.of(flight).reach_at(seconds)
+  for wisp in painted.wisps(flight, 0, seconds) {
+    expect (wisp.at.x - 600.0).abs() + wisp.radius * 1.15 < reach.x
+  }
 }
 
 // This leaves room for the plane's wings, and for the smoke to spread.

@@ -15,6 +15,12 @@ pub fn ease(x: F64) -> F64 {
   share * share * (3.0 - 2.0 * share)
 }
 
+// Rises as `ease` does, but steadily through the middle, so that it's never as steep.
+pub fn ramp(x: F64) -> F64 {
+  (starting, stopping) = (x.clamp(0.0, 0.2), (1.0 - x).clamp(0.0, 0.2))
+  3.125 * (starting * starting - stopping * stopping) + 1.25 * x.clamp(0.2, 0.8) - 0.125
+}
+
 // The curve never rises more than one and a half times as fast as x does.
 pub proof fn eases_gently(a: F64, b: F64) {
   require a.abs() <= 1e4, b.abs() <= 1e4

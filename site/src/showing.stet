@@ -32,7 +32,7 @@ live wind = @shown.wind()
 pub live lettering = typesetting.set(@message)
 live strokes = @lettering.strokes + @drawing.map(stroke => stroke.points())
 pub live flight = planner.plan([@strokes], @limit, @wind)?.flight
-pub live framing = @flight.map(it => Framing.of(it)) else Framing {}
+pub live framing = @flight.map(it => Framing.of(it))
 
 // After every event of a page test, a link's plane has that link's limit and wind.
 tested claim if @received is some(sent) and @flight is some(flown) {

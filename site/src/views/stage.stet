@@ -28,8 +28,8 @@ pub view Stage(is_writing: Bool) {
 
     size = @screen else return
     pen = pen_for(size) else return
-    if not is_writing and showing.flight is some(flight) {
-      reach = showing.framing.reach_at(player.seconds)
+    if not is_writing and showing.flight is some(flight) and showing.framing is some(framing) {
+      reach = framing.reach_at(player.seconds)
       picture.show(pen, size, Camera(size, reach), showing.look, flight, player.seconds)
     } else {
       wet = sketch.wet_stroke?.points() else []
