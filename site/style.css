@@ -30,9 +30,22 @@ html, body { background: var(--night) }
 .tools button[aria-pressed=true] { color: var(--primary); background: #ffffff1a }
 .speed { width: 2.75rem; padding-inline: 0 }
 
-.progress { flex: 1; min-width: 0; display: grid; grid-template-columns: 1fr auto; gap: 0.15rem 0.5rem }
+.progress {
+  flex: 1; min-width: 0; display: grid; grid-template-columns: 1fr auto; gap: 0.15rem 0.5rem;
+  align-items: end; container-type: inline-size;
+}
 .progress p { font-size: 0.875rem; font-variant-numeric: tabular-nums; white-space: nowrap }
-.progress input { grid-column: 1 / -1; width: 100%; margin: 0 }
+.progress input { grid-area: 2 / 1 / 3 / 3; position: relative; width: 100%; margin: 0 }
+
+/* The caption keeps one height as its words change, or the sky above it would jump. */
+@container (width < 23rem) {
+  .bar .caption:has(span) { margin-top: -0.75rem; line-height: 1.1 }
+  .caption span { display: block }
+}
+
+/* The slider's thumb stops half its width from each end. */
+.marks { grid-area: 2 / 1 / 3 / 3; align-self: center; position: relative; margin-inline: 0.5rem }
+.marks span { position: absolute; width: 2px; height: 0.75rem; translate: -50% -50%; background: white }
 
 .stage canvas.writing { cursor: crosshair; touch-action: none }
 .tank { width: 5.5rem; flex: none; gap: 0.2rem; font-size: 0.75rem; color: var(--muted-foreground) }

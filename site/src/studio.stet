@@ -16,7 +16,8 @@ pub table Mode | label: Str {
 
 live saved = storage.slot("draft", greeting.sample, on.outside_change: start_afresh())
 pub live draft = @saved.value
-pub live scene = @draft.scenes[0]
+pub live chosen = 0
+pub live scene = @draft.scenes[@chosen]
 pub var mode = Mode.watch
 
 // The page opens part of the way through a flight, so that there's something to see at once.

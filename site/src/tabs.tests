@@ -16,6 +16,7 @@ pub fn open(address: Str, browser: Str = "tab") -> BrowserTab {
 }
 
 pub fn caption(tab: BrowserTab) -> Text { tab.texts(css(".caption")).join("") }
+pub fn sky_says(tab: BrowserTab) -> Text { tab.attribute(css("canvas"), "aria-label") else "" }
 pub fn clock(tab: BrowserTab) -> Text { tab.texts(css(".clock")).join("").cut(' ').0 }
 
 // The passes, when the message lines up, and how far upwind it starts.

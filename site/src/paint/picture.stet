@@ -17,7 +17,9 @@ import ./wisps
 // On a small screen the plane is drawn larger than life, at no less than this many pixels a meter.
 const least_plane_scale = 0.5
 
-pub data Look { sky: Sky, smoke: Smoke, thickness: F64, wind: Wind, has_guide: Bool }
+// A look has an ink for each of the flight's scenes.
+pub data Ink { smoke: Smoke, thickness: F64 }
+pub data Look { sky: Sky, inks: List<Ink>, wind: Wind, has_guide: Bool }
 
 fn Look.wind_share(self) -> F64 { F64(@wind) / F64(strongest_wind) }
 
@@ -25,14 +27,18 @@ pub fn show(pen: Pen, screen: Screen, camera: Camera, look: Look, flight: Flight
   backdrop.paint(pen, screen, look.sky, seconds)
   placed(pen, camera.origin, camera.scale, () => {
     if look.has_guide {
-      route.guide(pen, flight, timeline.tick_at(seconds), 1.0 / camera.scale)
+      current = timeline.current(flight, seconds)
+      route.guide(pen, flight, current, timeline.tick_at(seconds), 1.0 / camera.scale)
     }
 
-    wisps.paint(
-      pen,
-      smoke.wisps(flight, 0, seconds, thickness: look.thickness),
-      colors.tints(look.smoke, look.sky),
-    )
+    for scene, ink in look.inks {
+      wisps.paint(
+        pen,
+        smoke.wisps(flight, scene, seconds, thickness: ink.thickness),
+        colors.tints(ink.smoke, look.sky),
+      )
+    }
+
     aircraft.paint(pen, flight, seconds, max(1.0, least_plane_scale / camera.scale))
   })
 
@@ -40,13 +46,14 @@ pub fn show(pen: Pen, screen: Screen, camera: Camera, look: Look, flight: Flight
   land.paint(pen, screen, look.sky, look.wind_share(), walked, seconds)
 }
 
-// The flight plan, which is what's shown while a greeting is being written.
+// One scene's flight plan, which is what's shown while a greeting is being written.
 pub fn plan(
   pen: Pen,
   screen: Screen,
   camera: Camera,
   look: Look,
   flight: Flight?,
+  scene: Int?,
   wet_stroke: [Point],
 ) {
   backdrop.paint(pen, screen, look.sky, 0.0)
@@ -54,7 +61,7 @@ pub fn plan(
   placed(pen, camera.origin, camera.scale, () => {
     pixel = 1.0 / camera.scale
     route.frame(pen, pixel)
-    if flight is some(planned) { route.plan(pen, planned, pixel) }
+    if flight is some(planned) and scene is some(chosen) { route.plan(pen, planned, chosen, pixel) }
     route.wet_stroke(pen, wet_stroke, pixel)
   })
 }

@@ -4,6 +4,7 @@ import browser
 import ../board
 import ../flight { Burn, Flight }
 import ../geometry { Point }
+import ../timeline
 import ./pen { Pen, disc, line, placed, polygon }
 
 // Passes take these colors in turn, so that it's plain where a stroke has been split.
@@ -33,54 +34,56 @@ pub fn wet_stroke(pen: Pen, points: [Point], pixel: F64) {
 
 fn pass_width(pixel: F64) -> F64 { max(6.0, 2.5 * pixel) }
 
-// Each pass where it belongs in the message, and the smokeless turns between them.
-pub fn plan(pen: Pen, flight: Flight, pixel: F64) {
-  dotted(pen, flight, 0, pixel)
+// Each of a scene's passes where it belongs, and the smokeless turns between them.
+pub fn plan(pen: Pen, flight: Flight, scene: Int, pixel: F64) {
+  dotted(pen, flight, scene, timeline.begins(flight, scene), pixel)
   width = pass_width(pixel)
-  for i, burn in flight.scenes[0].burns {
+  for i, burn in flight.scenes[scene].burns {
     pen.stroke_style = pass_colors[i % pass_colors.size]
     pen.fill_style = pass_colors[i % pass_colors.size]
     pen.line_width = width
-    line(pen, stretch(flight, burn.first - 1, burn.last))
-    arrow(pen, flight, burn, width)
+    line(pen, stretch(flight, scene, burn.first - 1, burn.last))
+    arrow(pen, flight, scene, burn, width)
   }
 }
 
-// Outlines the message where it will end up, which shows how far upwind the smoke still is. The
+// Outlines a scene where it will end up, which shows how far upwind the smoke still is. The
 // route that's left to fly is dotted, and moves with the air as the smoke does.
-pub fn guide(pen: Pen, flight: Flight, now: Int, pixel: F64) {
-  if now >= flight.lineup(0) { return }
+pub fn guide(pen: Pen, flight: Flight, scene: Int, now: Int, pixel: F64) {
+  if now >= flight.lineup(scene) { return }
   pen.line_cap = :round
   pen.stroke_style = "#ffd27a99"
   pen.line_width = 1.5 * pixel
-  for burn in flight.scenes[0].burns { line(pen, stretch(flight, burn.first - 1, burn.last)) }
+  for burn in flight.scenes[scene].burns {
+    line(pen, stretch(flight, scene, burn.first - 1, burn.last))
+  }
 
-  drift = flight.position(now).point() - flight.track.spots[now].point()
-  placed(pen, drift, 1.0, () => dotted(pen, flight, now, pixel))
+  drift = flight.position(now).point() - flight.on_board(scene, now).point()
+  placed(pen, drift, 1.0, () => dotted(pen, flight, scene, now, pixel))
 }
 
 // This is drawn backward from the end of the last pass, so that its dots hold still as it shortens.
-fn dotted(pen: Pen, flight: Flight, from: Int, pixel: F64) {
+fn dotted(pen: Pen, flight: Flight, scene: Int, from: Int, pixel: F64) {
   pen.line_cap = :round
   pen.line_join = :round
   pen.stroke_style = "#ffffff88"
   pen.line_width = 1.4 * pixel
   pen.set_line_dash([0.5 * pixel, 4.5 * pixel])
-  line(pen, stretch(flight, from, flight.lineup(0)).reversed())
+  line(pen, stretch(flight, scene, from, flight.lineup(scene)).reversed())
   pen.set_line_dash(List<F64>())
 }
 
 // This shows which way a pass is flown, if it's long enough to have room.
-fn arrow(pen: Pen, flight: Flight, burn: Burn, size: F64) {
+fn arrow(pen: Pen, flight: Flight, scene: Int, burn: Burn, size: F64) {
   if burn.last - burn.first < 10 { return }
   middle = (burn.first + burn.last) / 2
-  (from, to) = (flight.track.spots[middle].point(), flight.track.spots[middle + 1].point())
+  (from, to) = (flight.on_board(scene, middle).point(), flight.on_board(scene, middle + 1).point())
   placed(pen, from, size, () => {
     pen.rotate((to - from).angle())
     polygon(pen, [(1.9, 0.0), (-1.2, -1.5), (-0.6, 0.0), (-1.2, 1.5)])
   })
 }
 
-fn stretch(flight: Flight, from: Int, to: Int) -> List<Point> {
-  flight.track.spots[from..to + 1].map(spot => spot.point())
+fn stretch(flight: Flight, scene: Int, from: Int, to: Int) -> List<Point> {
+  List.filled_by(to + 1 - from, i => flight.on_board(scene, from + i).point())
 }

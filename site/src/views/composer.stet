@@ -51,6 +51,7 @@ fn begin_drawing() {
 
 view MessageField() {
   live message = studio.scene.message
+  live lettering = showing.letterings[studio.chosen]
 
   // This counts as `maxlength` does, where most emoji are two. A saved draft can be longer.
   live room = max(longest_message - @message.utf16_size(), 0)
@@ -84,12 +85,12 @@ view MessageField() {
       <small class="room muted">"{@room} left"</small>
     </div>
     <div role="status">
-      if not showing.lettering.left_out.is_empty() {
+      if not @lettering.left_out.is_empty() {
         <p class="warning">
-          "The plane can't spell {showing.lettering.left_out.join(" ")}, so it leaves that out."
+          "The plane can't spell {@lettering.left_out.join(" ")}, so it leaves that out."
         </p>
       }
-      if showing.lettering.is_cramped() {
+      if @lettering.is_cramped() {
         <p class="warning">
           "These letters are small enough to blur. Try shorter words or fewer lines."
         </p>

@@ -8,12 +8,12 @@ import ../greetings { flight_of, saying }
 import ../link
 import ../tabs {
   caption, clock, color_on_board, draw, figures, is_marked, open, save_picture, shows_plane_of,
+  sky_says,
 }
 
 with test_tabs
 
 fn address_of(greeting: Greeting) -> Text { "/#{link.encode(greeting)}" }
-fn sky_says(tab: BrowserTab) -> Text { tab.attribute(css("canvas"), "aria-label") else "" }
 
 test "a friend who opens the copied link sees the same flight" {
   author = open("/")

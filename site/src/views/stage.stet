@@ -24,7 +24,13 @@ pub view Stage(is_writing: Bool) {
   }
 
   task repaint {
-    restart on @screen, is_writing, sketch.wet_stroke, showing.shown, showing.look, player.seconds
+    restart on @screen,
+      is_writing,
+      sketch.wet_stroke,
+      showing.shown,
+      showing.look,
+      showing.chosen,
+      player.seconds
 
     size = @screen else return
     pen = pen_for(size) else return
@@ -33,7 +39,8 @@ pub view Stage(is_writing: Bool) {
       picture.show(pen, size, Camera(size, reach), showing.look, flight, player.seconds)
     } else {
       wet = sketch.wet_stroke?.points() else []
-      picture.plan(pen, size, Camera(size, camera.board_reach), showing.look, showing.flight, wet)
+      view_of_board = Camera(size, camera.board_reach)
+      picture.plan(pen, size, view_of_board, showing.look, showing.flight, showing.chosen, wet)
     }
   }
 
@@ -53,18 +60,16 @@ pub view Stage(is_writing: Bool) {
 // Someone who can't see the canvas learns the words when everyone else does, and no sooner.
 fn describe(is_writing: Bool) -> Text {
   flight = showing.flight else return "An empty sky"
-  words = showing.lettering.lines.join(" ")
-  written = if words.is_empty() {
-    "a drawing"
-  } else if showing.shown.scenes[0].drawing.is_empty() {
-    words
-  } else {
-    "{words}, and a drawing"
+  if is_writing {
+    return "The flight plan for {showing.contents(showing.chosen else return "An empty sky")}"
   }
 
-  if is_writing { return "The flight plan for {written}" }
-  if player.seconds < timeline.lineup(flight, 0) { return "A small plane is writing in the sky" }
-  "Written in the sky: {written}"
+  scene = timeline.current(flight, player.seconds)
+  if timeline.lineups_by(flight, player.seconds) <= scene {
+    return "A small plane is writing in the sky"
+  }
+
+  "Written in the sky: {showing.contents(scene)}"
 }
 
 // Saves the sky as it looks now.

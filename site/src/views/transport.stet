@@ -2,6 +2,7 @@
 import icons { Icon }
 import ../flight { Flight }
 import ../player
+import ../showing
 import ../timeline
 import ./stage
 
@@ -22,15 +23,26 @@ pub view Transport(flight: Flight) {
     icons.play
   }
 
+  live current = timeline.current(flight, player.seconds)
+  live lineups = timeline.lineups_by(flight, player.seconds)
+
   <div class="bar">
     <button id="play" class="icon round" aria-label={@action_name} on.click={player.toggle()}>
       <Icon name={@icon}/>
     </button>
     <div class="progress">
-      <p class="caption">{describe(flight, player.seconds)}</p>
+      <p class="caption">
+        if flight.scenes.size > 1 { <span>{title(flight, @current)}</span> }
+        {describe(flight, player.seconds)}
+      </p>
       <p class="clock number muted">
         "{timeline.clock(player.seconds)} / {timeline.clock(player.length)}"
       </p>
+      <div class="marks" aria-hidden="true">
+        for scene in 0..flight.scenes.size {
+          <span style.left="{timeline.lineup(flight, scene) / player.length.ceil() * 100.0}%"></span>
+        }
+      </div>
       <input
         type="range"
         aria-label="Time"
@@ -39,9 +51,16 @@ pub view Transport(flight: Flight) {
         max={player.length.ceil()}
         step="0.1"
         value={player.seconds}
-        on.input={player.pause_at(value)}
+        on.input={player.pause_at(timeline.snapped(flight, value))}
       />
     </div>
+    // A scene doesn't stay for long, so a screen reader says its words without being asked.
+    <p class="sr-only lined-up" role="status">
+      if @lineups > 0 {
+        if flight.scenes.size > 1 { {title(flight, @lineups - 1)} }
+        {showing.contents(@lineups - 1)}
+      }
+    </p>
     <div class="tools">
       <button
         class="ghost speed"
@@ -55,7 +74,7 @@ pub view Transport(flight: Flight) {
         class="ghost icon"
         aria-label="Skip to the message"
         data-tip="Skip to the message"
-        on.click={player.pause_at(timeline.lineup(flight, 0))}
+        on.click={player.pause_at(timeline.next_lineup(flight, player.seconds))}
       >
         <Icon name={icons.skip_forward}/>
       </button>
@@ -80,11 +99,14 @@ pub view Transport(flight: Flight) {
   </div>
 }
 
+fn title(flight: Flight, scene: Int) -> Text { "Scene {scene + 1} of {flight.scenes.size} · " }
+
 fn describe(flight: Flight, seconds: F64) -> Text {
+  passes = flight.scenes[timeline.current(flight, seconds)].burns.size
   match timeline.phase(flight, seconds) {
     :arriving => "Here comes the plane"
-    :smoking(pass) => "Pass {pass} of {flight.scenes[0].burns.size} · smoke on"
-    :turning(pass) => "Pass {pass} of {flight.scenes[0].burns.size} · turning"
+    :smoking(pass) => "Pass {pass} of {passes} · smoke on"
+    :turning(pass) => "Pass {pass} of {passes} · turning"
     :lined_up => "All lined up"
     :softening => "Softening into clouds"
     :clouds => "Only clouds now"
