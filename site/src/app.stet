@@ -4,8 +4,8 @@ import widgets/shortcuts
 import widgets/toasts
 import widgets/tooltips
 import ./device { BrowserDevice, Device }
+import ./editing
 import ./showing
-import ./sketch
 import ./studio
 import ./views/homecoming { Homecoming, LostLink }
 import ./views/workshop { Workshop }
@@ -31,8 +31,8 @@ fn press(key: KeyEvent) {
   if studio.mode != :write or not showing.code.is_empty() { return }
   shortcut = @listener.press(key, drawing_shortcuts) else return
   match shortcut {
-    :undo => sketch.undo()
-    :redo => sketch.redo()
+    :undo => editing.undo()
+    :redo => editing.redo()
   }
 }
 

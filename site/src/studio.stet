@@ -1,8 +1,8 @@
 // The greeting that's being made, and whether its author is writing it or watching it.
 import storage
 import ./colors { Sky, Smoke }
-import ./drawing { Drawing }
-import ./greeting { Breeze, Greeting, Message }
+import ./editing
+import ./greeting { Breeze, Greeting, Scene, Scenes }
 import ./plane { Limit }
 import ./player
 import ./showing
@@ -16,8 +16,12 @@ pub table Mode | label: Str {
 
 live saved = storage.slot("draft", greeting.sample, on.outside_change: start_afresh())
 pub live draft = @saved.value
-pub live chosen = 0
+
+// The place of the scene that's being written. Another tab may have left fewer than there were.
+var last_chosen = 0
+pub live chosen = min(@last_chosen, @draft.scenes.size - 1)
 pub live scene = @draft.scenes[@chosen]
+
 pub var mode = Mode.watch
 
 // The page opens part of the way through a flight, so that there's something to see at once.
@@ -36,6 +40,14 @@ pub fn write() {
   player.pause_at(0.0)
 }
 
+// Any stroke in progress is dropped, since it was for another scene, or there may no longer be smoke
+// enough for it.
+pub fn choose(place: Int) {
+  sketch.drop_stroke()
+  @last_chosen = place
+  write()
+}
+
 pub fn fly() {
   if showing.flight is none { return }
   @mode = :watch
@@ -44,7 +56,7 @@ pub fn fly() {
 
 // New colors or a new name don't change the flight, so it carries on.
 pub fn set_sky(sky: Sky) { @saved.change(it => it.sky = sky) }
-pub fn set_smoke(smoke: Smoke) { @saved.change(it => it.scenes[0].smoke = smoke) }
+pub fn set_smoke(smoke: Smoke) { change_scene(it => it.smoke = smoke) }
 
 pub fn set_sender(typed: Str) {
   sender = greeting.shortened(typed, greeting.longest_name)
@@ -53,17 +65,20 @@ pub fn set_sender(typed: Str) {
 
 pub fn set_message(typed: Str) {
   message = greeting.shortened(typed, greeting.longest_message)
-  replan(it => it.scenes[0].message = copy message)
+  change_scene(it => it.message = copy message)
+  write()
 }
 
 pub fn add_to_message(symbol: Str) {
-  replan(
-    it => it.scenes[0].message =
-      greeting.shortened(it.scenes[0].message + symbol, greeting.longest_message)
-  )
+  change_scene(it => it.message = greeting.shortened(it.message + symbol, greeting.longest_message))
+  write()
 }
 
-pub fn set_drawing(drawing: Drawing) { replan(it => it.scenes[0].drawing = copy drawing) }
+pub fn set_scenes(scenes: Scenes, place_to_show: Int) {
+  @saved.change(it => it.scenes = copy scenes)
+  choose(place_to_show)
+}
+
 pub fn set_breeze(breeze: Breeze) { replan(it => it.breeze = breeze) }
 pub fn set_limit(limit: Limit) { replan(it => it.limit = limit) }
 
@@ -72,12 +87,19 @@ fn replan(change: pure fn(edit Greeting)) {
   write()
 }
 
+fn change_scene(change: pure fn(edit Scene)) {
+  place = @last_chosen
+  @saved.change(it => change(edit it.scenes[min(place, it.scenes.size - 1)]))
+}
+
 // A tab that was frozen may have missed another's save. So call this before working out a change
 // from `draft`.
 pub fn catch_up() { @saved.read_again() }
 
 // Another tab has changed the draft, and Undo here mustn't erase what was done there.
 fn start_afresh() {
-  sketch.forget()
+  sketch.drop_stroke()
+  editing.forget()
+  @last_chosen = @chosen
   if showing.code.is_empty() { write() }
 }

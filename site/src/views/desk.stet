@@ -1,6 +1,6 @@
 // The tools under the sky while a greeting is being written.
 import icons { Icon }
-import ../drawing
+import ../editing
 import ../showing
 import ../sketch
 import ../studio
@@ -8,7 +8,7 @@ import ../studio
 pub view Desk() {
   <div class="bar">
     <p class="hint" role="status">
-      if not drawing.has_room(studio.scene.drawing) {
+      if not sketch.has_room {
         "The smoke tank is empty. Undo a stroke to draw more."
       } else if showing.flight is none {
         "The sky is empty. Draw inside the frame, or type a message."
@@ -22,8 +22,8 @@ pub view Desk() {
         class="ghost icon"
         aria-label="Undo"
         data-tip="Undo"
-        disabled={not sketch.can_undo}
-        on.click={sketch.undo()}
+        disabled={not editing.can_undo}
+        on.click={editing.undo()}
       >
         <Icon name={icons.undo_2}/>
       </button>
@@ -31,8 +31,8 @@ pub view Desk() {
         class="ghost icon"
         aria-label="Redo"
         data-tip="Redo"
-        disabled={not sketch.can_redo}
-        on.click={sketch.redo()}
+        disabled={not editing.can_redo}
+        on.click={editing.redo()}
       >
         <Icon name={icons.redo_2}/>
       </button>
@@ -41,7 +41,7 @@ pub view Desk() {
         aria-label="Erase the drawing"
         data-tip="Erase the drawing"
         disabled={studio.scene.drawing.is_empty()}
-        on.click={sketch.clear()}
+        on.click={editing.erase()}
       >
         <Icon name={icons.eraser}/>
       </button>
