@@ -13,8 +13,8 @@ html, body { background: var(--night) }
 
 .page { --background: var(--night); --muted-foreground: #a9acce; height: 100dvh }
 .page textarea, .page input:not([type=range], [type=checkbox]) { background: #ffffff0d; border-color: #7b7fa8 }
-.page button:not(.primary, .ghost, .plain, [role=tab]) { background: #ffffff1a; color: white }
-.page button:not(.primary, .ghost, .plain, [role=tab]):hover { background: #ffffff2b }
+.page button:not(.primary, .ghost, .plain, .sortable-handle, [role=tab]) { background: #ffffff1a; color: white }
+.page button:not(.primary, .ghost, .plain, .sortable-handle, [role=tab]):hover { background: #ffffff2b }
 
 /* The sky, with a bar of controls under it. */
 
@@ -39,7 +39,7 @@ html, body { background: var(--night) }
 
 /* The caption keeps one height as its words change, or the sky above it would jump. */
 @container (width < 23rem) {
-  .bar .caption:has(span) { margin-top: -0.75rem; line-height: 1.1 }
+  .bar .caption:has(span) { margin-top: -0.4rem; line-height: 1.1 }
   .caption span { display: block }
 }
 
@@ -70,12 +70,30 @@ html, body { background: var(--night) }
 
 .composer {
   display: flex; flex-direction: column; gap: 1rem; padding: 1.5rem 1.5rem 1rem;
-  overflow-y: auto; border-right: 1px solid var(--hairline);
+  overflow-y: auto; scroll-padding-bottom: 4rem; border-right: 1px solid var(--hairline);
 }
 .composer h1 { margin: 0; font-size: 1.5rem; font-weight: 500; font-style: italic }
 .composer p { margin: 0.4rem 0 0; font-size: 0.875rem }
-.composer footer { display: grid; grid-auto-flow: column; gap: 0.5rem; margin-top: auto }
+.composer footer {
+  display: grid; grid-auto-flow: column; gap: 0.5rem; margin: auto 0 -1rem;
+  position: sticky; bottom: -1rem; padding-block: 0.25rem 1rem; background: var(--night);
+}
 .composer footer button { height: 2.5rem }
+
+.storyboard { display: grid; grid-template-columns: 1fr auto auto; align-items: center; gap: 0.25rem }
+.storyboard > span { font-weight: 500 }
+.storyboard ul { grid-column: 1 / -1; display: grid; grid-template-columns: 1fr 1fr; gap: 0.35rem }
+.storyboard .sortable-row { min-width: 0; gap: 0; padding: 0; background: #ffffff0d; border-color: var(--hairline) }
+.storyboard .sortable-row:has([aria-pressed=true]) { background: #ffffff1f; border-color: var(--primary) }
+.scene {
+  flex: 1; min-width: 0; min-height: 2.1rem; align-self: stretch;
+  display: flex; align-items: center; justify-content: start; gap: 0.35rem;
+}
+.scene span { padding-right: 0.35rem; overflow: hidden; white-space: nowrap; text-overflow: ellipsis }
+.scene .swatch {
+  flex: none; width: 1.2rem; height: 1.2rem; color: var(--night);
+  font-size: 0.75rem; line-height: 1.2rem; text-align: center;
+}
 
 .message textarea { min-height: 4rem; max-height: 7rem; font-size: 1.125rem; resize: none }
 .symbols { display: flex; align-items: center; margin-top: 0.25rem }
@@ -104,7 +122,7 @@ html, body { background: var(--night) }
   margin: 0; padding-top: 1rem; border-top: 1px solid var(--hairline);
 }
 .figures div { display: block }
-.figures dt { font-size: 0.8rem; color: var(--muted-foreground) }
+.figures dt { font-size: 0.75rem; white-space: nowrap; color: var(--muted-foreground) }
 .figures dd { margin: 0; font-size: 1.25rem; font-variant-numeric: tabular-nums }
 
 .share { width: 30rem }

@@ -74,7 +74,19 @@ test "a tab that missed another's save doesn't erase it by changing the wind" {
   expect saved_draft(tab) == Greeting { ..newer_draft, breeze: 2 }
 }
 
-type Edit = message | symbol | sender | sky | smoke | wind | limit | stroke | erase | undo | redo
+type Edit =
+  | message
+  | symbol
+  | sender
+  | sky
+  | smoke
+  | wind
+  | limit
+  | stroke
+  | erase
+  | add
+  | undo
+  | redo
 
 fn make(tab: BrowserTab, change: Edit) {
   match change {
@@ -91,6 +103,7 @@ fn make(tab: BrowserTab, change: Edit) {
     :limit => tab.type("Tightest turn", "30")
     :stroke => draw(tab, [(100.0, 500.0), (200.0, 500.0)])
     :erase => tab.click("Erase the drawing")
+    :add => tab.click("Add a scene")
     // In a text field, these keys would be the browser's own.
     :undo => tab.press_in("Draw", "ctrl+z")
     :redo => tab.press_in("Draw", "ctrl+shift+z")

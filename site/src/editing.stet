@@ -1,13 +1,30 @@
 // The edits that Undo covers. Each is made to the newest saved draft, and shows its scene.
 import ./drawing { Drawing }
 import ./revisions { Change, Revisions }
-import ./greeting { Scenes }
+import ./greeting { Scene, Scenes, most_scenes }
 import ./studio
 
 var history = Revisions()
 
 pub live can_undo = @history.can_undo()
 pub live can_redo = @history.can_redo()
+
+pub fn add_scene() {
+  studio.catch_up()
+  if studio.draft.scenes.size < most_scenes {
+    make(:insert(studio.chosen + 1, Scene { smoke: studio.scene.smoke }))
+  }
+}
+
+pub fn remove_scene() {
+  studio.catch_up()
+  if studio.draft.scenes.size > 1 { make(:remove(studio.chosen)) }
+}
+
+pub fn move_scene(from: Int, to: Int) {
+  studio.catch_up()
+  if from != to and max(from, to) < studio.draft.scenes.size { make(:move(from, to)) }
+}
 
 pub fn erase() {
   studio.catch_up()

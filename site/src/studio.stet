@@ -40,8 +40,8 @@ pub fn write() {
   player.pause_at(0.0)
 }
 
-// Any stroke in progress is dropped, since it was for another scene, or there may no longer be smoke
-// enough for it.
+// Any stroke in progress is dropped, since it was for another scene, or there may no longer be
+// smoke enough for it.
 pub fn choose(place: Int) {
   sketch.drop_stroke()
   @last_chosen = place

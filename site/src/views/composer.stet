@@ -7,6 +7,7 @@ import ../showing
 import ../studio
 import ../timeline
 import ./share { Share }
+import ./storyboard { Storyboard }
 
 const symbols = [("♥", "heart"), ("★", "star"), ("☺", "smile")]
 
@@ -20,6 +21,7 @@ pub view Composer() {
         "Write to someone who's coming home. A small plane works out how to fly it."
       </p>
     </header>
+    <Storyboard/>
     <MessageField/>
     <Colors/>
     <Flying/>
@@ -59,8 +61,10 @@ view MessageField() {
   <div class="message">
     <label>
       "Message"
+      // The key keeps the browser's own Undo from bringing back another scene's words.
       <textarea
         id="message"
+        key={studio.chosen}
         rows="2"
         maxlength={longest_message}
         placeholder="Welcome home, Sam"
@@ -168,8 +172,11 @@ fn describe_wind(breeze: Breeze) -> Text {
 
 view Figures(flight: Flight) {
   <dl class="figures">
-    <div><dt>"Passes"</dt><dd>{flight.scenes[0].burns.size}</dd></div>
-    <div><dt>"Lines up at"</dt><dd>{timeline.clock(timeline.lineup(flight, 0))}</dd></div>
-    <div><dt>"Starts upwind"</dt><dd>"{flight.head_start(0).to_fixed(0)} m"</dd></div>
+    if showing.chosen is some(scene) {
+      <div><dt>"Passes"</dt><dd>{flight.scenes[scene].burns.size}</dd></div>
+      <div><dt>"Lines up at"</dt><dd>{timeline.clock(timeline.lineup(flight, scene))}</dd></div>
+      <div><dt>"Starts upwind"</dt><dd>"{flight.head_start(scene).to_fixed(0)} m"</dd></div>
+    }
+    <div><dt>"Whole show"</dt><dd>{timeline.clock(timeline.length(flight))}</dd></div>
   </dl>
 }

@@ -12,6 +12,8 @@ pub view Desk() {
         "The smoke tank is empty. Undo a stroke to draw more."
       } else if showing.flight is none {
         "The sky is empty. Draw inside the frame, or type a message."
+      } else if showing.chosen is none {
+        "This scene is empty, so it won't be flown. Draw inside the frame, or type a message."
       } else {
         "Draw inside the frame to add to it. Dotted lines are turns with the smoke off."
       }

@@ -1,0 +1,233 @@
+import json
+import test_tabs { BrowserTab, css, open_blank_tab, role, wait }
+import ../greeting { Greeting }
+import ../greetings { flight_of, telling, three_scenes }
+import ../link
+import ../tabs { caption, clock, draw, figures, is_marked, open, point_on_board, sky_says }
+import ../timeline
+
+with test_tabs
+
+fn listed(tab: BrowserTab) -> List<Text> { tab.texts(css(".scene span")) }
+fn chosen(tab: BrowserTab) -> Text { tab.name_of(css(".scene[aria-pressed=true]")) }
+fn tank(tab: BrowserTab) -> Text { tab.attribute(css("meter"), "value") else "" }
+
+fn has_smoke(tab: BrowserTab, color: Str) -> Bool {
+  tab.attribute(role(:button, color), "aria-pressed") == "true"
+}
+
+fn write_scenes(tab: BrowserTab, messages: [Str]) {
+  for i, message in messages {
+    if i > 0 { tab.click("Add a scene") }
+    tab.type("Message", message)
+  }
+}
+
+fn open_with(messages: [Str], browser: Str = "tab") -> BrowserTab {
+  tab = open("/", browser: browser)
+  write_scenes(tab, messages)
+  tab
+}
+
+// Watches the show, and returns each scene's words as it lines up.
+fn flown(tab: BrowserTab, count: Int) -> List<Text> {
+  tab.click("Fly it")
+  words = List.filled_by(count, _ => {
+    tab.click("Skip to the message")
+    sky_says(tab).replace("Written in the sky: ", "")
+  })
+
+  expect caption(tab) == "Scene {count} of {count} · All lined up"
+  tab.click("Write")
+  words
+}
+
+// The wind is 4.5 m a second, and the scenes take 41.7, 25.8 and 31.9 seconds to write.
+test "three scenes each have their own figures, and are all in the link" {
+  tab = open_with(["Welcome home", "Siobhán!", "We missed you"])
+  tab.click("Rose")
+  expect figures(tab) == ["26", "2:04", "144 m", "2:24"]
+  tab.click("Scene 2: Siobhán!")
+  tab.click("Gold")
+  expect figures(tab) == ["18", "1:21", "116 m", "2:24"] and tab.value("Message") == "Siobhán!"
+  tab.click("Scene 1: Welcome home")
+  expect figures(tab) == ["32", "0:43", "188 m", "2:24"] and has_smoke(tab, "White")
+  tab.click("Send it")
+  tab.type("Who's it from?", "Al")
+  expect link.decode(tab.value("Link").cut('#').1 else "") == three_scenes
+}
+
+test "a new scene comes after the chosen one, empty and in the same color" {
+  tab = open_with(["A", "B"])
+  tab.click("Scene 1: A")
+  tab.click("Rose")
+  draw(tab, [(100.0, 100.0), (200.0, 100.0)])
+  tab.click("Add a scene")
+  expect listed(tab) == ["A", "Empty", "B"] and chosen(tab) == "Scene 2: Empty"
+  expect has_smoke(tab, "Rose") and tab.value("Message") == ""
+  expect tab.is_disabled("Erase the drawing") and not is_marked(tab, 150.0, 100.0)
+}
+
+test "the plan, drawing, erasing and warnings are the chosen scene's" {
+  tab = open_with(["T", "猫"])
+  draw(tab, [(100.0, 100.0), (200.0, 100.0)])
+  expect is_marked(tab, 130.0, 100.0) and not is_marked(tab, 540.0, 190.0)
+  expect tab.count(css(".warning")) == 1 and sky_says(tab) == "The flight plan for a drawing"
+  tab.click("Scene 1: T")
+  expect is_marked(tab, 540.0, 190.0) and not is_marked(tab, 130.0, 100.0)
+  expect tab.count(css(".warning")) == 0 and sky_says(tab) == "The flight plan for T"
+  tab.click("Add a star")
+  draw(tab, [(100.0, 500.0), (200.0, 500.0)])
+  tab.click("Erase the drawing")
+  tab.click("Scene 2: 猫")
+  expect is_marked(tab, 130.0, 100.0) and listed(tab) == ["T★", "猫"]
+}
+
+test "an empty scene stays in the draft, but isn't flown" {
+  tab = open_with(["Hi", "", "Jo"])
+  expect flown(tab, 2) == ["HI", "JO"]
+  tab.click("Scene 2: Empty")
+  length = timeline.clock(timeline.length(flight_of(telling(["Hi", "Jo"]))))
+  expect tab.has_text(css(".hint"), "This scene is empty") and figures(tab) == [length]
+  tab.reload()
+  expect listed(tab) == ["Hi", "Empty", "Jo"] and tab.is_enabled("Add a scene")
+  tab.click("Add a scene")
+  expect listed(tab).size == 4 and tab.is_disabled("Add a scene")
+  for name in ["Scene 1: Hi", "Scene 4: Jo"] {
+    expect tab.is_enabled("Fly it") and tab.is_enabled("Send it")
+    tab.click(name)
+    tab.type("Message", "")
+  }
+
+  expect tab.is_disabled("Fly it") and tab.is_disabled("Send it")
+}
+
+test "a removed scene gives back its smoke, and Undo brings it back as it left" {
+  set_time_limit(2m)
+  tab = open_with(["A", "B", "C"])
+  tab.click("Scene 2: B")
+  tab.click("Gold")
+  draw(tab, List.filled_by(14, i => (50.0 + 1100.0 * F64(i % 2), 20.0 + 25.0 * F64(i))))
+  with_drawing = figures(tab)[0]
+  for name in ["Scene 1: A", "Scene 3: C"] {
+    tab.click(name)
+    draw(tab, [(100.0, 500.0), (200.0, 500.0)])
+    expect tab.is_disabled("Erase the drawing") and tank(tab) == "0"
+  }
+
+  tab.click("Scene 2: B")
+  tab.click("Remove scene 2")
+  expect tank(tab) == "1" and chosen(tab) == "Scene 1: A"
+  tab.type("Message", "AA")
+  tab.click("Undo")
+  expect listed(tab) == ["AA", "B", "C"] and chosen(tab) == "Scene 2: B"
+  expect has_smoke(tab, "Gold") and figures(tab)[0] == with_drawing and tank(tab) == "0"
+
+  tab.focus("Move C")
+  for key in ["space", "left", "space"] { tab.press(key) }
+  expect tab.is_focused("Move C") and chosen(tab) == "Scene 2: C"
+  expect flown(tab, 3) == ["AA", "C", "B, and a drawing"]
+  tab.click("Undo")
+  expect chosen(tab) == "Scene 3: C" and flown(tab, 3) == ["AA", "B, and a drawing", "C"]
+}
+
+test "Undo and Redo show the scene that a stroke is in" {
+  tab = open_with(["A", "B"])
+  draw(tab, [(100.0, 100.0), (200.0, 100.0)])
+  for (button, is_drawn) in [("Undo", false), ("Redo", true)] {
+    tab.click("Scene 1: A")
+    tab.click(button)
+    expect chosen(tab) == "Scene 2: B" and is_marked(tab, 130.0, 100.0) == is_drawn
+  }
+}
+
+test "a stroke is dropped if another scene is chosen before it ends" {
+  tab = open_with(["A", "B"])
+  point_on_board(tab, 100.0, 100.0)
+  tab.pointer_down()
+  point_on_board(tab, 300.0, 100.0)
+  tab.press_in("Scene 1: A", "enter")
+  tab.pointer_up()
+  expect chosen(tab) == "Scene 1: A" and tank(tab) == "1"
+}
+
+test "the only scene can't be removed, and the keyboard never loses its place" {
+  tab = open("/")
+  expect tab.is_disabled("Remove scene 1")
+  for _ in 0..3 { tab.press_in("Add a scene", "enter") }
+  expect tab.is_focused("Scene 4: Empty")
+  for scene in [4, 3, 2] { tab.press_in("Remove scene {scene}", "enter") }
+  expect tab.is_focused("Scene 1: Welcome home ♥") and tab.is_disabled("Remove scene 1")
+}
+
+test "a scene can be dragged to another place" {
+  tab = open_with(["A", "B", "C"])
+  tab.drag("Move C", "Move A")
+  expect listed(tab) == ["C", "A", "B"] and chosen(tab) == "Scene 1: C"
+}
+
+test "on a phone, scenes are chosen and moved by touch, clear of the sky" {
+  tab = open_blank_tab()
+  tab.add_touch_screen()
+  tab.resize(320, 800)
+  tab.visit("/")
+  write_scenes(tab, ["A", "B", "W".repeat(12), "D"])
+  tab.tap("Scene 1: A")
+  expect tab.value("Message") == "A"
+  tab.tap("Move B")
+  tab.tap("Move A")
+  expect listed(tab)[..2] == ["B", "A"]
+  wait(1s)
+  expect not tab.overflows_horizontally(css("html"))
+  expect not tab.bounding_box(css(".storyboard")).overlaps(tab.bounding_box(css("canvas")))
+}
+
+test "in a short window, four scenes don't push Fly it out of sight" {
+  tab = open_with(["A", "B", "C", "D"])
+  tab.resize(1000, 600)
+  button = tab.bounding_box("Fly it")
+  expect button.y + button.height <= 600.0
+}
+
+test "a new color for a later scene doesn't stop the flight" {
+  tab = open_with(["A", "B"])
+  tab.click("Fly it")
+  tab.type("Time", "20")
+  tab.click("Gold")
+  expect clock(tab) == "0:20"
+}
+
+type Edit = message | smoke | stroke | add | remove | move
+
+test "a scene's edit ends the same whether or not the tab heard that another left fewer or more" {
+  set_time_limit(2m)
+  change = each(Edit.all)
+  newer = json.encode(each(telling(["X"]), telling(["W", "X", "Y", "Z"])))
+  (aware, unaware) =
+    (open_with(["A", "B"], browser: "laptop"), open_with(["A", "B"], browser: "phone"))
+  aware.store(:local, "draft", newer)
+  unaware.store(:local, "draft", newer, is_heard: false)
+  for tab in [aware, unaware] {
+    match change {
+      // The field starts afresh once the tab learns that its scene has gone.
+      :message => tab.type("Message", "Y")
+      :smoke => tab.click("Rose")
+      :stroke => draw(tab, [(100.0, 500.0), (200.0, 500.0)])
+      :add => if tab.is_enabled("Add a scene") { tab.click("Add a scene") }
+      :remove => {
+        button = css(".storyboard > button:nth-of-type(2)")
+        if tab.is_enabled(button) { tab.click(button) }
+      }
+      :move => {
+        tab.focus(css(".sortable-row:first-child .sortable-handle"))
+        for key in ["space", "right", "space"] { tab.press(key) }
+      }
+    }
+  }
+
+  expect saved(unaware) == saved(aware) and listed(unaware) == listed(aware)
+}
+
+fn saved(tab: BrowserTab) -> Greeting? {
+  json.try_decode<Greeting>(try tab.stored(:local, "draft"))
+}
