@@ -35,56 +35,58 @@ spec fn smokes_each_once(burns: [Burn], all_passes: [Pass]) -> Bool {
     }
 }
 
-pub type Strokes = List<List<Point>>
-
-// Returns none if there's nothing to write.
-pub fn plan(scenes: [Strokes], limit: Limit, wind: Wind) -> Plan? {
-  claim (result is none) == every strokes in scenes {
-    every stroke in strokes { stroke.is_empty() }
-  }
-
-  claim if result is some(it) { it.flight.track.limit == limit and it.flight.wind == wind }
-
-  // Just the scenes that have something to write are flown, in order.
-  claim if result is some(it) {
-    it.places
-      == range_list(0, scenes.size).filter(i => scenes[i].any(stroke => not stroke.is_empty()))
-  }
-
-  radius = F64(limit) * turn_margin
-  places =
-    List.filled_by(scenes.size, i => i).filter(i => scenes[i].any(stroke => not stroke.is_empty()))
-  layouts = places.map(place => Layout(scenes[place], radius))
-  if layouts.is_empty() { return none }
-
-  start = Spot.of(entry.at - Point { x: arc_length })
-  var flown = Flight(start, layouts[0].legs, limit, wind)
-  for i in 1..layouts.size {
-    flown.add_scene(layouts[i].legs_after(layouts[i - 1], wind, radius))
-  }
-
-  flown.depart(layouts[layouts.size - 1].departure)
-  Plan { places, passes: layouts.map(layout => layout.passes), flight: flown }
-}
-
 // A scene as it would be flown alone, with the plane's pose at its first puff and at its last.
-type Layout { passes: List<Pass>, legs: List<Leg>, departure: List<Spot>, first: Pose, last: Pose }
+pub type Layout {
+  passes: List<Pass>,
+  legs: List<Leg>,
+  departure: List<Spot>,
+  first: Pose,
+  last: Pose,
+}
   claim @legs.size > 0
   claim is_permutation(@legs.map(leg => leg.pass), range_list(0, @passes.size))
   claim every leg in @legs {
     0 <= leg.pass < @passes.size and leg.stroke.size == @passes[leg.pass].arcs.size
   }
 
-fn Layout.new(strokes: [List<Point>], radius: F64) -> Layout {
-  require strokes.any(stroke => not stroke.is_empty())
+// Returns none if there's nothing to write.
+pub fn lay_out(strokes: [List<Point>], limit: Limit) -> Layout? {
+  claim (result is none) == every stroke in strokes { stroke.is_empty() }
 
+  radius = F64(limit) * turn_margin
   all_passes = strokes.flat_map(stroke => passes.split(stroke, radius))
+  if all_passes.is_empty() { return none }
   visits = order.choose(all_passes.size, (from, to) => turn_length(all_passes, from, to, radius))
+
   var route = Route { radius }
   legs = route.legs(all_passes, visits)
   departure = route.turn_to(exit)
   (first, last) = route.smoked else panic("there's a pass")
   Layout { passes: all_passes, legs, departure, first, last }
+}
+
+// Takes each scene's layout, which was made for the same limit. Returns none if no scene has one.
+pub fn join(scenes: [Layout?], limit: Limit, wind: Wind) -> Plan? {
+  claim (result is none) == every scene in scenes { scene is none }
+  claim if result is some(it) { it.flight.track.limit == limit and it.flight.wind == wind }
+
+  // Just the scenes that have something to write are flown, in order, each with its own passes.
+  claim if result is some(it) {
+    it.places == range_list(0, scenes.size).filter(place => scenes[place] is not none)
+      and every i, place in it.places { identical(scenes[place]?.passes, some(it.passes[i])) }
+  }
+
+  places = List.filled_by(scenes.size, place => place).filter(place => scenes[place] is not none)
+  layouts = places.map(place => scenes[place] else panic("it has a layout"))
+  if layouts.is_empty() { return none }
+
+  var flown = Flight(Spot.of(entry.at - Point { x: arc_length }), layouts[0].legs, limit, wind)
+  for i in 1..layouts.size {
+    flown.add_scene(layouts[i].legs_after(layouts[i - 1], wind, F64(limit) * turn_margin))
+  }
+
+  flown.depart(layouts[layouts.size - 1].departure)
+  Plan { places, passes: layouts.map(layout => layout.passes), flight: flown }
 }
 
 // The same legs, for a plane that comes from another scene and not out of the distance.

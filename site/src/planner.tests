@@ -9,6 +9,12 @@ import ./greetings {
 import ./lettering
 import ./shapes { all_along, first_alone, length_of, line, radius_through, scribble }
 
+pub type Strokes = List<List<Point>>
+
+pub fn plan(scenes: [Strokes], limit: Limit, wind: Wind) -> Plan? {
+  join(scenes.map(strokes => lay_out(strokes, limit)), limit, wind)
+}
+
 pub fn expect_good_flight(strokes: [List<Point>], limit: Limit, wind: Wind) {
   expect_good_show([strokes], limit, wind)
 }
@@ -56,7 +62,7 @@ fn lined_up(flight: Flight, scene: Int) -> List<Point> {
 // A track can always be flown, so that's true of a route that the track is equal to.
 fn route_through(scenes: [Strokes], limit: Limit, wind: Wind) -> List<Spot> {
   radius = F64(limit) * turn_margin
-  layouts = scenes.map(strokes => Layout(strokes, radius))
+  layouts = scenes.filter_map(strokes => lay_out(strokes, limit))
   var route = layouts[0].legs.flat_map(leg => leg.turn + leg.stroke), upwind = 0
   for i in 1..layouts.size {
     legs = layouts[i].legs_after(layouts[i - 1], wind, radius)

@@ -1,6 +1,8 @@
 // The greeting that's in the sky, and what's worked out from it.
 import router
 import ./camera { Framing }
+import ./drawing { Drawing }
+import ./greeting
 import ./link
 import ./studio
 import ./lettering as typesetting
@@ -26,18 +28,28 @@ pub live look = Look {
 }
 
 // These are apart from the rest of the greeting so that a new color doesn't plan the flight again.
-live messages = @shown.scenes.map(scene => scene.message)
-live drawings = @shown.scenes.map(scene => scene.drawing)
 live limit = @shown.limit
 live wind = @shown.wind()
 
-pub live letterings = @messages.map(message => typesetting.set(message))
+// Laying a scene out is slow, so each place keeps its own while the author works on another.
+helper scene_at(place: Int) {
+  live message: Text = @shown.scenes.get(place)?.message else ""
+  live drawing: Drawing = @shown.scenes.get(place)?.drawing else []
 
-live strokes = List.filled_by(@drawings.size, place => {
-  @letterings[place].strokes + @drawings[place].map(stroke => stroke.points())
-})
+  pub live lettering = typesetting.set(@message)
+  live strokes = @lettering.strokes + @drawing.map(stroke => stroke.points())
+  pub live layout = planner.lay_out(@strokes, @limit)
+}
 
-live plan = planner.plan(@strokes, @limit, @wind)
+expect greeting.most_scenes == 4
+live first = scene_at(0)
+live second = scene_at(1)
+live third = scene_at(2)
+live fourth = scene_at(3)
+
+pub live letterings = [@first.lettering, @second.lettering, @third.lettering, @fourth.lettering]
+live layouts = [@first.layout, @second.layout, @third.layout, @fourth.layout]
+live plan = planner.join(@layouts, @limit, @wind)
 pub live flight = @plan?.flight
 
 // Each of the flight's scenes has a place in the greeting, which may have empty ones too.
@@ -53,7 +65,7 @@ pub fn contents(scene: Int) -> Text {
   place = @places[scene]
   words = @letterings[place].lines.join(" ")
   if words.is_empty() { return "a drawing" }
-  if @drawings[place].is_empty() { words } else { "{words}, and a drawing" }
+  if @shown.scenes[place].drawing.is_empty() { words } else { "{words}, and a drawing" }
 }
 
 // After every event of a page test, a link's plane has that link's limit and wind.

@@ -102,6 +102,10 @@ test "an empty scene stays in the draft, but isn't flown" {
   expect tab.is_disabled("Fly it") and tab.is_disabled("Send it")
 }
 
+test "all four scenes are flown" {
+  expect flown(open_with(["A", "B", "C", "D"]), 4) == ["A", "B", "C", "D"]
+}
+
 test "a removed scene gives back its smoke, and Undo brings it back as it left" {
   set_time_limit(2m)
   tab = open_with(["A", "B", "C"])
