@@ -15,6 +15,7 @@ const share_of_limit = 0.97
 pub fn follow(edit track: Track, waypoints: [Spot]) {
   claim track.limit == old track.limit
   claim track.spots.size == old track.spots.size + waypoints.size
+  claim track.spots[..old track.spots.size] == old track.spots
 
   // If the plane can pass through every waypoint, it does.
   spec route = old track.spots + waypoints

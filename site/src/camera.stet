@@ -36,11 +36,22 @@ pub const board_reach = center + Point { x: margin, y: margin }
 // this many ticks, as the last passes are flown.
 const closing_ticks = 600
 
+// It opens again once a scene has been read, and has at least this long before there's more smoke.
+const least_opening_ticks = 390
+
 // How the view follows one scene. From when the scene `begins` until its first puff, it opens from
 // where it was `before` until it's `wide`. By the lineup it's `close`, and it then holds still.
-data Shot { before: Point, wide: Point, close: Point, begins: Int, first_puff: Int, lineup: Int }
+type Shot { before: Point, wide: Point, close: Point, begins: Int, first_puff: Int, lineup: Int }
+  claim 0 <= @begins <= @first_puff <= @lineup
+  claim @first_puff + closing_ticks <= @lineup or identical(@wide, @close)
 
+// Each shot takes over where the one before it stops.
 pub type Framing { shots: List<Shot> }
+  claim every i in 1..@shots.size {
+    identical(@shots[i].before, @shots[i - 1].close)
+      and @shots[i].begins == @shots[i - 1].lineup + timeline.ticks_to_read
+      and @shots[i].begins + least_opening_ticks <= @shots[i].first_puff
+  }
 
 pub fn Framing.of(flight: Flight) -> Framing {
   var shots = List<Shot>()
@@ -62,19 +73,21 @@ pub fn Framing.reach_at(self, seconds: F64) -> Point {
   shot.reach_at(seconds)
 }
 
-fn Shot.reach_at(self, seconds: F64) -> Point {
-  if ticks_in(seconds) < F64(@first_puff) {
-    @wide.blend(@before, noise.ramp(@opening_left(seconds)))
-  } else {
-    @close.blend(@wide, noise.ease(closing_left(@lineup, seconds)))
-  }
+fn Shot.reach_at(self, seconds: F64) -> Point { @closing_at(seconds) + @still_to_open(seconds) }
+
+fn Shot.closing_at(self, seconds: F64) -> Point {
+  @close.blend(@wide, noise.ease(closing_left(@lineup, seconds)))
+}
+
+fn Shot.still_to_open(self, seconds: F64) -> Point {
+  (@before - @wide) * noise.ramp(@opening_left(seconds))
 }
 
 fn ticks_in(seconds: F64) -> F64 { seconds * F64(ticks_per_second) }
 
 // This falls from 1 to 0 as the view opens.
 fn Shot.opening_left(self, seconds: F64) -> F64 {
-  (F64(@first_puff) - ticks_in(seconds)) / F64(@first_puff - @begins)
+  (F64(@first_puff) - ticks_in(seconds)) / F64(max(@first_puff - @begins, least_opening_ticks))
 }
 
 // This falls from 1 to 0 as the view closes in.
@@ -100,10 +113,9 @@ fn reach_from(flight: Flight, scene: Int, from: Int) -> Point {
 // The view never jumps. However short the time, it closes in by no more than a fifth of the whole
 // way a second. Floats need bounds, and these are far beyond any flight: 1,000 km and four hours.
 pub proof fn closes_in_gradually(shot: Shot, earlier: F64, later: F64) {
-  require is_bounded(shot.wide), is_bounded(shot.close), 0 <= shot.lineup <= 864_000
-  require 0.0 <= earlier <= later <= 14_400.0, F64(shot.first_puff) <= ticks_in(earlier)
+  require shot.is_bounded(), 0.0 <= earlier <= later <= 14_400.0
 
-  spec (before, after) = (shot.reach_at(earlier), shot.reach_at(later))
+  spec (before, after) = (shot.closing_at(earlier), shot.closing_at(later))
   claim is_gradual(after.x - before.x, shot.wide.x - shot.close.x, later - earlier)
   claim is_gradual(after.y - before.y, shot.wide.y - shot.close.y, later - earlier)
 
@@ -113,9 +125,114 @@ pub proof fn closes_in_gradually(shot: Shot, earlier: F64, later: F64) {
   noise.eases_gently(a, b)
   (from, to) = (noise.ease(a), noise.ease(b))
   prove from.abs() <= 3.0 and to.abs() <= 3.0
-  prove (from - to).abs() <= (later - earlier) * 0.19 + 5e-10
+  prove (from - to).abs() <= (later - earlier) * 0.195 + 5e-10
   blends_gradually(shot.close.x, shot.wide.x, from, to, later - earlier)
   blends_gradually(shot.close.y, shot.wide.y, from, to, later - earlier)
+}
+
+// Nor does it open any faster.
+pub proof fn opens_gradually(shot: Shot, earlier: F64, later: F64) {
+  require shot.is_bounded(), 0.0 <= earlier <= later <= 14_400.0
+
+  spec (before, after) = (shot.still_to_open(earlier), shot.still_to_open(later))
+  claim is_gradual(after.x - before.x, shot.before.x - shot.wide.x, later - earlier)
+  claim is_gradual(after.y - before.y, shot.before.y - shot.wide.y, later - earlier)
+
+  (a, b) = (shot.opening_left(earlier), shot.opening_left(later))
+  prove a.abs() <= 1e4 and b.abs() <= 1e4
+  prove (a - b).abs() <= (later - earlier) / 6.45 + 1e-10
+  ramps_gradually(a, b, later - earlier)
+  blends_gradually(shot.wide.x, shot.before.x, noise.ramp(a), noise.ramp(b), later - earlier)
+  blends_gradually(shot.wide.y, shot.before.y, noise.ramp(a), noise.ramp(b), later - earlier)
+}
+
+proof fn ramps_gradually(a: F64, b: F64, seconds: F64) {
+  require a.abs() <= 1e4, b.abs() <= 1e4, 0.0 <= seconds <= 14_401.0
+  require (a - b).abs() <= seconds / 6.45 + 1e-10
+
+  spec (from, to) = (noise.ramp(a), noise.ramp(b))
+  claim from.abs() <= 3.0 and to.abs() <= 3.0
+  claim (from - to).abs() <= seconds * 0.195 + 5e-10
+
+  noise.ramps_gently(a, b)
+  prove from.abs() <= 3.0 and to.abs() <= 3.0
+  is_slow_enough((from - to).abs(), (a - b).abs(), seconds)
+}
+
+proof fn is_slow_enough(rise: F64, run: F64, seconds: F64) {
+  require 0.0 <= seconds <= 14_401.0, 0.0 <= run <= seconds / 6.45 + 1e-10
+  require rise <= 1.25 * run + 1e-10
+  claim rise <= seconds * 0.195 + 5e-10
+}
+
+// It never does both at once. It's wide open by the first puff, and doesn't close in before that.
+pub proof fn moves_one_way(shot: Shot, seconds: F64) {
+  require shot.is_bounded(), 0.0 <= seconds <= 14_400.0
+
+  spec (tick, first_puff) = (ticks_in(seconds), F64(shot.first_puff))
+  claim if tick >= first_puff { is_at(shot.still_to_open(seconds), Point {}, 0.0) }
+  claim if tick <= first_puff { is_at(shot.closing_at(seconds), shot.wide, 2e-5) }
+
+  (opening, closing) = (shot.opening_left(seconds), closing_left(shot.lineup, seconds))
+  prove if tick >= first_puff { opening <= 0.0 }
+  prove if tick >= first_puff { noise.ramp(opening) == 0.0 }
+  prove 0.0 <= noise.ease(closing) <= 3.0
+  if tick <= first_puff and shot.first_puff + closing_ticks <= shot.lineup {
+    noise.has_risen(closing)
+  }
+}
+
+// While a scene is read, its shot and the next both hold still in one place. So there's no jump
+// when one takes over from the other.
+pub proof fn hands_over(framing: Framing, scene: Int, seconds: F64) {
+  require 0 <= scene < framing.shots.size - 1, 0.0 <= seconds <= 14_400.0
+
+  spec (shot, next) = (framing.shots[scene], framing.shots[scene + 1])
+
+  require shot.is_bounded(), next.is_bounded()
+  require F64(shot.lineup) <= ticks_in(seconds) <= F64(next.begins)
+
+  claim is_at(shot.reach_at(seconds), shot.close, 0.001)
+    and is_at(next.reach_at(seconds), shot.close, 0.001)
+
+  is_close_from_lineup(shot, seconds)
+  is_where_it_was(next, seconds)
+}
+
+proof fn is_close_from_lineup(shot: Shot, seconds: F64) {
+  require shot.is_bounded(), 0.0 <= seconds <= 14_400.0, F64(shot.lineup) <= ticks_in(seconds)
+  claim is_at(shot.reach_at(seconds), shot.close, 0.001)
+
+  prove shot.opening_left(seconds) <= 0.0 and closing_left(shot.lineup, seconds) <= 0.0
+  prove noise.ramp(shot.opening_left(seconds)) == 0.0
+  prove noise.ease(closing_left(shot.lineup, seconds)) == 0.0
+}
+
+proof fn is_where_it_was(shot: Shot, seconds: F64) {
+  require shot.is_bounded(), 0.0 <= seconds <= 14_400.0, ticks_in(seconds) <= F64(shot.begins)
+  require shot.begins + least_opening_ticks <= shot.first_puff
+  claim is_at(shot.reach_at(seconds), shot.before, 0.001)
+
+  moves_one_way(shot, seconds)
+  (left, whole) = (F64(shot.first_puff) - ticks_in(seconds), F64(shot.first_puff - shot.begins))
+  prove shot.opening_left(seconds) == left / whole
+  prove 389.0 <= whole and whole - 1e-8 <= left <= 1e6
+  is_all_left(left, whole)
+  noise.has_risen(shot.opening_left(seconds))
+  prove is_at(shot.still_to_open(seconds), shot.before - shot.wide, 2e-5)
+}
+
+proof fn is_all_left(left: F64, whole: F64) {
+  require 389.0 <= whole <= 1e6, whole - 1e-8 <= left <= 1e6
+  claim 1.0 - 1e-9 <= left / whole <= 1e4
+}
+
+spec fn is_at(a: Point, b: Point, within: F64) -> Bool {
+  (a.x - b.x).abs() <= within and (a.y - b.y).abs() <= within
+}
+
+spec fn Shot.is_bounded(self) -> Bool {
+  is_bounded(@before) and is_bounded(@wide) and is_bounded(@close) and @lineup <= 864_000
 }
 
 spec fn is_bounded(reach: Point) -> Bool { 0.0 <= reach.x <= 1e6 and 0.0 <= reach.y <= 1e6 }
@@ -127,8 +244,9 @@ spec fn is_gradual(change: F64, whole_way: F64, seconds: F64) -> Bool {
 
 proof fn blends_gradually(close: F64, wide: F64, from: F64, to: F64, seconds: F64) {
   require 0.0 <= close <= 1e6, 0.0 <= wide <= 1e6, 0.0 <= seconds <= 14_401.0
-  require from.abs() <= 3.0, to.abs() <= 3.0, (from - to).abs() <= seconds * 0.19 + 5e-10
+  require from.abs() <= 3.0, to.abs() <= 3.0, (from - to).abs() <= seconds * 0.195 + 5e-10
 
   spec way = wide - close
   claim is_gradual((close + way * to) - (close + way * from), way, seconds)
+  claim is_gradual(way * to - way * from, way, seconds)
 }

@@ -53,8 +53,10 @@ pub type Flight {
 }
   claim @scenes.size > 0
   claim every scene in @scenes { scene.lineup() < @track.spots.size }
-  claim every i in 1..@scenes.size {
-    @scenes[i - 1].lineup() + ticks_between_scenes <= @scenes[i].first_puff()
+  claim every later in 0..@scenes.size {
+    every earlier in 0..later {
+      @scenes[earlier].lineup() + ticks_between_scenes <= @scenes[later].first_puff()
+    }
   }
 
 // Writes the first scene.
@@ -82,15 +84,13 @@ pub fn Flight.add_scene(edit self, legs: [Leg]) {
   claim has_burns_of(@scenes[@last_scene()], legs, old @track.spots.size)
   claim @last_lineup() == @last_tick()
 
-  spec waypoints = waypoints_of(legs)
-  spec route = old @track.spots
-    + moved(waypoints, old @wind * (old @lineup(0) - old @last_tick() - waypoints.size))
-  claim if plane.is_flyable(route, @track.limit) {
-    @track.spots == route and @written(@last_scene()) == legs.flat_map(leg => leg.stroke)
+  claim if plane.is_flyable(old @track.spots + @in_air(waypoints_of(legs)), @track.limit) {
+    @track.spots == old @track.spots + @in_air(waypoints_of(legs))
+      and @written(@last_scene()) == legs.flat_map(leg => leg.stroke)
   }
 
   lineup = @last_tick() + legs.sum(leg => leg.turn.size + leg.stroke.size)
-  writing = write(edit @track, legs, @wind * (@lineup(0) - lineup))
+  writing = write(edit @track, legs, @drift(lineup))
   @scenes.push(writing)
 }
 
@@ -98,12 +98,15 @@ pub fn Flight.add_scene(edit self, legs: [Leg]) {
 pub fn Flight.depart(edit self, waypoints: [Spot]) {
   claim @carries_on(old self) and @scenes == old @scenes
 
-  spec route = old @track.spots + moved(waypoints, old @offset(@last_scene()))
+  spec route = old @track.spots + old @in_air(waypoints)
   claim if plane.is_flyable(route, @track.limit) { @track.spots == route }
 
-  offset = @offset(@last_scene())
-  autopilot.follow(edit @track, waypoints.map(spot => spot.moved(offset)))
+  drift = @drift(@last_lineup())
+  autopilot.follow(edit @track, waypoints.map(spot => spot.moved(-drift)))
 }
+
+// Where some spots on the last scene's board are in the air.
+pub spec fn Flight.in_air(self, spots: [Spot]) -> [Spot] { moved(spots, -@drift(@last_lineup())) }
 
 // Nothing that had been flown has changed.
 pub spec fn Flight.carries_on(self, earlier: Flight) -> Bool {
@@ -115,8 +118,8 @@ pub spec fn Flight.carries_on(self, earlier: Flight) -> Bool {
     and @scenes[..earlier.scenes.size] == earlier.scenes
 }
 
-// Flies the legs, on a board that's `offset` along the air.
-fn write(edit track: Track, legs: [Leg], offset: Int) -> Writing {
+// Flies the legs, on a board that will be in place once the air has drifted this far.
+fn write(edit track: Track, legs: [Leg], drift: Int) -> Writing {
   require legs.size > 0
   claim track.limit == old track.limit
   claim track.spots.size == old track.spots.size + legs.sum(leg => leg.turn.size + leg.stroke.size)
@@ -124,23 +127,84 @@ fn write(edit track: Track, legs: [Leg], offset: Int) -> Writing {
   claim has_burns_of(result, legs, old track.spots.size)
   claim result.lineup() == track.spots.size - 1
 
-  spec route = old track.spots + moved(waypoints_of(legs), offset)
+  spec route = old track.spots + moved(waypoints_of(legs), -drift)
   claim if plane.is_flyable(route, track.limit) {
     track.spots == route
-      and moved(smoked(track.spots, result.burns), -offset) == legs.flat_map(leg => leg.stroke)
+      and smoked(track.spots, result.burns, drift) == legs.flat_map(leg => leg.stroke)
   }
 
-  begins = track.spots.size
+  spec flown = track.spots
+  (waypoints, writing) = strung_together(legs, track.spots.size)
+  in_air = waypoints.map(spot => spot.moved(-drift))
+  prove flown + in_air == route
+  autopilot.follow(edit track, in_air)
+  prove if plane.is_flyable(route, track.limit) { track.spots == flown + in_air }
+  prove if plane.is_flyable(route, track.limit) {
+    every burn in writing.burns {
+      moved(track.spots[burn.first..burn.last + 1], drift)
+        == waypoints[burn.first - flown.size..burn.last + 1 - flown.size]
+    }
+  }
+
+  prove if plane.is_flyable(route, track.limit) {
+    every j, burn in writing.burns {
+      moved(track.spots[burn.first..burn.last + 1], drift) == legs[j].stroke
+    }
+  }
+
+  prove if plane.is_flyable(route, track.limit) {
+    smoked(track.spots, writing.burns, drift) == legs.flat_map(leg => leg.stroke)
+  } by {
+    if plane.is_flyable(route, track.limit) {
+      smokes_the_strokes(track.spots, writing.burns, drift, legs)
+    }
+  }
+
+  writing
+}
+
+proof fn smokes_the_strokes(spots: [Spot], burns: [Burn], drift: Int, legs: [Leg]) {
+  require burns.size == legs.size
+  require every burn in burns { 0 <= burn.first <= burn.last < spots.size }
+  require every j, burn in burns {
+    moved(spots[burn.first..burn.last + 1], drift) == legs[j].stroke
+  }
+
+  claim smoked(spots, burns, drift) == legs.flat_map(leg => leg.stroke)
+
+  if burns.size > 0 {
+    smokes_the_strokes(spots, burns[..burns.size - 1], drift, legs[..legs.size - 1])
+  }
+}
+
+// Returns the legs' waypoints, and the burns that they need if the first is flown at `begins`.
+fn strung_together(legs: [Leg], begins: Size) -> (List<Spot>, Writing) {
+  require legs.size > 0
+  claim result.0 == waypoints_of(legs) and has_burns_of(result.1, legs, begins)
+  claim result.0.size == legs.sum(leg => leg.turn.size + leg.stroke.size)
+  claim result.1.lineup() == begins + result.0.size - 1
+  claim every j, burn in result.1.burns {
+    begins <= burn.first <= burn.last < begins + result.0.size
+      and result.0[burn.first - begins..burn.last + 1 - begins] == legs[j].stroke
+  }
+
   var waypoints = List<Spot>(), burns = List<Burn>()
-  for leg in legs {
+  for i, leg in legs {
+    invariant every j in 0..i {
+      begins <= burns[j].first <= burns[j].last < begins + waypoints.size
+    }
+
+    invariant every j in 0..i {
+      waypoints[burns[j].first - begins..burns[j].last + 1 - begins] == legs[j].stroke
+    }
+
     waypoints.extend(leg.turn)
     first = begins + waypoints.size
     waypoints.extend(leg.stroke)
     burns.push(Burn { pass: leg.pass, first, last: first + leg.stroke.size - 1 })
   }
 
-  autopilot.follow(edit track, waypoints.map(spot => spot.moved(offset)))
-  Writing { burns }
+  (waypoints, Writing { burns })
 }
 
 spec fn waypoints_of(legs: [Leg]) -> [Spot] { legs.flat_map(leg => leg.turn + leg.stroke) }
@@ -166,13 +230,13 @@ spec fn is_burn_of(leg: Leg, burns: [Burn], i: Int, begins: Int) -> Bool {
 pub spec fn Flight.written(self, scene: Int) -> [Spot] {
   require 0 <= scene < @scenes.size
 
-  moved(smoked(@track.spots, @scenes[scene].burns), -@offset(scene))
+  smoked(@track.spots, @scenes[scene].burns, @drift(@lineup(scene)))
 }
 
-spec fn smoked(spots: [Spot], burns: [Burn]) -> [Spot] {
+spec fn smoked(spots: [Spot], burns: [Burn], drift: Int) -> [Spot] {
   require every burn in burns { 0 <= burn.first <= burn.last < spots.size }
 
-  burns.flat_map(burn => spots[burn.first..burn.last + 1])
+  burns.flat_map(burn => moved(spots[burn.first..burn.last + 1], drift))
 }
 
 pub fn Flight.last_tick(self) -> Int { @track.spots.size - 1 }
@@ -180,19 +244,19 @@ pub fn Flight.last_scene(self) -> Int { @scenes.size - 1 }
 pub fn Flight.lineup(self, scene: Int) -> Int { @scenes[scene].lineup() }
 pub fn Flight.last_lineup(self) -> Int { @lineup(@last_scene()) }
 
-// How far along the air a scene's board is. The later that it lines up, the further upwind.
-fn Flight.offset(self, scene: Int) -> Int { @wind * (@lineup(0) - @lineup(scene)) }
+// How far the wind has carried the air since the first scene lined up.
+fn Flight.drift(self, tick: Int) -> Int { @wind * (tick - @lineup(0)) }
 
 // Where the plane is on a scene's board.
 pub fn Flight.on_board(self, scene: Int, tick: Int) -> Spot {
-  @track.spots[tick].moved(-@offset(scene))
+  @track.spots[tick].moved(@drift(@lineup(scene)))
 }
 
 // Where the plane is over the ground.
 pub fn Flight.position(self, tick: Int) -> Spot {
   require 0 <= tick < @track.spots.size
 
-  @track.spots[tick].moved(@wind * (tick - @lineup(0)))
+  @track.spots[tick].moved(@drift(tick))
 }
 
 // How far upwind of its place a scene's first smoke is let out, in meters.
@@ -228,12 +292,17 @@ pub fn Flight.puffs(self, scene: Int, now: Int) -> List<Puff> {
   claim if now == @lineup(scene) { result.map(puff => puff.spot) == @written(scene) }
 
   burns = @scenes[scene].burns
-  drift = @wind * (now - @lineup(0))
+  drift = @drift(now)
   var puffs = List<Puff>()
   for i, burn in burns {
     invariant every puff in puffs { i > 0 and puff.tick <= burns[i - 1].last }
 
     for tick in burn.first..min(burn.last, now) + 1 {
+      invariant if now == @lineup(scene) {
+        puffs.map(puff => puff.spot)
+          == smoked(@track.spots, burns[..i], drift) + moved(@track.spots[burn.first..tick], drift)
+      }
+
       puffs.push(Puff { tick, spot: @track.spots[tick].moved(drift) })
     }
   }

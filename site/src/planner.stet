@@ -1,7 +1,7 @@
 // Turns each scene's strokes into passes, puts those in order, and joins them all into one flight.
 import ./board
 import ./changeover
-import ./flight { Burn, Flight, Leg }
+import ./flight { Burn, Flight, Leg, Writing }
 import ./geometry { Arc, Point, Pose }
 import ./order { Visit }
 import ./passes { Pass, arc_length }
@@ -43,11 +43,22 @@ pub type Layout {
   first: Pose,
   last: Pose,
 }
-  claim @legs.size > 0
-  claim is_permutation(@legs.map(leg => leg.pass), range_list(0, @passes.size))
-  claim every leg in @legs {
-    0 <= leg.pass < @passes.size and leg.stroke.size == @passes[leg.pass].arcs.size
-  }
+  claim flies_each_once(@legs, @passes)
+
+spec fn flies_each_once(legs: [Leg], all_passes: [Pass]) -> Bool {
+  legs.size > 0
+    and is_permutation(legs.map(leg => leg.pass), range_list(0, all_passes.size))
+    and every leg in legs {
+      0 <= leg.pass < all_passes.size and leg.stroke.size == all_passes[leg.pass].arcs.size
+    }
+}
+
+proof fn is_smoked_once(scene: Writing, legs: [Leg], begins: Int, all_passes: [Pass]) {
+  require flies_each_once(legs, all_passes), flight.has_burns_of(scene, legs, begins)
+  claim smokes_each_once(scene.burns, all_passes)
+
+  prove scene.burns.map(burn => burn.pass) == legs.map(leg => leg.pass)
+}
 
 // Returns none if there's nothing to write.
 pub fn lay_out(strokes: [List<Point>], limit: Limit) -> Layout? {
@@ -76,13 +87,24 @@ pub fn join(scenes: [Layout?], limit: Limit, wind: Wind) -> Plan? {
       and every i, place in it.places { identical(scenes[place]?.passes, some(it.passes[i])) }
   }
 
-  places = List.filled_by(scenes.size, place => place).filter(place => scenes[place] is not none)
-  layouts = places.map(place => scenes[place] else panic("it has a layout"))
+  var places = List<Int>(), layouts = List<Layout>()
+  for place, scene in scenes {
+    layouts.push(scene else continue)
+    places.push(place)
+  }
+
   if layouts.is_empty() { return none }
 
   var flown = Flight(Spot.of(entry.at - Point { x: arc_length }), layouts[0].legs, limit, wind)
+  proof is_smoked_once(flown.scenes[0], layouts[0].legs, 2, layouts[0].passes)
   for i in 1..layouts.size {
-    flown.add_scene(layouts[i].legs_after(layouts[i - 1], wind, F64(limit) * turn_margin))
+    invariant flown.scenes.size == i
+    invariant every j in 0..i { smokes_each_once(flown.scenes[j].burns, layouts[j].passes) }
+
+    legs = layouts[i].legs_after(layouts[i - 1], wind, F64(limit) * turn_margin)
+    spec begins = flown.track.spots.size
+    flown.add_scene(legs)
+    proof is_smoked_once(flown.scenes[i], legs, begins, layouts[i].passes)
   }
 
   flown.depart(layouts[layouts.size - 1].departure)
@@ -91,9 +113,12 @@ pub fn join(scenes: [Layout?], limit: Limit, wind: Wind) -> Plan? {
 
 // The same legs, for a plane that comes from another scene and not out of the distance.
 fn Layout.legs_after(self, before: Layout, wind: Wind, radius: F64) -> List<Leg> {
+  claim flies_each_once(result, @passes) and result[0].turn.size + 1 >= flight.ticks_between_scenes
+
   writing = @legs.sum(leg => leg.turn.size + leg.stroke.size) - @legs[0].turn.size - 1
   var legs = @legs
   legs[0].turn = changeover.waypoints(before.last, @first, writing, wind, radius)
+  prove legs.map(leg => leg.pass) == @legs.map(leg => leg.pass)
   legs
 }
 

@@ -34,6 +34,18 @@ pub fn wisps(flight: Flight, scene: Int, seconds: F64, thickness: F64 = 1.0) -> 
     result.is_empty()
   }
 
+  // From the moment that a scene lines up until its five seconds are over, the sky holds all of its
+  // smoke, and none of any other's.
+  claim if is_being_read(flight, scene, tick) {
+    every smoked in 0..flight.track.spots.size {
+      if flight.scenes[scene].is_smoking(smoked) { result.any(wisp => wisp.tick == smoked) }
+    }
+  }
+
+  claim every other in 0..flight.scenes.size {
+    if other != scene and is_being_read(flight, other, tick) { result.is_empty() }
+  }
+
   now = timeline.tick_at(seconds)
   softness = timeline.softness(flight, scene, seconds)
   fading = timeline.fading(flight, scene, seconds)
@@ -49,19 +61,10 @@ pub fn wisps(flight: Flight, scene: Int, seconds: F64, thickness: F64 = 1.0) -> 
   })
 }
 
-// From the moment that a scene lines up until its five seconds are over, the sky holds all of its
-// smoke, and none of any other's.
-pub proof fn is_read_alone(flight: Flight, read: Int, scene: Int, seconds: F64, thickness: F64) {
-  require 0 <= read < flight.scenes.size, 0 <= scene < flight.scenes.size
-  require flight.lineup(read) <= timeline.tick_at(seconds) < flight.lineup(read) + 5 * 60
+spec fn is_being_read(flight: Flight, scene: Int, tick: Int) -> Bool {
+  require 0 <= scene < flight.scenes.size
 
-  spec painted = wisps(flight, scene, seconds, thickness: thickness)
-  claim if scene != read { painted.is_empty() }
-  claim if scene == read {
-    every tick in 0..flight.track.spots.size {
-      flight.scenes[read].is_smoking(tick) == painted.any(wisp => wisp.tick == tick)
-    }
-  }
+  flight.lineup(scene) <= tick < flight.lineup(scene) + 5 * 60
 }
 
 // Fresh smoke is a thin, bright line. It swells at once, and then slowly grows ragged.

@@ -68,6 +68,12 @@ pub fn softness(flight: Flight, scene: Int, seconds: F64) -> F64 {
 
 // How far a scene has faded, from 0 to 1. The last one never does.
 pub fn fading(flight: Flight, scene: Int, seconds: F64) -> F64 {
+  require 0 <= scene < flight.scenes.size
+  claim if tick_at(seconds) <= flight.lineup(scene) + 5 * 60 { result == 0.0 }
+  claim if scene < flight.last_scene() and tick_at(seconds) >= flight.lineup(scene) + 11 * 60 {
+    result == 1.0
+  }
+
   ticks = tick_at(seconds) - flight.lineup(scene) - ticks_to_read
   if scene == flight.last_scene() or ticks <= 0 { return 0.0 }
   if ticks >= ticks_to_fade { 1.0 } else { noise.ease(F64(ticks) / F64(ticks_to_fade)) }
