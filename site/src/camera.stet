@@ -139,8 +139,6 @@ pub proof fn opens_gradually(shot: Shot, earlier: F64, later: F64) {
   claim is_gradual(after.y - before.y, shot.before.y - shot.wide.y, later - earlier)
 
   (a, b) = (shot.opening_left(earlier), shot.opening_left(later))
-  prove a.abs() <= 1e4 and b.abs() <= 1e4
-  prove (a - b).abs() <= (later - earlier) / 6.45 + 1e-10
   ramps_gradually(a, b, later - earlier)
   blends_gradually(shot.wide.x, shot.before.x, noise.ramp(a), noise.ramp(b), later - earlier)
   blends_gradually(shot.wide.y, shot.before.y, noise.ramp(a), noise.ramp(b), later - earlier)

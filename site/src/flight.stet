@@ -133,24 +133,10 @@ fn write(edit track: Track, legs: [Leg], drift: Int) -> Writing {
       and smoked(track.spots, result.burns, drift) == legs.flat_map(leg => leg.stroke)
   }
 
-  spec flown = track.spots
   (waypoints, writing) = strung_together(legs, track.spots.size)
   in_air = waypoints.map(spot => spot.moved(-drift))
-  prove flown + in_air == route
+  prove track.spots + in_air == route
   autopilot.follow(edit track, in_air)
-  prove if plane.is_flyable(route, track.limit) { track.spots == flown + in_air }
-  prove if plane.is_flyable(route, track.limit) {
-    every burn in writing.burns {
-      moved(track.spots[burn.first..burn.last + 1], drift)
-        == waypoints[burn.first - flown.size..burn.last + 1 - flown.size]
-    }
-  }
-
-  prove if plane.is_flyable(route, track.limit) {
-    every j, burn in writing.burns {
-      moved(track.spots[burn.first..burn.last + 1], drift) == legs[j].stroke
-    }
-  }
 
   prove if plane.is_flyable(route, track.limit) {
     smoked(track.spots, writing.burns, drift) == legs.flat_map(leg => leg.stroke)
@@ -189,15 +175,7 @@ fn strung_together(legs: [Leg], begins: Size) -> (List<Spot>, Writing) {
   }
 
   var waypoints = List<Spot>(), burns = List<Burn>()
-  for i, leg in legs {
-    invariant every j in 0..i {
-      begins <= burns[j].first <= burns[j].last < begins + waypoints.size
-    }
-
-    invariant every j in 0..i {
-      waypoints[burns[j].first - begins..burns[j].last + 1 - begins] == legs[j].stroke
-    }
-
+  for leg in legs {
     waypoints.extend(leg.turn)
     first = begins + waypoints.size
     waypoints.extend(leg.stroke)

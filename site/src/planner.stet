@@ -98,6 +98,7 @@ pub fn join(scenes: [Layout?], limit: Limit, wind: Wind) -> Plan? {
   var flown = Flight(Spot.of(entry.at - Point { x: arc_length }), layouts[0].legs, limit, wind)
   proof is_smoked_once(flown.scenes[0], layouts[0].legs, 2, layouts[0].passes)
   for i in 1..layouts.size {
+    // Adding a scene leaves the burns of those before it alone.
     invariant flown.scenes.size == i
     invariant every j in 0..i { smokes_each_once(flown.scenes[j].burns, layouts[j].passes) }
 
@@ -118,7 +119,6 @@ fn Layout.legs_after(self, before: Layout, wind: Wind, radius: F64) -> List<Leg>
   writing = @legs.sum(leg => leg.turn.size + leg.stroke.size) - @legs[0].turn.size - 1
   var legs = @legs
   legs[0].turn = changeover.waypoints(before.last, @first, writing, wind, radius)
-  prove legs.map(leg => leg.pass) == @legs.map(leg => leg.pass)
   legs
 }
 
