@@ -84,7 +84,8 @@ html, body { background: var(--night) }
 .storyboard > span { font-weight: 500 }
 .storyboard ul { grid-column: 1 / -1; display: grid; grid-template-columns: 1fr 1fr; gap: 0.35rem }
 .storyboard .sortable-row { min-width: 0; gap: 0; padding: 0; background: #ffffff0d; border-color: var(--hairline) }
-.storyboard .sortable-row:has([aria-pressed=true]) { background: #ffffff1f; border-color: var(--primary) }
+.storyboard .sortable-row:has(.scene[aria-pressed=true]) { background: #ffffff1f; border-color: var(--primary) }
+.storyboard .sortable-row:has(.sortable-handle[aria-pressed=true]) { border: 1px dashed white }
 .scene {
   flex: 1; min-width: 0; min-height: 2.1rem; align-self: stretch;
   display: flex; align-items: center; justify-content: start; gap: 0.35rem;

@@ -2,7 +2,7 @@ import json
 import test_tabs { BrowserTab, role, wait }
 import ./drawing { Stroke }
 import ./greeting { Greeting, Scene }
-import ./greetings { busiest, saying }
+import ./greetings { busiest, busiest_show, saying, telling }
 import ./link
 import ./tabs { caption, draw, figures, open, open_empty }
 
@@ -150,8 +150,18 @@ test "the busiest greeting that there can be is planned and flown" {
   expect caption(tab) == "All lined up"
 }
 
+test "so is the busiest show" {
+  set_time_limit(2m)
+  tab = open("/#{link.encode(busiest_show())}")
+  tab.click("Look up")
+  for scene in 1..=4 {
+    tab.click("Skip to the message")
+    expect caption(tab) == "Scene {scene} of 4 · All lined up"
+  }
+}
+
 test "nothing that someone might click or type breaks the page" {
   set_time_limit(2m)
-  tab = open(each("/", "/#{link.encode(saying("Hi"))}"))
+  tab = open(each("/", "/#{link.encode(saying("Hi"))}", "/#{link.encode(telling(["I", "", "T"]))}"))
   tab.run_random_steps(60)
 }

@@ -138,6 +138,14 @@ test "between scenes, the view never jumps, and it has the plane back before any
   }
 }
 
+// These were taken from the page as it was before it had scenes.
+test "a greeting with one scene is framed as it always was" {
+  flight = flight_of(saying("Welcome home"))
+  framing = Framing.of(flight)
+  expect framing.reach_at(0.0).distance_to(Point { x: 713.469, y: 340.0 }) < 1e-6
+  expect framing.reach_at(44.0).distance_to(Point { x: 644.808, y: 340.0 }) < 1e-6
+}
+
 test "each scene is as large when it lines up as it is alone" {
   flight = flight_of(three_scenes)
   for i, scene in three_scenes.scenes {

@@ -167,6 +167,26 @@ test "the slider covers the whole show, and marks each lineup" {
   }
 }
 
+// The slider stops at every sixth tick, so a lineup can be on a stop, near one or midway.
+test "the slider's keys stop at a lineup, and go on past it both ways" {
+  set_time_limit(2m)
+  greetings = List.filled_by(46, i => Greeting { ..telling(["T", "I"]), limit: 15 + i })
+  for ticks_past_stop in [0, 2, 3, 4] {
+    greeting = greetings.first_where(it => flight_of(it).lineup(0) % 6 == ticks_past_stop)
+    tab = look_up_at(greeting else panic("some turn lines it up then"))
+    tab.click("Skip to the message")
+    at_lineup = tab.value("Time")
+    for (away, back, is_lined_up) in [("left", "right", false), ("right", "left", true)] {
+      tab.press_in("Time", away)
+      expect tab.value("Time") != at_lineup and caption(tab).ends_with("lined up") == is_lined_up
+      tab.press_in("Time", back)
+      expect tab.value("Time") == at_lineup and caption(tab) == "Scene 1 of 2 · All lined up"
+    }
+
+    tab.close()
+  }
+}
+
 test "the caption fits any window, and the sky keeps its size" {
   set_time_limit(2m)
   tab = open("/#{link.encode(three_scenes)}")

@@ -135,6 +135,15 @@ test "a removed scene gives back its smoke, and Undo brings it back as it left" 
   expect chosen(tab) == "Scene 3: C" and flown(tab, 3) == ["AA", "B, and a drawing", "C"]
 }
 
+test "an added scene that's undone comes back with what was typed in it" {
+  tab = open_with(["A", "B"])
+  tab.click("Rose")
+  tab.press_in("Draw", "ctrl+z")
+  expect listed(tab) == ["A"] and has_smoke(tab, "White") and tab.is_disabled("Undo")
+  tab.click("Redo")
+  expect chosen(tab) == "Scene 2: B" and tab.value("Message") == "B" and has_smoke(tab, "Rose")
+}
+
 test "Undo and Redo show the scene that a stroke is in" {
   tab = open_with(["A", "B"])
   draw(tab, [(100.0, 100.0), (200.0, 100.0)])
@@ -181,6 +190,10 @@ test "on a phone, scenes are chosen and moved by touch, clear of the sky" {
   tab.tap("Move B")
   tab.tap("Move A")
   expect listed(tab)[..2] == ["B", "A"]
+  wait(1s)  // B is now under the finger, so a tap at once would be taken for a double one.
+  tab.tap("Move B")
+  tab.tap("Scene 4: D")
+  expect listed(tab)[3] == "B" and chosen(tab) == "Scene 4: B"
   wait(1s)
   expect not tab.overflows_horizontally(css("html"))
   expect not tab.bounding_box(css(".storyboard")).overlaps(tab.bounding_box(css("canvas")))
