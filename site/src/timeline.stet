@@ -1,14 +1,17 @@
 // What's happening at each moment of a show. Each scene is written, and there's a pause to read it.
-// It then fades to make way for the next, or if it's the last, it turns into clouds.
+// It then fades to make way for the next, or if it's the last, it turns into clouds. The seconds
+// here are the flight's own, which a faster pace gets through sooner.
 import ./flight { Flight }
 import ./noise
 import ./plane { ticks_per_second }
 
 pub const ticks_to_read = 5 * ticks_per_second
 const ticks_to_fade = 6 * ticks_per_second
+const ticks_to_soften = 15 * ticks_per_second
+pub const ending_ticks = ticks_to_read + ticks_to_soften
 
 const seconds_to_read = seconds_at(ticks_to_read)
-const seconds_to_soften = 15.0
+const seconds_to_soften = seconds_at(ticks_to_soften)
 
 // Passes are numbered from 1, in the order that they're flown in their scene.
 pub type Phase = arriving | smoking(Int) | turning(Int) | lined_up | softening | clouds
@@ -22,7 +25,7 @@ pub fn seconds_at(tick: Int) -> F64 { F64(tick) / F64(ticks_per_second) }
 
 pub fn lineup(flight: Flight, scene: Int) -> F64 { seconds_at(flight.lineup(scene)) }
 pub fn last_lineup(flight: Flight) -> F64 { seconds_at(flight.last_lineup()) }
-pub fn length(flight: Flight) -> F64 { last_lineup(flight) + seconds_to_read + seconds_to_soften }
+pub fn length(flight: Flight) -> F64 { seconds_at(flight.last_lineup() + ending_ticks) }
 
 // How many scenes have lined up so far.
 pub fn lineups_by(flight: Flight, seconds: F64) -> Int {

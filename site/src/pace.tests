@@ -1,0 +1,67 @@
+import ./greeting { Greeting }
+import ./greetings { flight_of, long_message, saying, strokes_of, telling, three_scenes }
+import ./smoke
+
+test "a faster pace shortens the wait for the message, and not the ending" {
+  flight = flight_of(saying("Welcome home"))
+  (pace, lineup) = each((Pace.leisurely, 43.883), (Pace.brisk, 21.942), (Pace.quick, 14.628))
+  schedule = Schedule.of(flight, pace)
+  expect schedule.lineup(0).is_near(lineup, 0.001)
+  expect schedule.length().is_near(lineup + 20.0, 0.001)
+}
+
+// A slow model, which goes a tick at a time. It returns how long the friend waits for each one.
+fn waits_for(flight: Flight, times_as_fast: F64) -> List<F64> {
+  var waits: List<F64> = [0.0]
+  for tick in 0..flight.last_lineup() + 20 * 60 {
+    is_ending = tick >= flight.last_lineup()
+    is_after_scene = flight.scenes.any(scene => 0 <= tick - scene.lineup() < 690)
+    speed = if is_ending or is_after_scene { 1.0 } else { times_as_fast }
+    waits.push(waits[tick] + 1.0 / 60.0 / speed)
+  }
+
+  waits
+}
+
+fn expect_as_modeled(flight: Flight) {
+  for (pace, times_as_fast) in [(Pace.leisurely, 1.0), (Pace.brisk, 2.0), (Pace.quick, 3.0)] {
+    (schedule, waits) = (Schedule.of(flight, pace), waits_for(flight, times_as_fast))
+    for tick, waited in waits { expect schedule.flown(waited) == timeline.seconds_at(tick) }
+    for scene in 0..flight.scenes.size {
+      expect schedule.lineup(scene).is_near(waits[flight.lineup(scene)], 1e-6)
+    }
+
+    expect schedule.length().is_near(waits[waits.size - 1], 1e-6)
+    expect timeline.phase(flight, schedule.flown(schedule.length())) == :clouds
+  }
+}
+
+// The plane needs longer than a lull to get upwind for the second scene.
+const far_upwind = Greeting { ..telling(["I", long_message, "."]), breeze: 5, limit: 60 }
+
+test "a show reaches each tick when the model says" {
+  expect_as_modeled(flight_of(each(saying("."), three_scenes, far_upwind)))
+}
+
+test "so does any show" (greeting: Greeting) {
+  set_time_limit(2m)
+  if greeting.scenes.flat_map(strokes_of).is_empty() { return }
+  expect_as_modeled(flight_of(greeting))
+}
+
+test "at any pace, a scene is whole and alone for five seconds, and takes over four to fade" {
+  flight = flight_of(Greeting { ..telling(["Hi Jo", "I", "I"]), breeze: 0 })
+  (schedule, scene) = (Schedule.of(flight, each(Pace.all)), each(0..2))
+  puffs = flight.puffs(scene, flight.lineup(scene)).size
+  for tenths in 0..=90 {
+    flown = schedule.flown(schedule.lineup(scene) + F64(tenths) / 10.0)
+    clear = smoke.wisps(flight, scene, flown).count(wisp => wisp.opacity > 0.5)
+    expect if tenths <= 50 { clear == puffs } else { timeline.fading(flight, scene, flown) < 0.8 }
+    for other in 0..3 {
+      expect other == scene or smoke.wisps(flight, other, flown).is_empty()
+    }
+  }
+
+  expect not smoke.wisps(flight, scene + 1, schedule.flown(schedule.lineup(scene) + 12.0))
+    .is_empty()
+}
