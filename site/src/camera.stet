@@ -1,9 +1,11 @@
-// Fits part of the sky onto the canvas, above the hills, with the board in the middle.
+// Fits part of the sky onto the canvas, above the hills, with the board in the middle. The view
+// moves by the friend's clock, and not by the flight's, so that it's as gentle at any pace.
 import ./board
 import ./flight { Flight }
 import ./geometry { Point }
 import ./noise
-import ./plane { ticks_per_second }
+import ./pace { Pace, Schedule }
+import ./plane { Spot, ticks_per_second }
 import ./timeline
 
 const center = Point { x: F64(board.width) / 2.0, y: F64(board.height) / 2.0 }
@@ -53,19 +55,42 @@ pub type Framing { shots: List<Shot> }
       and @shots[i].begins + least_opening_ticks <= @shots[i].first_puff
   }
 
-pub fn Framing.of(flight: Flight) -> Framing {
+pub fn Framing.of(flight: Flight, pace: Pace) -> Framing {
+  schedule = Schedule.of(flight, pace)
   var shots = List<Shot>()
   for scene, writing in flight.scenes {
-    (first_puff, lineup) = (writing.first_puff(), writing.lineup())
-    close = reach_from(flight, scene, max(first_puff, lineup - closing_ticks))
+    first_puff = schedule.ticks_waited(scene, writing.first_puff())
+    lineup = schedule.ticks_waited(scene, writing.lineup())
+    whole = reach_from(flight, scene, writing.first_puff())
     is_long = first_puff < lineup - closing_ticks
-    wide = if is_long { reach_from(flight, scene, first_puff) } else { close }
+
+    // This counts the flight's ticks, so that a long scene lines up in one view at every pace.
+    close = if is_long {
+      reach_from(flight, scene, writing.lineup() - closing_ticks)
+    } else {
+      whole
+    }
+
+    wide = if is_long { widened(whole, close, flight, scene, pace) } else { close }
     before = shots.last()?.close else wide
-    begins = timeline.begins(flight, scene)
+    begins = shots.last().map(shot => shot.lineup + timeline.ticks_to_read) else 0
     shots.push(Shot { before, wide, close, begins, first_puff, lineup })
   }
 
   Framing { shots }
+}
+
+// At a faster pace, the view begins to close in before the plane is within `close`. So it has to
+// begin wide enough for what's left of the way to hold the plane, at each tick until then.
+fn widened(whole: Point, close: Point, flight: Flight, scene: Int, pace: Pace) -> Point {
+  ticks_flown = closing_ticks * pace.factor
+  var wide = whole
+  for ticks_left in closing_ticks..ticks_flown {
+    needed = reach_of([flight.position(flight.lineup(scene) - ticks_left)])
+    wide = wider(wide, close + (needed - close) / noise.ease(F64(ticks_left) / F64(ticks_flown)))
+  }
+
+  wide
 }
 
 pub fn Framing.reach_at(self, seconds: F64) -> Point {
@@ -101,14 +126,20 @@ fn reach_from(flight: Flight, scene: Int, from: Int) -> Point {
   lineup = flight.lineup(scene)
   puffs = flight.puffs(scene, from) + flight.puffs(scene, lineup + timeline.ticks_to_read)
   route = List.filled_by(lineup + 1 - from, i => flight.position(from + i))
+  reach_of(puffs.map(puff => puff.spot) + route)
+}
+
+fn reach_of(spots: [Spot]) -> Point {
   var reach = center
-  for spot in puffs.map(puff => puff.spot) + route {
+  for spot in spots {
     offset = spot.point() - center
-    reach = Point { x: max(reach.x, offset.x.abs()), y: max(reach.y, offset.y.abs()) }
+    reach = wider(reach, Point { x: offset.x.abs(), y: offset.y.abs() })
   }
 
   reach + Point { x: margin, y: margin }
 }
+
+fn wider(a: Point, b: Point) -> Point { Point { x: max(a.x, b.x), y: max(a.y, b.y) } }
 
 // The view never jumps. However short the time, it closes in by no more than a fifth of the whole
 // way a second. Floats need bounds, and these are far beyond any flight: 1,000 km and four hours.

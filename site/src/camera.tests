@@ -23,9 +23,10 @@ fn long_flight(wind: Int) -> Flight {
 test "the plane and its smoke stay in view while it writes, in any wind and on any screen" {
   flight = long_flight(each(-125, 125))
   screen = each(Screen { width: 390.0, height: 700.0 }, Screen { width: 1600.0, height: 500.0 })
-  framing = Framing.of(flight)
+  pace = each(Pace.all)
+  framing = Framing.of(flight, pace)
   for tick in flight.scenes[0].first_puff()..=flight.lineup(0) {
-    camera = Camera(screen, framing.reach_at(F64(tick) / 60.0))
+    camera = Camera(screen, framing.reach_at(F64(tick) / 60.0 / F64(pace.factor)))
     smoke = if tick % 60 == 0 { flight.puffs(0, tick).map(puff => puff.spot) } else { [] }
     for spot in smoke + [flight.position(tick)] {
       at = camera.to_screen(spot.point())
@@ -36,7 +37,7 @@ test "the plane and its smoke stay in view while it writes, in any wind and on a
 
 test "however far upwind a message begins, it fills the view when it lines up" {
   flight = long_flight(each(-125, 125))
-  framing = Framing.of(flight)
+  framing = Framing.of(flight, :leisurely)
   expect framing.reach_at(0.0).x > 2.0 * board_reach.x
     and framing.reach_at(F64(flight.lineup(0)) / 60.0).x < 760.0
 }
@@ -45,7 +46,7 @@ test "however far upwind a message begins, it fills the view when it lines up" {
 test "from one frame to the next, neither the view nor the plane in it jumps" {
   set_time_limit(2m)
   flight = each(flight_of(saying("I")), long_flight(-125), flight_of(busiest()))
-  framing = Framing.of(flight)
+  framing = Framing.of(flight, :leisurely)
   for screen in [Screen { width: 390.0, height: 700.0 }, Screen { width: 1600.0, height: 500.0 }] {
     for frame in 1..=timeline.tick_at(timeline.length(flight)) {
       (earlier, later) = (F64(frame - 1) / 60.0, F64(frame) / 60.0)
@@ -87,29 +88,42 @@ test "however wide the view begins, it grows by under 2% in a frame" (drawn_reac
 test "the longest flight is within the bounds that the view's proof and its tests assume" {
   set_time_limit(2m)
   flight = flight_of(busiest())
-  framing = Framing.of(flight)
-  expect timeline.length(flight) < 3600.0 and framing.shots[0].wide.length() < F64(widest_reach)
+  expect timeline.length(flight) < 3600.0
+  for pace in Pace.all {
+    expect Framing.of(flight, pace).shots[0].wide.length() < F64(widest_reach)
+  }
 }
 
 test "so is the longest show" {
   set_time_limit(2m)
   flight = flight_of(busiest_show())
   expect timeline.length(flight) < 7200.0
-  expect Framing.of(flight).shots.all(shot => shot.wide.length() < F64(widest_reach))
+  for pace in Pace.all {
+    expect Framing.of(flight, pace).shots.all(shot => shot.wide.length() < F64(widest_reach))
+  }
 }
 
-fn expect_in_view(flight: Flight) {
-  framing = Framing.of(flight)
+fn expect_in_view(flight: Flight, pace: Pace) {
+  (framing, schedule) = (Framing.of(flight, pace), Schedule.of(flight, pace))
   for scene, writing in flight.scenes {
+    lineup = schedule.lineup(scene)
     for tick in writing.first_puff()..=writing.lineup() {
-      expect is_within(flight.position(tick).point(), framing.reach_at(F64(tick) / 60.0))
+      ticks_left = writing.lineup() - tick
+      reach = framing.reach_at(lineup - F64(ticks_left) / 60.0 / F64(pace.factor))
+      expect is_within(flight.position(tick).point(), reach)
+      if ticks_left <= 1800 and ticks_left % 200 == 0 {
+        expect flight.puffs(scene, tick).all(puff => is_within(puff.spot.point(), reach))
+      }
     }
 
-    // The view holds still while a scene is read.
-    reach = framing.reach_at(timeline.lineup(flight, scene))
-    for tick in writing.lineup()..=writing.lineup() + 300 by 100 {
-      expect framing.reach_at(F64(tick) / 60.0).distance_to(reach) < 1e-6
-      expect flight.puffs(scene, tick).all(puff => is_within(puff.spot.point(), reach))
+    // The view holds still while a scene is read. It goes by whole frames, which a faster pace's
+    // lineup can fall between.
+    reach = framing.reach_at(lineup)
+    last_frame = timeline.seconds_at(timeline.tick_at(lineup + 5.0))
+    for ticks in 0..=300 by 100 {
+      expect framing.reach_at(min(lineup + F64(ticks) / 60.0, last_frame)).distance_to(reach) < 1e-6
+      puffs = flight.puffs(scene, writing.lineup() + ticks)
+      expect puffs.all(puff => is_within(puff.spot.point(), reach))
     }
   }
 }
@@ -117,7 +131,8 @@ fn expect_in_view(flight: Flight) {
 test "any greeting is in view as it's written and while it's read" (greeting: Greeting) {
   set_time_limit(2m)
   if greeting.scenes.flat_map(strokes_of).is_empty() { return }
-  expect_in_view(flight_of(greeting))
+  flight = flight_of(greeting)
+  for pace in Pace.all { expect_in_view(flight, pace) }
 }
 
 test "between scenes, the view never jumps, and it has the plane back before any smoke" {
@@ -130,18 +145,54 @@ test "between scenes, the view never jumps, and it has the plane back before any
       busiest_show(),
     )
   )
-  expect_in_view(flight)
-  framing = Framing.of(flight)
-  for frame in 1..=timeline.tick_at(timeline.length(flight)) {
+  for pace in Pace.all {
+    expect_in_view(flight, pace)
+    expect_no_jump(flight, pace)
+  }
+}
+
+fn expect_no_jump(flight: Flight, pace: Pace) {
+  framing = Framing.of(flight, pace)
+  for frame in 1..=timeline.tick_at(Schedule.of(flight, pace).length()) {
     (before, after) = (framing.reach_at(F64(frame - 1) / 60.0), framing.reach_at(F64(frame) / 60.0))
     expect (after.x / before.x).is_near(1.0, 0.02) and (after.y / before.y).is_near(1.0, 0.02)
   }
 }
 
+// Wide turns and strong winds take the plane furthest outside the view that it lines up in.
+test "at a faster pace, the view closes in gently, and doesn't lose the plane" {
+  set_time_limit(2m)
+  messages = each(["Welcome home", "Hello"], ["Hi Siobhán!", "We missed you"])
+  flight = flight_of(Greeting { ..telling(messages), breeze: each(-5, 0, 5), limit: each(24, 60) })
+  for pace in [Pace.brisk, Pace.quick] {
+    expect_in_view(flight, pace)
+    expect_no_jump(flight, pace)
+  }
+}
+
+fn reach_at_lineup(flight: Flight, scene: Int, pace: Pace) -> Point {
+  Framing.of(flight, pace).reach_at(Schedule.of(flight, pace).lineup(scene))
+}
+
+test "each scene lines up in the same view at every pace" {
+  flight = flight_of(Greeting { ..telling(["Welcome home", "We missed you"]), breeze: each(-3, 5) })
+  (scene, pace) = (each(0, 1), each(Pace.brisk, Pace.quick))
+  expect reach_at_lineup(flight, scene, pace) == reach_at_lineup(flight, scene, :leisurely)
+}
+
+// It's written in 18 seconds at Leisurely, and in 6 at Quick.
+test "if a scene is written too soon for the view to close in gently, the view stays wide" {
+  flight = flight_of(Greeting { ..saying("Hello"), breeze: 5 })
+  wide = Framing.of(flight, :leisurely).reach_at(0.0)
+  expect wide.x > 700.0 and reach_at_lineup(flight, 0, :leisurely) == board_reach
+  expect Framing.of(flight, :quick).reach_at(0.0) == wide
+  expect reach_at_lineup(flight, 0, :quick) == wide
+}
+
 // These were taken from the page as it was before it had scenes.
 test "a greeting with one scene is framed as it always was" {
   flight = flight_of(saying("Welcome home"))
-  framing = Framing.of(flight)
+  framing = Framing.of(flight, :leisurely)
   expect framing.reach_at(0.0).distance_to(Point { x: 713.469, y: 340.0 }) < 1e-6
   expect framing.reach_at(44.0).distance_to(Point { x: 644.808, y: 340.0 }) < 1e-6
 }
@@ -150,8 +201,8 @@ test "each scene is as large when it lines up as it is alone" {
   flight = flight_of(three_scenes)
   for i, scene in three_scenes.scenes {
     alone = flight_of(Greeting { scenes: [scene] })
-    expect Framing.of(flight).reach_at(timeline.lineup(flight, i))
-      == Framing.of(alone).reach_at(timeline.lineup(alone, 0))
+    expect Framing.of(flight, :leisurely).reach_at(timeline.lineup(flight, i))
+      == Framing.of(alone, :leisurely).reach_at(timeline.lineup(alone, 0))
   }
 }
 
@@ -162,7 +213,7 @@ test "old smoke on the board's downwind edge is wholly in view for its five seco
   dots = List.filled_by(30, i => Stroke { x: 400 + i * 10, y: 300 })
   flight = flight_of(Greeting { scenes: [Scene { drawing: [edge] + dots }], breeze })
   seconds = timeline.lineup(flight, 0) + 5.0
-  reach = Framing.of(flight).reach_at(seconds)
+  reach = Framing.of(flight, :leisurely).reach_at(seconds)
   for wisp in painted.wisps(flight, 0, seconds) {
     expect (wisp.at.x - 600.0).abs() + wisp.radius * 1.15 < reach.x
   }

@@ -43,6 +43,12 @@ pub fn Schedule.length(self) -> F64 {
   seconds_in(@lineups[@lineups.size - 1].waited + timeline.ending_ticks * beats_per_tick)
 }
 
+// How many whole sixtieths of a second the friend waits for a tick at which a scene is being written.
+pub fn Schedule.ticks_waited(self, scene: Int, tick: Int) -> Int {
+  lineup = @lineups[scene]
+  (lineup.waited - (lineup.flown - tick * beats_per_tick) / @pace.factor) / beats_per_tick
+}
+
 // How many of the flight's seconds have been flown once the friend has waited this many.
 pub fn Schedule.flown(self, waited: F64) -> F64 { seconds_in(@beats_flown(beats_in(waited))) }
 

@@ -58,7 +58,7 @@ pub live places: List<Int> = @plan?.places else []
 // Which of the flight's scenes the author has chosen, unless theirs has nothing to fly.
 pub live chosen = @places.find(studio.chosen)
 
-pub live framing = @flight.map(it => Framing.of(it))
+pub live framing = @flight.map(it => Framing.of(it, :leisurely))
 
 // What a screen reader is told of one of the flight's scenes.
 pub fn contents(scene: Int) -> Text {

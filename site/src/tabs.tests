@@ -43,7 +43,8 @@ pub fn is_plane_red(color: TestColor) -> Bool { color.r > 200 and color.g < 110 
 
 pub fn camera_for(tab: BrowserTab, flight: Flight, seconds: F64) -> Camera {
   box = tab.bounding_box(css("canvas"))
-  Camera(Screen { width: box.width, height: box.height }, Framing.of(flight).reach_at(seconds))
+  reach = Framing.of(flight, :leisurely).reach_at(seconds)
+  Camera(Screen { width: box.width, height: box.height }, reach)
 }
 
 // Moves the show to a time, and looks for the plane's nose just where that flight would have it.
