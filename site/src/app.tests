@@ -61,6 +61,7 @@ const newer_draft = Greeting {
   sky: :day,
   breeze: 4,
   limit: 40,
+  pace: :quick,
 }
 
 fn saved_draft(tab: BrowserTab) -> Greeting? {

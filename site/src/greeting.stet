@@ -2,6 +2,7 @@
 import json { Json }
 import ./colors { Sky, Smoke }
 import ./drawing { Drawing, tank_size }
+import ./pace { Pace }
 import ./plane { Limit, Wind }
 
 pub const longest_message = 48
@@ -45,6 +46,7 @@ pub data Greeting {
   sky: Sky = :sunset,
   breeze: Breeze = -3,
   limit: Limit = 24,
+  pace: Pace = :leisurely,
 }
 
 pub Greeting is Json {

@@ -1,5 +1,6 @@
 import ./drawing { Stroke }
 import ./greeting { Scene }
+import ./pace { Pace }
 
 fn code_of(text: Str) -> Text { codec.base64_url(text) }
 
@@ -20,13 +21,28 @@ test "a link from before there were scenes opens as one scene" {
   expect decode(code_of(sent)) == full
 }
 
+const two_scenes = Greeting { ..full, scenes: [full.scenes[0], Scene {}] }
+
+const up_to_pace = `{"stet_version":2,"scenes":[`
+  + `{"message":"Hé\n♥","drawing":[{"x":5,"y":6,"nudges":"AP8="}],"smoke":"rose"},`
+  + `{"message":"","drawing":[],"smoke":"white"}],`
+  + `"sender":"Jo","sky":"night","breeze":4,"limit":33`
+
+fn code_with_pace(pace: Str) -> Text { code_of(up_to_pace + `,"pace":` + pace + "}") }
+
+test "a link from before there were paces is Leisurely" {
+  expect decode(code_of(up_to_pace + "}")) == Greeting { ..two_scenes, pace: :leisurely }
+}
+
 test "a link keeps its format" {
-  greeting = Greeting { ..full, scenes: [full.scenes[0], Scene {}] }
-  sent = `{"stet_version":2,"scenes":[`
-    + `{"message":"Hé\n♥","drawing":[{"x":5,"y":6,"nudges":"AP8="}],"smoke":"rose"},`
-    + `{"message":"","drawing":[],"smoke":"white"}],`
-    + `"sender":"Jo","sky":"night","breeze":4,"limit":33}`
-  expect decode(code_of(sent)) == greeting and encode(greeting) == code_of(sent)
+  (pace, name) =
+    each((Pace.leisurely, `"leisurely"`), (Pace.brisk, `"brisk"`), (Pace.quick, `"quick"`))
+  (greeting, code) = (Greeting { ..two_scenes, pace }, code_with_pace(name))
+  expect decode(code) == greeting and encode(greeting) == code
+}
+
+test "a link with any other pace is refused" {
+  expect decode(code_with_pace(each(`"frantic"`, `"Quick"`, `""`, "2", "null", "[]"))) is none
 }
 
 test "any greeting arrives unchanged" (greeting: Greeting) {

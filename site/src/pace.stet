@@ -22,7 +22,7 @@ const lull = ticks_between_scenes * beats_per_tick
 // When a scene lines up, by each clock.
 data Lineup { waited: Int, flown: Int }
 
-pub type Schedule { pace: Pace, lineups: List<Lineup> }
+pub type Schedule { pub readonly pace: Pace, lineups: List<Lineup> }
 
 pub fn Schedule.of(flight: Flight, pace: Pace) -> Schedule {
   var lineups = List<Lineup>(), hurry_begins = Lineup { waited: 0, flown: 0 }
@@ -43,7 +43,20 @@ pub fn Schedule.length(self) -> F64 {
   seconds_in(@lineups[@lineups.size - 1].waited + timeline.ending_ticks * beats_per_tick)
 }
 
-// How many whole sixtieths of a second the friend waits for a tick at which a scene is being written.
+// This is the last one, if none is later.
+pub fn Schedule.next_lineup(self, waited: F64) -> F64 {
+  @lineup(min(@lineups_by(beats_in(waited)), @lineups.size - 1))
+}
+
+// The Time slider stops at tenths of a second. The stop that's nearest a lineup stands for it.
+pub fn Schedule.snapped(self, waited: F64) -> F64 {
+  stop = beats_per_second / 10
+  scene = @lineups.find_where(it => (it.waited + stop / 2) / stop * stop == beats_in(waited))
+  @lineup(scene else return waited)
+}
+
+// How many whole sixtieths of a second the friend waits for a tick at which a scene is being
+// written.
 pub fn Schedule.ticks_waited(self, scene: Int, tick: Int) -> Int {
   lineup = @lineups[scene]
   (lineup.waited - (lineup.flown - tick * beats_per_tick) / @pace.factor) / beats_per_tick
@@ -53,7 +66,7 @@ pub fn Schedule.ticks_waited(self, scene: Int, tick: Int) -> Int {
 pub fn Schedule.flown(self, waited: F64) -> F64 { seconds_in(@beats_flown(beats_in(waited))) }
 
 fn Schedule.beats_flown(self, waited: Int) -> Int {
-  passed = @lineups.find_where(lineup => lineup.waited > waited) else @lineups.size
+  passed = @lineups_by(waited)
   if passed > 0 {
     last = @lineups[passed - 1]
     since = waited - last.waited
@@ -62,6 +75,10 @@ fn Schedule.beats_flown(self, waited: Int) -> Int {
 
   next = @lineups[passed]
   next.flown - (next.waited - waited) * @pace.factor
+}
+
+fn Schedule.lineups_by(self, waited: Int) -> Int {
+  @lineups.find_where(lineup => lineup.waited > waited) else @lineups.size
 }
 
 fn beats_in(seconds: F64) -> Int { (seconds * F64(beats_per_second)).round().to_int_clamped(0) }

@@ -65,3 +65,23 @@ test "at any pace, a scene is whole and alone for five seconds, and takes over f
   expect not smoke.wisps(flight, scene + 1, schedule.flown(schedule.lineup(scene) + 12.0))
     .is_empty()
 }
+
+test "the next lineup is the first that's later, or else the last" {
+  schedule = Schedule.of(flight_of(telling(["I", "I", "I"])), each(Pace.all))
+  (first, second, third) = (schedule.lineup(0), schedule.lineup(1), schedule.lineup(2))
+  times = [0.0, first - 0.001, first, first + 6.0, second, third, schedule.length()]
+  expect times.map(seconds => schedule.next_lineup(seconds))
+    == [first, first, second, second, third, third, third]
+}
+
+test "just one of the slider's stops stands for each lineup, and it's the nearest" {
+  schedule = Schedule.of(flight_of(three_scenes), each(Pace.all))
+  stops = List.filled_by(1500, tenths => F64(tenths) / 10.0)
+  for scene in 0..3 {
+    [stop] =
+      stops.filter(it => schedule.snapped(it) == schedule.lineup(scene)) else panic("not one")
+    expect stop.is_near(schedule.lineup(scene), 0.0501)
+  }
+
+  expect stops.count(it => schedule.snapped(it) != it) <= 3
+}

@@ -1,6 +1,5 @@
 // Where the show has got to, and whether it's playing.
 import ./showing
-import ./timeline
 
 pub table Speed | label: Str | factor: F64 {
   normal        | "1×"       | 1.0
@@ -12,12 +11,16 @@ pub table Speed | label: Str | factor: F64 {
 // A hidden tab gets no frames, so a longer gap than this many milliseconds counts as a pause.
 const longest_frame = 250.0
 
+// This is the friend's clock, which says how long it takes to get here at 1×.
 pub var seconds = 0.0
 pub var is_playing = false
 pub var speed = Speed.normal
 pub var shows_route = false
 
-pub live length = showing.flight.map(flight => timeline.length(flight)) else 0.0
+// The flight's own clock, which is ahead at a faster pace.
+pub live flown = showing.schedule?.flown(@seconds) else 0.0
+
+pub live length = showing.schedule?.length() else 0.0
 pub live is_over = @seconds >= @length
 
 pub fn play_from(start: F64) {

@@ -6,6 +6,7 @@ import ./greeting
 import ./link
 import ./studio
 import ./lettering as typesetting
+import ./pace { Schedule }
 import ./paint/picture { Ink, Look }
 import ./planner
 import ./player
@@ -30,6 +31,7 @@ pub live look = Look {
 // These are apart from the rest of the greeting so that a new color doesn't plan the flight again.
 live limit = @shown.limit
 live wind = @shown.wind()
+live pace = @shown.pace
 
 // Laying a scene out is slow, so each place keeps its own while the author works on another.
 helper scene_at(place: Int) {
@@ -58,7 +60,8 @@ pub live places: List<Int> = @plan?.places else []
 // Which of the flight's scenes the author has chosen, unless theirs has nothing to fly.
 pub live chosen = @places.find(studio.chosen)
 
-pub live framing = @flight.map(it => Framing.of(it, :leisurely))
+pub live schedule = @flight.map(it => Schedule.of(it, @pace))
+pub live framing = @flight.map(it => Framing.of(it, @pace))
 
 // What a screen reader is told of one of the flight's scenes.
 pub fn contents(scene: Int) -> Text {
@@ -68,7 +71,7 @@ pub fn contents(scene: Int) -> Text {
   if @shown.scenes[place].drawing.is_empty() { words } else { "{words}, and a drawing" }
 }
 
-// After every event of a page test, a link's plane has that link's limit and wind.
+// After every event of a page test, a link's plane has that link's limit, wind and pace.
 tested claim if @received is some(sent) and @flight is some(flown) {
-  flown.track.limit == sent.limit and flown.wind == sent.wind()
+  flown.track.limit == sent.limit and flown.wind == sent.wind() and @schedule?.pace == sent.pace
 }

@@ -7,7 +7,6 @@ import ./plane { Limit }
 import ./player
 import ./showing
 import ./sketch
-import ./timeline
 
 pub table Mode | label: Str {
   write        | "Write"
@@ -26,12 +25,12 @@ pub var mode = Mode.watch
 
 // The page opens part of the way through a flight, so that there's something to see at once.
 pub fn open() {
-  flight = showing.flight else return write()
+  schedule = showing.schedule else return write()
   @mode = :watch
   if Window.matches_media("(prefers-reduced-motion: reduce)") {
-    player.pause_at(timeline.lineup(flight, 0))
+    player.pause_at(schedule.lineup(0))
   } else {
-    player.play_from(timeline.lineup(flight, 0) * 0.6)
+    player.play_from(schedule.lineup(0) * 0.6)
   }
 }
 

@@ -4,6 +4,7 @@ import ./camera { Camera, Framing, Screen }
 import ./flight { Flight }
 import ./geometry { toward }
 import ./motion
+import ./pace { Pace, Schedule }
 
 // Painting is slow without a graphics card, so the window is small and has few frames.
 pub fn open(address: Str, browser: Str = "tab") -> BrowserTab {
@@ -41,18 +42,29 @@ pub fn is_marked(tab: BrowserTab, x: F64, y: F64) -> Bool { color_on_board(tab, 
 // Nothing else in the sky is as red as the plane.
 pub fn is_plane_red(color: TestColor) -> Bool { color.r > 200 and color.g < 110 }
 
-pub fn camera_for(tab: BrowserTab, flight: Flight, seconds: F64) -> Camera {
+pub fn camera_for(
+  tab: BrowserTab,
+  flight: Flight,
+  seconds: F64,
+  pace: Pace = :leisurely,
+) -> Camera {
   box = tab.bounding_box(css("canvas"))
-  reach = Framing.of(flight, :leisurely).reach_at(seconds)
+  reach = Framing.of(flight, pace).reach_at(seconds)
   Camera(Screen { width: box.width, height: box.height }, reach)
 }
 
 // Moves the show to a time, and looks for the plane's nose just where that flight would have it.
-pub fn shows_plane_of(tab: BrowserTab, flight: Flight, tenths_of_second: Int) -> Bool {
+pub fn shows_plane_of(
+  tab: BrowserTab,
+  flight: Flight,
+  tenths_of_second: Int,
+  pace: Pace = :leisurely,
+) -> Bool {
   seconds = F64(tenths_of_second) / 10.0
   tab.type("Time", seconds.to_fixed(1))
-  camera = camera_for(tab, flight, seconds)
-  seen = motion.sighting(flight, seconds) else panic("the plane has gone by then")
+  camera = camera_for(tab, flight, seconds, pace: pace)
+  flown = Schedule.of(flight, pace).flown(seconds)
+  seen = motion.sighting(flight, flown) else panic("the plane has gone by then")
   nose = camera.to_screen(seen.at) + toward(seen.heading) * (14.0 * max(camera.scale, 0.5))
   is_plane_red(tab.color_at(css("canvas"), nose.x, nose.y))
 }

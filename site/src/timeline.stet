@@ -37,17 +37,6 @@ pub fn lineups_by(flight: Flight, seconds: F64) -> Int {
   flight.scenes.find_where(scene => scene.lineup() > tick_at(seconds)) else flight.scenes.size
 }
 
-// This is the last one, if none is later.
-pub fn next_lineup(flight: Flight, seconds: F64) -> F64 {
-  lineup(flight, min(lineups_by(flight, seconds), flight.last_scene()))
-}
-
-// The Time slider stops at tenths of a second. The stop that's nearest a lineup stands for it.
-pub fn snapped(flight: Flight, seconds: F64) -> F64 {
-  scene = flight.scenes.find_where(it => (it.lineup() + 3) / 6 * 6 == tick_at(seconds))
-  lineup(flight, scene else return seconds)
-}
-
 // The tick at which a scene becomes current, which is when the one before it has been read.
 pub fn begins(flight: Flight, scene: Int) -> Int {
   if scene == 0 { 0 } else { flight.lineup(scene - 1) + ticks_to_read }

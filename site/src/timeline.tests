@@ -37,11 +37,3 @@ test "each scene goes through its own phases, and only the last turns into cloud
   expect phases.filter(it => it.0 == 1).map(it => it.1)
     == [:arriving, :smoking(1), :lined_up, :softening, :clouds]
 }
-
-test "the next lineup is the first that's later, or else the last" {
-  flight = flight_of(telling(["I", "I", "I"]))
-  (first, second, third) = (lineup(flight, 0), lineup(flight, 1), lineup(flight, 2))
-  times = [0.0, first - 0.001, first, first + 6.0, second, third, length(flight)]
-  expect times.map(seconds => next_lineup(flight, seconds))
-    == [first, first, second, second, third, third, third]
-}

@@ -171,12 +171,14 @@ fn describe_wind(breeze: Breeze) -> Text {
 }
 
 view Figures(flight: Flight) {
+  schedule = showing.schedule else return
+
   <dl class="figures">
     if showing.chosen is some(scene) {
       <div><dt>"Passes"</dt><dd>{flight.scenes[scene].burns.size}</dd></div>
-      <div><dt>"Lines up at"</dt><dd>{timeline.clock(timeline.lineup(flight, scene))}</dd></div>
+      <div><dt>"Lines up at"</dt><dd>{timeline.clock(schedule.lineup(scene))}</dd></div>
       <div><dt>"Starts upwind"</dt><dd>"{flight.head_start(scene).to_fixed(0)} m"</dd></div>
     }
-    <div><dt>"Whole show"</dt><dd>{timeline.clock(timeline.length(flight))}</dd></div>
+    <div><dt>"Whole show"</dt><dd>{timeline.clock(schedule.length())}</dd></div>
   </dl>
 }

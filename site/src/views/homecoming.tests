@@ -60,6 +60,7 @@ const own_draft = Greeting {
   sky: :day,
   breeze: -5,
   limit: 15,
+  pace: :quick,
 }
 
 fn look_up_at_sent(draft: Greeting, browser: Str) -> BrowserTab {

@@ -200,11 +200,13 @@ test "the caption fits any window, and the sky keeps its size" {
   }
 }
 
-test "a link from before there were scenes flies as it did" {
-  tab = open(
-    "/#eyJtZXNzYWdlIjoiSGkgSm8iLCJzZW5kZXIiOiJBbCIsImRyYXdpbmciOltdLCJza3kiOiJzdW5zZXQiLCJzbW9rZSI6"
-      + "ImdvbGQiLCJicmVlemUiOi0zLCJsaW1pdCI6MjR9"
-  )
+test "a link from before there were scenes, or paces, flies as it did" {
+  before_scenes = "eyJtZXNzYWdlIjoiSGkgSm8iLCJzZW5kZXIiOiJBbCIsImRyYXdpbmciOltdLCJza3kiOiJzdW5zZXQi"
+    + "LCJzbW9rZSI6ImdvbGQiLCJicmVlemUiOi0zLCJsaW1pdCI6MjR9"
+  before_paces =
+    "eyJzdGV0X3ZlcnNpb24iOjIsInNjZW5lcyI6W3sibWVzc2FnZSI6IkhpIEpvIiwiZHJhd2luZyI6W10sIn"
+      + "Ntb2tlIjoiZ29sZCJ9XSwic2VuZGVyIjoiQWwiLCJza3kiOiJzdW5zZXQiLCJicmVlemUiOi0zLCJsaW1pdCI6MjR9"
+  tab = open("/#{each(before_scenes, before_paces)}")
   tab.click("Look up")
   tab.type("Time", "14")
   expect caption(tab) == "Pass 6 of 6 · smoke on"

@@ -36,7 +36,7 @@ pub view Stage(is_writing: Bool) {
     pen = pen_for(size) else return
     if not is_writing and showing.flight is some(flight) and showing.framing is some(framing) {
       reach = framing.reach_at(player.seconds)
-      picture.show(pen, size, Camera(size, reach), showing.look, flight, player.seconds)
+      picture.show(pen, size, Camera(size, reach), showing.look, flight, player.flown)
     } else {
       wet = sketch.wet_stroke?.points() else []
       view_of_board = Camera(size, camera.board_reach)
@@ -64,8 +64,8 @@ fn describe(is_writing: Bool) -> Text {
     return "The flight plan for {showing.contents(showing.chosen else return "An empty sky")}"
   }
 
-  scene = timeline.current(flight, player.seconds)
-  if timeline.lineups_by(flight, player.seconds) <= scene {
+  scene = timeline.current(flight, player.flown)
+  if timeline.lineups_by(flight, player.flown) <= scene {
     return "A small plane is writing in the sky"
   }
 

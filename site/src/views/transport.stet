@@ -23,8 +23,10 @@ pub view Transport(flight: Flight) {
     icons.play
   }
 
-  live current = timeline.current(flight, player.seconds)
-  live lineups = timeline.lineups_by(flight, player.seconds)
+  live current = timeline.current(flight, player.flown)
+  live lineups = timeline.lineups_by(flight, player.flown)
+
+  schedule = showing.schedule else return
 
   <div class="bar">
     <button id="play" class="icon round" aria-label={@action_name} on.click={player.toggle()}>
@@ -33,14 +35,14 @@ pub view Transport(flight: Flight) {
     <div class="progress">
       <p class="caption">
         if flight.scenes.size > 1 { <span>{title(flight, @current)}</span> }
-        {describe(flight, player.seconds)}
+        {describe(flight, player.flown)}
       </p>
       <p class="clock number muted">
         "{timeline.clock(player.seconds)} / {timeline.clock(player.length)}"
       </p>
       <div class="marks" aria-hidden="true">
         for scene in 0..flight.scenes.size {
-          <span style.left="{timeline.lineup(flight, scene) / player.length.ceil() * 100.0}%"></span>
+          <span style.left="{schedule.lineup(scene) / player.length.ceil() * 100.0}%"></span>
         }
       </div>
       <input
@@ -51,7 +53,7 @@ pub view Transport(flight: Flight) {
         max={player.length.ceil()}
         step="0.1"
         value={player.seconds}
-        on.input={player.pause_at(timeline.snapped(flight, value))}
+        on.input={player.pause_at(schedule.snapped(value))}
       />
     </div>
     // A scene doesn't stay for long, so a screen reader says its words without being asked.
@@ -74,7 +76,7 @@ pub view Transport(flight: Flight) {
         class="ghost icon"
         aria-label="Skip to the message"
         data-tip="Skip to the message"
-        on.click={player.pause_at(timeline.next_lineup(flight, player.seconds))}
+        on.click={player.pause_at(schedule.next_lineup(player.seconds))}
       >
         <Icon name={icons.skip_forward}/>
       </button>

@@ -1,0 +1,106 @@
+// A friend watches a greeting that was sent at a faster pace.
+import codec
+import test_tabs { BrowserTab, css, wait }
+import ../greeting { Greeting }
+import ../greetings { flight_of, saying, three_scenes }
+import ../link
+import ../pace { Pace }
+import ../tabs { caption, is_marked, open, save_picture, shows_plane_of, sky_says }
+
+with test_tabs
+
+fn look_up_at(greeting: Greeting, pace: Pace, browser: Str = "tab") -> BrowserTab {
+  tab = open("/#{link.encode(Greeting { ..greeting, pace })}", browser: browser)
+  tab.click("Look up")
+  tab
+}
+
+fn skip(tab: BrowserTab) { tab.click("Skip to the message") }
+fn time_of_whole(tab: BrowserTab) -> Text { tab.texts(css(".clock")).join("") }
+
+// At Quick, the view of the second closes in while it's written.
+test "a message lines up sooner, in just the same picture" {
+  set_time_limit(3m)
+  (message, times) = each(("Hi Jo", "0:04 / 0:24"), ("Welcome home", "0:14 / 0:34"))
+  quick = look_up_at(saying(message), :quick)
+  leisurely = look_up_at(saying(message), :leisurely, browser: "phone")
+  for tab in [quick, leisurely] { skip(tab) }
+  expect (caption(quick), time_of_whole(quick)) == ("All lined up", times)
+  is_same_picture = save_picture(quick).body == save_picture(leisurely).body
+  expect is_same_picture
+}
+
+test "the speed button works on top of the pace" {
+  tab = look_up_at(saying("Hi Jo"), :brisk)
+  tab.set_frame_rate(10)
+  tab.click("Speed 1×")
+  wait(3500ms)
+  expect caption(tab).starts_with("Pass 6 of 6")
+  wait(300ms)
+  expect (caption(tab), time_of_whole(tab)) == ("All lined up", "0:07 / 0:27")
+}
+
+test "the ending takes its 20 seconds" {
+  tab = look_up_at(saying("I"), :quick)
+  skip(tab)
+  tab.click("Play")
+  wait(4750ms)
+  expect caption(tab) == "All lined up" and is_marked(tab, 578.0, 300.0)
+  wait(750ms)
+  expect caption(tab) == "Softening into clouds"
+  wait(14250ms)
+  expect caption(tab) == "Softening into clouds"
+  wait(750ms)
+  expect caption(tab) == "Only clouds now" and tab.is_visible("Watch again")
+}
+
+test "the plane is painted where the pace has brought it, all through the closing in" {
+  set_time_limit(2m)
+  greeting = Greeting { ..saying("Welcome home"), breeze: 5 }
+  (tab, flight) = (look_up_at(greeting, :quick), flight_of(greeting))
+  for tenths in 10..150 by 15 { expect shows_plane_of(tab, flight, tenths, pace: :quick) }
+  expect not shows_plane_of(tab, flight, 100, pace: :brisk)
+}
+
+// They line up at ticks 2,633, 4,869 and 7,473, and the 690 after each aren't hurried. That puts
+// the last at 56.85 seconds, midway between two of the slider's stops.
+const quick_lineups = [14.6, 34.7, 56.9]
+
+test "Skip and the slider's marks go by the time that the friend waits" {
+  tab = look_up_at(three_scenes, :quick)
+  expect tab.attribute("Time", "max") == "77"
+  (slider, marks) = (tab.bounding_box("Time"), tab.bounding_boxes(css(".marks span")))
+  for i, time in ["0:14", "0:34", "0:56"] {
+    skip(tab)
+    expect caption(tab) == "Scene {i + 1} of 3 · All lined up"
+    expect time_of_whole(tab) == "{time} / 1:16" and tab.attribute("Time", "aria-valuetext") == time
+    expect tab.value("Time").to_float() == quick_lineups[i]
+      and tab.is_visible("from Al") == (i == 2)
+    place = slider.x + 8.0 + (slider.width - 16.0) * quick_lineups[i] / 77.0
+    expect (marks[i].x + 1.0).is_near(place, 2.0)
+  }
+}
+
+test "a scene still has five of the friend's seconds, and the next is kept back until it lines up" {
+  tab = look_up_at(three_scenes, :quick)
+  for (time, expected, says) in [
+    ("14.5", "Scene 1 of 3 · Pass 32 of 32 · turning", "A small plane is writing in the sky"),
+    ("14.6", "Scene 1 of 3 · All lined up", "Written in the sky: WELCOME HOME"),
+    ("19.6", "Scene 1 of 3 · All lined up", "Written in the sky: WELCOME HOME"),
+    ("19.7", "Scene 2 of 3 · Here comes the plane", "A small plane is writing in the sky"),
+    ("26.1", "Scene 2 of 3 · Here comes the plane", "A small plane is writing in the sky"),
+    ("26.2", "Scene 2 of 3 · Pass 1 of 18 · smoke on", "A small plane is writing in the sky"),
+    ("34.7", "Scene 2 of 3 · All lined up", "Written in the sky: SIOBHÁN!"),
+  ] {
+    tab.type("Time", time)
+    expect (caption(tab), sky_says(tab)) == (expected, says)
+  }
+}
+
+test "a link whose pace is none of the three is lost" {
+  (pace, is_lost) = each(("quick", false), ("frantic", true))
+  sent = `{"stet_version":2,"scenes":[{"message":"I"}],"pace":"` + pace + `"}`
+  tab = open("/#{codec.base64_url(sent)}")
+  expect tab.is_visible("This greeting got lost on the way") == is_lost
+  expect tab.is_visible("Look up") != is_lost
+}
