@@ -13,8 +13,8 @@ html, body { background: var(--night) }
 
 .page { --background: var(--night); --muted-foreground: #a9acce; height: 100dvh }
 .page textarea, .page input:not([type=range], [type=checkbox]) { background: #ffffff0d; border-color: #7b7fa8 }
-.page button:not(.primary, .ghost, .plain, .sortable-handle, [role=tab]) { background: #ffffff1a; color: white }
-.page button:not(.primary, .ghost, .plain, .sortable-handle, [role=tab]):hover { background: #ffffff2b }
+.page button:not(.primary, .ghost, .plain, .sortable-handle, .segmented *, [role=tab]) { background: #ffffff1a; color: white }
+.page button:not(.primary, .ghost, .plain, .sortable-handle, .segmented *, [role=tab]):hover { background: #ffffff2b }
 
 /* The sky, with a bar of controls under it. */
 
@@ -69,7 +69,7 @@ html, body { background: var(--night) }
 .workshop [role=tab][aria-selected=true] { background: white; color: var(--night) }
 
 .composer {
-  display: flex; flex-direction: column; gap: 1rem; padding: 1.5rem 1.5rem 1rem;
+  display: flex; flex-direction: column; gap: 0.75rem; padding: 1.5rem 1.5rem 1rem;
   overflow-y: auto; scroll-padding-bottom: 4rem; border-right: 1px solid var(--hairline);
 }
 .composer h1 { margin: 0; font-size: 1.5rem; font-weight: 500; font-style: italic }
@@ -117,6 +117,10 @@ html, body { background: var(--night) }
 .slider { display: grid; grid-template-columns: 1fr auto; gap: 0.3rem }
 .slider span { font-size: 0.875rem }
 .slider input { grid-column: 1 / -1; width: 100%; margin: 0 }
+
+.segmented { background: #ffffff0d }
+.segmented button { color: white }
+.segmented button[aria-pressed=true] { background: white; color: var(--night) }
 
 .figures {
   display: flex; justify-content: space-between; gap: 0.5rem;

@@ -4,7 +4,7 @@ import ./drawing { Stroke }
 import ./greeting { Greeting, Scene }
 import ./greetings { busiest, busiest_show, saying, telling }
 import ./link
-import ./tabs { caption, draw, figures, open, open_empty }
+import ./tabs { caption, draw, figures, open, open_empty, pace_of }
 
 with test_tabs
 
@@ -36,6 +36,16 @@ test "a draft from before there were scenes opens as one, with its words, drawin
     breeze: 1,
     limit: 33,
   }
+}
+
+test "a draft from before there were paces opens as Leisurely" {
+  tab = open("/")
+  tab.click("Quick")
+  old_draft = `{"stet_version":2,"scenes":[{"message":"Hi Jo","drawing":[],"smoke":"gold"}],`
+    + `"sender":"Al","sky":"sunset","breeze":-3,"limit":24}`
+  tab.store(:local, "draft", old_draft)
+  tab.reload()
+  expect pace_of(tab) == "Leisurely" and figures(tab) == ["6", "0:14", "52 m", "0:34"]
 }
 
 test "an empty draft opens ready for writing" {
@@ -83,6 +93,8 @@ type Edit =
   | smoke
   | wind
   | limit
+  | pace
+  | same_pace
   | stroke
   | erase
   | add
@@ -102,6 +114,9 @@ fn make(tab: BrowserTab, change: Edit) {
     :smoke => tab.click("Rose")
     :wind => tab.type("Wind", "2")
     :limit => tab.type("Tightest turn", "30")
+    :pace => tab.click("Brisk")
+    // This looks chosen already, to a tab that missed the save.
+    :same_pace => tab.click("Leisurely")
     :stroke => draw(tab, [(100.0, 500.0), (200.0, 500.0)])
     :erase => tab.click("Erase the drawing")
     :add => tab.click("Add a scene")

@@ -3,6 +3,7 @@ import storage
 import ./colors { Sky, Smoke }
 import ./editing
 import ./greeting { Breeze, Greeting, Scene, Scenes }
+import ./pace { Pace }
 import ./plane { Limit }
 import ./player
 import ./showing
@@ -80,6 +81,11 @@ pub fn set_scenes(scenes: Scenes, place_to_show: Int) {
 
 pub fn set_breeze(breeze: Breeze) { replan(it => it.breeze = breeze) }
 pub fn set_limit(limit: Limit) { replan(it => it.limit = limit) }
+
+pub fn set_pace(pace: Pace) {
+  catch_up()
+  if pace != @draft.pace { replan(it => it.pace = pace) }
+}
 
 fn replan(change: pure fn(edit Greeting)) {
   @saved.change(change)

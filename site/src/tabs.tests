@@ -20,6 +20,10 @@ pub fn caption(tab: BrowserTab) -> Text { tab.texts(css(".caption")).join("") }
 pub fn sky_says(tab: BrowserTab) -> Text { tab.attribute(css("canvas"), "aria-label") else "" }
 pub fn clock(tab: BrowserTab) -> Text { tab.texts(css(".clock")).join("").cut(' ').0 }
 
+pub fn pace_of(tab: BrowserTab) -> Text {
+  tab.texts(css("[aria-label=Pace] [aria-pressed=true]")).join(" and ")
+}
+
 // The passes, when the message lines up, and how far upwind it starts.
 pub fn figures(tab: BrowserTab) -> List<Text> { tab.texts(css(".figures dd")) }
 

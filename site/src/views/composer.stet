@@ -3,6 +3,7 @@ import icons { Icon }
 import ../colors { Sky, Smoke }
 import ../flight { Flight }
 import ../greeting { Breeze, longest_message }
+import ../pace { Pace }
 import ../showing
 import ../studio
 import ../timeline
@@ -161,6 +162,16 @@ view Flying() {
       value={studio.draft.limit}
       on.input={studio.set_limit(value)}
     />
+  </div>
+  <div class="choice" role="group" aria-label="Pace">
+    <span aria-hidden="true">"Pace"</span>
+    <div class="segmented">
+      for pace in Pace.all {
+        <button aria-pressed={pace == studio.draft.pace} on.click={studio.set_pace(pace)}>
+          {pace.label}
+        </button>
+      }
+    </div>
   </div>
 }
 

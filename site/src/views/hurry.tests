@@ -5,7 +5,7 @@ import ../greeting { Greeting }
 import ../greetings { flight_of, saying, three_scenes }
 import ../link
 import ../pace { Pace }
-import ../tabs { caption, is_marked, open, save_picture, shows_plane_of, sky_says }
+import ../tabs { caption, is_marked, open, pace_of, save_picture, shows_plane_of, sky_says }
 
 with test_tabs
 
@@ -30,7 +30,30 @@ test "a message lines up sooner, in just the same picture" {
   expect is_same_picture
 }
 
+test "the friend gets the pace that was sent, and keeps their own" {
+  set_time_limit(2m)
+  author = open("/")
+  author.type("Message", "Hi Jo")
+  author.click("Brisk")
+  author.click("Send it")
+  author.type("Who's it from?", "Al")
+
+  friend = open("/", browser: "phone")
+  friend.click("Speed 1×")
+  friend.click("Quick")
+  friend.visit("/#{author.value("Link").cut('#').1 else ""}")
+  friend.click("Look up")
+  expect friend.is_visible("Speed 1×")
+  wait(7s)
+  expect caption(friend).starts_with("Pass 6 of 6") and not friend.is_visible("from Al")
+  wait(1s)
+  expect caption(friend) == "All lined up" and friend.is_visible("from Al")
+  friend.click("Write one back")
+  expect pace_of(friend) == "Quick"
+}
+
 test "the speed button works on top of the pace" {
+  set_time_limit(2m)
   tab = look_up_at(saying("Hi Jo"), :brisk)
   tab.set_frame_rate(10)
   tab.click("Speed 1×")
@@ -41,6 +64,7 @@ test "the speed button works on top of the pace" {
 }
 
 test "the ending takes its 20 seconds" {
+  set_time_limit(2m)
   tab = look_up_at(saying("I"), :quick)
   skip(tab)
   tab.click("Play")
