@@ -4,7 +4,7 @@ import ./board
 import ./flight { Flight }
 import ./geometry { Point }
 import ./noise
-import ./pace { Pace, Schedule }
+import ./pace { Pace, Schedule, writes_after_the_lull }
 import ./plane { Spot, ticks_per_second }
 import ./timeline
 
@@ -59,6 +59,12 @@ pub fn Framing.of(flight: Flight, pace: Pace) -> Framing {
   schedule = Schedule.of(flight, pace)
   var shots = List<Shot>()
   for scene, writing in flight.scenes {
+    invariant shots.size == scene
+    invariant if scene > 0 {
+      shots[scene - 1].lineup == schedule.ticks_waited(scene - 1, flight.lineup(scene - 1))
+    }
+
+    proof writes_after_the_lull(schedule, flight, scene)
     first_puff = schedule.ticks_waited(scene, writing.first_puff())
     lineup = schedule.ticks_waited(scene, writing.lineup())
     whole = reach_from(flight, scene, writing.first_puff())

@@ -23,8 +23,22 @@ const lull = ticks_between_scenes * beats_per_tick
 data Lineup { waited: Int, flown: Int }
 
 pub type Schedule { pub readonly pace: Pace, lineups: List<Lineup> }
+  claim @lineups.size > 0
+  claim @lineups[0].waited >= 0 and @lineups[0].flown == @lineups[0].waited * @pace.factor
+  claim every i in 1..@lineups.size {
+    @lineups[i].flown - @lineups[i - 1].flown - lull
+      == (@lineups[i].waited - @lineups[i - 1].waited - lull) * @pace.factor
+  }
+  claim every later in 0..@lineups.size {
+    every earlier in 0..later {
+      @lineups[earlier].waited + lull <= @lineups[later].waited
+        and @lineups[earlier].flown + lull <= @lineups[later].flown
+    }
+  }
 
 pub fn Schedule.of(flight: Flight, pace: Pace) -> Schedule {
+  claim result.pace == pace and result.is_for(flight)
+
   var lineups = List<Lineup>(), hurry_begins = Lineup { waited: 0, flown: 0 }
   for scene in flight.scenes {
     flown = scene.lineup() * beats_per_tick
@@ -34,6 +48,12 @@ pub fn Schedule.of(flight: Flight, pace: Pace) -> Schedule {
   }
 
   Schedule { pace, lineups }
+}
+
+pub spec fn Schedule.is_for(self, flight: Flight) -> Bool {
+  @lineups.size == flight.scenes.size and every scene in 0..@lineups.size {
+    @lineups[scene].flown == flight.lineup(scene) * beats_per_tick
+  }
 }
 
 // How long the friend waits for a scene to line up, and for the whole show, in seconds.
@@ -55,8 +75,7 @@ pub fn Schedule.snapped(self, waited: F64) -> F64 {
   @lineup(scene else return waited)
 }
 
-// How many whole sixtieths of a second the friend waits for a tick at which a scene is being
-// written.
+// How many whole ticks the friend waits for a tick of the flight at which a scene is being written.
 pub fn Schedule.ticks_waited(self, scene: Int, tick: Int) -> Int {
   lineup = @lineups[scene]
   (lineup.waited - (lineup.flown - tick * beats_per_tick) / @pace.factor) / beats_per_tick
@@ -66,6 +85,22 @@ pub fn Schedule.ticks_waited(self, scene: Int, tick: Int) -> Int {
 pub fn Schedule.flown(self, waited: F64) -> F64 { seconds_in(@beats_flown(beats_in(waited))) }
 
 fn Schedule.beats_flown(self, waited: Int) -> Int {
+  // Leisurely changes nothing. The others get the first scene written two or three times as fast.
+  claim if @pace == :leisurely { result == waited }
+  claim if @pace == :brisk and waited <= @lineups[0].waited { result == waited * 2 }
+  claim if @pace == :quick and waited <= @lineups[0].waited { result == waited * 3 }
+
+  // A scene lines up when the friend was told that it would, and no sooner.
+  claim every lineup in @lineups { (result >= lineup.flown) == (waited >= lineup.waited) }
+
+  // No pace takes anything from the 11.5 seconds after a lineup, or from the ending.
+  claim every scene, lineup in @lineups {
+    if waited >= lineup.waited
+        and (waited <= lineup.waited + 23 * beats_per_second / 2 or scene == @lineups.size - 1) {
+      result - lineup.flown == waited - lineup.waited
+    }
+  }
+
   passed = @lineups_by(waited)
   if passed > 0 {
     last = @lineups[passed - 1]
@@ -83,3 +118,67 @@ fn Schedule.lineups_by(self, waited: Int) -> Int {
 
 fn beats_in(seconds: F64) -> Int { (seconds * F64(beats_per_second)).round().to_int_clamped(0) }
 fn seconds_in(beats: Int) -> F64 { F64(beats) / F64(beats_per_second) }
+
+// The show never skips part of the flight, stops or goes back, even where a hurry begins or ends.
+pub proof fn never_skips(schedule: Schedule, waited: Int) {
+  require 0 <= waited < 1 << 56
+
+  claim 1 <= schedule.beats_flown(waited + 1) - schedule.beats_flown(waited) <= schedule.pace.factor
+}
+
+// Every scene is written at the greeting's pace, from its first puff to its last.
+pub proof fn writes_at_its_pace(schedule: Schedule, flight: Flight, scene: Int, waited: Int) {
+  require schedule.is_for(flight), 0 <= scene < flight.scenes.size, 0 <= waited < 1 << 56
+
+  spec flown = schedule.beats_flown(waited)
+  claim if flight.scenes[scene].first_puff() <= flown / beats_per_tick < flight.lineup(scene) {
+    schedule.beats_flown(waited + 1) == flown + schedule.pace.factor
+  }
+}
+
+// Nor is any of it written during the lull before it.
+pub proof fn writes_after_the_lull(schedule: Schedule, flight: Flight, scene: Int) {
+  require schedule.is_for(flight), 0 <= scene < flight.scenes.size
+
+  spec first_puff = schedule.ticks_waited(scene, flight.scenes[scene].first_puff())
+  claim 0 <= first_puff <= schedule.ticks_waited(scene, flight.lineup(scene))
+  claim if scene > 0 {
+    schedule.ticks_waited(scene - 1, flight.lineup(scene - 1)) + ticks_between_scenes <= first_puff
+  }
+}
+
+// A scene is whole and alone for 300 ticks. Whatever the pace, those are the ticks that are shown
+// all through the friend's own five seconds.
+pub proof fn leaves_time_to_read(schedule: Schedule, flight: Flight, scene: Int, seconds: F64) {
+  require schedule.is_for(flight), 0 <= scene < flight.scenes.size, flight.lineup(scene) <= 864_000
+  require schedule.lineup(scene) <= seconds <= schedule.lineup(scene) + 4.999
+
+  claim flight.lineup(scene)
+    <= timeline.tick_at(schedule.flown(seconds))
+    < flight.lineup(scene) + 300
+
+  (lineup, waited) = (schedule.lineups[scene], beats_in(seconds))
+  prove 0 <= lineup.waited <= lineup.flown
+  rounds_closely(lineup.waited, seconds)
+  prove schedule.beats_flown(waited) == lineup.flown + waited - lineup.waited
+  finds_its_tick(schedule.beats_flown(waited))
+}
+
+proof fn rounds_closely(beats: Int, seconds: F64) {
+  require 0 <= beats <= 600_000_000, seconds_in(beats) <= seconds <= seconds_in(beats) + 4.999
+  claim beats <= beats_in(seconds) < beats + 5 * beats_per_second
+}
+
+proof fn finds_its_tick(beats: Int) {
+  require 0 <= beats <= 600_000_000
+  claim timeline.tick_at(seconds_in(beats)) == beats / beats_per_tick
+}
+
+// The show ends 20 seconds after its last lineup.
+pub proof fn ends_in_its_own_time(schedule: Schedule) {
+  spec last_lineup = schedule.lineup(schedule.lineups.size - 1)
+
+  require last_lineup <= 14_400.0
+
+  claim (schedule.length() - last_lineup - 20.0).abs() <= 1e-9
+}
