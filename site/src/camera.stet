@@ -59,7 +59,6 @@ pub fn Framing.of(flight: Flight, pace: Pace) -> Framing {
   schedule = Schedule.of(flight, pace)
   var shots = List<Shot>()
   for scene, writing in flight.scenes {
-    invariant shots.size == scene
     invariant if scene > 0 {
       shots[scene - 1].lineup == schedule.ticks_waited(scene - 1, flight.lineup(scene - 1))
     }

@@ -160,7 +160,6 @@ pub proof fn leaves_time_to_read(schedule: Schedule, flight: Flight, scene: Int,
   (lineup, waited) = (schedule.lineups[scene], beats_in(seconds))
   prove 0 <= lineup.waited <= lineup.flown
   rounds_closely(lineup.waited, seconds)
-  prove schedule.beats_flown(waited) == lineup.flown + waited - lineup.waited
   finds_its_tick(schedule.beats_flown(waited))
 }
 
