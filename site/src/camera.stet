@@ -43,6 +43,7 @@ const least_opening_ticks = 390
 
 // How the view follows one scene. From when the scene `begins` until its first puff, it opens from
 // where it was `before` until it's `wide`. By the lineup it's `close`, and it then holds still.
+// These are ticks that the friend waits, rounded down.
 type Shot { before: Point, wide: Point, close: Point, begins: Int, first_puff: Int, lineup: Int }
   claim 0 <= @begins <= @first_puff <= @lineup
   claim @first_puff + closing_ticks <= @lineup or identical(@wide, @close)
