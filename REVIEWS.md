@@ -64,3 +64,61 @@ These follow README.md, but could hurt someone.
   unreadable draft, and more changes than Undo holds.
 - **Size.** The busiest show opens in 2 seconds, and a new turn takes 1.5 to plan. Four phone-sized
   windows, by touch.
+
+## 2027-01-09, of 9f14d21
+
+This looked where the review above didn't. The code is the same, so its four bugs are still open.
+
+### Bugs, worst first
+
+Both were seen in the built page, in Chromium. Neither loses any work.
+
+1. **A mark under one line runs into an accent on the next.**
+   - **Input:** Write "Força, irmão", which is Portuguese, and skip to the message.
+   - **Right:** The Ç has its cedilla and the Ã has its tilde, each clear of the other. README.md says
+     that the font has the common accents, and the page itself chose to break the line there.
+   - **Seen:** They overlap, in the plan and in the smoke, as one long squiggle that hangs from the C.
+     There's no warning. Likewise, in the Vietnamese "Chị Ngọc về rồi", the dot of Ọ merges with the
+     grave accent of the Ồ below it.
+2. **In a light high-contrast theme, the chosen pace can't be seen.**
+   - **Input:** Open the page with `forced-colors: active` and a light color scheme, as a light contrast
+     theme in Windows gives. This was emulated. Press Brisk, and then click elsewhere.
+   - **Right:** Brisk stands out, as it does in a dark theme, and as the chosen scene does in both.
+     Nothing else on the page names the pace that will be sent.
+   - **Seen:** All three buttons look alike, in black or near black on white. So do Write and Watch.
+     In both themes, the Sky and Smoke choices that aren't chosen are empty circles, with no color.
+
+### For the owner to decide
+
+- **After drawing with a finger, Ctrl+Z undoes typing.** On a touch screen with a keyboard, type "we
+  missed you" over the message, draw a stroke by touch, and press Ctrl+Z. The stroke stays, and the
+  message becomes "w", since the focus is still in Message. Ctrl+Shift+Z brings it back. After a
+  mouse's stroke, the same keys undo the stroke.
+- **If the browser never reports the mouse's release, the pen goes on drawing.** It follows the mouse
+  with no button held. The line stays in the frame, but "Send it" leaves it out of the link, and "Fly
+  it" drops it. I withheld the release by hand. A menu that opens during a press might do that, but I
+  had no real window to try one in.
+- **A resting hand beats a stylus.** With a touch held inside the frame, a stylus draws nothing, and
+  lifting the hand leaves a dot.
+- **Pinyin's two accents are at one height.** In "Lǚ Lǔ Lǘ Lǜ home", the dots and the tone mark run
+  together, so Ǚ is hard to tell from Ǔ. There's no warning.
+- **A no-break space doesn't hold a line together.** "Bienvenue !" with one, as French is written, has
+  the "!" on a line of its own.
+- **A long name can be cut off the invitation.** At 320 by 256, which is a laptop at 400% zoom, the
+  first line of "Grandma Wilhelmina and Grandpa sent you a little plane" is above the top of the page.
+
+### Tried, with nothing else found
+
+- **Letters.** About 30 greetings in over a dozen languages, read from the smoke, and 48 characters at
+  the widest turn. An input method that composes at the start of a full message loses none of its end.
+- **Drawing.** Loops, a spiral, a small face and a star, at turns of 24 and 60 m. A release outside the
+  canvas, a second mouse button, and the Send dialog opening in the middle of a stroke.
+- **Undo, while writing.** Its keys after pressing each of 11 things, held down, with Caps Lock, on a
+  Cyrillic keyboard, and after the Send dialog and the friend's preview. Message's own Redo can stop
+  at an empty field, but so does a bare textarea's in this Chromium.
+- **Scenes.** Every move of three or four scenes by two taps, and of three by two clicks. Removing one
+  while another is lifted.
+- **Watching.** The Time slider by its keys and dragged past its end, Skip after the last lineup, and
+  saving a picture twice. Memory stays at about 6 MB through a show.
+- **Sending.** From `index.html`, and from an address with a query. With storage blocked, the page
+  says so, and the link is still right. A full tank's link has about 3,100 characters.
