@@ -1,5 +1,5 @@
 // The keys for Undo and Redo, which the browser would also use for its own.
-import test_tabs { BrowserTab, wait }
+import test_tabs { BrowserTab, css, wait }
 import ../tabs { clock, draw, figures, open }
 
 with test_tabs
@@ -29,4 +29,34 @@ test "with nothing to undo or redo, the flight goes on" {
   for key in ["ctrl+z", "ctrl+shift+z"] { tab.press(key) }
   wait(2500ms)
   expect shows(tab, "we missed you", "26") and tab.is_visible("Pause") and clock(tab) == "0:02"
+}
+
+const history_keys = ["ctrl+z", "ctrl+shift+z", "ctrl+y"]
+
+// The browser has one history for all of a page's fields, and can use it wherever the focus is.
+test "outside Message, no key for Undo or Redo changes the words, or takes the focus there" {
+  set_time_limit(2m)
+  tab = open("/")
+  tab.type("Message", "hi jo")
+  tab.press("ctrl+z")  // There's now typing to undo, and to redo.
+  words = tab.value("Message")
+  tab.click(each("Write", "Fly it"))
+  is_sending = each(false, true)
+  if is_sending {
+    tab.click("Send it")
+    tab.type("Who's it from?", "Al")
+  }
+
+  for place in if is_sending {
+    ["Who's it from?", "Link", "Close"]
+  } else {
+    ["Wind", "Night", "Draw"]
+  } {
+    for key in history_keys {
+      for _ in 0..3 {
+        tab.press_in(place, key)
+        expect tab.texts(css(".scene span")) == [words.trim()] and tab.is_focused(place)
+      }
+    }
+  }
 }
