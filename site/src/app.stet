@@ -6,7 +6,6 @@ import widgets/tooltips
 import ./device { BrowserDevice, Device }
 import ./editing
 import ./showing
-import ./studio
 import ./views/homecoming { Homecoming, LostLink }
 import ./views/workshop { Workshop }
 
@@ -28,7 +27,7 @@ const drawing_shortcuts = [
 var listener = shortcuts.Listener()
 
 fn press(key: KeyEvent) {
-  if studio.mode != :write or not showing.code.is_empty() { return }
+  if not showing.code.is_empty() { return }
   shortcut = @listener.press(key, drawing_shortcuts) else return
   match shortcut {
     :undo => editing.undo()

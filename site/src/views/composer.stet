@@ -1,4 +1,5 @@
 // The panel where a greeting is typed, and its weather and plane are chosen.
+import browser
 import icons { Icon }
 import ../colors { Sky, Smoke }
 import ../flight { Flight }
@@ -52,6 +53,12 @@ fn begin_drawing() {
   Window.scroll_into_view("sky")
 }
 
+// The browser would undo typing here wherever the focus is, even from behind a dialog.
+fn guard_message(change: TextEvent) {
+  is_from_history = change.input_type is "historyUndo" | "historyRedo"
+  if is_from_history and document.active_element?.id != "message" { change.prevent_default() }
+}
+
 view MessageField() {
   live message = studio.scene.message
   live lettering = showing.letterings[studio.chosen]
@@ -70,6 +77,7 @@ view MessageField() {
         maxlength={longest_message}
         placeholder="Welcome home, Sam"
         value={@message}
+        on.beforeinput={guard_message(event)}
         on.input={studio.set_message(value)}
       ></textarea>
     </label>

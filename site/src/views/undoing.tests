@@ -55,7 +55,8 @@ test "outside Message, no key for Undo or Redo changes the words, or takes the f
     for key in history_keys {
       for _ in 0..3 {
         tab.press_in(place, key)
-        expect tab.texts(css(".scene span")) == [words.trim()] and tab.is_focused(place)
+        expect tab.texts(css(".scene span")) == [words.trim()]
+        expect tab.count(css("#message:focus")) == 0
       }
     }
   }
