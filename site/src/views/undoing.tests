@@ -1,6 +1,6 @@
 // The keys for Undo and Redo, which the browser would also use for its own.
 import test_tabs { BrowserTab, css, wait }
-import ../tabs { clock, draw, figures, open }
+import ../tabs { clock, draw, figures, open, open_empty }
 
 with test_tabs
 
@@ -60,4 +60,48 @@ test "outside Message, no key for Undo or Redo changes the words, or takes the f
       }
     }
   }
+}
+
+fn type_on(tab: BrowserTab, text: Str) {
+  tab.press_in("Message", "end")
+  for char in text.chars {
+    tab.press(if char == ' ' { "space" } else { "{char}" })
+  }
+}
+
+// Returns the message after each key.
+fn undo_twice_and_redo(tab: BrowserTab) -> List<Text> {
+  tab.click("Message")
+  ["ctrl+z", "ctrl+z", "ctrl+shift+z"].map(key => {
+    tab.press(key)
+    tab.value("Message")
+  })
+}
+
+test "in Message, the keys don't bring in a removed scene's words" {
+  tab = open_empty()
+  tab.click("Add a scene")
+  tab.type("Message", "second")
+  tab.click("Scene 1: Empty")
+  tab.type("Message", "first")
+  tab.click("Remove scene 1")
+  for message in undo_twice_and_redo(tab) { expect "second".starts_with(message) }
+}
+
+test "nor do they repeat the words that came before a heart" {
+  tab = open("/")
+  tab.click("Add a scene")
+  tab.type("Message", "hello")
+  tab.click("Add a heart")
+  for message in undo_twice_and_redo(tab) { expect "hello♥".starts_with(message) }
+}
+
+test "they undo and redo ordinary typing" {
+  tab = open("/")
+  type_on(tab, " sam")
+  tab.press("ctrl+z")
+  undone = tab.value("Message")
+  expect undone.starts_with("Welcome home ♥") and "Welcome home ♥ sa".starts_with(undone)
+  tab.press(each("ctrl+shift+z", "ctrl+y"))
+  expect tab.value("Message") == "Welcome home ♥ sam"
 }
