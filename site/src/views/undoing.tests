@@ -1,5 +1,7 @@
 // The keys for Undo and Redo, which the browser would also use for its own.
-import test_tabs { BrowserTab, css, wait }
+import json
+import test_tabs { BrowserTab, css, role, wait }
+import ../greeting { Greeting, Scene }
 import ../tabs { clock, draw, figures, open, open_empty }
 
 with test_tabs
@@ -104,4 +106,62 @@ test "they undo and redo ordinary typing" {
   expect undone.starts_with("Welcome home ♥") and "Welcome home ♥ sa".starts_with(undone)
   tab.press(each("ctrl+shift+z", "ctrl+y"))
   expect tab.value("Message") == "Welcome home ♥ sam"
+}
+
+// The ways that Message can change, or come to be another scene's, with no typing.
+type Turn = heart | choose(Int) | swap | remove | undo | redo | swap_elsewhere(is_heard: Bool)
+
+fn take_turn(tab: BrowserTab, turn: Turn) {
+  match turn {
+    :heart => tab.click("Add a heart")
+    :choose(scene) => tab.click("Scene {scene}: z")
+    :swap => {
+      tab.focus(css(".sortable-row:last-child .sortable-handle"))
+      for key in ["space", "left", "space"] { tab.press(key) }
+    }
+    :remove => tab.click("Remove scene 1")
+    :undo => tab.click("Undo")
+    :redo => tab.click("Redo")
+    :swap_elsewhere(is_heard) => {
+      swapped = Greeting { scenes: saved_scenes(tab).reversed() }
+      tab.store(:local, "draft", json.encode(swapped), is_heard: is_heard)
+    }
+  }
+}
+
+fn saved_scenes(tab: BrowserTab) -> List<Scene> {
+  json.decode<Greeting>(tab.stored(:local, "draft") else panic("nothing is saved")).scenes
+}
+
+// Both scenes say "z" before each turn, so only their colors and their pasts tell them apart.
+test "whatever came before, the keys bring back only words that this scene has had" {
+  set_time_limit(2m)
+  tab = open("/")
+  tab.type("Message", "z")
+  tab.click("Add a scene")
+  tab.click("Gold")
+  turns: List<Turn> = [
+    :heart, :choose(1), :swap, :undo, :choose(1), :redo, :remove, :undo, :redo, :undo,
+    :swap_elsewhere(true), :swap_elsewhere(false),
+  ]
+
+  for turn in turns {
+    is_gold = tab.attribute(role(:button, "Gold"), "aria-pressed") == "true"
+    for words in [if is_gold { "g" } else { "w" }, "z"] { tab.type("Message", words) }
+    take_turn(tab, turn)
+    for key in ["ctrl+z", "ctrl+z", "ctrl+z", "ctrl+shift+z", "ctrl+y"] {
+      tab.press_in("Message", key)
+      for scene in saved_scenes(tab) {
+        had: List<Text> = if scene.smoke == :gold {
+          ["", "g", "z", "z♥"]
+        } else {
+          ["Welcome home ♥", "w", "z"]
+        }
+
+        expect had.has(scene.message)
+      }
+    }
+
+    tab.type("Message", "z")
+  }
 }
