@@ -36,13 +36,14 @@ pub fn redraw(drawing: Drawing) { make(:redraw(studio.chosen, drawing)) }
 pub fn undo() {
   studio.catch_up()
   var scenes: Scenes = copy studio.draft.scenes
-  if @history.undo(edit scenes) is some(place) { studio.set_scenes(scenes, place) }
+  change = @history.latest
+  if @history.undo(edit scenes) is some(place) { show(scenes, place, change) }
 }
 
 pub fn redo() {
   studio.catch_up()
   var scenes: Scenes = copy studio.draft.scenes
-  if @history.redo(edit scenes) is some(place) { studio.set_scenes(scenes, place) }
+  if @history.redo(edit scenes) is some(place) { show(scenes, place, @history.latest) }
 }
 
 pub fn forget() { @history = Revisions() }
@@ -50,5 +51,11 @@ pub fn forget() { @history = Revisions() }
 fn make(change: Change) {
   var scenes: Scenes = copy studio.draft.scenes
   place = @history.make(edit scenes, change)
+  show(scenes, place, @history.latest)
+}
+
+fn show(scenes: Scenes, place: Int, change: Change?) {
+  // Any other change can put a different scene in the chosen place.
+  if change is not some(:redraw(_, _)) { studio.forget_typing() }
   studio.set_scenes(scenes, place)
 }

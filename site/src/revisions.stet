@@ -68,7 +68,8 @@ data Version { scenes: Scenes, change: Change? }
 // Its methods return the place of the scene to show, or none if there was nothing to do.
 pub type Revisions {
   versions: undo.History<Version> = undo.History<Version>.new(100),
-  latest: Change? = none,
+  // The change that led to the scenes as they are now.
+  pub readonly latest: Change? = none,
 }
 
 pub fn Revisions.new() -> Revisions { Revisions {} }

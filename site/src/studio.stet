@@ -2,12 +2,13 @@
 import storage
 import ./colors { Sky, Smoke }
 import ./editing
-import ./greeting { Breeze, Greeting, Scene, Scenes }
+import ./greeting { Breeze, Greeting, Message, Scene, Scenes }
 import ./pace { Pace }
 import ./plane { Limit }
 import ./player
 import ./showing
 import ./sketch
+import ./typing { Typing }
 
 pub table Mode | label: Str {
   write        | "Write"
@@ -21,6 +22,9 @@ pub live draft = @saved.value
 var last_chosen = 0
 pub live chosen = min(@last_chosen, @draft.scenes.size - 1)
 pub live scene = @draft.scenes[@chosen]
+
+// What the chosen scene has said. It's forgotten whenever another scene may have taken its place.
+var typed_history = Typing()
 
 pub var mode = Mode.watch
 
@@ -44,6 +48,7 @@ pub fn write() {
 // smoke enough for it.
 pub fn choose(place: Int) {
   sketch.drop_stroke()
+  if place != @chosen { forget_typing() }
   @last_chosen = place
   write()
 }
@@ -64,13 +69,33 @@ pub fn set_sender(typed: Str) {
 }
 
 pub fn set_message(typed: Str) {
+  catch_up()
   message = greeting.shortened(typed, greeting.longest_message)
-  change_scene(it => it.message = copy message)
-  write()
+  @typed_history.record(@scene.message, message)
+  show_message(message)
 }
 
 pub fn add_to_message(symbol: Str) {
-  change_scene(it => it.message = greeting.shortened(it.message + symbol, greeting.longest_message))
+  catch_up()
+  set_message(@scene.message + symbol)
+}
+
+pub fn undo_typing() {
+  catch_up()
+  var message: Message = copy @scene.message
+  if @typed_history.undo(edit message) { show_message(message) }
+}
+
+pub fn redo_typing() {
+  catch_up()
+  var message: Message = copy @scene.message
+  if @typed_history.redo(edit message) { show_message(message) }
+}
+
+pub fn forget_typing() { @typed_history = Typing() }
+
+fn show_message(message: Message) {
+  change_scene(it => it.message = copy message)
   write()
 }
 
@@ -105,6 +130,7 @@ pub fn catch_up() { @saved.read_again() }
 fn start_afresh() {
   sketch.drop_stroke()
   editing.forget()
+  forget_typing()
   @last_chosen = @chosen
   if showing.code.is_empty() { write() }
 }

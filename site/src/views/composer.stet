@@ -1,6 +1,7 @@
 // The panel where a greeting is typed, and its weather and plane are chosen.
 import browser
 import icons { Icon }
+import widgets/shortcuts
 import ../colors { Sky, Smoke }
 import ../flight { Flight }
 import ../greeting { Breeze, longest_message }
@@ -8,6 +9,7 @@ import ../pace { Pace }
 import ../showing
 import ../studio
 import ../timeline
+import ../typing
 import ./share { Share }
 import ./storyboard { Storyboard }
 
@@ -53,10 +55,41 @@ fn begin_drawing() {
   Window.scroll_into_view("sky")
 }
 
-// The browser would undo typing here wherever the focus is, even from behind a dialog.
-fn guard_message(change: TextEvent) {
-  is_from_history = change.input_type is "historyUndo" | "historyRedo"
-  if is_from_history and document.active_element?.id != "message" { change.prevent_default() }
+type Step = undo | redo
+
+fn step_through_typing(step: Step) {
+  before = studio.scene.message
+  if step == :undo { studio.undo_typing() } else { studio.redo_typing() }
+  after = studio.scene.message
+  if after != before {
+    Window.place_caret("message", typing.up_to_caret(before, after))
+  }
+}
+
+fn press_in_message(key: KeyEvent) {
+  match shortcuts.keys_of(key) else "" {
+    "mod+z" => step_through_typing(:undo)
+    "mod+shift+z" | "mod+y" => step_through_typing(:redo)
+    else => return
+  }
+
+  key.prevent_default()
+}
+
+// The browser's own Undo and Redo never change Message. They can come from its menus, or from a key
+// that's pressed anywhere else, even in a dialog.
+fn take_over_history(change: TextEvent) {
+  step = step_asked_for(change) else return
+  change.prevent_default()
+  if document.active_element?.id == "message" { step_through_typing(step) }
+}
+
+fn step_asked_for(change: TextEvent) -> Step? {
+  match change.input_type {
+    "historyUndo" => :undo
+    "historyRedo" => :redo
+    else => none
+  }
 }
 
 view MessageField() {
@@ -69,16 +102,15 @@ view MessageField() {
   <div class="message">
     <label>
       "Message"
-      // The key keeps the browser's own Undo from bringing back another scene's words.
       <textarea
         id="message"
-        key={studio.chosen}
         rows="2"
         maxlength={longest_message}
         placeholder="Welcome home, Sam"
         value={@message}
-        on.beforeinput={guard_message(event)}
-        on.input={studio.set_message(value)}
+        on.keydown={press_in_message(event)}
+        on.beforeinput={take_over_history(event)}
+        on.input={if step_asked_for(event) is none { studio.set_message(value) }}
       ></textarea>
     </label>
     <div class="symbols">

@@ -108,6 +108,22 @@ test "they undo and redo ordinary typing" {
   expect tab.value("Message") == "Welcome home ♥ sam"
 }
 
+test "they leave the caret where the words changed" {
+  tab = open("/")
+  tab.type("Message", "é♥ jo")
+  for key in ["left", "left", "x", "end", "ctrl+z", "y"] { tab.press(key) }
+  expect tab.value("Message") == "é♥ yjo"
+}
+
+test "typing can still be undone after a stroke, and during a flight" {
+  tab = open("/")
+  tab.type("Message", "hi jo")
+  draw(tab, [(100.0, 560.0), (300.0, 560.0)])
+  for button in ["Undo", "Redo", "Scene 1: hi jo", "Fly it"] { tab.click(button) }
+  tab.press_in("Message", "ctrl+z")
+  expect shows(tab, "hi", "5") and tab.is_visible("Undo")
+}
+
 // The ways that Message can change, or come to be another scene's, with no typing.
 type Turn = heart | choose(Int) | swap | remove | undo | redo | swap_elsewhere(is_heard: Bool)
 
