@@ -44,3 +44,49 @@ test "beside it, the Ž has only its accent above, and the Ę keeps its tail" {
   expect z.accents.size == 1 and z.accents[0].all(point => point.y < z.body[0].y)
   expect e.accents[0][0].distance_to(e.body[3]) < 0.5
 }
+
+fn leftmost(points: [Point]) -> F64 { points.map(point => point.x).min() else panic("no points") }
+fn rightmost(points: [Point]) -> F64 { points.map(point => point.x).max() else panic("no points") }
+fn Placed.ink(self) -> List<Point> { @body + @accents.flat_map(accent => accent) }
+
+// Letters are 3.2 apart, so whatever is within 1.5 of one is nearer to it than to the next.
+fn expect_accents_at_their_letters(message: Str) {
+  letters = placed(message)
+  for i, letter in letters {
+    for accent in letter.accents {
+      middle = (leftmost(accent) + rightmost(accent)) / 2.0
+      expect leftmost(letter.body) - 1.5 < middle < rightmost(letter.body) + 1.5
+      for j, other in letters {
+        if other.line != letter.line { continue }
+        if j < i { expect leftmost(accent) - rightmost(other.ink()) > 1.5 }
+        if j > i { expect leftmost(other.ink()) - rightmost(accent) > 1.5 }
+      }
+    }
+  }
+}
+
+fn chars_from(first: Int, count: Size) -> List<Char> {
+  List.filled_by(count, i => Char.of(u32(first + i)) else panic("it's a character"))
+}
+
+fn latin_letters() -> List<Char> { chars_from(0xc0, 0x190) + chars_from(0x1e00, 0x100) }
+
+test "every Latin letter's accents are at that letter, and clear of the ones beside it" {
+  set_time_limit(2m)
+  for char in latin_letters() { expect_accents_at_their_letters("I{char}{char}I") }
+}
+
+// Any of the font's accents, on narrow and wide letters, in several words and lines.
+fn accented(pieces: [(u8, u8)]) -> Text {
+  accents = chars_from(0x300, 0x70).filter(char => not font.accent(char).is_empty())
+
+  // U+34F can't be seen, but stops the accents round it from being put in their usual order.
+  starts = "|||\u{302}|\u{34f}|I|I|E|U|W|Q|1|,|(| I|\nI".split('|').list()
+  pieces[..min(pieces.size, 24)]
+    .map(((start, accent)) => "{starts[start % 16]}{accents[Int(accent) % accents.size]}")
+    .join("")
+}
+
+test "so are any accents on any letters" (pieces: [(u8, u8)]) {
+  expect_accents_at_their_letters("I" + accented(pieces))
+}
