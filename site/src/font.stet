@@ -72,7 +72,7 @@ table letter_outline(letter: Char) -> Str {
   else                => ""
 }
 
-// An accent is centered on x = 0.
+// The middle of the letter is at x = 0. An accent that's joined to its letter starts at the joint.
 table accent_outline(accent: Char) -> Str {
   '\u{300}' => "-1.3,-4 1,-2"
   '\u{301}' => "-1,-2 1.3,-4"

@@ -9,7 +9,9 @@ import ./geometry { Point }
 const letter_gap = 3.2
 const word_gap = 9.5
 const line_height = 18.0
+const gap_beside_accent = 1.9
 const second_accent_shift = 4.2
+const second_accent_overhang = 1.0  // This is how far its middle may be past the end of its letter.
 
 // These are in meters.
 const most_width = F64(board.width) - 80.0
@@ -113,32 +115,65 @@ fn width_of(line: Str, widths: Map<Text, F64>) -> F64 {
 fn height_of(line_count: Int) -> F64 { F64(max(line_count - 1, 0)) * line_height + cap_height }
 
 fn row_of(text: Str) -> Row {
-  var row = Row {}, left = 0.0, accent_at: F64? = none
-  for char in unicode.nfd(text).chars {
-    letter = font.letter(char)
-    if char == ' ' {
-      left = row.width + word_gap
-    } else if not letter.is_empty() {
-      width = letter.flat_map(stroke => stroke.map(point => point.x)).max() else 0.0
-      row.add(letter, left)
-      (row.width, accent_at) = (left + width, left + width / 2.0)
-      left += width + letter_gap
-    } else if accent_at is some(center) {
-      row.add(font.accent(char), center)
+  var row = Row {}, left = 0.0, ink_ends: F64? = none
+  for letter in letters_of(text) {
+    if letter.follows_space { left = row.width + word_gap }
 
-      // Vietnamese puts a second accent beside a circumflex or a breve.
-      if char is '\u{302}' | '\u{306}' { accent_at = center + second_accent_shift }
-    }
+    // Letters move apart if an accent would come too near its neighbor.
+    (ink_left, ink_right) = span(letter.strokes, point => point.x)
+    if ink_ends is some(end) { left = max(left, end + gap_beside_accent - ink_left) }
+    row.strokes.append(moved(letter.strokes, left))
+    (row.width, ink_ends) = (left + letter.width, left + ink_right)
+    left += letter.width + letter_gap
   }
 
   row
 }
 
 // How far it goes from its middle. An accent can hang well beyond the letters' own width.
-fn Row.reach(self) -> F64 {
-  @strokes.flat_map(stroke => stroke.map(point => (point.x - @width / 2.0).abs())).max() else 0.0
+fn Row.reach(self) -> F64 { span(@strokes, point => (point.x - @width / 2.0).abs()).1 }
+
+// Its strokes include its accents, and its width doesn't. A hat is a circumflex or a breve.
+data Letter { strokes: List<List<Point>>, width: F64, follows_space: Bool, has_hat: Bool = false }
+
+fn letters_of(text: Str) -> List<Letter> {
+  var letters = List<Letter>(), follows_space = false
+  for char in unicode.nfd(text).chars {
+    strokes = font.letter(char)
+    if char == ' ' {
+      follows_space = true
+    } else if not strokes.is_empty() {
+      letters.push(Letter { strokes, width: span(strokes, point => point.x).1, follows_space })
+      follows_space = false
+    } else if not letters.is_empty() {
+      letters[letters.size - 1].add_accent(char)
+    }
+  }
+
+  letters
 }
 
-fn Row.add(edit self, strokes: [List<Point>], x: F64) {
-  @strokes.append(strokes.map(stroke => stroke.map(point => point + Point { x })))
+fn Letter.add_accent(edit self, char: Char) {
+  accent = font.accent(char)
+  start = accent.first()?.first() else return
+  center = if @has_hat and start.y < 0.0 {
+    // Vietnamese puts a second accent beside a hat.
+    min(@width / 2.0 + second_accent_shift, @width + second_accent_overhang)
+  } else {
+    // A tail or a horn starts to the right of the middle, where a narrow letter has already ended.
+    min(@width / 2.0, @width - start.x)
+  }
+
+  @strokes.append(moved(accent, center))
+  if char is '\u{302}' | '\u{306}' { @has_hat = true }
+}
+
+fn moved(strokes: [List<Point>], x: F64) -> List<List<Point>> {
+  strokes.map(stroke => stroke.map(point => point + Point { x }))
+}
+
+// The least and the most that any point measures.
+fn span(strokes: [List<Point>], measure: fn(Point) -> F64) -> (F64, F64) {
+  measures = strokes.flat_map(stroke => stroke.map(point => measure(point)))
+  (measures.min() else 0.0, measures.max() else 0.0)
 }
