@@ -90,3 +90,24 @@ fn accented(pieces: [(u8, u8)]) -> Text {
 test "so are any accents on any letters" (pieces: [(u8, u8)]) {
   expect_accents_at_their_letters("I" + accented(pieces))
 }
+
+// The least sky between an accent and anything in another line, or none if there's no such pair.
+fn sky_between_lines(message: Str) -> F64? {
+  letters = placed(message)
+  var gaps = List<F64>()
+  for letter in letters {
+    for other in letters.filter(it => it.line != letter.line) {
+      for point in letter.accents.flat_map(accent => accent) {
+        gaps.extend(other.ink()
+          .map(it => if other.line > letter.line { it.y - point.y } else { point.y - it.y }))
+      }
+    }
+  }
+
+  gaps.min()
+}
+
+test "a mark under one line is clear of an accent on the next" {
+  message = each("Força, irmão", "Chị Ngọc về rồi")
+  expect (sky_between_lines(message) else panic("it has two lines")) > 3.5
+}
