@@ -111,3 +111,33 @@ test "a mark under one line is clear of an accent on the next" {
   message = each("Força, irmão", "Chị Ngọc về rồi")
   expect (sky_between_lines(message) else panic("it has two lines")) > 3.5
 }
+
+// An accent is about 2 from its own letter, so it has to be well over that from another line's.
+test "every Latin letter's accents are clear of the lines above and below" {
+  set_time_limit(2m)
+  for char in latin_letters() {
+    for message in ["I\n{char}\n{char}\nI", "Q,\n{char}\n(☺)"] {
+      if sky_between_lines(message) is some(sky) { expect sky > 3.5 }
+    }
+  }
+}
+
+test "so are any accents, in any lines, and all are on the board" (pieces: [(u8, u8)]) {
+  message = "I{accented(pieces)}\nI{accented(pieces.reversed())}"
+  if sky_between_lines(message) is some(sky) { expect sky > 3.5 }
+  for point in lettering.set(message).strokes.flat_map(stroke => stroke) {
+    expect 0.0 <= point.x <= 1200.0 and 0.0 <= point.y <= 600.0
+  }
+}
+
+test "with no accents, letters are 3.2 apart and lines 18, whatever sticks out of them" {
+  for char in "AIJQW,;()☺♥'".chars {
+    [first, second, below, _] = placed("{char}{char}\n{char}{char}") else panic("there are four")
+    width = rightmost(font.letter(char).flat_map(stroke => stroke))
+    expect (second.body[0].x - first.body[0].x).is_near(width + 3.2, 1e-9)
+    expect (below.body[0].y - first.body[0].y).is_near(18.0, 1e-9)
+  }
+
+  [comma, bracket] = placed(",\n(") else panic("there are two")
+  expect (bracket.body[30].y - comma.body[0].y).is_near(18.0 + 6.0 - 11.0, 1e-9)
+}
