@@ -10,6 +10,7 @@ const letter_gap = 3.2
 const word_gap = 9.5
 const line_height = 18.0
 const gap_beside_accent = 1.9
+const gap_between_accented_lines = 4.0
 const second_accent_shift = 4.2
 const second_accent_overhang = 1.0  // This is how far its middle may be past the end of its letter.
 
@@ -34,19 +35,23 @@ pub data Lettering {
 pub fn Lettering.is_cramped(self) -> Bool { @letter_height < smallest_clear_letter }
 
 // Some letters side by side, in the font's units.
-data Row { strokes: List<List<Point>> = [], width: F64 = 0.0 }
+data Row { strokes: List<List<Point>> = [], width: F64 = 0.0, has_accents: Bool = false }
+
+// The room that a word or a line takes. `top` and `bottom` are from the top of a plain capital.
+data Bounds { width: F64, top: F64, bottom: F64, has_accents: Bool }
 
 pub fn set(message: Str) -> Lettering {
   (spelled, left_out) = spell(message)
   (lines, fitted_scale) = best_fit(spelled)
   rows = lines.map(line => row_of(line))
   scale = min(fitted_scale, furthest_accent / (rows.map(row => row.reach()).max() else 0.0))
-  top = (F64(board.height) - height_of(lines.size) * scale) / 2.0
+  drops = drops_of(rows.map(row => row.bounds()))
+  top = (F64(board.height) - height_of(drops) * scale) / 2.0
 
   var strokes = List<List<Point>>()
   for i, row in rows {
     left = (F64(board.width) - row.width * scale) / 2.0
-    corner = Point { x: left, y: top + F64(i) * line_height * scale }
+    corner = Point { x: left, y: top + drops[i] * scale }
     strokes.append(row.strokes.map(stroke => stroke.map(point => corner + point * scale)))
   }
 
@@ -89,17 +94,18 @@ fn is_in_font(character: Str) -> Bool {
 // Tries narrower and narrower columns, and keeps the first that gives the largest letters. Returns
 // its lines, and how many meters a unit of the font can be.
 fn best_fit(spelled: Str) -> (List<Text>, F64) {
-  var widths = Map<Text, F64>()
-  for word in spelled.words() { widths[word] = row_of(word).width }
+  var words = Map<Text, Bounds>()
+  for word in spelled.words() { words[word] = row_of(word).bounds() }
 
   var best = List<Text>(), best_scale = 0.0
   for column in reverse 4..60 {
     lines = wrapping
-      .at_spaces(spelled, F64(column) * 5.0, word => widths.get(word) else word_gap)
+      .at_spaces(spelled, F64(column) * 5.0, word => words.get(word)?.width else word_gap)
       .filter(line => not line.is_blank())
-    widest = lines.map(line => width_of(line, widths)).max() else 0.0
+    bounds = lines.map(line => bounds_of(line, words))
+    widest = bounds.map(line => line.width).max() else 0.0
     scale = min(
-      min(most_width / widest, most_height / height_of(lines.size)),
+      min(most_width / widest, most_height / height_of(drops_of(bounds))),
       tallest_letter / cap_height,
     )
     if scale > best_scale { (best, best_scale) = (lines, scale) }
@@ -108,11 +114,29 @@ fn best_fit(spelled: Str) -> (List<Text>, F64) {
   (best, best_scale)
 }
 
-fn width_of(line: Str, widths: Map<Text, F64>) -> F64 {
-  line.words().list().sum(word => widths[word] + word_gap) - word_gap
+fn bounds_of(line: Str, words: Map<Text, Bounds>) -> Bounds {
+  parts = line.words().list().map(word => words[word])
+  Bounds {
+    width: parts.sum(word => word.width + word_gap) - word_gap,
+    top: parts.map(word => word.top).min() else 0.0,
+    bottom: parts.map(word => word.bottom).max() else 0.0,
+    has_accents: parts.any(word => word.has_accents),
+  }
 }
 
-fn height_of(line_count: Int) -> F64 { F64(max(line_count - 1, 0)) * line_height + cap_height }
+// How far each line is below the first. Two lines move apart if an accent needs the room.
+fn drops_of(lines: [Bounds]) -> List<F64> {
+  var drops: List<F64> = [0.0]
+  for i in 1..lines.size {
+    (upper, lower) = (lines[i - 1], lines[i])
+    gap = if upper.has_accents or lower.has_accents { gap_between_accented_lines } else { 0.0 }
+    drops.push(drops[i - 1] + max(line_height, upper.bottom + gap - lower.top))
+  }
+
+  drops
+}
+
+fn height_of(drops: [F64]) -> F64 { drops[drops.size - 1] + cap_height }
 
 fn row_of(text: Str) -> Row {
   var row = Row {}, left = 0.0, ink_ends: F64? = none
@@ -124,17 +148,29 @@ fn row_of(text: Str) -> Row {
     if ink_ends is some(end) { left = max(left, end + gap_beside_accent - ink_left) }
     row.strokes.append(moved(letter.strokes, left))
     (row.width, ink_ends) = (left + letter.width, left + ink_right)
+    if letter.has_accents { row.has_accents = true }
     left += letter.width + letter_gap
   }
 
   row
 }
 
+fn Row.bounds(self) -> Bounds {
+  (top, bottom) = span(@strokes, point => point.y)
+  Bounds { width: @width, top, bottom, has_accents: @has_accents }
+}
+
 // How far it goes from its middle. An accent can hang well beyond the letters' own width.
 fn Row.reach(self) -> F64 { span(@strokes, point => (point.x - @width / 2.0).abs()).1 }
 
 // Its strokes include its accents, and its width doesn't. A hat is a circumflex or a breve.
-data Letter { strokes: List<List<Point>>, width: F64, follows_space: Bool, has_hat: Bool = false }
+data Letter {
+  strokes: List<List<Point>>,
+  width: F64,
+  follows_space: Bool,
+  has_accents: Bool = false,
+  has_hat: Bool = false,
+}
 
 fn letters_of(text: Str) -> List<Letter> {
   var letters = List<Letter>(), follows_space = false
@@ -165,6 +201,7 @@ fn Letter.add_accent(edit self, char: Char) {
   }
 
   @strokes.append(moved(accent, center))
+  @has_accents = true
   if char is '\u{302}' | '\u{306}' { @has_hat = true }
 }
 

@@ -3,8 +3,9 @@ import test_tabs { BoundingBox, BrowserTab, TestColor, css, role, wait }
 import ../camera { Camera, Screen, board_reach }
 import ../drawing { Stroke }
 import ../geometry { Point }
-import ../greeting { Greeting, Name, Scene }
+import ../greeting { Greeting, Message, Name, Scene }
 import ../greetings { flight_of, saying }
+import ../lettering
 import ../link
 import ../tabs {
   caption, clock, color_on_board, draw, figures, is_marked, open, save_picture, shows_plane_of,
@@ -234,4 +235,27 @@ test "in windows of every shape, even the widest name is clear of the board" {
       expect not is_board_covered(tab)
     }
   }
+}
+
+fn lined_up(message: Message) -> BrowserTab {
+  tab = open("/#{link.encode(saying(message))}")
+  tab.click("Look up")
+  tab.click("Skip to the message")
+  tab
+}
+
+test "a link's tail is smoked under its I, and not after it" {
+  tab = lined_up("Į namus")
+  [top, foot] = lettering.set("Į namus").strokes[0] else panic("an I is one straight stroke")
+  unit = (foot.y - top.y) / 12.0
+  expect is_marked(tab, foot.x - 0.5 * unit, foot.y + 1.5 * unit)
+  expect not is_marked(tab, foot.x + 2.7 * unit, foot.y + 1.5 * unit)
+}
+
+test "a link has sky between the marks under one line and the accents on the next" {
+  set_time_limit(2m)
+  tab = lined_up(each("Força, irmão", "Chị Ngọc về rồi"))
+  across = List.filled_by(80, i => 250.0 + 9.0 * F64(i))
+  expect not across.any(x => is_marked(tab, x, 293.0))
+  for y in [262.0, 328.0] { expect across.any(x => is_marked(tab, x, y)) }
 }
