@@ -108,3 +108,25 @@ test "drawing stops when the tank is empty, until a stroke is undone" {
   draw(tab, tick_mark)
   expect passes(tab) == "2"
 }
+
+fn hint(tab: BrowserTab) -> Text { tab.texts(css(".hint")).join("") }
+
+test "when Undo wouldn't take back a stroke, an empty tank says where the smoke went" {
+  set_time_limit(2m)
+  tab = open_empty()
+  draw(tab, List.filled_by(14, i => (50.0 + 1100.0 * F64(i % 2), 20.0 + 25.0 * F64(i))))
+  expect hint(tab) == "The smoke tank is empty. Undo a stroke to draw more."
+  tab.click("Add a scene")
+  advice = "The smoke tank is empty. Erase the drawing in scene 1 to draw more."
+  expect hint(tab) == advice
+  tab.reload()
+  for scene in ["Scene 2: Empty", "Scene 1: A drawing"] {
+    tab.click(scene)
+    expect hint(tab) == advice
+  }
+
+  tab.click("Erase the drawing")
+  tab.click("Scene 2: Empty")
+  draw(tab, tick_mark)
+  expect passes(tab) == "2"
+}
