@@ -8,6 +8,7 @@ var history = Revisions()
 
 pub live can_undo = @history.can_undo()
 pub live can_redo = @history.can_redo()
+pub live can_undo_stroke = @history.can_undo_stroke()
 
 pub fn add_scene() {
   studio.catch_up()

@@ -76,6 +76,11 @@ pub fn Revisions.new() -> Revisions { Revisions {} }
 pub fn Revisions.can_undo(self) -> Bool { @versions.can_undo() }
 pub fn Revisions.can_redo(self) -> Bool { @versions.can_redo() }
 
+// A new drawing either has one more stroke, or has been erased.
+pub fn Revisions.can_undo_stroke(self) -> Bool {
+  @can_undo() and @latest is some(:redraw(_, drawing)) and not drawing.is_empty()
+}
+
 pub fn Revisions.make(edit self, edit scenes: Scenes, change: Change) -> Int {
   @versions.record(Version { scenes, change: @latest })
   @latest = change

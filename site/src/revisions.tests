@@ -6,7 +6,13 @@ type Act = add | remove | move | draw | erase | write | color | undo | redo
 // A plain model, in which each scene has a number that it keeps. Undo brings back the order and the
 // drawings, and what's typed is kept apart from them. `changed` is the scene that led to this
 // state.
-data State { order: List<Int> = [0], drawings: Map<Int, Drawing> = Map(), changed: Int = 0 }
+data State {
+  order: List<Int> = [0],
+  drawings: Map<Int, Drawing> = Map(),
+  changed: Int = 0,
+  is_from_stroke: Bool = false,
+}
+
 data Model { states: List<State> = [State {}], now: Int = 0, typed: List<Scene> = [Scene {}] }
 
 fn Model.scenes(self) -> List<Scene> {
@@ -20,7 +26,7 @@ test "any edits, undone and redone in any order, match a plain model" (acts: [(A
     (place, other) = (Int(a) % scenes.size, Int(b) % scenes.size)
     var next = model.states[model.now], change: Change? = none, shown: (Int?, Int)? = none
     id = next.order[place]
-    next.changed = id
+    (next.changed, next.is_from_stroke) = (id, act == :draw)
     match act {
       :add => if scenes.size < 4 {
         next.changed = model.typed.size
@@ -72,6 +78,7 @@ test "any edits, undone and redone in any order, match a plain model" (acts: [(A
     expect scenes == model.scenes()
     expect revisions.can_undo() == (model.now > 0)
     expect revisions.can_redo() == (model.now < model.states.size - 1)
+    expect revisions.can_undo_stroke() == model.states[model.now].is_from_stroke
     if shown is some((at, changed)) and model.states[model.now].order.has(changed) {
       expect at == model.states[model.now].order.find(changed)
     }
@@ -98,4 +105,5 @@ test "only the last hundred changes can be undone" {
 
   while revisions.undo(edit scenes) is not none { undone += 1 }
   expect undone == 100 and scenes[0].drawing == [Stroke { x: 1, y: 0 }]
+  expect not revisions.can_undo_stroke()
 }

@@ -9,7 +9,7 @@ pub view Desk() {
   <div class="bar">
     <p class="hint" role="status">
       if not sketch.has_room {
-        "The smoke tank is empty. Undo a stroke to draw more."
+        "The smoke tank is empty. {way_to_free_smoke()} to draw more."
       } else if showing.flight is none {
         "The sky is empty. Draw inside the frame, or type a message."
       } else if showing.chosen is none {
@@ -49,4 +49,12 @@ pub view Desk() {
       </button>
     </div>
   </div>
+}
+
+fn way_to_free_smoke() -> Text {
+  if editing.can_undo_stroke { return "Undo a stroke" }
+  first_drawn = studio.draft.scenes.find_where(scene => not scene.drawing.is_empty())
+    else panic("the smoke has gone somewhere")
+  place = if studio.scene.drawing.is_empty() { first_drawn } else { studio.chosen }
+  "Erase the drawing in scene {place + 1}"
 }
