@@ -173,6 +173,25 @@ test "the only scene can't be removed, and the keyboard never loses its place" {
   expect tab.is_focused("Scene 1: Welcome home ♥") and tab.is_disabled("Remove scene 1")
 }
 
+fn move_by_keys(tab: BrowserTab, places: Int) {
+  tab.press("space")
+  for _ in 0..places.abs() {
+    tab.press(if places > 0 { "right" } else { "left" })
+  }
+
+  tab.press("space")
+}
+
+test "a scene that's moved to the last place keeps the focus, and can be moved again" {
+  (scenes, at_end, moved_back) = each(("a b", "b a", "a b"), ("a b c", "b c a", "b a c"))
+  tab = open_with(scenes.words().list())
+  tab.focus("Move a")
+  move_by_keys(tab, listed(tab).size - 1)
+  expect listed(tab).join(" ") == at_end and tab.is_focused("Move a")
+  move_by_keys(tab, -1)
+  expect listed(tab).join(" ") == moved_back
+}
+
 test "a scene can be dragged to another place" {
   tab = open_with(["A", "B", "C"])
   tab.drag("Move C", "Move A")
