@@ -192,6 +192,22 @@ test "a scene that's moved to the last place keeps the focus, and can be moved a
   expect listed(tab).join(" ") == moved_back
 }
 
+test "however many scenes there are, every move keeps the focus on the scene that moved" {
+  set_time_limit(2m)
+  count = each(2, 3, 4)
+  tab = open_with(["I", "L", "T", "V"][..count])
+  for from in 0..count {
+    for to in 0..count {
+      var order = listed(tab)
+      name = order.remove(from)
+      order.insert(to, name)
+      tab.focus("Move {name}")
+      move_by_keys(tab, to - from)
+      expect listed(tab) == order and tab.is_focused("Move {name}")
+    }
+  }
+}
+
 test "a scene can be dragged to another place" {
   tab = open_with(["A", "B", "C"])
   tab.drag("Move C", "Move A")
