@@ -24,7 +24,9 @@ pub view Storyboard() {
   live rows = List.filled_by(@scenes.size, i => Row { id: @ids[i], place: i, scene: @scenes[i] })
 
   fn move(made: Move<Int>) {
-    made.apply(edit @ids, id => id)
+    // `made.apply` would put the last row's id after the spare ones.
+    id = @ids.remove(made.from.index)
+    @ids.insert(made.to.index, id)
     editing.move_scene(made.from.index, made.to.index)
   }
 
