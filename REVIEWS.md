@@ -122,3 +122,8 @@ Both were seen in the built page, in Chromium. Neither loses any work.
   saving a picture twice. Memory stays at about 6 MB through a show.
 - **Sending.** From `index.html`, and from an address with a query. With storage blocked, the page
   says so, and the link is still right. A full tank's link has about 3,100 characters.
+
+## Since those reviews
+
+Their bugs have been fixed, except the one in high-contrast themes. README.md's figure for a short
+scene's view has been corrected. The other points for the owner stand as they were.
