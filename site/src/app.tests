@@ -1,10 +1,11 @@
-import json
 import test_tabs { BrowserTab, role, wait }
 import ./drawing { Stroke }
 import ./greeting { Greeting, Scene }
 import ./greetings { busiest, busiest_show, saying, telling }
-import ./link
-import ./tabs { caption, draw, figures, open, open_empty, pace_of }
+import ./tabs {
+  address_of, caption, draw, figures, has_smoke, look_up_at, open, open_empty, pace_of, pass_count,
+  save_elsewhere, saved_draft, skip,
+}
 
 with test_tabs
 
@@ -17,7 +18,7 @@ test "the draft is still there after a reload" {
   before = figures(tab)
   tab.reload()
   expect tab.value("Message") == "Hi" and figures(tab) == before and before[0] == "5"
-  expect tab.attribute(role(:button, "Rose"), "aria-pressed") == "true"
+  expect has_smoke(tab, "Rose")
 }
 
 test "a draft from before there were scenes opens as one, with its words, drawing and colors" {
@@ -26,7 +27,7 @@ test "a draft from before there were scenes opens as one, with its words, drawin
     + `"sky":"night","smoke":"gold","breeze":2,"limit":33}`
   tab.store(:local, "draft", old_draft)
   tab.reload()
-  expect tab.value("Message") == "Hi" and figures(tab)[0] == "5"
+  expect tab.value("Message") == "Hi" and pass_count(tab) == "5"
   tab.type("Wind", "1")
   drawing = [Stroke { x: 5, y: 6, nudges: [0xf8, 0xf8, 0xf8] }]
   expect saved_draft(tab) == Greeting {
@@ -61,7 +62,7 @@ test "Undo doesn't erase what another tab drew" {
   second.click("Draw")
   draw(second, [(100.0, 300.0), (200.0, 300.0)])
   wait(1s)
-  expect figures(first)[0] == "2" and first.is_disabled("Undo")
+  expect pass_count(first) == "2" and first.is_disabled("Undo")
 }
 
 // Another tab saved this. It differs in every way from the draft that the first tab is showing.
@@ -74,13 +75,9 @@ const newer_draft = Greeting {
   pace: :quick,
 }
 
-fn saved_draft(tab: BrowserTab) -> Greeting? {
-  json.try_decode<Greeting>(try tab.stored(:local, "draft"))
-}
-
 test "a tab that missed another's save doesn't erase it by changing the wind" {
   tab = open("/")
-  tab.store(:local, "draft", json.encode(newer_draft), is_heard: false)
+  save_elsewhere(tab, newer_draft, is_heard: false)
   tab.type("Wind", "2")
   expect saved_draft(tab) == Greeting { ..newer_draft, breeze: 2 }
 }
@@ -139,8 +136,8 @@ test "any edit, and its Undo, ends the same whether or not the tab heard of anot
   set_time_limit(2m)
   change = each(Edit.all)
   (aware, unaware) = (open_with_history("laptop"), open_with_history("phone"))
-  aware.store(:local, "draft", json.encode(newer_draft))
-  unaware.store(:local, "draft", json.encode(newer_draft), is_heard: false)
+  save_elsewhere(aware, newer_draft)
+  save_elsewhere(unaware, newer_draft, is_heard: false)
   for step in [change, :undo] {
     for tab in [aware, unaware] { make(tab, step) }
     expect saved_draft(unaware) == saved_draft(aware)
@@ -152,32 +149,30 @@ test "a greeting can still be made if it can't be saved" {
   tab.set_storage_full(true)
   tab.type("Message", "A much longer one")
   tab.type("Message", "Hi")
-  expect figures(tab)[0] == "4"
+  expect pass_count(tab) == "4"
   for y in [100.0, 200.0] { draw(tab, [(100.0, y), (200.0, y)]) }
   tab.click("Undo")
-  expect tab.value("Message") == "Hi" and figures(tab)[0] == "5"
+  expect tab.value("Message") == "Hi" and pass_count(tab) == "5"
 }
 
 test "the busiest greeting that there can be is planned and flown" {
   set_time_limit(2m)
-  tab = open("/#{link.encode(busiest())}")
-  tab.click("Look up")
-  tab.click("Skip to the message")
+  tab = look_up_at(busiest())
+  skip(tab)
   expect caption(tab) == "All lined up"
 }
 
 test "so is the busiest show" {
   set_time_limit(2m)
-  tab = open("/#{link.encode(busiest_show())}")
-  tab.click("Look up")
+  tab = look_up_at(busiest_show())
   for scene in 1..=4 {
-    tab.click("Skip to the message")
+    skip(tab)
     expect caption(tab) == "Scene {scene} of 4 · All lined up"
   }
 }
 
 test "nothing that someone might click or type breaks the page" {
   set_time_limit(2m)
-  tab = open(each("/", "/#{link.encode(saying("Hi"))}", "/#{link.encode(telling(["I", "", "T"]))}"))
+  tab = open(each("/", address_of(saying("Hi")), address_of(telling(["I", "", "T"]))))
   tab.run_random_steps(60)
 }

@@ -1,11 +1,11 @@
 import ./drawing { Stroke }
 import ./greeting { Greeting, Scene }
 import ./greetings {
-  busiest, busiest_show, flight_of, long_message, saying, strokes_of, telling, three_scenes,
+  busiest, busiest_show, flight_along, flight_of, long_message, saying, strokes_of, telling,
+  three_scenes,
 }
 import ./lettering
 import ./motion
-import ./planner
 import ./smoke as painted
 import ./timeline
 
@@ -16,8 +16,8 @@ test "the board is centered above the hills, and the pointer maps back onto it" 
 }
 
 fn long_flight(wind: Int) -> Flight {
-  strokes = lettering.set("Welcome back to the best little town on earth").strokes
-  (planner.plan([strokes], 40, wind) else panic("there's a message")).flight
+  strokes = lettering.set(long_message).strokes
+  flight_along(strokes, 40, wind)
 }
 
 test "the plane and its smoke stay in view while it writes, in any wind and on any screen" {

@@ -4,7 +4,8 @@ import ./flight { Flight }
 import ./geometry { Point }
 import ./greeting { Greeting, Message, Scene }
 import ./lettering
-import ./planner
+import ./plane { Limit, Wind }
+import ./planner { Plan }
 
 // The stroke that a pointer leaves if it follows this path.
 pub fn drawn(path: [Point], smoke_left: Int = tank_size) -> Stroke {
@@ -37,6 +38,9 @@ pub fn telling(messages: [Str]) -> Greeting {
 
 pub const long_message = "Welcome back to the best little town on earth"
 
+// It has all 48 characters that a message may.
+pub const fullest_message = long_message + " ♥★"
+
 pub const three_scenes = Greeting {
   scenes: [
     Scene { message: "Welcome home" },
@@ -46,12 +50,22 @@ pub const three_scenes = Greeting {
   sender: "Al",
 }
 
-pub fn strokes_of(scene: Scene) -> List<List<Point>> {
+pub type Strokes = List<List<Point>>
+
+pub fn strokes_of(scene: Scene) -> Strokes {
   lettering.set(scene.message).strokes + scene.drawing.map(stroke => stroke.points())
+}
+
+pub fn plan(scenes: [Strokes], limit: Limit, wind: Wind) -> Plan? {
+  planner.join(scenes.map(strokes => planner.lay_out(strokes, limit)), limit, wind)
+}
+
+pub fn flight_along(strokes: Strokes, limit: Limit, wind: Wind) -> Flight {
+  (plan([strokes], limit, wind) else panic("there's something to write")).flight
 }
 
 // This is worked out apart from the page's own state, so that tests can compare the two.
 pub fn flight_of(greeting: Greeting) -> Flight {
-  (planner.plan(greeting.scenes.map(strokes_of), greeting.limit, greeting.breeze * 25)
+  (plan(greeting.scenes.map(strokes_of), greeting.limit, greeting.breeze * 25)
     else panic("there's something to write")).flight
 }

@@ -1,3 +1,5 @@
+import ./greetings { long_message }
+
 fn points(message: Str) -> List<Point> { set(message).strokes.flat_map(stroke => stroke) }
 
 expect set("Welcome home, Sam!").lines == ["WELCOME", "HOME, SAM!"]
@@ -66,7 +68,7 @@ test "every letter and digit is in the font" {
 }
 
 expect set("Supercalifragilisticexpialidocious").is_cramped()
-expect not set("Welcome back to the best little town on earth").is_cramped()
+expect not set(long_message).is_cramped()
 
 test "a message always fits on the board" (words: [(u8, Bool)], extra: Text) {
   choices = ["Welcome", "home", "Åsa,", "ç", "WWWWWWWWWWWWWWWWWWWWWWWW", "☺"]

@@ -1,5 +1,5 @@
+import ./greetings { flight_along }
 import ./lettering
-import ./planner
 import ./shapes { line }
 
 fn seen(flight: Flight, seconds: F64) -> Sighting {
@@ -8,8 +8,7 @@ fn seen(flight: Flight, seconds: F64) -> Sighting {
 
 // The plane enters at x = -424, level with the line, and flies along it at 240 meters a second.
 test "between two ticks, the plane is part of the way from one to the next" (milliseconds: u8) {
-  flight =
-    (planner.plan([[line([(0, 380), (800, 380)])]], 30, 0) else panic("there's a line")).flight
+  flight = flight_along([line([(0, 380), (800, 380)])], 30, 0)
   seconds = 2.0 + F64(milliseconds) / 1000.0
   shown = seen(flight, seconds)
   expect shown.at.distance_to(Point { x: -424.0 + 240.0 * seconds, y: 380.0 }) < 0.03
@@ -18,7 +17,7 @@ test "between two ticks, the plane is part of the way from one to the next" (mil
 
 test "the plane fades in, moves smoothly and nose first, and fades out before it goes" {
   (limit, wind) = (each(15, 60), each(-125, 125))
-  flight = (planner.plan([lettering.set("Hi ♥").strokes], limit, wind) else panic("no plan")).flight
+  flight = flight_along(lettering.set("Hi ♥").strokes, limit, wind)
   var before = seen(flight, 0.0), frame = 1
   expect before.opacity == 0.0
 

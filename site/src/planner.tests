@@ -4,18 +4,13 @@ import ./font
 import ./geometry { toward }
 import ./greeting { Greeting, Scene }
 import ./greetings {
-  busiest, busiest_show, drawn, flight_of, long_message, saying, strokes_of, telling, three_scenes,
+  Strokes, busiest, busiest_show, drawn, flight_along, flight_of, fullest_message, long_message,
+  plan, saying, strokes_of, telling, three_scenes,
 }
 import ./lettering
 import ./shapes { all_along, first_alone, length_of, line, radius_through, scribble }
 
-pub type Strokes = List<List<Point>>
-
-pub fn plan(scenes: [Strokes], limit: Limit, wind: Wind) -> Plan? {
-  join(scenes.map(strokes => lay_out(strokes, limit)), limit, wind)
-}
-
-pub fn expect_good_flight(strokes: [List<Point>], limit: Limit, wind: Wind) {
+fn expect_good_flight(strokes: [List<Point>], limit: Limit, wind: Wind) {
   expect_good_show([strokes], limit, wind)
 }
 
@@ -88,7 +83,7 @@ test "a T takes two passes, with a smokeless loop between them" {
 
 test "parallel lines are flown back and forth" {
   strokes = [line([(100, 380), (500, 380)]), line([(100, 300), (500, 300)])]
-  flight = (plan([strokes], 30, 0) else panic("there are lines to write")).flight
+  flight = flight_along(strokes, 30, 0)
   [out, back] = flight.scenes[0].burns else panic("there are two passes")
   expect flight.position(out.first).x < flight.position(out.last).x
   expect flight.position(back.first).x > flight.position(back.last).x
@@ -206,12 +201,7 @@ test "a full tank is flown beside the longest message" {
   strokes = each([drawn(spiral(9.0))], dots, [jitter], busiest().scenes[0].drawing)
   expect drawing.smoke_used(strokes) == tank_size
 
-  greeting = Greeting {
-    scenes: [
-      Scene { message: "Welcome back to the best little town on earth ♥★", drawing: strokes },
-    ],
-  }
-
+  greeting = Greeting { scenes: [Scene { message: fullest_message, drawing: strokes }] }
   (limit, wind) = each((15, -125), (60, 125))
   expect_good_flight(strokes_of(greeting.scenes[0]), limit, wind)
 }

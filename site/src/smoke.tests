@@ -1,12 +1,8 @@
 import ./greeting { Greeting }
-import ./greetings { flight_of, telling }
+import ./greetings { flight_along, flight_of, telling }
 import ./lettering
-import ./planner
 
-fn welcome(wind: Int) -> Flight {
-  (planner.plan([lettering.set("Welcome").strokes], 30, wind)
-    else panic("there's a message")).flight
-}
+fn welcome(wind: Int) -> Flight { flight_along(lettering.set("Welcome").strokes, 30, wind) }
 
 test "when the last pass ends, each wisp still covers its place in the message" {
   flight = welcome(each(-125, 0, 125))

@@ -1,8 +1,11 @@
 // What the page tests share.
-import test_tabs { BrowserTab, TestColor, TestFile, css, open_blank_tab, wait }
+import json
+import test_tabs { BrowserTab, TestColor, TestFile, css, open_blank_tab, role, wait }
 import ./camera { Camera, Framing, Screen }
 import ./flight { Flight }
 import ./geometry { toward }
+import ./greeting { Greeting }
+import ./link
 import ./motion
 import ./pace { Pace, Schedule }
 
@@ -16,16 +19,81 @@ pub fn open(address: Str, browser: Str = "tab") -> BrowserTab {
   tab
 }
 
+pub fn open_empty() -> BrowserTab {
+  tab = open("/")
+  tab.type("Message", "")
+  tab
+}
+
+pub fn open_with_scenes(messages: [Str], browser: Str = "tab") -> BrowserTab {
+  tab = open("/", browser: browser)
+  write_scenes(tab, messages)
+  tab
+}
+
+pub fn write_scenes(tab: BrowserTab, messages: [Str]) {
+  for i, message in messages {
+    if i > 0 { tab.click("Add a scene") }
+    tab.type("Message", message)
+  }
+}
+
+pub fn open_touch_screen(width: Int, height: Int) -> BrowserTab {
+  tab = open_blank_tab()
+  tab.add_touch_screen()
+  tab.resize(width, height)
+  tab.visit("/")
+  tab
+}
+
+pub fn address_of(greeting: Greeting) -> Text { "/#{link.encode(greeting)}" }
+
+// A friend opens a greeting's link, and starts the flight. They may have been writing their own.
+pub fn look_up_at(greeting: Greeting, browser: Str = "tab", draft: Greeting? = none) -> BrowserTab {
+  tab = open(if draft is none { address_of(greeting) } else { "/" }, browser: browser)
+  if draft is some(own) {
+    save_elsewhere(tab, own)
+    expect tab.value("Message") == own.scenes[0].message
+    tab.visit(address_of(greeting))
+  }
+
+  tab.click("Look up")
+  tab
+}
+
+pub fn skip(tab: BrowserTab) { tab.click("Skip to the message") }
+
+pub fn saved_draft(tab: BrowserTab) -> Greeting {
+  json.decode<Greeting>(tab.stored(:local, "draft") else panic("nothing is saved"))
+}
+
+// Another tab saves a draft. This one may be frozen, and not hear of it.
+pub fn save_elsewhere(tab: BrowserTab, draft: Greeting, is_heard: Bool = true) {
+  tab.store(:local, "draft", json.encode(draft), is_heard: is_heard)
+}
+
 pub fn caption(tab: BrowserTab) -> Text { tab.texts(css(".caption")).join("") }
 pub fn sky_says(tab: BrowserTab) -> Text { tab.attribute(css("canvas"), "aria-label") else "" }
-pub fn clock(tab: BrowserTab) -> Text { tab.texts(css(".clock")).join("").cut(' ').0 }
+pub fn hint(tab: BrowserTab) -> Text { tab.texts(css(".hint")).join("") }
+pub fn tank_level(tab: BrowserTab) -> Text { tab.attribute(css("meter"), "value") else "" }
+pub fn listed(tab: BrowserTab) -> List<Text> { tab.texts(css(".scene span")) }
+pub fn chosen(tab: BrowserTab) -> Text { tab.name_of(css(".scene[aria-pressed=true]")) }
+
+// Such as "0:04 / 0:24", of which `clock` is the first half.
+pub fn clock_and_length(tab: BrowserTab) -> Text { tab.texts(css(".clock")).join("") }
+pub fn clock(tab: BrowserTab) -> Text { clock_and_length(tab).cut(' ').0 }
+
+pub fn has_smoke(tab: BrowserTab, color: Str) -> Bool {
+  tab.attribute(role(:button, color), "aria-pressed") == "true"
+}
 
 pub fn pace_of(tab: BrowserTab) -> Text {
   tab.texts(css("[aria-label=Pace] [aria-pressed=true]")).join(" and ")
 }
 
-// The passes, when the message lines up, and how far upwind it starts.
+// The passes, when the message lines up, how far upwind it starts, and the whole show's length.
 pub fn figures(tab: BrowserTab) -> List<Text> { tab.texts(css(".figures dd")) }
+pub fn pass_count(tab: BrowserTab) -> Text { figures(tab).first() else "0" }
 
 // Where a point on the board is on the canvas, so long as the plane keeps to the board. The view
 // then shows at least 1,280 by 680 meters, above hills that take the bottom fifth.
@@ -85,10 +153,22 @@ pub fn draw(tab: BrowserTab, corners: [(F64, F64)]) {
   tab.pointer_up()
 }
 
-pub fn open_empty() -> BrowserTab {
-  tab = open("/")
-  tab.type("Message", "")
-  tab
+// One stroke that's split into two passes.
+pub const tick_mark = [(300.0, 250.0), (400.0, 400.0), (700.0, 150.0)]
+
+// A tank lasts for about 11 km of line. This stroke crosses the board 13 times, which is over 14.
+pub fn use_up_tank(tab: BrowserTab) {
+  draw(tab, List.filled_by(14, i => (50.0 + 1100.0 * F64(i % 2), 20.0 + 25.0 * F64(i))))
+}
+
+// Moves the scene whose handle has the focus.
+pub fn move_by_keys(tab: BrowserTab, places: Int) {
+  tab.press("space")
+  for _ in 0..places.abs() {
+    tab.press(if places > 0 { "right" } else { "left" })
+  }
+
+  tab.press("space")
 }
 
 // The browser makes a picture in real time, when it's idle, and the page's clock doesn't wait for

@@ -1,5 +1,4 @@
-import ./greetings { flight_of, telling }
-import ./planner
+import ./greetings { flight_along, flight_of, telling }
 import ./shapes { line }
 
 expect clock(0.0) == "0:00" and clock(65.9) == "1:05"
@@ -10,7 +9,7 @@ test "a tick's time leads back to that tick" (tick: u32) {
 
 test "a show goes through its phases in order" {
   strokes = [line([(100, 100), (260, 100)]), line([(180, 100), (180, 300)])]
-  flight = (planner.plan([strokes], 30, 0) else panic("there's a T to write")).flight
+  flight = flight_along(strokes, 30, 0)
   var phases = List<Phase>()
   for tick in 0..=flight.lineup(0) + 1201 {
     now = phase(flight, seconds_at(tick))

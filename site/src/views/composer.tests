@@ -1,5 +1,8 @@
 import test_tabs { css, open_blank_tab, role, wait }
-import ../tabs { caption, clock, color_on_board, draw, figures, is_marked, open, pace_of }
+import ../tabs {
+  caption, clock, color_on_board, draw, figures, has_smoke, is_marked, open, open_touch_screen,
+  pace_of, pass_count, skip,
+}
 
 with test_tabs
 
@@ -19,11 +22,11 @@ test "with less motion asked for, it opens on the finished message" {
 test "typing shows the plan, and the plane then smokes just those lines" {
   tab = open("/")
   tab.type("Message", "t")
-  expect figures(tab)[0] == "2" and tab.is_visible("47 left") and not tab.is_visible("Pause")
+  expect pass_count(tab) == "2" and tab.is_visible("47 left") and not tab.is_visible("Pause")
   expect is_marked(tab, 540.0, 190.0) and is_marked(tab, 600.0, 380.0)
   tab.click("Fly it")
   expect caption(tab) == "Here comes the plane" and not is_marked(tab, 600.0, 380.0)
-  tab.click("Skip to the message")
+  skip(tab)
   expect clock(tab) == figures(tab)[1]
   expect is_marked(tab, 560.0, 190.0) and is_marked(tab, 600.0, 300.0)
   expect not is_marked(tab, 560.0, 300.0) and not is_marked(tab, 640.0, 300.0)
@@ -32,16 +35,16 @@ test "typing shows the plan, and the plane then smokes just those lines" {
 test "each straight line of a letter is a pass, and a round letter is one" {
   tab = open("/")
   tab.type("Message", "WOE")
-  expect figures(tab)[0] == "9"
+  expect pass_count(tab) == "9"
 }
 
 // The bowls of a 220 meter S have a radius of 55 meters.
 test "a plane that turns less tightly needs more passes" {
   tab = open("/")
   tab.type("Message", "S")
-  expect figures(tab)[0] == "1"
+  expect pass_count(tab) == "1"
   tab.type("Tightest turn", "60")
-  expect (figures(tab)[0].to_int() else 0) > 1 and tab.is_visible("60 m radius")
+  expect (pass_count(tab).to_int() else 0) > 1 and tab.is_visible("60 m radius")
 }
 
 // An I takes 54 ticks from its first puff to its last, and each step of the slider is 25 mm a tick.
@@ -62,7 +65,7 @@ test "there's nothing to fly in an empty sky" {
   expect tab.is_disabled("Fly it") and figures(tab).is_empty()
   expect tab.has_text(css(".hint"), "The sky is empty.")
   tab.click("Add a heart")
-  expect tab.is_enabled("Fly it") and figures(tab)[0] == "2"
+  expect tab.is_enabled("Fly it") and pass_count(tab) == "2"
 }
 
 test "the page says what it can't write well" {
@@ -99,12 +102,12 @@ test "new colors are painted without stopping the flight" {
   tab = open("/")
   tab.type("Message", "I")
   tab.click("Fly it")
-  tab.click("Skip to the message")
+  skip(tab)
   tab.click("Night")
   tab.click("Gold")
   (sky, smoke) = (color_on_board(tab, 300.0, 0.0), color_on_board(tab, 600.0, 300.0))
   expect sky.b < 90 and smoke.r > smoke.b + 40 and caption(tab) == "All lined up"
-  expect tab.attribute(role(:button, "Gold"), "aria-pressed") == "true"
+  expect has_smoke(tab, "Gold")
 }
 
 test "on a phone, Fly it brings the sky back into view" {
@@ -161,7 +164,7 @@ test "a new pace goes back to Write, and neither Undo nor a reload changes it" {
   expect not tab.is_visible("Pause") and tab.is_visible("Undo") and figures(tab)[1] == "0:11"
   draw(tab, [(100.0, 560.0), (300.0, 560.0)])
   tab.click("Brisk")
-  expect figures(tab)[0] == "27"
+  expect pass_count(tab) == "27"
   tab.click("Undo")
   expect figures(tab)[..2] == ["26", "0:17"] and pace_of(tab) == "Brisk" and tab.is_disabled("Undo")
   tab.reload()
@@ -179,10 +182,7 @@ test "the pace can be chosen by keyboard" {
 }
 
 test "and by touch, on a phone" {
-  tab = open_blank_tab()
-  tab.add_touch_screen()
-  tab.resize(320, 600)
-  tab.visit("/")
+  tab = open_touch_screen(320, 600)
   tab.tap("Quick")
   expect pace_of(tab) == "Quick" and not tab.overflows_horizontally(css("html"))
 }

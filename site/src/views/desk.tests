@@ -1,21 +1,19 @@
-import json
 import test_tabs { BrowserTab, css, open_blank_tab, wait }
 import ../drawing { Stroke }
 import ../greeting { Greeting, Scene }
-import ../tabs { caption, draw, figures, is_marked, on_canvas, open, open_empty, point_on_board }
+import ../tabs {
+  caption, draw, figures, hint, is_marked, listed, on_canvas, open, open_empty, open_touch_screen,
+  pass_count, point_on_board, save_elsewhere, skip, tank_level, tick_mark, use_up_tank,
+}
 
 with test_tabs
-
-fn passes(tab: BrowserTab) -> Text { figures(tab).first() else "0" }
-
-const tick_mark = [(300.0, 250.0), (400.0, 400.0), (700.0, 150.0)]
 
 test "a drawn stroke is split at its corner, and flown where it was drawn" {
   tab = open_empty()
   draw(tab, tick_mark)
-  expect passes(tab) == "2"
+  expect pass_count(tab) == "2"
   tab.click("Fly it")
-  tab.click("Skip to the message")
+  skip(tab)
   expect is_marked(tab, 350.0, 325.0) and is_marked(tab, 550.0, 275.0)
   expect not is_marked(tab, 450.0, 220.0)
 }
@@ -33,7 +31,7 @@ test "the first stroke is smoked upwind, and has drifted into place when the las
   tab.type("Time", "4")
   expect is_marked(tab, 250.0 + upwind * F64(head_start - 7), 250.0)
   expect not is_marked(tab, 250.0, 250.0)
-  tab.click("Skip to the message")
+  skip(tab)
   expect is_marked(tab, 250.0, 250.0) and is_marked(tab, 700.0, 310.0)
   expect not is_marked(tab, 250.0 + upwind * F64(head_start - 7), 250.0)
 }
@@ -43,25 +41,25 @@ test "strokes can be undone, redone and erased, and erasing can be undone" {
   expect tab.is_disabled("Undo") and tab.is_disabled("Erase the drawing")
   draw(tab, tick_mark)
   draw(tab, [(900.0, 300.0)])
-  expect passes(tab) == "3"
+  expect pass_count(tab) == "3"
   tab.click("Undo")
-  expect passes(tab) == "2"
+  expect pass_count(tab) == "2"
   tab.press("ctrl+shift+z")
-  expect passes(tab) == "3" and tab.is_disabled("Redo")
+  expect pass_count(tab) == "3" and tab.is_disabled("Redo")
   tab.click("Erase the drawing")
-  expect passes(tab) == "0"
+  expect pass_count(tab) == "0"
   tab.press("ctrl+z")
-  expect passes(tab) == "3"
+  expect pass_count(tab) == "3"
 }
 
 test "nothing is drawn from outside the frame, or on a flight that's being watched" {
   tab = open_empty()
   draw(tab, [(600.0, -50.0), (600.0, 300.0)])
-  expect passes(tab) == "0"
+  expect pass_count(tab) == "0"
   tab.type("Message", "I")
   tab.click("Fly it")
   draw(tab, tick_mark)
-  expect passes(tab) == "1" and tab.is_visible("Pause")
+  expect pass_count(tab) == "1" and tab.is_visible("Pause")
 }
 
 test "a stroke shows as it's drawn, and is dropped if the flight starts first" {
@@ -73,7 +71,7 @@ test "a stroke shows as it's drawn, and is dropped if the flight starts first" {
   expect is_marked(tab, 200.0, 100.0)
   tab.press_in("Fly it", "enter")
   tab.pointer_up()
-  expect passes(tab) == "1" and caption(tab) == "Here comes the plane"
+  expect pass_count(tab) == "1" and caption(tab) == "Here comes the plane"
 }
 
 fn touch(tab: BrowserTab, x: F64, y: F64, finger: Int) {
@@ -83,41 +81,38 @@ fn touch(tab: BrowserTab, x: F64, y: F64, finger: Int) {
 }
 
 test "a second finger is ignored, and a canceled touch leaves nothing" {
-  tab = open_blank_tab()
-  tab.add_touch_screen()
-  tab.resize(1000, 700)
-  tab.visit("/")
+  tab = open_touch_screen(1000, 700)
   tab.type("Message", "")
   touch(tab, 100.0, 100.0, 1)
   touch(tab, 100.0, 300.0, 2)
   tab.finger_up(finger: 2)
-  expect passes(tab) == "0"
+  expect pass_count(tab) == "0"
   tab.finger_up(finger: 1)
-  expect passes(tab) == "1" and is_marked(tab, 150.0, 100.0) and not is_marked(tab, 150.0, 300.0)
+  expect pass_count(tab) == "1"
+    and is_marked(tab, 150.0, 100.0)
+    and not is_marked(tab, 150.0, 300.0)
   touch(tab, 600.0, 200.0, 1)
   tab.cancel_touch()
-  expect passes(tab) == "1" and not is_marked(tab, 650.0, 200.0)
+  expect pass_count(tab) == "1" and not is_marked(tab, 650.0, 200.0)
 }
 
 test "drawing stops when the tank is empty, until a stroke is undone" {
   tab = open_empty()
-  draw(tab, List.filled_by(14, i => (50.0 + 1100.0 * F64(i % 2), 20.0 + 25.0 * F64(i))))
+  use_up_tank(tab)
   expect tab.has_text(css(".hint"), "The smoke tank is empty.")
-  expect tab.attribute(css("meter"), "value") == "0"
-  when_full = passes(tab)
+  expect tank_level(tab) == "0"
+  when_full = pass_count(tab)
   draw(tab, tick_mark)
-  expect passes(tab) == when_full
+  expect pass_count(tab) == when_full
   tab.click("Undo")
   draw(tab, tick_mark)
-  expect passes(tab) == "2"
+  expect pass_count(tab) == "2"
 }
-
-fn hint(tab: BrowserTab) -> Text { tab.texts(css(".hint")).join("") }
 
 test "when Undo wouldn't take back a stroke, an empty tank says where the smoke went" {
   set_time_limit(2m)
   tab = open_empty()
-  draw(tab, List.filled_by(14, i => (50.0 + 1100.0 * F64(i % 2), 20.0 + 25.0 * F64(i))))
+  use_up_tank(tab)
   expect hint(tab) == "The smoke tank is empty. Undo a stroke to draw more."
   tab.click("Add a scene")
   advice = "The smoke tank is empty. Erase the drawing in scene 1 to draw more."
@@ -131,7 +126,7 @@ test "when Undo wouldn't take back a stroke, an empty tank says where the smoke 
   tab.click("Erase the drawing")
   tab.click("Scene 2: Empty")
   draw(tab, tick_mark)
-  expect passes(tab) == "2"
+  expect pass_count(tab) == "2"
 }
 
 // Scene B leaves just enough smoke for a dot, which is then drawn in C. A nudge of 0x88 goes
@@ -140,7 +135,7 @@ fn open_with_empty_tank() -> BrowserTab {
   drawing = [Stroke { x: 50, y: 50, nudges: List.filled(1560, u8(0x88)) }]
   scenes = [Scene { message: "A" }, Scene { message: "B", drawing }, Scene { message: "C" }]
   tab = open("/")
-  tab.store(:local, "draft", json.encode(Greeting { scenes }))
+  save_elsewhere(tab, Greeting { scenes })
   tab.click("Scene 3: C")
   draw(tab, [(100.0, 500.0)])
   tab
@@ -166,7 +161,7 @@ test "whatever has happened since the tank ran out, its hint frees smoke, and lo
   }
 
   said = hint(tab)
-  scenes = tab.texts(css(".scene span"))
+  scenes = listed(tab)
   if said.words().list().find_where(word => word == "scene") is some(at) {
     number = said.words().list()[at + 1].to_int() else panic("a scene has a number")
     tab.click("Scene {number}: {scenes[number - 1]}")
@@ -175,6 +170,6 @@ test "whatever has happened since the tank ran out, its hint frees smoke, and lo
     tab.click("Undo")
   }
 
-  expect hint(tab).starts_with("Draw inside") and tab.texts(css(".scene span")) == scenes
+  expect hint(tab).starts_with("Draw inside") and listed(tab) == scenes
   expect said == "The smoke tank is empty. {advice} to draw more."
 }

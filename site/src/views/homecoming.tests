@@ -1,4 +1,3 @@
-import json
 import test_tabs { BoundingBox, BrowserTab, TestColor, css, role, wait }
 import ../camera { Camera, Screen, board_reach }
 import ../drawing { Stroke }
@@ -6,15 +5,12 @@ import ../geometry { Point }
 import ../greeting { Greeting, Message, Name, Scene }
 import ../greetings { flight_of, saying }
 import ../lettering
-import ../link
 import ../tabs {
-  caption, clock, color_on_board, draw, figures, is_marked, open, save_picture, shows_plane_of,
-  sky_says,
+  address_of, caption, clock, color_on_board, draw, figures, is_marked, look_up_at, open,
+  pass_count, save_picture, shows_plane_of, skip, sky_says,
 }
 
 with test_tabs
-
-fn address_of(greeting: Greeting) -> Text { "/#{link.encode(greeting)}" }
 
 test "a friend who opens the copied link sees the same flight" {
   author = open("/")
@@ -31,7 +27,7 @@ test "a friend who opens the copied link sees the same flight" {
   friend = open("/#{copied.cut('#').1 else ""}", browser: "phone")
   expect friend.is_visible("Ana sent you a little plane")
   friend.click("Look up")
-  friend.click("Skip to the message")
+  skip(friend)
   expect clock(friend) == figures(author)[1] and friend.is_visible("from Ana")
   expect is_marked(friend, 600.0, 300.0) and is_marked(friend, 200.0, 300.0)
   expect color_on_board(friend, 400.0, 100.0).b < 90
@@ -64,17 +60,8 @@ const own_draft = Greeting {
   pace: :quick,
 }
 
-fn look_up_at_sent(draft: Greeting, browser: Str) -> BrowserTab {
-  tab = open("/", browser: browser)
-  tab.store(:local, "draft", json.encode(draft))
-  expect tab.value("Message") == draft.scenes[0].message
-  tab.visit(address_of(sent))
-  tab.click("Look up")
-  tab
-}
-
 test "a friend's plane keeps to the link's limit and wind, and not to those of their own draft" {
-  tab = look_up_at_sent(own_draft, "phone")
+  tab = look_up_at(sent, browser: "phone", draft: own_draft)
   flight = flight_of(sent)
   for tenths in 30..flight.lineup(0) / 6 by 20 { expect shows_plane_of(tab, flight, tenths) }
 
@@ -84,15 +71,18 @@ test "a friend's plane keeps to the link's limit and wind, and not to those of t
 
 test "a friend sees what the author's preview shows, to the pixel, whatever their own draft is" {
   set_time_limit(3m)
-  (author, friend) = (look_up_at_sent(sent, "laptop"), look_up_at_sent(own_draft, "phone"))
-  for tab in [author, friend] { tab.click("Skip to the message") }
+  (author, friend) = (
+    look_up_at(sent, browser: "laptop", draft: sent),
+    look_up_at(sent, browser: "phone", draft: own_draft),
+  )
+  for tab in [author, friend] { skip(tab) }
   expect friend.screen() == author.screen() and friend.is_visible("from Ana")
   is_same_picture = save_picture(friend).body == save_picture(author).body
   expect is_same_picture
 }
 
 test "a friend's flight carries on while they change their own draft in another tab" {
-  tab = look_up_at_sent(own_draft, "phone")
+  tab = look_up_at(sent, browser: "phone", draft: own_draft)
   other = open("/", browser: "phone")
   other.type("Wind", "0")
   other.type("Tightest turn", "30")
@@ -127,9 +117,9 @@ test "a greeting that's received leaves the friend's own draft alone" {
   tab.type("Message", "Mine")
   tab.visit(address_of(saying("Yours")))
   tab.click("Look up")
-  tab.click("Skip to the message")
+  skip(tab)
   tab.click("Write one back")
-  expect tab.value("Message") == "Mine" and figures(tab)[0] == "12"
+  expect tab.value("Message") == "Mine" and pass_count(tab) == "12"
 }
 
 test "the author can see what the friend will, and go back" {
@@ -142,9 +132,8 @@ test "the author can see what the friend will, and go back" {
 }
 
 test "a second link starts from its own invitation" {
-  tab = open(address_of(saying("A long first one")))
-  tab.click("Look up")
-  tab.click("Skip to the message")
+  tab = look_up_at(saying("A long first one"))
+  skip(tab)
   tab.visit(address_of(Greeting { scenes: [Scene { message: "I" }], sender: "Bo" }))
   expect tab.is_visible("Bo sent you a little plane") and not is_marked(tab, 600.0, 400.0)
 }
@@ -213,22 +202,17 @@ fn is_board_covered(tab: BrowserTab) -> Bool {
   tab.bounding_boxes(css(".signature > *")).any(box => box.overlaps(board))
 }
 
-fn open_signed(sender: Name) -> BrowserTab {
-  tab = open(address_of(Greeting { scenes: [Scene { message: "I" }], sender }))
-  tab.click("Look up")
-  tab.click("Skip to the message")
-  tab
-}
-
 test "on a phone that's held sideways, the sender's name isn't written over the message" {
-  tab = open_signed("Aunt Margaret and Uncle Robert")
+  tab = look_up_at(Greeting { ..saying("I"), sender: "Aunt Margaret and Uncle Robert" })
+  skip(tab)
   tab.resize(844, 390)
   expect not is_board_covered(tab)
 }
 
 test "in windows of every shape, even the widest name is clear of the board" {
   set_time_limit(2m)
-  tab = open_signed("W".repeat(30))
+  tab = look_up_at(Greeting { ..saying("I"), sender: "W".repeat(30) })
+  skip(tab)
   for width in [320, 390, 500, 568, 844, 1280, 1920] {
     for height in [320, 390, 500, 568, 950] {
       tab.resize(width, height)
@@ -237,15 +221,9 @@ test "in windows of every shape, even the widest name is clear of the board" {
   }
 }
 
-fn lined_up(message: Message) -> BrowserTab {
-  tab = open("/#{link.encode(saying(message))}")
-  tab.click("Look up")
-  tab.click("Skip to the message")
-  tab
-}
-
 test "a link's tail is smoked under its I, and not after it" {
-  tab = lined_up("Į namus")
+  tab = look_up_at(saying("Į namus"))
+  skip(tab)
   [top, foot] = lettering.set("Į namus").strokes[0] else panic("an I is one straight stroke")
   unit = (foot.y - top.y) / 12.0
   expect is_marked(tab, foot.x - 0.5 * unit, foot.y + 1.5 * unit)
@@ -254,7 +232,8 @@ test "a link's tail is smoked under its I, and not after it" {
 
 test "a link has sky between the marks under one line and the accents on the next" {
   set_time_limit(2m)
-  tab = lined_up(each("Força, irmão", "Chị Ngọc về rồi"))
+  tab = look_up_at(saying(each("Força, irmão", "Chị Ngọc về rồi")))
+  skip(tab)
   across = List.filled_by(80, i => 250.0 + 9.0 * F64(i))
   expect not across.any(x => is_marked(tab, x, 293.0))
   for y in [262.0, 328.0] { expect across.any(x => is_marked(tab, x, y)) }

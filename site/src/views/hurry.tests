@@ -5,27 +5,21 @@ import ../greeting { Greeting }
 import ../greetings { flight_of, saying, three_scenes }
 import ../link
 import ../pace { Pace }
-import ../tabs { caption, is_marked, open, pace_of, save_picture, shows_plane_of, sky_says }
-
-with test_tabs
-
-fn look_up_at(greeting: Greeting, pace: Pace, browser: Str = "tab") -> BrowserTab {
-  tab = open("/#{link.encode(Greeting { ..greeting, pace })}", browser: browser)
-  tab.click("Look up")
-  tab
+import ../tabs {
+  caption, clock_and_length, is_marked, look_up_at, open, pace_of, save_picture, shows_plane_of,
+  skip, sky_says,
 }
 
-fn skip(tab: BrowserTab) { tab.click("Skip to the message") }
-fn time_of_whole(tab: BrowserTab) -> Text { tab.texts(css(".clock")).join("") }
+with test_tabs
 
 // At Quick, the view of the second closes in while it's written.
 test "a message lines up sooner, in just the same picture" {
   set_time_limit(3m)
   (message, times) = each(("Hi Jo", "0:04 / 0:24"), ("Welcome home", "0:14 / 0:34"))
-  quick = look_up_at(saying(message), :quick)
-  leisurely = look_up_at(saying(message), :leisurely, browser: "phone")
+  quick = look_up_at(Greeting { ..saying(message), pace: :quick })
+  leisurely = look_up_at(Greeting { ..saying(message), pace: :leisurely }, browser: "phone")
   for tab in [quick, leisurely] { skip(tab) }
-  expect (caption(quick), time_of_whole(quick)) == ("All lined up", times)
+  expect (caption(quick), clock_and_length(quick)) == ("All lined up", times)
   is_same_picture = save_picture(quick).body == save_picture(leisurely).body
   expect is_same_picture
 }
@@ -54,18 +48,18 @@ test "the friend gets the pace that was sent, and keeps their own" {
 
 test "the speed button works on top of the pace" {
   set_time_limit(2m)
-  tab = look_up_at(saying("Hi Jo"), :brisk)
+  tab = look_up_at(Greeting { ..saying("Hi Jo"), pace: :brisk })
   tab.set_frame_rate(10)
   tab.click("Speed 1×")
   wait(3500ms)
   expect caption(tab).starts_with("Pass 6 of 6")
   wait(300ms)
-  expect (caption(tab), time_of_whole(tab)) == ("All lined up", "0:07 / 0:27")
+  expect (caption(tab), clock_and_length(tab)) == ("All lined up", "0:07 / 0:27")
 }
 
 test "the ending takes its 20 seconds" {
   set_time_limit(2m)
-  tab = look_up_at(saying("I"), :quick)
+  tab = look_up_at(Greeting { ..saying("I"), pace: :quick })
   skip(tab)
   tab.click("Play")
   wait(4750ms)
@@ -80,8 +74,8 @@ test "the ending takes its 20 seconds" {
 
 test "the plane is painted where the pace has brought it, all through the closing in" {
   set_time_limit(2m)
-  greeting = Greeting { ..saying("Welcome home"), breeze: 5 }
-  (tab, flight) = (look_up_at(greeting, :quick), flight_of(greeting))
+  greeting = Greeting { ..saying("Welcome home"), breeze: 5, pace: :quick }
+  (tab, flight) = (look_up_at(greeting), flight_of(greeting))
   for tenths in 10..150 by 15 { expect shows_plane_of(tab, flight, tenths, pace: :quick) }
   expect not shows_plane_of(tab, flight, 100, pace: :brisk)
 }
@@ -91,13 +85,14 @@ test "the plane is painted where the pace has brought it, all through the closin
 const quick_lineups = [14.6, 34.7, 56.9]
 
 test "Skip and the slider's marks go by the time that the friend waits" {
-  tab = look_up_at(three_scenes, :quick)
+  tab = look_up_at(Greeting { ..three_scenes, pace: :quick })
   expect tab.attribute("Time", "max") == "77"
   (slider, marks) = (tab.bounding_box("Time"), tab.bounding_boxes(css(".marks span")))
   for i, time in ["0:14", "0:34", "0:56"] {
     skip(tab)
     expect caption(tab) == "Scene {i + 1} of 3 · All lined up"
-    expect time_of_whole(tab) == "{time} / 1:16" and tab.attribute("Time", "aria-valuetext") == time
+    expect clock_and_length(tab) == "{time} / 1:16"
+      and tab.attribute("Time", "aria-valuetext") == time
     expect tab.value("Time").to_float() == quick_lineups[i]
       and tab.is_visible("from Al") == (i == 2)
     place = slider.x + 8.0 + (slider.width - 16.0) * quick_lineups[i] / 77.0
@@ -106,7 +101,7 @@ test "Skip and the slider's marks go by the time that the friend waits" {
 }
 
 test "a scene still has five of the friend's seconds, and the next is kept back until it lines up" {
-  tab = look_up_at(three_scenes, :quick)
+  tab = look_up_at(Greeting { ..three_scenes, pace: :quick })
   for (time, expected, says) in [
     ("14.5", "Scene 1 of 3 · Pass 32 of 32 · turning", "A small plane is writing in the sky"),
     ("14.6", "Scene 1 of 3 · All lined up", "Written in the sky: WELCOME HOME"),

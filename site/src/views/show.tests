@@ -6,20 +6,13 @@ import ../greeting { Greeting, Scene }
 import ../greetings { flight_of, long_message, strokes_of, telling, three_scenes }
 import ../link
 import ../tabs {
-  camera_for, caption, clock, color_on_board, is_marked, open, save_picture, shows_plane_of,
-  sky_says,
+  address_of, camera_for, caption, clock, clock_and_length, color_on_board, is_marked, is_plane_red,
+  look_up_at, open, save_picture, shows_plane_of, skip, sky_says,
 }
 import ../timeline
 
 with test_tabs
 
-fn look_up_at(greeting: Greeting, browser: Str = "tab") -> BrowserTab {
-  tab = open("/#{link.encode(greeting)}", browser: browser)
-  tab.click("Look up")
-  tab
-}
-
-fn skip(tab: BrowserTab) { tab.click("Skip to the message") }
 fn announced(tab: BrowserTab) -> Text { tab.texts(css(".lined-up[role=status]")).join("") }
 
 test "Skip stops at each lineup, and only the last is signed" {
@@ -144,13 +137,14 @@ test "the plane is painted in view as it begins a scene far upwind" {
   }
 }
 
-// The traveller's case is red. It ends up at x = 709, beside whoever is waiting at the house.
+// The traveller's case is as red as the plane. It ends up at x = 709, beside whoever is waiting at
+// the house.
 test "the traveller gets home at the last lineup" {
   tab = look_up_at(telling(["I", "I"]))
   for is_home in [false, true] {
     skip(tab)
     column = List.filled_by(30, y => tab.color_at(css("canvas"), 709.0, F64(565 + y)))
-    expect column.any(color => color.r > 200 and color.g < 110) == is_home
+    expect column.any(is_plane_red) == is_home
   }
 }
 
@@ -174,7 +168,7 @@ test "the slider's keys stop at a lineup, and go on past it both ways" {
   for ticks_past_stop in [0, 2, 3, 4] {
     greeting = greetings.first_where(it => flight_of(it).lineup(0) % 6 == ticks_past_stop)
     tab = look_up_at(greeting else panic("some turn lines it up then"))
-    tab.click("Skip to the message")
+    skip(tab)
     at_lineup = tab.value("Time")
     for (away, back, is_lined_up) in [("left", "right", false), ("right", "left", true)] {
       tab.press_in("Time", away)
@@ -189,7 +183,7 @@ test "the slider's keys stop at a lineup, and go on past it both ways" {
 
 test "the caption fits any window, and the sky keeps its size" {
   set_time_limit(2m)
-  tab = open("/#{link.encode(three_scenes)}")
+  tab = open(address_of(three_scenes))
   tab.resize(each(320, 390, 560, 640), 600)
   sky = tab.bounding_box(css("canvas"))
   tab.click("Look up")
@@ -211,7 +205,7 @@ test "a link from before there were scenes, or paces, flies as it did" {
   tab.type("Time", "14")
   expect caption(tab) == "Pass 6 of 6 · smoke on"
   skip(tab)
-  expect caption(tab) == "All lined up" and tab.texts(css(".clock")) == ["0:14 / 0:34"]
+  expect caption(tab) == "All lined up" and clock_and_length(tab) == "0:14 / 0:34"
   expect sky_says(tab) == "Written in the sky: HI JO" and tab.is_visible("from Al")
   colors = colors_of(tab, Scene { message: "Hi Jo" }, flight_of(telling(["Hi Jo"])), 14.3)
   expect colors.count(is_gold) >= colors.size - 1

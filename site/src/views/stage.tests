@@ -2,11 +2,10 @@ import test_tabs { BrowserTab, css, wait }
 import ../drawing { Stroke, tank_size }
 import ../geometry { Point }
 import ../greeting { Greeting, Scene }
-import ../greetings { flight_of, strokes_of }
-import ../link
+import ../greetings { flight_of, fullest_message, strokes_of }
 import ../tabs {
-  camera_for, caption, color_on_board, draw, is_marked, is_plane_red, open, open_empty,
-  shows_plane_of,
+  address_of, camera_for, caption, color_on_board, draw, is_marked, is_plane_red, look_up_at, open,
+  open_empty, shows_plane_of, skip,
 }
 import ../timeline
 
@@ -23,7 +22,7 @@ fn is_nose_at(tab: BrowserTab, x: F64) -> Bool {
 // The plane enters at x = -424, and its nose is 18 meters ahead. The slider only stops at whole
 // ticks, but at 25 frames a second, four frames in five fall between two of them.
 test "the plane and its smoke move evenly from frame to frame, across a pause and a new speed" {
-  tab = open("/#{link.encode(Greeting { scenes: [Scene { drawing: [level_line] }], breeze: 0 })}")
+  tab = open(address_of(Greeting { scenes: [Scene { drawing: [level_line] }], breeze: 0 }))
   tab.set_frame_rate(25)
   tab.click("Look up")
   tab.type("Time", "3")
@@ -44,8 +43,7 @@ test "the plane is painted where the camera has it, all through the closing in" 
   set_time_limit(2m)
   greeting = Greeting { scenes: [Scene { message: "Welcome home, Sam" }], breeze: each(-5, 5) }
   flight = flight_of(greeting)
-  tab = open("/#{link.encode(greeting)}")
-  tab.click("Look up")
+  tab = look_up_at(greeting)
   lineup = flight.lineup(0) / 6
   for tenths_left in [300, 105, 95, 85, 75, 60, 45, 30, 15, 1, 0, -1] {
     expect shows_plane_of(tab, flight, lineup - tenths_left)
@@ -61,12 +59,15 @@ test "every stroke of a full tank and a long message is in the sky when they lin
   })
 
   expect drawing.smoke_used(dashes) == tank_size
-  message = "Welcome back to the best little town on earth ♥★"
-  greeting = Greeting { scenes: [Scene { message, drawing: dashes }], sky: :night, breeze: 5 }
+  greeting = Greeting {
+    scenes: [Scene { message: fullest_message, drawing: dashes }],
+    sky: :night,
+    breeze: 5,
+  }
+
   flight = flight_of(greeting)
-  tab = open("/#{link.encode(greeting)}")
-  tab.click("Look up")
-  tab.click("Skip to the message")
+  tab = look_up_at(greeting)
+  skip(tab)
   expect caption(tab) == "All lined up"
 
   camera = camera_for(tab, flight, timeline.lineup(flight, 0))

@@ -1,39 +1,20 @@
-import json
 import test_tabs { BrowserTab, css, open_blank_tab, role, wait }
-import ../greeting { Greeting }
 import ../greetings { flight_of, telling, three_scenes }
 import ../link
-import ../tabs { caption, clock, draw, figures, is_marked, open, point_on_board, sky_says }
+import ../tabs {
+  caption, chosen, clock, draw, figures, has_smoke, is_marked, listed, move_by_keys, open,
+  open_touch_screen, open_with_scenes, pass_count, point_on_board, save_elsewhere, saved_draft,
+  skip, sky_says, tank_level, use_up_tank, write_scenes,
+}
 import ../timeline
 
 with test_tabs
-
-fn listed(tab: BrowserTab) -> List<Text> { tab.texts(css(".scene span")) }
-fn chosen(tab: BrowserTab) -> Text { tab.name_of(css(".scene[aria-pressed=true]")) }
-fn tank(tab: BrowserTab) -> Text { tab.attribute(css("meter"), "value") else "" }
-
-fn has_smoke(tab: BrowserTab, color: Str) -> Bool {
-  tab.attribute(role(:button, color), "aria-pressed") == "true"
-}
-
-fn write_scenes(tab: BrowserTab, messages: [Str]) {
-  for i, message in messages {
-    if i > 0 { tab.click("Add a scene") }
-    tab.type("Message", message)
-  }
-}
-
-fn open_with(messages: [Str], browser: Str = "tab") -> BrowserTab {
-  tab = open("/", browser: browser)
-  write_scenes(tab, messages)
-  tab
-}
 
 // Watches the show, and returns each scene's words as it lines up.
 fn flown(tab: BrowserTab, count: Int) -> List<Text> {
   tab.click("Fly it")
   words = List.filled_by(count, _ => {
-    tab.click("Skip to the message")
+    skip(tab)
     sky_says(tab).replace("Written in the sky: ", "")
   })
 
@@ -44,7 +25,7 @@ fn flown(tab: BrowserTab, count: Int) -> List<Text> {
 
 // The wind is 4.5 m a second, and the scenes take 41.7, 25.8 and 31.9 seconds to write.
 test "three scenes each have their own figures, and are all in the link" {
-  tab = open_with(["Welcome home", "Siobhán!", "We missed you"])
+  tab = open_with_scenes(["Welcome home", "Siobhán!", "We missed you"])
   tab.click("Rose")
   expect figures(tab) == ["26", "2:04", "144 m", "2:24"]
   tab.click("Scene 2: Siobhán!")
@@ -58,7 +39,7 @@ test "three scenes each have their own figures, and are all in the link" {
 }
 
 test "a new scene comes after the chosen one, empty and in the same color" {
-  tab = open_with(["A", "B"])
+  tab = open_with_scenes(["A", "B"])
   tab.click("Scene 1: A")
   tab.click("Rose")
   draw(tab, [(100.0, 100.0), (200.0, 100.0)])
@@ -69,7 +50,7 @@ test "a new scene comes after the chosen one, empty and in the same color" {
 }
 
 test "the plan, drawing, erasing and warnings are the chosen scene's" {
-  tab = open_with(["T", "猫"])
+  tab = open_with_scenes(["T", "猫"])
   draw(tab, [(100.0, 100.0), (200.0, 100.0)])
   expect is_marked(tab, 130.0, 100.0) and not is_marked(tab, 540.0, 190.0)
   expect tab.count(css(".warning")) == 1 and sky_says(tab) == "The flight plan for a drawing"
@@ -84,7 +65,7 @@ test "the plan, drawing, erasing and warnings are the chosen scene's" {
 }
 
 test "an empty scene stays in the draft, but isn't flown" {
-  tab = open_with(["Hi", "", "Jo"])
+  tab = open_with_scenes(["Hi", "", "Jo"])
   expect flown(tab, 2) == ["HI", "JO"]
   tab.click("Scene 2: Empty")
   length = timeline.clock(timeline.length(flight_of(telling(["Hi", "Jo"]))))
@@ -103,32 +84,32 @@ test "an empty scene stays in the draft, but isn't flown" {
 }
 
 test "all four scenes are flown" {
-  expect flown(open_with(["A", "B", "C", "D"]), 4) == ["A", "B", "C", "D"]
+  expect flown(open_with_scenes(["A", "B", "C", "D"]), 4) == ["A", "B", "C", "D"]
 }
 
 test "a removed scene gives back its smoke, and Undo brings it back as it left" {
   set_time_limit(2m)
-  tab = open_with(["A", "B", "C"])
+  tab = open_with_scenes(["A", "B", "C"])
   tab.click("Scene 2: B")
   tab.click("Gold")
-  draw(tab, List.filled_by(14, i => (50.0 + 1100.0 * F64(i % 2), 20.0 + 25.0 * F64(i))))
-  with_drawing = figures(tab)[0]
+  use_up_tank(tab)
+  with_drawing = pass_count(tab)
   for name in ["Scene 1: A", "Scene 3: C"] {
     tab.click(name)
     draw(tab, [(100.0, 500.0), (200.0, 500.0)])
-    expect tab.is_disabled("Erase the drawing") and tank(tab) == "0"
+    expect tab.is_disabled("Erase the drawing") and tank_level(tab) == "0"
   }
 
   tab.click("Scene 2: B")
   tab.click("Remove scene 2")
-  expect tank(tab) == "1" and chosen(tab) == "Scene 1: A"
+  expect tank_level(tab) == "1" and chosen(tab) == "Scene 1: A"
   tab.type("Message", "AA")
   tab.click("Undo")
   expect listed(tab) == ["AA", "B", "C"] and chosen(tab) == "Scene 2: B"
-  expect has_smoke(tab, "Gold") and figures(tab)[0] == with_drawing and tank(tab) == "0"
+  expect has_smoke(tab, "Gold") and pass_count(tab) == with_drawing and tank_level(tab) == "0"
 
   tab.focus("Move C")
-  for key in ["space", "left", "space"] { tab.press(key) }
+  move_by_keys(tab, -1)
   expect tab.is_focused("Move C") and chosen(tab) == "Scene 2: C"
   expect flown(tab, 3) == ["AA", "C", "B, and a drawing"]
   tab.click("Undo")
@@ -136,7 +117,7 @@ test "a removed scene gives back its smoke, and Undo brings it back as it left" 
 }
 
 test "an added scene that's undone comes back with what was typed in it" {
-  tab = open_with(["A", "B"])
+  tab = open_with_scenes(["A", "B"])
   tab.click("Rose")
   tab.press_in("Draw", "ctrl+z")
   expect listed(tab) == ["A"] and has_smoke(tab, "White") and tab.is_disabled("Undo")
@@ -145,7 +126,7 @@ test "an added scene that's undone comes back with what was typed in it" {
 }
 
 test "Undo and Redo show the scene that a stroke is in" {
-  tab = open_with(["A", "B"])
+  tab = open_with_scenes(["A", "B"])
   draw(tab, [(100.0, 100.0), (200.0, 100.0)])
   for (button, is_drawn) in [("Undo", false), ("Redo", true)] {
     tab.click("Scene 1: A")
@@ -155,13 +136,13 @@ test "Undo and Redo show the scene that a stroke is in" {
 }
 
 test "a stroke is dropped if another scene is chosen before it ends" {
-  tab = open_with(["A", "B"])
+  tab = open_with_scenes(["A", "B"])
   point_on_board(tab, 100.0, 100.0)
   tab.pointer_down()
   point_on_board(tab, 300.0, 100.0)
   tab.press_in("Scene 1: A", "enter")
   tab.pointer_up()
-  expect chosen(tab) == "Scene 1: A" and tank(tab) == "1"
+  expect chosen(tab) == "Scene 1: A" and tank_level(tab) == "1"
 }
 
 test "the only scene can't be removed, and the keyboard never loses its place" {
@@ -173,18 +154,9 @@ test "the only scene can't be removed, and the keyboard never loses its place" {
   expect tab.is_focused("Scene 1: Welcome home ♥") and tab.is_disabled("Remove scene 1")
 }
 
-fn move_by_keys(tab: BrowserTab, places: Int) {
-  tab.press("space")
-  for _ in 0..places.abs() {
-    tab.press(if places > 0 { "right" } else { "left" })
-  }
-
-  tab.press("space")
-}
-
 test "a scene that's moved to the last place keeps the focus, and can be moved again" {
   (scenes, at_end, moved_back) = each(("a b", "b a", "a b"), ("a b c", "b c a", "b a c"))
-  tab = open_with(scenes.words().list())
+  tab = open_with_scenes(scenes.words().list())
   tab.focus("Move a")
   move_by_keys(tab, listed(tab).size - 1)
   expect listed(tab).join(" ") == at_end and tab.is_focused("Move a")
@@ -195,7 +167,7 @@ test "a scene that's moved to the last place keeps the focus, and can be moved a
 test "however many scenes there are, every move keeps the focus on the scene that moved" {
   set_time_limit(2m)
   count = each(2, 3, 4)
-  tab = open_with(["I", "L", "T", "V"][..count])
+  tab = open_with_scenes(["I", "L", "T", "V"][..count])
   for from in 0..count {
     for to in 0..count {
       var order = listed(tab)
@@ -209,16 +181,13 @@ test "however many scenes there are, every move keeps the focus on the scene tha
 }
 
 test "a scene can be dragged to another place" {
-  tab = open_with(["A", "B", "C"])
+  tab = open_with_scenes(["A", "B", "C"])
   tab.drag("Move C", "Move A")
   expect listed(tab) == ["C", "A", "B"] and chosen(tab) == "Scene 1: C"
 }
 
 test "on a phone, scenes are chosen and moved by touch, clear of the sky" {
-  tab = open_blank_tab()
-  tab.add_touch_screen()
-  tab.resize(320, 800)
-  tab.visit("/")
+  tab = open_touch_screen(320, 800)
   write_scenes(tab, ["A", "B", "W".repeat(12), "D"])
   tab.tap("Scene 1: A")
   expect tab.value("Message") == "A"
@@ -235,14 +204,14 @@ test "on a phone, scenes are chosen and moved by touch, clear of the sky" {
 }
 
 test "in a short window, four scenes don't push Fly it out of sight" {
-  tab = open_with(["A", "B", "C", "D"])
+  tab = open_with_scenes(["A", "B", "C", "D"])
   tab.resize(1000, 600)
   button = tab.bounding_box("Fly it")
   expect button.y + button.height <= 600.0
 }
 
 test "a new color for a later scene doesn't stop the flight" {
-  tab = open_with(["A", "B"])
+  tab = open_with_scenes(["A", "B"])
   tab.click("Fly it")
   tab.type("Time", "20")
   tab.click("Gold")
@@ -254,11 +223,13 @@ type Edit = message | smoke | stroke | add | remove | move
 test "a scene's edit ends the same whether or not the tab heard that another left fewer or more" {
   set_time_limit(2m)
   change = each(Edit.all)
-  newer = json.encode(each(telling(["X"]), telling(["W", "X", "Y", "Z"])))
-  (aware, unaware) =
-    (open_with(["A", "B"], browser: "laptop"), open_with(["A", "B"], browser: "phone"))
-  aware.store(:local, "draft", newer)
-  unaware.store(:local, "draft", newer, is_heard: false)
+  newer = each(telling(["X"]), telling(["W", "X", "Y", "Z"]))
+  (aware, unaware) = (
+    open_with_scenes(["A", "B"], browser: "laptop"),
+    open_with_scenes(["A", "B"], browser: "phone"),
+  )
+  save_elsewhere(aware, newer)
+  save_elsewhere(unaware, newer, is_heard: false)
   for tab in [aware, unaware] {
     match change {
       // The field starts afresh once the tab learns that its scene has gone.
@@ -272,14 +243,10 @@ test "a scene's edit ends the same whether or not the tab heard that another lef
       }
       :move => {
         tab.focus(css(".sortable-row:first-child .sortable-handle"))
-        for key in ["space", "right", "space"] { tab.press(key) }
+        move_by_keys(tab, 1)
       }
     }
   }
 
-  expect saved(unaware) == saved(aware) and listed(unaware) == listed(aware)
-}
-
-fn saved(tab: BrowserTab) -> Greeting? {
-  json.try_decode<Greeting>(try tab.stored(:local, "draft"))
+  expect saved_draft(unaware) == saved_draft(aware) and listed(unaware) == listed(aware)
 }

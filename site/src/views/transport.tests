@@ -1,6 +1,7 @@
 import test_tabs { css, wait }
 import ../tabs {
-  caption, clock, color_on_board, draw, figures, is_marked, open, open_empty, save_picture,
+  caption, clock, color_on_board, draw, figures, is_marked, is_plane_red, open, open_empty,
+  save_picture, skip,
 }
 
 with test_tabs
@@ -24,7 +25,7 @@ test "the flight can be paused and carried on, at another speed" {
 
 test "the message lines up, softens into clouds, and can be watched again" {
   tab = open("/")
-  tab.click("Skip to the message")
+  skip(tab)
   expect caption(tab) == "All lined up"
   tab.click("Speed 1×")
   tab.click("Speed 2×")
@@ -64,7 +65,7 @@ test "the route shows where the message will end up" {
 test "the sky can be saved as a picture" {
   set_time_limit(2m)
   tab = open("/")
-  tab.click("Skip to the message")
+  skip(tab)
   picture = save_picture(tab)
   expect picture.name == "skywriting.png" and picture.body[1..4] == "PNG".bytes
   expect F64(picture.body.be32(16) else 0) == tab.bounding_box(css("canvas")).width
@@ -81,8 +82,7 @@ test "the plane is painted upwind, at the head of its smoke, and the caption fol
   tab.type("Time", "4")
   expect caption(tab) == "Pass 1 of 3 · smoke on"
   plane_x = 536.0 - (head_start - 7.5 * 1.4)
-  fuselage = color_on_board(tab, plane_x + 7.0, 380.0)
-  expect fuselage.r > 200 and fuselage.g < 110
+  expect is_plane_red(color_on_board(tab, plane_x + 7.0, 380.0))
   expect is_marked(tab, plane_x - 120.0, 380.0) and not is_marked(tab, plane_x + 40.0, 380.0)
   tab.type("Time", "6.2")
   expect caption(tab) == "Pass 2 of 3 · turning"

@@ -2,12 +2,15 @@
 import json
 import test_tabs { BrowserTab, css, role, wait }
 import ../greeting { Greeting, Scene }
-import ../tabs { clock, draw, figures, open, open_empty }
+import ../tabs {
+  clock, draw, has_smoke, listed, move_by_keys, open, open_empty, pass_count, save_elsewhere,
+  saved_draft,
+}
 
 with test_tabs
 
 fn shows(tab: BrowserTab, message: Str, passes: Str) -> Bool {
-  tab.value("Message") == message and figures(tab)[0] == passes
+  tab.value("Message") == message and pass_count(tab) == passes
 }
 
 test "during a flight, the keys undo and redo a stroke, and leave the words" {
@@ -57,7 +60,7 @@ test "outside Message, no key for Undo or Redo changes the words, or takes the f
     for key in history_keys {
       for _ in 0..3 {
         tab.press_in(place, key)
-        expect tab.texts(css(".scene span")) == [words.trim()]
+        expect listed(tab) == [words.trim()]
         expect tab.count(css("#message:focus")) == 0
       }
     }
@@ -133,20 +136,16 @@ fn take_turn(tab: BrowserTab, turn: Turn) {
     :choose(scene) => tab.click("Scene {scene}: z")
     :swap => {
       tab.focus(css(".sortable-row:last-child .sortable-handle"))
-      for key in ["space", "left", "space"] { tab.press(key) }
+      move_by_keys(tab, -1)
     }
     :remove => tab.click("Remove scene 1")
     :undo => tab.click("Undo")
     :redo => tab.click("Redo")
     :swap_elsewhere(is_heard) => {
-      swapped = Greeting { scenes: saved_scenes(tab).reversed() }
-      tab.store(:local, "draft", json.encode(swapped), is_heard: is_heard)
+      swapped = Greeting { scenes: saved_draft(tab).scenes.reversed() }
+      save_elsewhere(tab, swapped, is_heard: is_heard)
     }
   }
-}
-
-fn saved_scenes(tab: BrowserTab) -> List<Scene> {
-  json.decode<Greeting>(tab.stored(:local, "draft") else panic("nothing is saved")).scenes
 }
 
 // Both scenes say "z" before each turn, so only their colors and their pasts tell them apart.
@@ -162,12 +161,12 @@ test "whatever came before, the keys bring back only words that this scene has h
   ]
 
   for turn in turns {
-    is_gold = tab.attribute(role(:button, "Gold"), "aria-pressed") == "true"
+    is_gold = has_smoke(tab, "Gold")
     for words in [if is_gold { "g" } else { "w" }, "z"] { tab.type("Message", words) }
     take_turn(tab, turn)
     for key in ["ctrl+z", "ctrl+z", "ctrl+z", "ctrl+shift+z", "ctrl+y"] {
       tab.press_in("Message", key)
-      for scene in saved_scenes(tab) {
+      for scene in saved_draft(tab).scenes {
         had: List<Text> = if scene.smoke == :gold {
           ["", "g", "z", "z♥"]
         } else {
