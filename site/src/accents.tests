@@ -1,8 +1,11 @@
 // Where accents are set. Distances are in the font's units, in which a letter is 12 tall.
+import test_tabs
 import unicode
 import ./font
 import ./geometry { Point }
+import ./greetings { saying }
 import ./lettering
+import ./tabs { is_marked, look_up_at, skip }
 
 // A letter as it was set, with the points of each of its accents.
 data Placed { char: Char, line: Int, body: List<Point>, accents: List<List<Point>> = [] }
@@ -38,7 +41,7 @@ test "the tail of Į hangs from the foot of the I" {
   expect lettering.set(message).left_out.is_empty()
 }
 
-test "beside it, the Ž has only its accent above, and the Ę keeps its tail" {
+test "after an Į, a Ž has only its accent above, and an Ę keeps its tail" {
   [i, z, e, _] = placed("įžęs") else panic("there are four letters")
   expect i.accents[0].all(point => point.x < z.body[0].x - 2.0)
   expect z.accents.size == 1 and z.accents[0].all(point => point.y < z.body[0].y)
@@ -87,7 +90,7 @@ fn accented(pieces: [(u8, u8)]) -> Text {
     .join("")
 }
 
-test "so are any accents on any letters" (pieces: [(u8, u8)]) {
+test "any accents are at their own letter, and clear of those beside it" (pieces: [(u8, u8)]) {
   expect_accents_at_their_letters("I" + accented(pieces))
 }
 
@@ -122,7 +125,7 @@ test "every Latin letter's accents are clear of the lines above and below" {
   }
 }
 
-test "so are any accents, in any lines, and all are on the board" (pieces: [(u8, u8)]) {
+test "any accents are clear of the other lines, and on the board" (pieces: [(u8, u8)]) {
   message = "I{accented(pieces)}\nI{accented(pieces.reversed())}"
   if sky_between_lines(message) is some(sky) { expect sky > 3.5 }
   for point in lettering.set(message).strokes.flat_map(stroke => stroke) {
@@ -140,4 +143,22 @@ test "with no accents, letters are 3.2 apart and lines 18, whatever sticks out o
 
   [comma, bracket] = placed(",\n(") else panic("there are two")
   expect (bracket.body[30].y - comma.body[0].y).is_near(18.0 + 6.0 - 11.0, 1e-9)
+}
+
+test "a link's tail is smoked under its I, and not after it" with test_tabs {
+  tab = look_up_at(saying("Į namus"))
+  skip(tab)
+  [top, foot] = lettering.set("Į namus").strokes[0] else panic("an I is one straight stroke")
+  unit = (foot.y - top.y) / 12.0
+  expect is_marked(tab, foot.x - 0.5 * unit, foot.y + 1.5 * unit)
+  expect not is_marked(tab, foot.x + 2.7 * unit, foot.y + 1.5 * unit)
+}
+
+test "a link has sky between the marks under one line and the accents on the next" with test_tabs {
+  set_time_limit(2m)
+  tab = look_up_at(saying(each("Força, irmão", "Chị Ngọc về rồi")))
+  skip(tab)
+  across = List.filled_by(80, i => 250.0 + 9.0 * F64(i))
+  expect not across.any(x => is_marked(tab, x, 293.0))
+  for y in [262.0, 328.0] { expect across.any(x => is_marked(tab, x, y)) }
 }

@@ -1,159 +1,9 @@
-import test_tabs { BrowserTab, role, wait }
-import ./drawing { Stroke }
-import ./greeting { Greeting, Scene }
+// The whole page, at its busiest and under random use.
+import test_tabs
 import ./greetings { busiest, busiest_show, saying, telling }
-import ./tabs {
-  address_of, caption, draw, figures, has_smoke, look_up_at, open, open_empty, pace_of, pass_count,
-  save_elsewhere, saved_draft, skip,
-}
+import ./tabs { address_of, caption, look_up_at, open, skip }
 
 with test_tabs
-
-test "the draft is still there after a reload" {
-  tab = open("/")
-  tab.type("Message", "Hi")
-  draw(tab, [(100.0, 100.0), (200.0, 100.0)])
-  tab.type("Wind", "2")
-  tab.click("Rose")
-  before = figures(tab)
-  tab.reload()
-  expect tab.value("Message") == "Hi" and figures(tab) == before and before[0] == "5"
-  expect has_smoke(tab, "Rose")
-}
-
-test "a draft from before there were scenes opens as one, with its words, drawing and colors" {
-  tab = open("/")
-  old_draft = `{"message":"Hi","sender":"Al","drawing":[{"x":5,"y":6,"nudges":"+Pj4"}],`
-    + `"sky":"night","smoke":"gold","breeze":2,"limit":33}`
-  tab.store(:local, "draft", old_draft)
-  tab.reload()
-  expect tab.value("Message") == "Hi" and pass_count(tab) == "5"
-  tab.type("Wind", "1")
-  drawing = [Stroke { x: 5, y: 6, nudges: [0xf8, 0xf8, 0xf8] }]
-  expect saved_draft(tab) == Greeting {
-    scenes: [Scene { message: "Hi", drawing, smoke: :gold }],
-    sender: "Al",
-    sky: :night,
-    breeze: 1,
-    limit: 33,
-  }
-}
-
-test "a draft from before there were paces opens as Leisurely" {
-  tab = open("/")
-  tab.click("Quick")
-  old_draft = `{"stet_version":2,"scenes":[{"message":"Hi Jo","drawing":[],"smoke":"gold"}],`
-    + `"sender":"Al","sky":"sunset","breeze":-3,"limit":24}`
-  tab.store(:local, "draft", old_draft)
-  tab.reload()
-  expect pace_of(tab) == "Leisurely" and figures(tab) == ["6", "0:14", "52 m", "0:34"]
-}
-
-test "an empty draft opens ready for writing" {
-  tab = open_empty()
-  tab.reload()
-  expect tab.is_visible("Undo") and tab.is_disabled("Fly it")
-}
-
-test "Undo doesn't erase what another tab drew" {
-  first = open_empty()
-  draw(first, [(100.0, 100.0), (200.0, 100.0)])
-  second = open("/")
-  second.click("Draw")
-  draw(second, [(100.0, 300.0), (200.0, 300.0)])
-  wait(1s)
-  expect pass_count(first) == "2" and first.is_disabled("Undo")
-}
-
-// Another tab saved this. It differs in every way from the draft that the first tab is showing.
-const newer_draft = Greeting {
-  scenes: [Scene { message: "Newer", drawing: [Stroke { x: 900, y: 50 }], smoke: :gold }],
-  sender: "Bo",
-  sky: :day,
-  breeze: 4,
-  limit: 40,
-  pace: :quick,
-}
-
-test "a tab that missed another's save doesn't erase it by changing the wind" {
-  tab = open("/")
-  save_elsewhere(tab, newer_draft, is_heard: false)
-  tab.type("Wind", "2")
-  expect saved_draft(tab) == Greeting { ..newer_draft, breeze: 2 }
-}
-
-type Edit =
-  | message
-  | symbol
-  | sender
-  | sky
-  | smoke
-  | wind
-  | limit
-  | pace
-  | same_pace
-  | stroke
-  | erase
-  | add
-  | undo
-  | redo
-
-fn make(tab: BrowserTab, change: Edit) {
-  match change {
-    :message => tab.type("Message", "Yo")
-    :symbol => tab.click("Add a star")
-    :sender => {
-      tab.click("Send it")
-      tab.type("Who's it from?", "Ana")
-      tab.click("Close")
-    }
-    :sky => tab.click("Night")
-    :smoke => tab.click("Rose")
-    :wind => tab.type("Wind", "2")
-    :limit => tab.type("Tightest turn", "30")
-    :pace => tab.click("Brisk")
-    // This looks chosen already, to a tab that missed the save.
-    :same_pace => tab.click("Leisurely")
-    :stroke => draw(tab, [(100.0, 500.0), (200.0, 500.0)])
-    :erase => tab.click("Erase the drawing")
-    :add => tab.click("Add a scene")
-    // In a text field, these keys would be the browser's own.
-    :undo => tab.press_in("Draw", "ctrl+z")
-    :redo => tab.press_in("Draw", "ctrl+shift+z")
-  }
-}
-
-// This leaves one stroke to undo, and one to redo.
-fn open_with_history(browser: Str) -> BrowserTab {
-  tab = open("/", browser: browser)
-  tab.type("Message", "")
-  for y in [100.0, 200.0] { draw(tab, [(100.0, y), (200.0, y)]) }
-  tab.click("Undo")
-  tab
-}
-
-test "any edit, and its Undo, ends the same whether or not the tab heard of another's save" {
-  set_time_limit(2m)
-  change = each(Edit.all)
-  (aware, unaware) = (open_with_history("laptop"), open_with_history("phone"))
-  save_elsewhere(aware, newer_draft)
-  save_elsewhere(unaware, newer_draft, is_heard: false)
-  for step in [change, :undo] {
-    for tab in [aware, unaware] { make(tab, step) }
-    expect saved_draft(unaware) == saved_draft(aware)
-  }
-}
-
-test "a greeting can still be made if it can't be saved" {
-  tab = open("/")
-  tab.set_storage_full(true)
-  tab.type("Message", "A much longer one")
-  tab.type("Message", "Hi")
-  expect pass_count(tab) == "4"
-  for y in [100.0, 200.0] { draw(tab, [(100.0, y), (200.0, y)]) }
-  tab.click("Undo")
-  expect tab.value("Message") == "Hi" and pass_count(tab) == "5"
-}
 
 test "the busiest greeting that there can be is planned and flown" {
   set_time_limit(2m)
@@ -162,7 +12,7 @@ test "the busiest greeting that there can be is planned and flown" {
   expect caption(tab) == "All lined up"
 }
 
-test "so is the busiest show" {
+test "the busiest show that there can be is planned and flown" {
   set_time_limit(2m)
   tab = look_up_at(busiest_show())
   for scene in 1..=4 {

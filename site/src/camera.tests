@@ -94,7 +94,7 @@ test "the longest flight is within the bounds that the view's proof and its test
   }
 }
 
-test "so is the longest show" {
+test "the longest show is within the bounds that the view's proof and its tests assume" {
   set_time_limit(2m)
   flight = flight_of(busiest_show())
   expect timeline.length(flight) < 7200.0

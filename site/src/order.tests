@@ -59,7 +59,7 @@ test "however many passes there are, none jumps five places ahead" (ends: [(i8, 
   expect_close_to_writing(choose(passes.size, (from, to) => gap(passes, from, to)))
 }
 
-test "none jumps ahead even if it would be shortest to fly them all backward" {
+test "no pass jumps ahead, even if it would be shortest to fly them all backward" {
   passes = List.filled_by(200, i => (2000 - 10 * i, 2005 - 10 * i))
   expect_close_to_writing(choose(passes.size, (from, to) => gap(passes, from, to)))
 }

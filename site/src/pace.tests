@@ -43,7 +43,7 @@ test "a show reaches each tick when the model says" {
   expect_as_modeled(flight_of(each(saying("."), three_scenes, far_upwind)))
 }
 
-test "so does any show" (greeting: Greeting) {
+test "any generated show reaches each tick when the model says" (greeting: Greeting) {
   set_time_limit(2m)
   if greeting.scenes.flat_map(strokes_of).is_empty() { return }
   expect_as_modeled(flight_of(greeting))

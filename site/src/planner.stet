@@ -2,7 +2,7 @@
 import ./board
 import ./changeover
 import ./flight { Burn, Flight, Leg, Writing }
-import ./geometry { Arc, Point, Pose }
+import ./geometry { Point, Pose }
 import ./order { Visit }
 import ./passes { Pass, arc_length }
 import ./plane { Limit, Spot, Wind }

@@ -12,7 +12,7 @@ test "when the last pass ends, each wisp still covers its place in the message" 
   for wisp in lined_up { expect wisp.at.distance_to(wisp.home) < wisp.radius }
 }
 
-test "by then, the first letters are looser than the last" {
+test "at the lineup, the first letters are looser than the last" {
   flight = welcome(0)
   lined_up = wisps(flight, 0, timeline.lineup(flight, 0))
   (first, last) = (lined_up[..50], lined_up[lined_up.size - 50..])

@@ -63,6 +63,19 @@ pub fn look_up_at(greeting: Greeting, browser: Str = "tab", draft: Greeting? = n
 
 pub fn skip(tab: BrowserTab) { tab.click("Skip to the message") }
 
+// The author watches the show. Returns each scene's words as it lines up.
+pub fn fly_scenes(tab: BrowserTab, count: Int) -> List<Text> {
+  tab.click("Fly it")
+  words = List.filled_by(count, _ => {
+    skip(tab)
+    sky_says(tab).replace("Written in the sky: ", "")
+  })
+
+  expect caption(tab) == "Scene {count} of {count} · All lined up"
+  tab.click("Write")
+  words
+}
+
 pub fn saved_draft(tab: BrowserTab) -> Greeting {
   json.decode<Greeting>(tab.stored(:local, "draft") else panic("nothing is saved"))
 }

@@ -1,7 +1,6 @@
-import test_tabs { css, open_blank_tab, role, wait }
+import test_tabs { css, open_blank_tab, wait }
 import ../tabs {
-  caption, clock, color_on_board, draw, figures, has_smoke, is_marked, open, open_touch_screen,
-  pace_of, pass_count, skip,
+  caption, clock, color_on_board, figures, has_smoke, is_marked, open, pass_count, skip,
 }
 
 with test_tabs
@@ -11,7 +10,7 @@ test "the page opens in the middle of a flight" {
   expect caption(tab).starts_with("Pass 2") and tab.is_visible("Pause")
 }
 
-test "with less motion asked for, it opens on the finished message" {
+test "with less motion asked for, the page opens on the finished message" {
   tab = open_blank_tab()
   tab.set_reduced_motion(true)
   tab.visit("/")
@@ -132,57 +131,4 @@ test "the windsock points the way that the wind blows" {
   tab.type("Wind", wind)
   expect tab.color_at(css("canvas"), 54.0 + 15.5 * downwind, 548.0).r > 220
   expect tab.color_at(css("canvas"), 54.0 - 15.5 * downwind, 548.0).r < 190
-}
-
-test "the pace changes the times, and no other figure" {
-  tab = open("/")
-  expect pace_of(tab) == "Leisurely"
-  for (pace, welcome, hi) in [
-    ("Quick", "32, 0:14, 0 m, 0:34", "6, 0:04, 52 m, 0:24"),
-    ("Brisk", "32, 0:21, 0 m, 0:41", "6, 0:07, 52 m, 0:27"),
-    ("Leisurely", "32, 0:43, 0 m, 1:03", "6, 0:14, 52 m, 0:34"),
-  ] {
-    tab.type("Message", "Welcome home")
-    tab.type("Wind", "0")
-    tab.click(pace)
-    expect pace_of(tab) == pace and figures(tab).join(", ") == welcome
-    tab.type("Message", "Hi Jo")
-    tab.type("Wind", "-3")
-    expect figures(tab).join(", ") == hi
-  }
-}
-
-test "a new pace goes back to Write, and neither Undo nor a reload changes it" {
-  tab = open("/")
-  tab.type("Message", "We missed you")
-  tab.type("Wind", "0")
-  tab.click("Fly it")
-  wait(2s)
-  tab.click("Leisurely")
-  expect tab.is_visible("Pause")
-  tab.click("Quick")
-  expect not tab.is_visible("Pause") and tab.is_visible("Undo") and figures(tab)[1] == "0:11"
-  draw(tab, [(100.0, 560.0), (300.0, 560.0)])
-  tab.click("Brisk")
-  expect pass_count(tab) == "27"
-  tab.click("Undo")
-  expect figures(tab)[..2] == ["26", "0:17"] and pace_of(tab) == "Brisk" and tab.is_disabled("Undo")
-  tab.reload()
-  expect figures(tab)[..2] == ["26", "0:17"] and pace_of(tab) == "Brisk"
-  expect caption(tab).starts_with("Pass") and clock(tab) == "0:10"
-}
-
-test "the pace can be chosen by keyboard" {
-  tab = open("/")
-  tab.focus("Tightest turn")
-  for key in ["tab", "tab", "space"] { tab.press(key) }
-  expect pace_of(tab) == "Brisk"
-  for key in ["tab", "enter"] { tab.press(key) }
-  expect pace_of(tab) == "Quick" and tab.is_focused("Quick")
-}
-
-test "and by touch, on a phone" {
-  tab = open_touch_screen(320, 600)
-  tab.tap("Quick")
-  expect pace_of(tab) == "Quick" and not tab.overflows_horizontally(css("html"))
 }

@@ -1,38 +1,17 @@
-import test_tabs { BoundingBox, BrowserTab, TestColor, css, role, wait }
+// A friend opens a link.
+import codec
+import test_tabs { BoundingBox, BrowserTab, TestColor, css, wait }
 import ../camera { Camera, Screen, board_reach }
 import ../drawing { Stroke }
 import ../geometry { Point }
-import ../greeting { Greeting, Message, Name, Scene }
+import ../greeting { Greeting, Message, Scene }
 import ../greetings { flight_of, saying }
-import ../lettering
 import ../tabs {
-  address_of, caption, clock, color_on_board, draw, figures, is_marked, look_up_at, open,
-  pass_count, save_picture, shows_plane_of, skip, sky_says,
+  address_of, caption, clock, color_on_board, is_marked, look_up_at, open, pass_count, save_picture,
+  shows_plane_of, skip, sky_says,
 }
 
 with test_tabs
-
-test "a friend who opens the copied link sees the same flight" {
-  author = open("/")
-  author.type("Message", "T")
-  draw(author, [(200.0, 200.0), (200.0, 400.0)])
-  author.click("Night")
-  author.click("Send it")
-  author.type("Who's it from?", "Ana")
-  author.click("Copy link")
-  expect author.is_visible("Copied. Paste it into a message.")
-  copied = author.copied() else ""
-  expect copied == author.value("Link") and copied.starts_with("http")
-
-  friend = open("/#{copied.cut('#').1 else ""}", browser: "phone")
-  expect friend.is_visible("Ana sent you a little plane")
-  friend.click("Look up")
-  skip(friend)
-  expect clock(friend) == figures(author)[1] and friend.is_visible("from Ana")
-  expect is_marked(friend, 600.0, 300.0) and is_marked(friend, 200.0, 300.0)
-  expect color_on_board(friend, 400.0, 100.0).b < 90
-  expect sky_says(friend) == "Written in the sky: T, and a drawing"
-}
 
 // These two differ in every way that a greeting can, and from a new draft too.
 const sent = Greeting {
@@ -122,15 +101,6 @@ test "a greeting that's received leaves the friend's own draft alone" {
   expect tab.value("Message") == "Mine" and pass_count(tab) == "12"
 }
 
-test "the author can see what the friend will, and go back" {
-  tab = open("/")
-  tab.click("Send it")
-  tab.click("See what they'll see")
-  expect tab.is_visible("Look up") and not tab.is_visible(role(:dialog))
-  tab.back()
-  expect tab.value("Message") == "Welcome home ♥"
-}
-
 test "a second link starts from its own invitation" {
   tab = look_up_at(saying("A long first one"))
   skip(tab)
@@ -143,14 +113,6 @@ test "a damaged or empty link says so" {
   expect tab.is_visible("This greeting got lost on the way")
   tab.click("Write your own")
   expect tab.is_visible("Fly it")
-}
-
-test "the dialog only says Copied of the link that it shows" {
-  tab = open("/")
-  tab.click("Send it")
-  tab.click("Copy link")
-  tab.type("Who's it from?", "Ana")
-  expect not tab.is_visible("Copied. Paste it into a message.")
 }
 
 test "a route that was showing doesn't give away the next link's words" {
@@ -221,20 +183,25 @@ test "in windows of every shape, even the widest name is clear of the board" {
   }
 }
 
-test "a link's tail is smoked under its I, and not after it" {
-  tab = look_up_at(saying("Į namus"))
-  skip(tab)
-  [top, foot] = lettering.set("Į namus").strokes[0] else panic("an I is one straight stroke")
-  unit = (foot.y - top.y) / 12.0
-  expect is_marked(tab, foot.x - 0.5 * unit, foot.y + 1.5 * unit)
-  expect not is_marked(tab, foot.x + 2.7 * unit, foot.y + 1.5 * unit)
+test "a link with five scenes, or with too much drawing between them, is lost" {
+  nudges = codec.base64(List.filled(1047, u8(0x88)))
+  two_thirds = `{"drawing":[{"x":1,"y":1,"nudges":"` + nudges + `"}]}`
+  (scene, count, is_lost) = each(
+    (`{"message":"I"}`, 4, false),
+    (`{"message":"I"}`, 5, true),
+    (two_thirds, 1, false),
+    (two_thirds, 2, true),
+  )
+  text = `{"stet_version":2,"scenes":[` + List.filled(count, scene).join(",") + "]}"
+  tab = open("/#{codec.base64_url(text)}")
+  expect tab.is_visible("This greeting got lost on the way") == is_lost
+  expect tab.is_visible("Look up") != is_lost
 }
 
-test "a link has sky between the marks under one line and the accents on the next" {
-  set_time_limit(2m)
-  tab = look_up_at(saying(each("Força, irmão", "Chị Ngọc về rồi")))
-  skip(tab)
-  across = List.filled_by(80, i => 250.0 + 9.0 * F64(i))
-  expect not across.any(x => is_marked(tab, x, 293.0))
-  for y in [262.0, 328.0] { expect across.any(x => is_marked(tab, x, y)) }
+test "a link whose pace is none of the three is lost" {
+  (pace, is_lost) = each(("quick", false), ("frantic", true))
+  text = `{"stet_version":2,"scenes":[{"message":"I"}],"pace":"` + pace + `"}`
+  tab = open("/#{codec.base64_url(text)}")
+  expect tab.is_visible("This greeting got lost on the way") == is_lost
+  expect tab.is_visible("Look up") != is_lost
 }

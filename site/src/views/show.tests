@@ -6,8 +6,8 @@ import ../greeting { Greeting, Scene }
 import ../greetings { flight_of, long_message, strokes_of, telling, three_scenes }
 import ../link
 import ../tabs {
-  address_of, camera_for, caption, clock, clock_and_length, color_on_board, is_marked, is_plane_red,
-  look_up_at, open, save_picture, shows_plane_of, skip, sky_says,
+  camera_for, caption, clock, clock_and_length, color_on_board, is_marked, is_plane_red, look_up_at,
+  open, save_picture, shows_plane_of, skip, sky_says,
 }
 import ../timeline
 
@@ -148,52 +148,6 @@ test "the traveller gets home at the last lineup" {
   }
 }
 
-// The slider's thumb is 16 pixels wide.
-test "the slider covers the whole show, and marks each lineup" {
-  tab = look_up_at(three_scenes)
-  expect tab.attribute("Time", "max") == "145"
-  slider = tab.bounding_box("Time")
-  marks = tab.bounding_boxes(css(".marks span"))
-  expect marks.size == 3
-  for i, seconds in [43.9, 81.2, 124.4] {
-    place = slider.x + 8.0 + (slider.width - 16.0) * seconds / 145.0
-    expect (marks[i].x + 1.0).is_near(place, 2.0) and marks[i].overlaps(slider)
-  }
-}
-
-// The slider stops at every sixth tick, so a lineup can be on a stop, near one or midway.
-test "the slider's keys stop at a lineup, and go on past it both ways" {
-  set_time_limit(2m)
-  greetings = List.filled_by(46, i => Greeting { ..telling(["T", "I"]), limit: 15 + i })
-  for ticks_past_stop in [0, 2, 3, 4] {
-    greeting = greetings.first_where(it => flight_of(it).lineup(0) % 6 == ticks_past_stop)
-    tab = look_up_at(greeting else panic("some turn lines it up then"))
-    skip(tab)
-    at_lineup = tab.value("Time")
-    for (away, back, is_lined_up) in [("left", "right", false), ("right", "left", true)] {
-      tab.press_in("Time", away)
-      expect tab.value("Time") != at_lineup and caption(tab).ends_with("lined up") == is_lined_up
-      tab.press_in("Time", back)
-      expect tab.value("Time") == at_lineup and caption(tab) == "Scene 1 of 2 · All lined up"
-    }
-
-    tab.close()
-  }
-}
-
-test "the caption fits any window, and the sky keeps its size" {
-  set_time_limit(2m)
-  tab = open(address_of(three_scenes))
-  tab.resize(each(320, 390, 560, 640), 600)
-  sky = tab.bounding_box(css("canvas"))
-  tab.click("Look up")
-  for time in ["0", "40", "43.9", "135"] {
-    tab.type("Time", time)
-    expect not tab.overflows_horizontally(css(".progress"))
-    expect tab.bounding_box(css("canvas")) == sky
-  }
-}
-
 test "a link from before there were scenes, or paces, flies as it did" {
   before_scenes = "eyJtZXNzYWdlIjoiSGkgSm8iLCJzZW5kZXIiOiJBbCIsImRyYXdpbmciOltdLCJza3kiOiJzdW5zZXQi"
     + "LCJzbW9rZSI6ImdvbGQiLCJicmVlemUiOi0zLCJsaW1pdCI6MjR9"
@@ -209,19 +163,4 @@ test "a link from before there were scenes, or paces, flies as it did" {
   expect sky_says(tab) == "Written in the sky: HI JO" and tab.is_visible("from Al")
   colors = colors_of(tab, Scene { message: "Hi Jo" }, flight_of(telling(["Hi Jo"])), 14.3)
   expect colors.count(is_gold) >= colors.size - 1
-}
-
-test "a link with five scenes, or with too much drawing between them, is lost" {
-  nudges = codec.base64(List.filled(1047, u8(0x88)))
-  two_thirds = `{"drawing":[{"x":1,"y":1,"nudges":"` + nudges + `"}]}`
-  (scene, count, is_lost) = each(
-    (`{"message":"I"}`, 4, false),
-    (`{"message":"I"}`, 5, true),
-    (two_thirds, 1, false),
-    (two_thirds, 2, true),
-  )
-  sent = `{"stet_version":2,"scenes":[` + List.filled(count, scene).join(",") + "]}"
-  tab = open("/#{codec.base64_url(sent)}")
-  expect tab.is_visible("This greeting got lost on the way") == is_lost
-  expect tab.is_visible("Look up") != is_lost
 }

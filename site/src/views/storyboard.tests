@@ -1,27 +1,13 @@
-import test_tabs { BrowserTab, css, open_blank_tab, role, wait }
+import test_tabs { css, wait }
 import ../greetings { flight_of, telling, three_scenes }
 import ../link
 import ../tabs {
-  caption, chosen, clock, draw, figures, has_smoke, is_marked, listed, move_by_keys, open,
-  open_touch_screen, open_with_scenes, pass_count, point_on_board, save_elsewhere, saved_draft,
-  skip, sky_says, tank_level, use_up_tank, write_scenes,
+  chosen, clock, draw, figures, fly_scenes, has_smoke, is_marked, listed, move_by_keys, open,
+  open_touch_screen, open_with_scenes, point_on_board, sky_says, tank_level, write_scenes,
 }
 import ../timeline
 
 with test_tabs
-
-// Watches the show, and returns each scene's words as it lines up.
-fn flown(tab: BrowserTab, count: Int) -> List<Text> {
-  tab.click("Fly it")
-  words = List.filled_by(count, _ => {
-    skip(tab)
-    sky_says(tab).replace("Written in the sky: ", "")
-  })
-
-  expect caption(tab) == "Scene {count} of {count} · All lined up"
-  tab.click("Write")
-  words
-}
 
 // The wind is 4.5 m a second, and the scenes take 41.7, 25.8 and 31.9 seconds to write.
 test "three scenes each have their own figures, and are all in the link" {
@@ -66,7 +52,7 @@ test "the plan, drawing, erasing and warnings are the chosen scene's" {
 
 test "an empty scene stays in the draft, but isn't flown" {
   tab = open_with_scenes(["Hi", "", "Jo"])
-  expect flown(tab, 2) == ["HI", "JO"]
+  expect fly_scenes(tab, 2) == ["HI", "JO"]
   tab.click("Scene 2: Empty")
   length = timeline.clock(timeline.length(flight_of(telling(["Hi", "Jo"]))))
   expect tab.has_text(css(".hint"), "This scene is empty") and figures(tab) == [length]
@@ -84,55 +70,7 @@ test "an empty scene stays in the draft, but isn't flown" {
 }
 
 test "all four scenes are flown" {
-  expect flown(open_with_scenes(["A", "B", "C", "D"]), 4) == ["A", "B", "C", "D"]
-}
-
-test "a removed scene gives back its smoke, and Undo brings it back as it left" {
-  set_time_limit(2m)
-  tab = open_with_scenes(["A", "B", "C"])
-  tab.click("Scene 2: B")
-  tab.click("Gold")
-  use_up_tank(tab)
-  with_drawing = pass_count(tab)
-  for name in ["Scene 1: A", "Scene 3: C"] {
-    tab.click(name)
-    draw(tab, [(100.0, 500.0), (200.0, 500.0)])
-    expect tab.is_disabled("Erase the drawing") and tank_level(tab) == "0"
-  }
-
-  tab.click("Scene 2: B")
-  tab.click("Remove scene 2")
-  expect tank_level(tab) == "1" and chosen(tab) == "Scene 1: A"
-  tab.type("Message", "AA")
-  tab.click("Undo")
-  expect listed(tab) == ["AA", "B", "C"] and chosen(tab) == "Scene 2: B"
-  expect has_smoke(tab, "Gold") and pass_count(tab) == with_drawing and tank_level(tab) == "0"
-
-  tab.focus("Move C")
-  move_by_keys(tab, -1)
-  expect tab.is_focused("Move C") and chosen(tab) == "Scene 2: C"
-  expect flown(tab, 3) == ["AA", "C", "B, and a drawing"]
-  tab.click("Undo")
-  expect chosen(tab) == "Scene 3: C" and flown(tab, 3) == ["AA", "B, and a drawing", "C"]
-}
-
-test "an added scene that's undone comes back with what was typed in it" {
-  tab = open_with_scenes(["A", "B"])
-  tab.click("Rose")
-  tab.press_in("Draw", "ctrl+z")
-  expect listed(tab) == ["A"] and has_smoke(tab, "White") and tab.is_disabled("Undo")
-  tab.click("Redo")
-  expect chosen(tab) == "Scene 2: B" and tab.value("Message") == "B" and has_smoke(tab, "Rose")
-}
-
-test "Undo and Redo show the scene that a stroke is in" {
-  tab = open_with_scenes(["A", "B"])
-  draw(tab, [(100.0, 100.0), (200.0, 100.0)])
-  for (button, is_drawn) in [("Undo", false), ("Redo", true)] {
-    tab.click("Scene 1: A")
-    tab.click(button)
-    expect chosen(tab) == "Scene 2: B" and is_marked(tab, 130.0, 100.0) == is_drawn
-  }
+  expect fly_scenes(open_with_scenes(["A", "B", "C", "D"]), 4) == ["A", "B", "C", "D"]
 }
 
 test "a stroke is dropped if another scene is chosen before it ends" {
@@ -216,37 +154,4 @@ test "a new color for a later scene doesn't stop the flight" {
   tab.type("Time", "20")
   tab.click("Gold")
   expect clock(tab) == "0:20"
-}
-
-type Edit = message | smoke | stroke | add | remove | move
-
-test "a scene's edit ends the same whether or not the tab heard that another left fewer or more" {
-  set_time_limit(2m)
-  change = each(Edit.all)
-  newer = each(telling(["X"]), telling(["W", "X", "Y", "Z"]))
-  (aware, unaware) = (
-    open_with_scenes(["A", "B"], browser: "laptop"),
-    open_with_scenes(["A", "B"], browser: "phone"),
-  )
-  save_elsewhere(aware, newer)
-  save_elsewhere(unaware, newer, is_heard: false)
-  for tab in [aware, unaware] {
-    match change {
-      // The field starts afresh once the tab learns that its scene has gone.
-      :message => tab.type("Message", "Y")
-      :smoke => tab.click("Rose")
-      :stroke => draw(tab, [(100.0, 500.0), (200.0, 500.0)])
-      :add => if tab.is_enabled("Add a scene") { tab.click("Add a scene") }
-      :remove => {
-        button = css(".storyboard > button:nth-of-type(2)")
-        if tab.is_enabled(button) { tab.click(button) }
-      }
-      :move => {
-        tab.focus(css(".sortable-row:first-child .sortable-handle"))
-        move_by_keys(tab, 1)
-      }
-    }
-  }
-
-  expect saved_draft(unaware) == saved_draft(aware) and listed(unaware) == listed(aware)
 }

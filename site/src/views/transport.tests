@@ -1,7 +1,9 @@
 import test_tabs { css, wait }
+import ../greeting { Greeting }
+import ../greetings { flight_of, telling, three_scenes }
 import ../tabs {
-  caption, clock, color_on_board, draw, figures, is_marked, is_plane_red, open, open_empty,
-  save_picture, skip,
+  address_of, caption, clock, color_on_board, draw, figures, is_marked, is_plane_red, look_up_at,
+  open, open_empty, save_picture, skip,
 }
 
 with test_tabs
@@ -86,4 +88,50 @@ test "the plane is painted upwind, at the head of its smoke, and the caption fol
   expect is_marked(tab, plane_x - 120.0, 380.0) and not is_marked(tab, plane_x + 40.0, 380.0)
   tab.type("Time", "6.2")
   expect caption(tab) == "Pass 2 of 3 · turning"
+}
+
+// The slider's thumb is 16 pixels wide.
+test "the slider covers the whole show, and marks each lineup" {
+  tab = look_up_at(three_scenes)
+  expect tab.attribute("Time", "max") == "145"
+  slider = tab.bounding_box("Time")
+  marks = tab.bounding_boxes(css(".marks span"))
+  expect marks.size == 3
+  for i, seconds in [43.9, 81.2, 124.4] {
+    place = slider.x + 8.0 + (slider.width - 16.0) * seconds / 145.0
+    expect (marks[i].x + 1.0).is_near(place, 2.0) and marks[i].overlaps(slider)
+  }
+}
+
+// The slider stops at every sixth tick, so a lineup can be on a stop, near one or midway.
+test "the slider's keys stop at a lineup, and go on past it both ways" {
+  set_time_limit(2m)
+  greetings = List.filled_by(46, i => Greeting { ..telling(["T", "I"]), limit: 15 + i })
+  for ticks_past_stop in [0, 2, 3, 4] {
+    greeting = greetings.first_where(it => flight_of(it).lineup(0) % 6 == ticks_past_stop)
+    tab = look_up_at(greeting else panic("some turn lines it up then"))
+    skip(tab)
+    at_lineup = tab.value("Time")
+    for (away, back, is_lined_up) in [("left", "right", false), ("right", "left", true)] {
+      tab.press_in("Time", away)
+      expect tab.value("Time") != at_lineup and caption(tab).ends_with("lined up") == is_lined_up
+      tab.press_in("Time", back)
+      expect tab.value("Time") == at_lineup and caption(tab) == "Scene 1 of 2 · All lined up"
+    }
+
+    tab.close()
+  }
+}
+
+test "the caption fits any window, and the sky keeps its size" {
+  set_time_limit(2m)
+  tab = open(address_of(three_scenes))
+  tab.resize(each(320, 390, 560, 640), 600)
+  sky = tab.bounding_box(css("canvas"))
+  tab.click("Look up")
+  for time in ["0", "40", "43.9", "135"] {
+    tab.type("Time", time)
+    expect not tab.overflows_horizontally(css(".progress"))
+    expect tab.bounding_box(css("canvas")) == sky
+  }
 }

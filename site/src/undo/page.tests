@@ -1,19 +1,93 @@
-// The keys for Undo and Redo, which the browser would also use for its own.
+// Undo and Redo in the page: their buttons, and their keys, which the browser would also use.
 import json
-import test_tabs { BrowserTab, css, role, wait }
+import test_tabs { BrowserTab, css, wait }
 import ../greeting { Greeting, Scene }
 import ../tabs {
-  clock, draw, has_smoke, listed, move_by_keys, open, open_empty, pass_count, save_elsewhere,
-  saved_draft,
+  chosen, clock, draw, fly_scenes, has_smoke, is_marked, listed, move_by_keys, open, open_empty,
+  open_with_scenes, pass_count, save_elsewhere, saved_draft, tank_level, tick_mark, use_up_tank,
 }
 
 with test_tabs
+
+test "strokes can be undone, redone and erased, and erasing can be undone" {
+  tab = open_empty()
+  expect tab.is_disabled("Undo") and tab.is_disabled("Erase the drawing")
+  draw(tab, tick_mark)
+  draw(tab, [(900.0, 300.0)])
+  expect pass_count(tab) == "3"
+  tab.click("Undo")
+  expect pass_count(tab) == "2"
+  tab.press("ctrl+shift+z")
+  expect pass_count(tab) == "3" and tab.is_disabled("Redo")
+  tab.click("Erase the drawing")
+  expect pass_count(tab) == "0"
+  tab.press("ctrl+z")
+  expect pass_count(tab) == "3"
+}
+
+test "Undo and Redo show the scene that a stroke is in" {
+  tab = open_with_scenes(["A", "B"])
+  draw(tab, [(100.0, 100.0), (200.0, 100.0)])
+  for (button, is_drawn) in [("Undo", false), ("Redo", true)] {
+    tab.click("Scene 1: A")
+    tab.click(button)
+    expect chosen(tab) == "Scene 2: B" and is_marked(tab, 130.0, 100.0) == is_drawn
+  }
+}
+
+test "a removed scene gives back its smoke, and Undo brings it back as it left" {
+  set_time_limit(2m)
+  tab = open_with_scenes(["A", "B", "C"])
+  tab.click("Scene 2: B")
+  tab.click("Gold")
+  use_up_tank(tab)
+  with_drawing = pass_count(tab)
+  for name in ["Scene 1: A", "Scene 3: C"] {
+    tab.click(name)
+    draw(tab, [(100.0, 500.0), (200.0, 500.0)])
+    expect tab.is_disabled("Erase the drawing") and tank_level(tab) == "0"
+  }
+
+  tab.click("Scene 2: B")
+  tab.click("Remove scene 2")
+  expect tank_level(tab) == "1" and chosen(tab) == "Scene 1: A"
+  tab.type("Message", "AA")
+  tab.click("Undo")
+  expect listed(tab) == ["AA", "B", "C"] and chosen(tab) == "Scene 2: B"
+  expect has_smoke(tab, "Gold") and pass_count(tab) == with_drawing and tank_level(tab) == "0"
+
+  tab.focus("Move C")
+  move_by_keys(tab, -1)
+  expect tab.is_focused("Move C") and chosen(tab) == "Scene 2: C"
+  expect fly_scenes(tab, 3) == ["AA", "C", "B, and a drawing"]
+  tab.click("Undo")
+  expect chosen(tab) == "Scene 3: C" and fly_scenes(tab, 3) == ["AA", "B, and a drawing", "C"]
+}
+
+test "an added scene that's undone comes back with what was typed in it" {
+  tab = open_with_scenes(["A", "B"])
+  tab.click("Rose")
+  tab.press_in("Draw", "ctrl+z")
+  expect listed(tab) == ["A"] and has_smoke(tab, "White") and tab.is_disabled("Undo")
+  tab.click("Redo")
+  expect chosen(tab) == "Scene 2: B" and tab.value("Message") == "B" and has_smoke(tab, "Rose")
+}
+
+test "Undo doesn't erase what another tab drew" {
+  first = open_empty()
+  draw(first, [(100.0, 100.0), (200.0, 100.0)])
+  second = open("/")
+  second.click("Draw")
+  draw(second, [(100.0, 300.0), (200.0, 300.0)])
+  wait(1s)
+  expect pass_count(first) == "2" and first.is_disabled("Undo")
+}
 
 fn shows(tab: BrowserTab, message: Str, passes: Str) -> Bool {
   tab.value("Message") == message and pass_count(tab) == passes
 }
 
-test "during a flight, the keys undo and redo a stroke, and leave the words" {
+test "during a flight, the keys for Undo and Redo change a stroke, and leave the words" {
   tab = open("/")
   tab.type("Message", "we missed you")
   draw(tab, [(100.0, 560.0), (300.0, 560.0)])
@@ -83,7 +157,7 @@ fn undo_twice_and_redo(tab: BrowserTab) -> List<Text> {
   })
 }
 
-test "in Message, the keys don't bring in a removed scene's words" {
+test "in Message, Undo and Redo don't bring in a removed scene's words" {
   tab = open_empty()
   tab.click("Add a scene")
   tab.type("Message", "second")
@@ -93,7 +167,7 @@ test "in Message, the keys don't bring in a removed scene's words" {
   for message in undo_twice_and_redo(tab) { expect "second".starts_with(message) }
 }
 
-test "nor do they repeat the words that came before a heart" {
+test "in Message, Undo and Redo don't repeat the words that came before a heart" {
   tab = open("/")
   tab.click("Add a scene")
   tab.type("Message", "hello")
@@ -101,7 +175,7 @@ test "nor do they repeat the words that came before a heart" {
   for message in undo_twice_and_redo(tab) { expect "hello♥".starts_with(message) }
 }
 
-test "they undo and redo ordinary typing" {
+test "in Message, ordinary typing can be undone and redone" {
   tab = open("/")
   type_on(tab, " sam")
   tab.press("ctrl+z")
@@ -111,7 +185,7 @@ test "they undo and redo ordinary typing" {
   expect tab.value("Message") == "Welcome home ♥ sam"
 }
 
-test "they leave the caret where the words changed" {
+test "in Message, Undo leaves the caret where the words changed" {
   tab = open("/")
   tab.type("Message", "é♥ jo")
   for key in ["left", "left", "x", "end", "ctrl+z", "y"] { tab.press(key) }
@@ -149,7 +223,7 @@ fn take_turn(tab: BrowserTab, turn: Turn) {
 }
 
 // Both scenes say "z" before each turn, so only their colors and their pasts tell them apart.
-test "whatever came before, the keys bring back only words that this scene has had" {
+test "in Message, Undo and Redo only ever bring back words that this scene has had" {
   set_time_limit(2m)
   tab = open("/")
   tab.type("Message", "z")

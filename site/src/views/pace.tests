@@ -1,19 +1,72 @@
-// A friend watches a greeting that was sent at a faster pace.
+// Choosing a pace, and watching a greeting that was sent at a faster one.
 import codec
-import test_tabs { BrowserTab, css, wait }
+import test_tabs { css, wait }
 import ../greeting { Greeting }
 import ../greetings { flight_of, saying, three_scenes }
 import ../link
-import ../pace { Pace }
+import ../pace
 import ../tabs {
-  caption, clock_and_length, is_marked, look_up_at, open, pace_of, save_picture, shows_plane_of,
-  skip, sky_says,
+  caption, clock, clock_and_length, draw, figures, is_marked, look_up_at, open, open_touch_screen,
+  pace_of, pass_count, save_picture, shows_plane_of, skip, sky_says,
 }
 
 with test_tabs
 
+test "the pace changes the times, and no other figure" {
+  tab = open("/")
+  expect pace_of(tab) == "Leisurely"
+  for (pace, welcome, hi) in [
+    ("Quick", "32, 0:14, 0 m, 0:34", "6, 0:04, 52 m, 0:24"),
+    ("Brisk", "32, 0:21, 0 m, 0:41", "6, 0:07, 52 m, 0:27"),
+    ("Leisurely", "32, 0:43, 0 m, 1:03", "6, 0:14, 52 m, 0:34"),
+  ] {
+    tab.type("Message", "Welcome home")
+    tab.type("Wind", "0")
+    tab.click(pace)
+    expect pace_of(tab) == pace and figures(tab).join(", ") == welcome
+    tab.type("Message", "Hi Jo")
+    tab.type("Wind", "-3")
+    expect figures(tab).join(", ") == hi
+  }
+}
+
+test "a new pace goes back to Write, and neither Undo nor a reload changes it" {
+  tab = open("/")
+  tab.type("Message", "We missed you")
+  tab.type("Wind", "0")
+  tab.click("Fly it")
+  wait(2s)
+  tab.click("Leisurely")
+  expect tab.is_visible("Pause")
+  tab.click("Quick")
+  expect not tab.is_visible("Pause") and tab.is_visible("Undo") and figures(tab)[1] == "0:11"
+  draw(tab, [(100.0, 560.0), (300.0, 560.0)])
+  tab.click("Brisk")
+  expect pass_count(tab) == "27"
+  tab.click("Undo")
+  expect figures(tab)[..2] == ["26", "0:17"] and pace_of(tab) == "Brisk" and tab.is_disabled("Undo")
+  tab.reload()
+  expect figures(tab)[..2] == ["26", "0:17"] and pace_of(tab) == "Brisk"
+  expect caption(tab).starts_with("Pass") and clock(tab) == "0:10"
+}
+
+test "the pace can be chosen by keyboard" {
+  tab = open("/")
+  tab.focus("Tightest turn")
+  for key in ["tab", "tab", "space"] { tab.press(key) }
+  expect pace_of(tab) == "Brisk"
+  for key in ["tab", "enter"] { tab.press(key) }
+  expect pace_of(tab) == "Quick" and tab.is_focused("Quick")
+}
+
+test "the pace can be chosen by touch, on a phone" {
+  tab = open_touch_screen(320, 600)
+  tab.tap("Quick")
+  expect pace_of(tab) == "Quick" and not tab.overflows_horizontally(css("html"))
+}
+
 // At Quick, the view of the second closes in while it's written.
-test "a message lines up sooner, in just the same picture" {
+test "at Quick, a message lines up sooner, in just the same picture" {
   set_time_limit(3m)
   (message, times) = each(("Hi Jo", "0:04 / 0:24"), ("Welcome home", "0:14 / 0:34"))
   quick = look_up_at(Greeting { ..saying(message), pace: :quick })
@@ -57,7 +110,7 @@ test "the speed button works on top of the pace" {
   expect (caption(tab), clock_and_length(tab)) == ("All lined up", "0:07 / 0:27")
 }
 
-test "the ending takes its 20 seconds" {
+test "at Quick, the ending still takes its 20 seconds" {
   set_time_limit(2m)
   tab = look_up_at(Greeting { ..saying("I"), pace: :quick })
   skip(tab)
@@ -100,7 +153,7 @@ test "Skip and the slider's marks go by the time that the friend waits" {
   }
 }
 
-test "a scene still has five of the friend's seconds, and the next is kept back until it lines up" {
+test "at Quick, a scene has five seconds, and the next one's words wait until it lines up" {
   tab = look_up_at(Greeting { ..three_scenes, pace: :quick })
   for (time, expected, says) in [
     ("14.5", "Scene 1 of 3 · Pass 32 of 32 · turning", "A small plane is writing in the sky"),
@@ -114,12 +167,4 @@ test "a scene still has five of the friend's seconds, and the next is kept back 
     tab.type("Time", time)
     expect (caption(tab), sky_says(tab)) == (expected, says)
   }
-}
-
-test "a link whose pace is none of the three is lost" {
-  (pace, is_lost) = each(("quick", false), ("frantic", true))
-  sent = `{"stet_version":2,"scenes":[{"message":"I"}],"pace":"` + pace + `"}`
-  tab = open("/#{codec.base64_url(sent)}")
-  expect tab.is_visible("This greeting got lost on the way") == is_lost
-  expect tab.is_visible("Look up") != is_lost
 }
