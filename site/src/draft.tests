@@ -2,10 +2,10 @@
 import test_tabs { BrowserTab, css }
 import ./drawing { Stroke }
 import ./greeting { Greeting, Scene }
-import ./greetings { telling }
+import ./greetings { saying, telling }
 import ./tabs {
   draw, figures, has_smoke, listed, move_by_keys, open, open_empty, open_with_scenes, pace_of,
-  pass_count, save_elsewhere, saved_draft,
+  pass_count, point_on_board, save_elsewhere, saved_draft,
 }
 
 with test_tabs
@@ -71,6 +71,19 @@ test "a tab that missed another's save doesn't erase it by changing the wind" {
   save_elsewhere(tab, newer_draft, is_heard: false)
   tab.type("Wind", "2")
   expect saved_draft(tab) == Greeting { ..newer_draft, breeze: 2 }
+}
+
+test "another tab's save stops the author's flight, and drops a stroke in progress" {
+  tab = open("/")
+  expect tab.is_visible("Pause")
+  save_elsewhere(tab, saying("I"))
+  expect tab.is_visible("Undo") and not tab.is_visible("Pause")
+  point_on_board(tab, 100.0, 100.0)
+  tab.pointer_down()
+  point_on_board(tab, 300.0, 100.0)
+  save_elsewhere(tab, saying("T"), is_heard: each(true, false))
+  tab.pointer_up()
+  expect saved_draft(tab) == saying("T") and pass_count(tab) == "2"
 }
 
 type Edit =

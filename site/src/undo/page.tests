@@ -3,8 +3,9 @@ import json
 import test_tabs { BrowserTab, css, wait }
 import ../greeting { Greeting, Scene }
 import ../tabs {
-  chosen, clock, draw, fly_scenes, has_smoke, is_marked, listed, move_by_keys, open, open_empty,
-  open_with_scenes, pass_count, save_elsewhere, saved_draft, tank_level, tick_mark, use_up_tank,
+  caption, chosen, clock, draw, fly_scenes, has_smoke, is_marked, listed, move_by_keys, open,
+  open_empty, open_with_scenes, pass_count, save_elsewhere, saved_draft, skip, sky_says, tank_level,
+  tick_mark, use_up_tank,
 }
 
 with test_tabs
@@ -141,17 +142,18 @@ test "outside Message, no key for Undo or Redo changes the words, or takes the f
   }
 }
 
-fn type_on(tab: BrowserTab, text: Str) {
-  tab.press_in("Message", "end")
+fn press_keys_for(tab: BrowserTab, text: Str) {
   for char in text.chars {
     tab.press(if char == ' ' { "space" } else { "{char}" })
   }
 }
 
-// Returns the message after each key.
-fn undo_twice_and_redo(tab: BrowserTab) -> List<Text> {
+const undo_twice_and_redo = ["ctrl+z", "ctrl+z", "ctrl+shift+z"]
+
+// Presses each key in Message, and returns what it then says.
+fn messages_after(tab: BrowserTab, keys: [Str]) -> List<Text> {
   tab.click("Message")
-  ["ctrl+z", "ctrl+z", "ctrl+shift+z"].map(key => {
+  keys.map(key => {
     tab.press(key)
     tab.value("Message")
   })
@@ -164,7 +166,7 @@ test "in Message, Undo and Redo don't bring in a removed scene's words" {
   tab.click("Scene 1: Empty")
   tab.type("Message", "first")
   tab.click("Remove scene 1")
-  for message in undo_twice_and_redo(tab) { expect "second".starts_with(message) }
+  for message in messages_after(tab, undo_twice_and_redo) { expect "second".starts_with(message) }
 }
 
 test "in Message, Undo and Redo don't repeat the words that came before a heart" {
@@ -172,12 +174,13 @@ test "in Message, Undo and Redo don't repeat the words that came before a heart"
   tab.click("Add a scene")
   tab.type("Message", "hello")
   tab.click("Add a heart")
-  for message in undo_twice_and_redo(tab) { expect "hello♥".starts_with(message) }
+  for message in messages_after(tab, undo_twice_and_redo) { expect "hello♥".starts_with(message) }
 }
 
 test "in Message, ordinary typing can be undone and redone" {
   tab = open("/")
-  type_on(tab, " sam")
+  tab.press_in("Message", "end")
+  press_keys_for(tab, " sam")
   tab.press("ctrl+z")
   undone = tab.value("Message")
   expect undone.starts_with("Welcome home ♥") and "Welcome home ♥ sa".starts_with(undone)
@@ -253,4 +256,36 @@ test "in Message, Undo and Redo only ever bring back words that this scene has h
 
     tab.type("Message", "z")
   }
+}
+
+test "in the friend's preview, Ctrl+Z leaves the draft and its Undo alone" {
+  set_time_limit(2m)
+  tab = open("/")
+  tab.type("Message", "hi jo")
+  draw(tab, [(100.0, 560.0), (300.0, 560.0)])
+  expect pass_count(tab) == "7"
+  for control in ["Send it", "See what they'll see", "Look up"] { tab.click(control) }
+  tab.press("ctrl+z")
+  wait(2500ms)
+  expect tab.is_visible("Pause") and clock(tab) == "0:02"
+  skip(tab)
+  expect sky_says(tab) == "Written in the sky: HI JO, and a drawing"
+  tab.click("Write one back")
+  expect tab.is_visible("Pause") and caption(tab).starts_with("Pass")
+  tab.click("Write")
+  expect pass_count(tab) == "7"
+  tab.click("Undo")
+  expect pass_count(tab) == "6"
+}
+
+test "in Message, Undo goes back a word at a time, and starts afresh when a scene is added" {
+  set_time_limit(2m)
+  tab = open("/")
+  tab.press_in("Message", "ctrl+a")
+  press_keys_for(tab, "we missed you")
+  undone = messages_after(tab, ["ctrl+z", "ctrl+z", "ctrl+z", "ctrl+z", "ctrl+y"])
+  expect undone == ["we missed", "we", "Welcome home ♥", "Welcome home ♥", "we"]
+  tab.click("Add a scene")
+  tab.click("Scene 1: we")
+  expect messages_after(tab, ["ctrl+z", "ctrl+y"]) == ["we", "we"]
 }

@@ -1,6 +1,7 @@
 import test_tabs { css, open_blank_tab, wait }
+import ../lettering
 import ../tabs {
-  caption, clock, color_on_board, figures, has_smoke, is_marked, open, pass_count, skip,
+  caption, clock, color_on_board, figures, has_smoke, is_marked, open, open_empty, pass_count, skip,
 }
 
 with test_tabs
@@ -131,4 +132,38 @@ test "the windsock points the way that the wind blows" {
   tab.type("Wind", wind)
   expect tab.color_at(css("canvas"), 54.0 + 15.5 * downwind, 548.0).r > 220
   expect tab.color_at(css("canvas"), 54.0 - 15.5 * downwind, 548.0).r < 190
+}
+
+test "Watch needs something to fly, and starts the flight only from Write" {
+  tab = open_empty()
+  expect tab.is_disabled("Watch")
+  tab.click("Add a smile")
+  expect tab.value("Message") == "☺" and pass_count(tab) == "4"
+  expect tab.is_visible("47 left") and tab.is_enabled("Watch")
+  tab.click("Watch")
+  expect clock(tab) == "0:00" and tab.is_visible("Pause")
+  skip(tab)
+  tab.click("Watch")
+  expect caption(tab) == "All lined up"
+}
+
+test "the wind is named by its strength and its side" {
+  tab = open("/")
+  for (wind, name) in [("1", "Faint, from the left"), ("-4", "Fresh, from the right")] {
+    tab.type("Wind", wind)
+    expect tab.is_visible(name)
+  }
+}
+
+test "rainbow smoke goes from red on the left to blue on the right" {
+  tab = open("/")
+  tab.type("Message", "HHHH")
+  for button in ["Rainbow", "Day", "Fly it"] { tab.click(button) }
+  skip(tab)
+  across = lettering.set("HHHH").strokes.map(stroke => stroke[0].x)
+  (left, right) = (color_on_board(tab, across[0], 260.0), color_on_board(tab, across[11], 260.0))
+  expect left.r > left.b and right.b > right.r
+
+  // The sky is blue too, but has far less red than any smoke.
+  expect right.r > color_on_board(tab, across[11] + 40.0, 260.0).r + 60
 }

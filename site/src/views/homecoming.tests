@@ -183,6 +183,13 @@ test "in windows of every shape, even the widest name is clear of the board" {
   }
 }
 
+// The link is written by hand, since a Greeting can't break its limits.
+fn expect_link(spelled: Str, is_lost: Bool) {
+  tab = open("/#{codec.base64_url(spelled)}")
+  expect tab.is_visible("This greeting got lost on the way") == is_lost
+  expect tab.is_visible("Look up") != is_lost
+}
+
 test "a link with five scenes, or with too much drawing between them, is lost" {
   nudges = codec.base64(List.filled(1047, u8(0x88)))
   two_thirds = `{"drawing":[{"x":1,"y":1,"nudges":"` + nudges + `"}]}`
@@ -192,16 +199,24 @@ test "a link with five scenes, or with too much drawing between them, is lost" {
     (two_thirds, 1, false),
     (two_thirds, 2, true),
   )
-  text = `{"stet_version":2,"scenes":[` + List.filled(count, scene).join(",") + "]}"
-  tab = open("/#{codec.base64_url(text)}")
-  expect tab.is_visible("This greeting got lost on the way") == is_lost
-  expect tab.is_visible("Look up") != is_lost
+  expect_link(`{"stet_version":2,"scenes":[` + List.filled(count, scene).join(",") + "]}", is_lost)
 }
 
 test "a link whose pace is none of the three is lost" {
   (pace, is_lost) = each(("quick", false), ("frantic", true))
-  text = `{"stet_version":2,"scenes":[{"message":"I"}],"pace":"` + pace + `"}`
-  tab = open("/#{codec.base64_url(text)}")
-  expect tab.is_visible("This greeting got lost on the way") == is_lost
-  expect tab.is_visible("Look up") != is_lost
+  expect_link(`{"stet_version":2,"scenes":[{"message":"I"}],"pace":"` + pace + `"}`, is_lost)
+}
+
+test "a link with four scenes of 20 dots opens, and one with another dot is lost" {
+  (dots_in_last, is_lost) = each((20, false), (21, true))
+  scenes = [20, 20, 20, dots_in_last].map(
+    dots => `{"drawing":[` + List.filled(dots, `{"x":1,"y":1}`).join(",") + "]}"
+  )
+  expect_link(`{"stet_version":2,"scenes":[` + scenes.join(",") + "]}", is_lost)
+}
+
+test "a link whose sender has 30 letters opens, and one with 31 is lost" {
+  (letters, is_lost) = each((30, false), (31, true))
+  sender = "a".repeat(letters)
+  expect_link(`{"stet_version":2,"scenes":[{"message":"I"}],"sender":"` + sender + `"}`, is_lost)
 }

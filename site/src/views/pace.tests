@@ -7,7 +7,7 @@ import ../link
 import ../pace
 import ../tabs {
   caption, clock, clock_and_length, draw, figures, is_marked, look_up_at, open, open_touch_screen,
-  pace_of, pass_count, save_picture, shows_plane_of, skip, sky_says,
+  open_with_scenes, pace_of, pass_count, save_picture, saved_draft, shows_plane_of, skip, sky_says,
 }
 
 with test_tabs
@@ -166,5 +166,17 @@ test "at Quick, a scene has five seconds, and the next one's words wait until it
   ] {
     tab.type("Time", time)
     expect (caption(tab), sky_says(tab)) == (expected, says)
+  }
+}
+
+test "at Brisk, the figures and Skip pass over an empty scene" {
+  set_time_limit(2m)
+  author = open_with_scenes(["Welcome home", "", "Força, irmão"])
+  author.click("Brisk")
+  expect figures(author) == ["29", "0:51", "161 m", "1:11"]
+  friend = look_up_at(saved_draft(author), browser: "phone")
+  for (scene, time) in [(1, "0:21"), (2, "0:51")] {
+    skip(friend)
+    expect (caption(friend), clock(friend)) == ("Scene {scene} of 2 · All lined up", time)
   }
 }

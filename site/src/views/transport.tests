@@ -2,8 +2,8 @@ import test_tabs { css, wait }
 import ../greeting { Greeting }
 import ../greetings { flight_of, telling, three_scenes }
 import ../tabs {
-  address_of, caption, clock, color_on_board, draw, figures, is_marked, is_plane_red, look_up_at,
-  open, open_empty, save_picture, skip,
+  address_of, caption, clock, clock_and_length, color_on_board, draw, figures, is_marked,
+  is_plane_red, look_up_at, open, open_empty, save_picture, skip,
 }
 
 with test_tabs
@@ -134,4 +134,24 @@ test "the caption fits any window, and the sky keeps its size" {
     expect not tab.overflows_horizontally(css(".progress"))
     expect tab.bounding_box(css("canvas")) == sky
   }
+}
+
+test "the speed goes round from 1× to ½×, and is kept from one flight to the next" {
+  set_time_limit(2m)
+  tab = open("/")
+  tab.type("Message", "Hi Jo")
+  tab.click("Quick")
+  tab.click("Fly it")
+  for speed in ["1×", "2×", "4×"] { tab.click("Speed {speed}") }
+  expect tab.is_visible("Speed ½×")
+  tab.click("Write")
+  tab.set_frame_rate(10)
+  tab.click("Fly it")
+  expect tab.is_visible("Speed ½×")
+  wait(9300ms)
+  expect caption(tab).starts_with("Pass 6 of 6")
+  wait(400ms)
+  expect (caption(tab), clock_and_length(tab)) == ("All lined up", "0:04 / 0:24")
+  tab.click("Speed ½×")
+  expect tab.is_visible("Speed 1×")
 }
