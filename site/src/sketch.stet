@@ -1,6 +1,5 @@
 // Drawing by hand: the stroke that's under the pointer.
 import ./drawing { Stroke, tank_size }
-import ./editing
 import ./geometry { Point }
 import ./showing
 import ./studio
@@ -33,7 +32,7 @@ pub fn move(pointer: Int, to: Point) {
 pub fn finish(pointer: Int) {
   if @gesture?.pointer != pointer { return }
   studio.catch_up()
-  if @gesture is some(held) { editing.redraw(studio.scene.drawing + [held.stroke]) }
+  if @gesture is some(held) { studio.make(:add_stroke(held.stroke)) }
 }
 
 pub fn cancel(pointer: Int) {

@@ -1,14 +1,13 @@
 // The greeting that's being made, and whether its author is writing it or watching it.
 import storage
 import ./colors { Sky, Smoke }
-import ./editing
-import ./greeting { Breeze, Greeting, Message, Scene, Scenes }
+import ./greeting { Breeze, Greeting, Scene, Scenes }
 import ./pace { Pace }
 import ./plane { Limit }
 import ./player
 import ./showing
 import ./sketch
-import ./typing { Typing }
+import ./undo/editor { Edit, Editor }
 
 pub table Mode | label: Str {
   write        | "Write"
@@ -18,13 +17,13 @@ pub table Mode | label: Str {
 live saved = storage.slot("draft", greeting.sample, on.outside_change: start_afresh())
 pub live draft = @saved.value
 
-// The place of the scene that's being written. Another tab may have left fewer than there were.
-var last_chosen = 0
-pub live chosen = min(@last_chosen, @draft.scenes.size - 1)
+var editor = Editor(0)
+pub live chosen = @editor.chosen_place(@draft.scenes)
 pub live scene = @draft.scenes[@chosen]
 
-// What the chosen scene has said. It's forgotten whenever another scene may have taken its place.
-var typed_history = Typing()
+pub live can_undo = @editor.revisions.can_undo()
+pub live can_redo = @editor.revisions.can_redo()
+pub live can_undo_stroke = @editor.revisions.can_undo_stroke()
 
 pub var mode = Mode.watch
 
@@ -44,19 +43,28 @@ pub fn write() {
   player.pause_at(0.0)
 }
 
-// Any stroke in progress is dropped, since it was for another scene, or there may no longer be
-// smoke enough for it.
-pub fn choose(place: Int) {
-  sketch.drop_stroke()
-  if place != @chosen { forget_typing() }
-  @last_chosen = place
-  write()
-}
-
 pub fn fly() {
   if showing.flight is none { return }
   @mode = :watch
   player.play_from(0.0)
+}
+
+// Any stroke in progress is dropped, since it was for another scene.
+pub fn choose(place: Int) {
+  sketch.drop_stroke()
+  @editor.choose(place)
+  write()
+}
+
+pub fn make(wanted: Edit) {
+  catch_up()
+  var scenes: Scenes = copy @draft.scenes
+  if not @editor.make(edit scenes, wanted) { return }
+  @saved.change(it => it.scenes = copy scenes)
+
+  // A stroke in progress may be for another scene now, or there may not be smoke enough for it.
+  if not wanted.is_typing() { sketch.drop_stroke() }
+  write()
 }
 
 // New colors or a new name don't change the flight, so it carries on.
@@ -66,42 +74,6 @@ pub fn set_smoke(smoke: Smoke) { change_scene(it => it.smoke = smoke) }
 pub fn set_sender(typed: Str) {
   sender = greeting.shortened(typed, greeting.longest_name)
   @saved.change(it => it.sender = copy sender)
-}
-
-pub fn set_message(typed: Str) {
-  catch_up()
-  message = greeting.shortened(typed, greeting.longest_message)
-  @typed_history.record(@scene.message, message)
-  show_message(message)
-}
-
-pub fn add_to_message(symbol: Str) {
-  catch_up()
-  set_message(@scene.message + symbol)
-}
-
-pub fn undo_typing() {
-  catch_up()
-  var message: Message = copy @scene.message
-  if @typed_history.undo(edit message) { show_message(message) }
-}
-
-pub fn redo_typing() {
-  catch_up()
-  var message: Message = copy @scene.message
-  if @typed_history.redo(edit message) { show_message(message) }
-}
-
-pub fn forget_typing() { @typed_history = Typing() }
-
-fn show_message(message: Message) {
-  change_scene(it => it.message = copy message)
-  write()
-}
-
-pub fn set_scenes(scenes: Scenes, place_to_show: Int) {
-  @saved.change(it => it.scenes = copy scenes)
-  choose(place_to_show)
 }
 
 pub fn set_breeze(breeze: Breeze) { replan(it => it.breeze = breeze) }
@@ -118,7 +90,7 @@ fn replan(change: pure fn(edit Greeting)) {
 }
 
 fn change_scene(change: pure fn(edit Scene)) {
-  place = @last_chosen
+  place = @chosen
   @saved.change(it => change(edit it.scenes[min(place, it.scenes.size - 1)]))
 }
 
@@ -129,8 +101,6 @@ pub fn catch_up() { @saved.read_again() }
 // Another tab has changed the draft, and Undo here mustn't erase what was done there.
 fn start_afresh() {
   sketch.drop_stroke()
-  editing.forget()
-  forget_typing()
-  @last_chosen = @chosen
+  @editor = Editor(@chosen)
   if showing.code.is_empty() { write() }
 }

@@ -1,7 +1,5 @@
 // The panel where a greeting is typed, and its weather and plane are chosen.
-import browser
 import icons { Icon }
-import widgets/shortcuts
 import ../colors { Sky, Smoke }
 import ../flight { Flight }
 import ../greeting { Breeze, longest_message }
@@ -9,7 +7,7 @@ import ../pace { Pace }
 import ../showing
 import ../studio
 import ../timeline
-import ../typing
+import ../undo/keys
 import ./share { Share }
 import ./storyboard { Storyboard }
 
@@ -55,43 +53,6 @@ fn begin_drawing() {
   Window.scroll_into_view("sky")
 }
 
-type Step = undo | redo
-
-fn step_through_typing(step: Step) {
-  before = studio.scene.message
-  if step == :undo { studio.undo_typing() } else { studio.redo_typing() }
-  after = studio.scene.message
-  if after != before {
-    Window.place_caret("message", typing.up_to_caret(before, after))
-  }
-}
-
-fn press_in_message(key: KeyEvent) {
-  match shortcuts.keys_of(key) else "" {
-    "mod+z" => step_through_typing(:undo)
-    "mod+shift+z" | "mod+y" => step_through_typing(:redo)
-    else => return
-  }
-
-  key.prevent_default()
-}
-
-// The browser's own Undo and Redo never change Message. They can come from its menus, or from a key
-// that's pressed anywhere else, even in a dialog.
-fn take_over_history(change: TextEvent) {
-  step = step_asked_for(change) else return
-  change.prevent_default()
-  if document.active_element?.id == "message" { step_through_typing(step) }
-}
-
-fn step_asked_for(change: TextEvent) -> Step? {
-  match change.input_type {
-    "historyUndo" => :undo
-    "historyRedo" => :redo
-    else => none
-  }
-}
-
 view MessageField() {
   live message = studio.scene.message
   live lettering = showing.letterings[studio.chosen]
@@ -108,9 +69,9 @@ view MessageField() {
         maxlength={longest_message}
         placeholder="Welcome home, Sam"
         value={@message}
-        on.keydown={press_in_message(event)}
-        on.beforeinput={take_over_history(event)}
-        on.input={if step_asked_for(event) is none { studio.set_message(value) }}
+        on.keydown={keys.press_in_message(event)}
+        on.beforeinput={keys.take_over_history(event)}
+        on.input={if keys.step_asked_for(event) is none { studio.make(:set_message(value)) }}
       ></textarea>
     </label>
     <div class="symbols">
@@ -119,7 +80,7 @@ view MessageField() {
           class="ghost small"
           aria-label="Add a {name}"
           disabled={@room == 0}
-          on.click={studio.add_to_message(symbol)}
+          on.click={studio.make(:add_to_message(symbol))}
         >
           {symbol}
         </button>

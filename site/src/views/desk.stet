@@ -1,6 +1,5 @@
 // The tools under the sky while a greeting is being written.
 import icons { Icon }
-import ../editing
 import ../showing
 import ../sketch
 import ../studio
@@ -24,8 +23,8 @@ pub view Desk() {
         class="ghost icon"
         aria-label="Undo"
         data-tip="Undo"
-        disabled={not editing.can_undo}
-        on.click={editing.undo()}
+        disabled={not studio.can_undo}
+        on.click={studio.make(:step_revisions(:undo))}
       >
         <Icon name={icons.undo_2}/>
       </button>
@@ -33,8 +32,8 @@ pub view Desk() {
         class="ghost icon"
         aria-label="Redo"
         data-tip="Redo"
-        disabled={not editing.can_redo}
-        on.click={editing.redo()}
+        disabled={not studio.can_redo}
+        on.click={studio.make(:step_revisions(:redo))}
       >
         <Icon name={icons.redo_2}/>
       </button>
@@ -43,7 +42,7 @@ pub view Desk() {
         aria-label="Erase the drawing"
         data-tip="Erase the drawing"
         disabled={studio.scene.drawing.is_empty()}
-        on.click={editing.erase()}
+        on.click={studio.make(:erase)}
       >
         <Icon name={icons.eraser}/>
       </button>
@@ -52,7 +51,7 @@ pub view Desk() {
 }
 
 fn way_to_free_smoke() -> Text {
-  if editing.can_undo_stroke { return "Undo a stroke" }
+  if studio.can_undo_stroke { return "Undo a stroke" }
   first_drawn = studio.draft.scenes.find_where(scene => not scene.drawing.is_empty())
     else panic("the smoke has gone somewhere")
   place = if studio.scene.drawing.is_empty() { first_drawn } else { studio.chosen }

@@ -2,7 +2,6 @@
 import icons { Icon }
 import unicode
 import extra/sortable { Move, Sortable }
-import ../editing
 import ../greeting { Scene, most_scenes }
 import ../studio
 
@@ -27,17 +26,17 @@ pub view Storyboard() {
     // `made.apply` would put the last row's id after the spare ones.
     id = @ids.remove(made.from.index)
     @ids.insert(made.to.index, id)
-    editing.move_scene(made.from.index, made.to.index)
+    studio.make(:move_scene(made.from.index, made.to.index))
   }
 
   // A button that has just been disabled can't keep the focus.
   fn add() {
-    editing.add_scene()
+    studio.make(:add_scene)
     if @scenes.size == most_scenes { Window.focus("chosen-scene") }
   }
 
   fn remove() {
-    editing.remove_scene()
+    studio.make(:remove_scene)
     if @scenes.size == 1 { Window.focus("chosen-scene") }
   }
 

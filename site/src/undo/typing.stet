@@ -3,7 +3,7 @@
 // there.
 import unicode
 import extra/undo
-import ./greeting { Message }
+import ../greeting { Message }
 
 // Keystrokes of one kind, at one place. `tail` is how many characters come after it.
 data Run { is_adding: Bool, tail: Int }

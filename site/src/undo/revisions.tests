@@ -1,5 +1,5 @@
-import ./colors { Smoke }
-import ./drawing { Stroke }
+import ../colors { Smoke }
+import ../drawing { Stroke }
 
 type Act = add | remove | move | draw | erase | write | color | undo | redo
 
