@@ -4,6 +4,7 @@ import widgets/toasts
 import widgets/tooltips
 import ./device { BrowserDevice, Device }
 import ./showing
+import ./studio
 import ./undo/keys
 import ./views/homecoming { Homecoming, LostLink }
 import ./views/workshop { Workshop }
@@ -18,10 +19,10 @@ claim never uses network
 
 view Page() {
   <div class="dark page" on.keydown={keys.press_on_page(event)}>
-    if showing.code.is_empty() {
+    if not studio.is_at_link {
       <Workshop/>
     } else if showing.received is some(greeting) and showing.flight is some(flight) {
-      <Homecoming key={showing.code} flight={flight} sender={unicode.trim(greeting.sender)}/>
+      <Homecoming key={studio.link_code} flight={flight} sender={unicode.trim(greeting.sender)}/>
     } else {
       <LostLink/>
     }

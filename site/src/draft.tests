@@ -86,7 +86,7 @@ test "another tab's save stops the author's flight, and drops a stroke in progre
   expect saved_draft(tab) == saying("T") and pass_count(tab) == "2"
 }
 
-type Edit =
+type Action =
   | message
   | symbol
   | sender
@@ -102,7 +102,7 @@ type Edit =
   | undo
   | redo
 
-fn make(tab: BrowserTab, change: Edit) {
+fn perform(tab: BrowserTab, change: Action) {
   match change {
     :message => tab.type("Message", "Yo")
     :symbol => tab.click("Add a star")
@@ -138,12 +138,12 @@ fn open_with_history(browser: Str) -> BrowserTab {
 
 test "any edit, and its Undo, ends the same whether or not the tab heard of another's save" {
   set_time_limit(2m)
-  change = each(Edit.all)
+  change = each(Action.all)
   (aware, unaware) = (open_with_history("laptop"), open_with_history("phone"))
   save_elsewhere(aware, newer_draft)
   save_elsewhere(unaware, newer_draft, is_heard: false)
   for step in [change, :undo] {
-    for tab in [aware, unaware] { make(tab, step) }
+    for tab in [aware, unaware] { perform(tab, step) }
     expect saved_draft(unaware) == saved_draft(aware)
   }
 }
@@ -159,11 +159,11 @@ test "a greeting can still be made if it can't be saved" {
   expect tab.value("Message") == "Hi" and pass_count(tab) == "5"
 }
 
-type SceneEdit = message | smoke | stroke | add | remove | move
+type SceneAction = message | smoke | stroke | add | remove | move
 
 test "a scene's edit ends the same whether or not the tab heard that another left fewer or more" {
   set_time_limit(2m)
-  change = each(SceneEdit.all)
+  change = each(SceneAction.all)
   newer = each(telling(["X"]), telling(["W", "X", "Y", "Z"]))
   (aware, unaware) = (
     open_with_scenes(["A", "B"], browser: "laptop"),

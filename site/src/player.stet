@@ -1,5 +1,6 @@
 // Where the show has got to, and whether it's playing.
 import ./showing
+import ./studio
 
 pub table Speed | label: Str | factor: F64 {
   normal        | "1×"       | 1.0
@@ -22,6 +23,23 @@ pub live flown = showing.schedule?.flown(@seconds) else 0.0
 
 pub live length = showing.schedule?.length() else 0.0
 pub live is_over = @seconds >= @length
+
+// The page opens part of the way through a flight, so that there's something to see at once.
+pub fn open_draft() {
+  schedule = showing.schedule else return studio.write()
+  studio.watch()
+  if Window.matches_media("(prefers-reduced-motion: reduce)") {
+    pause_at(schedule.lineup(0))
+  } else {
+    play_from(schedule.lineup(0) * 0.6)
+  }
+}
+
+pub fn fly_draft() {
+  if showing.flight is none { return }
+  studio.watch()
+  play_from(0.0)
+}
 
 pub fn play_from(start: F64) {
   @seconds = start
@@ -50,6 +68,12 @@ pub fn toggle() {
 
 pub fn toggle_route() { @shows_route = not @shows_route }
 pub fn next_speed() { @speed = Speed.all[(Int(@speed) + 1) % Speed.all.size] }
+
+task stop_for_writing {
+  run while studio.is_writing
+
+  pause_at(0.0)
+}
 
 task advance {
   run while @is_playing

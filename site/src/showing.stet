@@ -1,22 +1,18 @@
 // The greeting that's in the sky, and what's worked out from it.
-import router
 import ./camera { Framing }
+import ./draft
 import ./drawing { Drawing }
 import ./greeting
 import ./link
-import ./studio
 import ./lettering as typesetting
 import ./pace { Schedule }
 import ./paint/picture { Ink, Look }
 import ./planner
-import ./player
 import ./smoke
+import ./studio
 
-// What follows the "#" in the address, which is empty unless someone was sent here.
-pub live code = router.fragment()
-pub live received = link.decode(@code)
-
-pub live shown = @received else studio.draft
+pub live received = link.decode(studio.link_code)
+pub live shown = @received else draft.value
 
 pub live look = Look {
   sky: @shown.sky,
@@ -25,7 +21,6 @@ pub live look = Look {
     thickness: smoke.thickness_for(@letterings[place].letter_height),
   }),
   wind: @wind,
-  has_guide: player.shows_route,
 }
 
 // These are apart from the rest of the greeting so that a new color doesn't plan the flight again.
@@ -58,7 +53,7 @@ pub live flight = @plan?.flight
 pub live places: List<Int> = @plan?.places else []
 
 // Which of the flight's scenes the author has chosen, unless theirs has nothing to fly.
-pub live chosen = @places.find(studio.chosen)
+pub live chosen = @places.find(draft.chosen_place)
 
 pub live schedule = @flight.map(it => Schedule.of(it, @pace))
 pub live framing = @flight.map(it => Framing.of(it, @pace))

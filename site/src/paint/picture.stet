@@ -19,14 +19,22 @@ const least_plane_scale = 0.5
 
 // A look has an ink for each of the flight's scenes.
 pub data Ink { smoke: Smoke, thickness: F64 }
-pub data Look { sky: Sky, inks: List<Ink>, wind: Wind, has_guide: Bool }
+pub data Look { sky: Sky, inks: List<Ink>, wind: Wind }
 
 fn Look.wind_share(self) -> F64 { F64(@wind) / F64(strongest_wind) }
 
-pub fn show(pen: Pen, screen: Screen, camera: Camera, look: Look, flight: Flight, seconds: F64) {
+pub fn show(
+  pen: Pen,
+  screen: Screen,
+  camera: Camera,
+  look: Look,
+  flight: Flight,
+  seconds: F64,
+  shows_route: Bool,
+) {
   backdrop.paint(pen, screen, look.sky, seconds)
   placed(pen, camera.origin, camera.scale, () => {
-    if look.has_guide {
+    if shows_route {
       current = timeline.current(flight, seconds)
       route.guide(pen, flight, current, timeline.tick_at(seconds), 1.0 / camera.scale)
     }

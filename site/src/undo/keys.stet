@@ -2,7 +2,7 @@
 // on the author's screen it's the revisions.
 import browser
 import widgets/shortcuts
-import ../showing
+import ../draft
 import ../studio
 import ./editor { Step }
 import ./typing
@@ -16,8 +16,8 @@ const outside_message = [
 var listener = shortcuts.Listener()
 
 pub fn press_on_page(key: KeyEvent) {
-  if not showing.code.is_empty() { return }
-  studio.make(:step_revisions(@listener.press(key, outside_message) else return))
+  if studio.is_at_link { return }
+  draft.make(:step_revisions(@listener.press(key, outside_message) else return))
 }
 
 pub fn press_in_message(key: KeyEvent) {
@@ -47,9 +47,9 @@ pub fn step_asked_for(change: TextEvent) -> Step? {
 }
 
 fn step_typing(step: Step) {
-  before = studio.scene.message
-  studio.make(:step_typing(step))
-  after = studio.scene.message
+  before = draft.chosen_scene.message
+  draft.make(:step_typing(step))
+  after = draft.chosen_scene.message
   if after != before {
     Window.place_caret("message", typing.up_to_caret(before, after))
   }

@@ -1,9 +1,11 @@
 // The panel where a greeting is typed, and its weather and plane are chosen.
 import icons { Icon }
 import ../colors { Sky, Smoke }
+import ../draft
 import ../flight { Flight }
 import ../greeting { Breeze, longest_message }
 import ../pace { Pace }
+import ../player
 import ../showing
 import ../studio
 import ../timeline
@@ -44,7 +46,7 @@ pub view Composer() {
 
 // On a phone, the sky may have scrolled away by the time that these are pressed.
 fn fly() {
-  studio.fly()
+  player.fly_draft()
   Window.scroll_into_view("sky")
 }
 
@@ -54,8 +56,8 @@ fn begin_drawing() {
 }
 
 view MessageField() {
-  live message = studio.scene.message
-  live lettering = showing.letterings[studio.chosen]
+  live message = draft.chosen_scene.message
+  live lettering = showing.letterings[draft.chosen_place]
 
   // This counts as `maxlength` does, where most emoji are two. A saved draft can be longer.
   live room = max(longest_message - @message.utf16_size(), 0)
@@ -71,7 +73,7 @@ view MessageField() {
         value={@message}
         on.keydown={keys.press_in_message(event)}
         on.beforeinput={keys.take_over_history(event)}
-        on.input={if keys.step_asked_for(event) is none { studio.make(:set_message(value)) }}
+        on.input={if keys.step_asked_for(event) is none { draft.make(:set_message(value)) }}
       ></textarea>
     </label>
     <div class="symbols">
@@ -80,7 +82,7 @@ view MessageField() {
           class="ghost small"
           aria-label="Add a {name}"
           disabled={@room == 0}
-          on.click={studio.make(:add_to_message(symbol))}
+          on.click={draft.make(:add_to_message(symbol))}
         >
           {symbol}
         </button>
@@ -115,8 +117,8 @@ view Colors() {
         style.--bottom={sky.horizon}
         aria-label={sky.label}
         data-tip={sky.label}
-        aria-pressed={sky == studio.draft.sky}
-        on.click={studio.set_sky(sky)}
+        aria-pressed={sky == draft.value.sky}
+        on.click={draft.set_sky(sky)}
       ></button>
     }
   </div>
@@ -127,16 +129,16 @@ view Colors() {
         class="plain swatch smoke-{smoke.name}"
         aria-label={smoke.label}
         data-tip={smoke.label}
-        aria-pressed={smoke == studio.scene.smoke}
-        on.click={studio.set_smoke(smoke)}
+        aria-pressed={smoke == draft.chosen_scene.smoke}
+        on.click={draft.set_smoke(smoke)}
       ></button>
     }
   </div>
 }
 
 view Flying() {
-  live wind = describe_wind(studio.draft.breeze)
-  live turn = "{studio.draft.limit} m radius"
+  live wind = describe_wind(draft.value.breeze)
+  live turn = "{draft.value.limit} m radius"
 
   <div class="slider">
     <label for="wind">"Wind"</label>
@@ -147,8 +149,8 @@ view Flying() {
       min="-5"
       max="5"
       aria-valuetext={@wind}
-      value={studio.draft.breeze}
-      on.input={studio.set_breeze(value)}
+      value={draft.value.breeze}
+      on.input={draft.set_breeze(value)}
     />
   </div>
   <div class="slider">
@@ -160,15 +162,15 @@ view Flying() {
       min="15"
       max="60"
       aria-valuetext={@turn}
-      value={studio.draft.limit}
-      on.input={studio.set_limit(value)}
+      value={draft.value.limit}
+      on.input={draft.set_limit(value)}
     />
   </div>
   <div class="choice" role="group" aria-label="Pace">
     <span aria-hidden="true">"Pace"</span>
     <div class="segmented">
       for pace in Pace.all {
-        <button aria-pressed={pace == studio.draft.pace} on.click={studio.set_pace(pace)}>
+        <button aria-pressed={pace == draft.value.pace} on.click={draft.set_pace(pace)}>
           {pace.label}
         </button>
       }

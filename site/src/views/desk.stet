@@ -1,13 +1,16 @@
 // The tools under the sky while a greeting is being written.
 import icons { Icon }
+import ../draft
+import ../drawing { tank_size }
 import ../showing
 import ../sketch
-import ../studio
 
 pub view Desk() {
+  live share_left = F64(draft.smoke_left - (sketch.wet_stroke?.cost() else 0)) / F64(tank_size)
+
   <div class="bar">
     <p class="hint" role="status">
-      if not sketch.has_room {
+      if not draft.has_room {
         "The smoke tank is empty. {way_to_free_smoke()} to draw more."
       } else if showing.flight is none {
         "The sky is empty. Draw inside the frame, or type a message."
@@ -17,14 +20,14 @@ pub view Desk() {
         "Draw inside the frame to add to it. Dotted lines are turns with the smoke off."
       }
     </p>
-    <label class="tank">"Smoke left" <meter value={sketch.share_left}></meter></label>
+    <label class="tank">"Smoke left" <meter value={@share_left}></meter></label>
     <div class="tools">
       <button
         class="ghost icon"
         aria-label="Undo"
         data-tip="Undo"
-        disabled={not studio.can_undo}
-        on.click={studio.make(:step_revisions(:undo))}
+        disabled={not draft.can_undo}
+        on.click={draft.make(:step_revisions(:undo))}
       >
         <Icon name={icons.undo_2}/>
       </button>
@@ -32,8 +35,8 @@ pub view Desk() {
         class="ghost icon"
         aria-label="Redo"
         data-tip="Redo"
-        disabled={not studio.can_redo}
-        on.click={studio.make(:step_revisions(:redo))}
+        disabled={not draft.can_redo}
+        on.click={draft.make(:step_revisions(:redo))}
       >
         <Icon name={icons.redo_2}/>
       </button>
@@ -41,8 +44,8 @@ pub view Desk() {
         class="ghost icon"
         aria-label="Erase the drawing"
         data-tip="Erase the drawing"
-        disabled={studio.scene.drawing.is_empty()}
-        on.click={studio.make(:erase)}
+        disabled={draft.chosen_scene.drawing.is_empty()}
+        on.click={draft.make(:erase)}
       >
         <Icon name={icons.eraser}/>
       </button>
@@ -51,9 +54,9 @@ pub view Desk() {
 }
 
 fn way_to_free_smoke() -> Text {
-  if studio.can_undo_stroke { return "Undo a stroke" }
-  first_drawn = studio.draft.scenes.find_where(scene => not scene.drawing.is_empty())
+  if draft.can_undo_stroke { return "Undo a stroke" }
+  first_drawn = draft.value.scenes.find_where(scene => not scene.drawing.is_empty())
     else panic("the smoke has gone somewhere")
-  place = if studio.scene.drawing.is_empty() { first_drawn } else { studio.chosen }
+  place = if draft.chosen_scene.drawing.is_empty() { first_drawn } else { draft.chosen_place }
   "Erase the drawing in scene {place + 1}"
 }

@@ -4,9 +4,9 @@ import icons { Icon }
 import router
 import widgets/dialog
 import ../device { Device }
+import ../draft
 import ../greeting { longest_name }
 import ../link
-import ../studio
 
 pub view Share(on.close) {
   var origin = window.origin
@@ -14,7 +14,7 @@ pub view Share(on.close) {
   // The link that was last copied, and whether the browser allowed that.
   var copied: (Text, Bool)? = none
 
-  live code = link.encode(studio.draft)
+  live code = link.encode(draft.value)
   live address = "{@origin}{router.url.cut('#').0}#{@code}"
 
   action copy_link() {
@@ -34,8 +34,8 @@ pub view Share(on.close) {
       <input
         placeholder="Your name, if you like"
         maxlength={longest_name}
-        value={studio.draft.sender}
-        on.input={studio.set_sender(value)}
+        value={draft.value.sender}
+        on.input={draft.set_sender(value)}
       />
     </label>
     <label>"Link" <input readonly value={@address}/></label>

@@ -3,6 +3,7 @@ import browser
 import widgets/toasts
 import ../camera { Camera, Screen }
 import ../device { Device }
+import ../draft
 import ../geometry { Point }
 import ../paint/picture
 import ../player
@@ -30,13 +31,22 @@ pub view Stage(is_writing: Bool) {
       showing.shown,
       showing.look,
       showing.chosen,
-      player.seconds
+      player.seconds,
+      player.shows_route
 
     size = @screen else return
     pen = pen_for(size) else return
     if not is_writing and showing.flight is some(flight) and showing.framing is some(framing) {
       reach = framing.reach_at(player.seconds)
-      picture.show(pen, size, Camera(size, reach), showing.look, flight, player.flown)
+      picture.show(
+        pen,
+        size,
+        Camera(size, reach),
+        showing.look,
+        flight,
+        player.flown,
+        player.shows_route,
+      )
     } else {
       wet = sketch.wet_stroke?.points() else []
       view_of_board = Camera(size, camera.board_reach)
@@ -50,9 +60,11 @@ pub view Stage(is_writing: Bool) {
     role="img"
     aria-label={describe(is_writing)}
     on.mount={watch_size(element)}
-    on.pointerdown={if is_writing and event.button == 0 { sketch.begin(event.id, on_board(event)) }}
+    on.pointerdown={
+      if is_writing and event.button == 0 { draft.begin_stroke(event.id, on_board(event)) }
+    }
     on.pointermove={sketch.move(event.id, on_board(event))}
-    on.pointerup={sketch.finish(event.id)}
+    on.pointerup={draft.finish_stroke(event.id)}
     on.pointercancel={sketch.cancel(event.id)}
   ></canvas>
 }

@@ -2,8 +2,8 @@
 import icons { Icon }
 import unicode
 import extra/sortable { Move, Sortable }
+import ../draft
 import ../greeting { Scene, most_scenes }
-import ../studio
 
 data Row { id: Int, place: Int, scene: Scene }
 
@@ -19,24 +19,24 @@ pub view Storyboard() {
   // A row takes its id along when it's moved, so that it keeps the focus.
   var ids = List.filled_by(most_scenes, i => i)
 
-  live scenes = studio.draft.scenes
+  live scenes = draft.value.scenes
   live rows = List.filled_by(@scenes.size, i => Row { id: @ids[i], place: i, scene: @scenes[i] })
 
   fn move(made: Move<Int>) {
     // `made.apply` would put the last row's id after the spare ones.
     id = @ids.remove(made.from.index)
     @ids.insert(made.to.index, id)
-    studio.make(:move_scene(made.from.index, made.to.index))
+    draft.make(:move_scene(made.from.index, made.to.index))
   }
 
   // A button that has just been disabled can't keep the focus.
   fn add() {
-    studio.make(:add_scene)
+    draft.make(:add_scene)
     if @scenes.size == most_scenes { Window.focus("chosen-scene") }
   }
 
   fn remove() {
-    studio.make(:remove_scene)
+    draft.make(:remove_scene)
     if @scenes.size == 1 { Window.focus("chosen-scene") }
   }
 
@@ -52,7 +52,7 @@ pub view Storyboard() {
     </button>
     <button
       class="ghost small"
-      aria-label="Remove scene {studio.chosen + 1}"
+      aria-label="Remove scene {draft.chosen_place + 1}"
       disabled={@scenes.size == 1}
       on.click={remove()}
     >
@@ -68,11 +68,11 @@ pub view Storyboard() {
     >
       view row(row) {
         <button
-          id={if row.place == studio.chosen { "chosen-scene" } else { none }}
+          id={if row.place == draft.chosen_place { "chosen-scene" } else { none }}
           class="plain scene"
           aria-label={row.name()}
-          aria-pressed={row.place == studio.chosen}
-          on.click={studio.choose(row.place)}
+          aria-pressed={row.place == draft.chosen_place}
+          on.click={draft.choose(row.place)}
         >
           <b class="swatch smoke-{row.scene.smoke.name}">{row.place + 1}</b>
           <span>{row.summary()}</span>

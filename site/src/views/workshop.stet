@@ -1,5 +1,6 @@
 // The screen for whoever is making a greeting.
 import widgets/tabs
+import ../player
 import ../showing
 import ../studio { Mode }
 import ./composer { Composer }
@@ -8,7 +9,7 @@ import ./stage { Stage }
 import ./transport { Transport }
 
 pub view Workshop() {
-  task begin { studio.open() }
+  task begin { player.open_draft() }
 
   <div class="workshop">
     <Composer/>
@@ -20,7 +21,7 @@ pub view Workshop() {
         selected={studio.mode}
         disabled={if showing.flight is none { [Int(Mode.watch)] } else { List<Int>() }}
         on.select={
-          if value == :write { studio.write() } else if studio.mode == :write { studio.fly() }
+          if value == :write { studio.write() } else if studio.mode == :write { player.fly_draft() }
         }
       >
         view label(mode) { {mode.label} }
