@@ -34,7 +34,7 @@ pub fn Writing.first_puff(self) -> Int {
 }
 
 // The tick at which the last pass ends.
-pub fn Writing.lineup(self) -> Int {
+pub fn Writing.lineup_tick(self) -> Int {
   claim any burn in @burns { burn.last == result }
   claim every burn in @burns { burn.last <= result }
 
@@ -52,10 +52,10 @@ pub type Flight {
   pub readonly scenes: List<Writing>,
 }
   claim @scenes.size > 0
-  claim every scene in @scenes { scene.lineup() < @track.spots.size }
+  claim every scene in @scenes { scene.lineup_tick() < @track.spots.size }
   claim every later in 0..@scenes.size {
     every earlier in 0..later {
-      @scenes[earlier].lineup() + ticks_between_scenes <= @scenes[later].first_puff()
+      @scenes[earlier].lineup_tick() + ticks_between_scenes <= @scenes[later].first_puff()
     }
   }
 
@@ -64,7 +64,7 @@ pub fn Flight.new(start: Spot, legs: [Leg], limit: Limit, wind: Wind) -> Flight 
   require legs.size > 0
   claim result.track.limit == limit and result.wind == wind
   claim result.scenes.size == 1 and has_burns_of(result.scenes[0], legs, 2)
-  claim result.last_lineup() == result.last_tick()
+  claim result.last_lineup_tick() == result.last_tick()
 
   // If the route is one that the plane can fly, it flies just that, and it smokes just the strokes.
   spec route = Track(start, limit).spots + waypoints_of(legs)
@@ -82,15 +82,15 @@ pub fn Flight.add_scene(edit self, legs: [Leg]) {
   require legs.size > 0 and legs[0].turn.size + 1 >= ticks_between_scenes
   claim @carries_on(old self) and @scenes.size == old @scenes.size + 1
   claim has_burns_of(@scenes[@last_scene()], legs, old @track.spots.size)
-  claim @last_lineup() == @last_tick()
+  claim @last_lineup_tick() == @last_tick()
 
   claim if plane.is_flyable(old @track.spots + @in_air(waypoints_of(legs)), @track.limit) {
     @track.spots == old @track.spots + @in_air(waypoints_of(legs))
       and @written(@last_scene()) == legs.flat_map(leg => leg.stroke)
   }
 
-  lineup = @last_tick() + legs.sum(leg => leg.turn.size + leg.stroke.size)
-  writing = write(edit @track, legs, @drift(lineup))
+  lineup_tick = @last_tick() + legs.sum(leg => leg.turn.size + leg.stroke.size)
+  writing = write(edit @track, legs, @drift(lineup_tick))
   @scenes.push(writing)
 }
 
@@ -101,12 +101,14 @@ pub fn Flight.depart(edit self, waypoints: [Spot]) {
   spec route = old @track.spots + old @in_air(waypoints)
   claim if plane.is_flyable(route, @track.limit) { @track.spots == route }
 
-  drift = @drift(@last_lineup())
+  drift = @drift(@last_lineup_tick())
   autopilot.follow(edit @track, waypoints.map(spot => spot.moved(-drift)))
 }
 
 // Where some spots on the last scene's board are in the air.
-pub spec fn Flight.in_air(self, spots: [Spot]) -> [Spot] { moved(spots, -@drift(@last_lineup())) }
+pub spec fn Flight.in_air(self, spots: [Spot]) -> [Spot] {
+  moved(spots, -@drift(@last_lineup_tick()))
+}
 
 // Nothing that had been flown has changed.
 pub spec fn Flight.carries_on(self, earlier: Flight) -> Bool {
@@ -125,7 +127,7 @@ fn write(edit track: Track, legs: [Leg], drift: Int) -> Writing {
   claim track.spots.size == old track.spots.size + legs.sum(leg => leg.turn.size + leg.stroke.size)
   claim track.spots[..old track.spots.size] == old track.spots
   claim has_burns_of(result, legs, old track.spots.size)
-  claim result.lineup() == track.spots.size - 1
+  claim result.lineup_tick() == track.spots.size - 1
 
   spec route = old track.spots + moved(waypoints_of(legs), -drift)
   claim if plane.is_flyable(route, track.limit) {
@@ -168,7 +170,7 @@ fn strung_together(legs: [Leg], begins: Size) -> (List<Spot>, Writing) {
   require legs.size > 0
   claim result.0 == waypoints_of(legs) and has_burns_of(result.1, legs, begins)
   claim result.0.size == legs.sum(leg => leg.turn.size + leg.stroke.size)
-  claim result.1.lineup() == begins + result.0.size - 1
+  claim result.1.lineup_tick() == begins + result.0.size - 1
   claim every j, burn in result.1.burns {
     begins <= burn.first <= burn.last < begins + result.0.size
       and result.0[burn.first - begins..burn.last + 1 - begins] == legs[j].stroke
@@ -208,7 +210,7 @@ spec fn is_burn_of(leg: Leg, burns: [Burn], i: Int, begins: Int) -> Bool {
 pub spec fn Flight.written(self, scene: Int) -> [Spot] {
   require 0 <= scene < @scenes.size
 
-  smoked(@track.spots, @scenes[scene].burns, @drift(@lineup(scene)))
+  smoked(@track.spots, @scenes[scene].burns, @drift(@lineup_tick(scene)))
 }
 
 spec fn smoked(spots: [Spot], burns: [Burn], drift: Int) -> [Spot] {
@@ -219,15 +221,15 @@ spec fn smoked(spots: [Spot], burns: [Burn], drift: Int) -> [Spot] {
 
 pub fn Flight.last_tick(self) -> Int { @track.spots.size - 1 }
 pub fn Flight.last_scene(self) -> Int { @scenes.size - 1 }
-pub fn Flight.lineup(self, scene: Int) -> Int { @scenes[scene].lineup() }
-pub fn Flight.last_lineup(self) -> Int { @lineup(@last_scene()) }
+pub fn Flight.lineup_tick(self, scene: Int) -> Int { @scenes[scene].lineup_tick() }
+pub fn Flight.last_lineup_tick(self) -> Int { @lineup_tick(@last_scene()) }
 
 // How far the wind has carried the air since the first scene lined up.
-fn Flight.drift(self, tick: Int) -> Int { @wind * (tick - @lineup(0)) }
+fn Flight.drift(self, tick: Int) -> Int { @wind * (tick - @lineup_tick(0)) }
 
 // Where the plane is on a scene's board.
 pub fn Flight.on_board(self, scene: Int, tick: Int) -> Spot {
-  @track.spots[tick].moved(@drift(@lineup(scene)))
+  @track.spots[tick].moved(@drift(@lineup_tick(scene)))
 }
 
 // Where the plane is over the ground.
@@ -239,7 +241,7 @@ pub fn Flight.position(self, tick: Int) -> Spot {
 
 // How far upwind of its place a scene's first smoke is let out, in meters.
 pub fn Flight.head_start(self, scene: Int) -> F64 {
-  F64(@wind.abs() * (@lineup(scene) - @scenes[scene].first_puff())) / 1000.0
+  F64(@wind.abs() * (@lineup_tick(scene) - @scenes[scene].first_puff())) / 1000.0
 }
 
 pub fn Flight.is_smoking(self, tick: Int) -> Bool { @scenes.any(scene => scene.is_smoking(tick)) }
@@ -263,11 +265,11 @@ pub fn Flight.puffs(self, scene: Int, now: Int) -> List<Puff> {
   }
 
   // When the scene's last pass ends, all of it is just where the plane wrote it on the board.
-  claim if now == @lineup(scene) {
+  claim if now == @lineup_tick(scene) {
     every puff in result { puff.spot == @on_board(scene, puff.tick) }
   }
 
-  claim if now == @lineup(scene) { result.map(puff => puff.spot) == @written(scene) }
+  claim if now == @lineup_tick(scene) { result.map(puff => puff.spot) == @written(scene) }
 
   burns = @scenes[scene].burns
   drift = @drift(now)
@@ -276,7 +278,7 @@ pub fn Flight.puffs(self, scene: Int, now: Int) -> List<Puff> {
     invariant every puff in puffs { i > 0 and puff.tick <= burns[i - 1].last }
 
     for tick in burn.first..min(burn.last, now) + 1 {
-      invariant if now == @lineup(scene) {
+      invariant if now == @lineup_tick(scene) {
         puffs.map(puff => puff.spot)
           == smoked(@track.spots, burns[..i], drift) + moved(@track.spots[burn.first..tick], drift)
       }

@@ -18,7 +18,7 @@ fn smoke(flight: Flight, now: Int) -> List<Int> { flight.puffs(0, now).map(puff 
 test "the smoke is on for the passes, and off for the turns" {
   flight = two_dashes(0)
   expect List.filled_by(13, tick => tick).filter(tick => flight.is_smoking(tick)) == [4, 5, 9]
-  expect flight.lineup(0) == 9 and flight.last_tick() == 12
+  expect flight.lineup_tick(0) == 9 and flight.last_tick() == 12
 }
 
 test "early smoke is let out upwind, drifts into place, and then drifts on" {
@@ -38,7 +38,7 @@ test "a later scene is let out upwind too, and is on its own board when it lines
   on_board = along(6, 700).map(spot => Spot { x: spot.x + 70_000 })
   flight.add_scene([Leg { turn: on_board[..698], pass: 0, stroke: on_board[698..] }])
   expect flight.track.spots == along(0, 706)
-  expect (flight.lineup(0), flight.lineup(1)) == (5, 705)
+  expect (flight.lineup_tick(0), flight.lineup_tick(1)) == (5, 705)
   expect flight.puffs(1, 703).is_empty() and not flight.is_smoking(703) and flight.is_smoking(704)
   expect flight.puffs(1, 704).map(puff => puff.spot.x) == [2_885_900]
   expect flight.puffs(1, 705).map(puff => puff.spot.x) == [2_886_000, 2_890_000]

@@ -17,8 +17,8 @@ const banking_ticks = 6
 pub data Sighting { at: Point, heading: F64, bank: F64, opacity: F64 }
 
 // Returns none once the plane has gone.
-pub fn sighting(flight: Flight, seconds: F64) -> Sighting? {
-  moment = (seconds * F64(ticks_per_second * moments_per_tick)).round().to_int_clamped(0)
+pub fn sighting(flight: Flight, seconds_flown: F64) -> Sighting? {
+  moment = (seconds_flown * F64(ticks_per_second * moments_per_tick)).round().to_int_clamped(0)
   moments_left = flight.last_tick() * moments_per_tick - moment
   if moments_left <= 0 { return none }
 

@@ -2,16 +2,16 @@ import ./greetings { flight_along }
 import ./lettering
 import ./shapes { line }
 
-fn seen(flight: Flight, seconds: F64) -> Sighting {
-  sighting(flight, seconds) else panic("the plane has gone")
+fn seen(flight: Flight, seconds_flown: F64) -> Sighting {
+  sighting(flight, seconds_flown) else panic("the plane has gone")
 }
 
 // The plane enters at x = -424, level with the line, and flies along it at 240 meters a second.
 test "between two ticks, the plane is part of the way from one to the next" (milliseconds: u8) {
   flight = flight_along([line([(0, 380), (800, 380)])], 30, 0)
-  seconds = 2.0 + F64(milliseconds) / 1000.0
-  shown = seen(flight, seconds)
-  expect shown.at.distance_to(Point { x: -424.0 + 240.0 * seconds, y: 380.0 }) < 0.03
+  seconds_flown = 2.0 + F64(milliseconds) / 1000.0
+  shown = seen(flight, seconds_flown)
+  expect shown.at.distance_to(Point { x: -424.0 + 240.0 * seconds_flown, y: 380.0 }) < 0.03
   expect shown.heading.abs() < 1e-3 and shown.bank.abs() < 1e-3 and shown.opacity == 1.0
 }
 

@@ -1,5 +1,6 @@
 // How fast a flight is shown. It's the same flight at every pace, so a show has two clocks: how
-// long the friend has waited, and how much has been flown, which is what the timeline goes by.
+// long the friend has waited, and how much has been flown, which is what the timeline goes by. They
+// agree only at Leisurely, so a time's name says "waited" or "flown". A plain tick is the flight's.
 import ./flight { Flight, ticks_between_scenes }
 import ./plane { ticks_per_second }
 import ./timeline
@@ -19,7 +20,7 @@ const beats_per_second = beats_per_tick * ticks_per_second
 // and the view opens for the next. The last lull is the ending.
 const lull = ticks_between_scenes * beats_per_tick
 
-// When a scene lines up, by each clock.
+// When a scene lines up, in beats of each clock.
 data Lineup { waited: Int, flown: Int }
 
 pub type Schedule { pub readonly pace: Pace, lineups: List<Lineup> }
@@ -41,7 +42,7 @@ pub fn Schedule.of(flight: Flight, pace: Pace) -> Schedule {
 
   var lineups = List<Lineup>(), hurry_begins = Lineup { waited: 0, flown: 0 }
   for scene in flight.scenes {
-    flown = scene.lineup() * beats_per_tick
+    flown = scene.lineup_tick() * beats_per_tick
     waited = hurry_begins.waited + (flown - hurry_begins.flown) / pace.factor
     lineups.push(Lineup { waited, flown })
     hurry_begins = Lineup { waited: waited + lull, flown: flown + lull }
@@ -52,27 +53,28 @@ pub fn Schedule.of(flight: Flight, pace: Pace) -> Schedule {
 
 pub spec fn Schedule.is_for(self, flight: Flight) -> Bool {
   @lineups.size == flight.scenes.size and every scene in 0..@lineups.size {
-    @lineups[scene].flown == flight.lineup(scene) * beats_per_tick
+    @lineups[scene].flown == flight.lineup_tick(scene) * beats_per_tick
   }
 }
 
 // How long the friend waits for a scene to line up, and for the whole show, in seconds.
-pub fn Schedule.lineup(self, scene: Int) -> F64 { seconds_in(@lineups[scene].waited) }
+pub fn Schedule.waited_at_lineup(self, scene: Int) -> F64 { seconds_in(@lineups[scene].waited) }
 
-pub fn Schedule.length(self) -> F64 {
+pub fn Schedule.waited_at_end(self) -> F64 {
   seconds_in(@lineups[@lineups.size - 1].waited + timeline.ending_ticks * beats_per_tick)
 }
 
 // This is the last one, if none is later.
-pub fn Schedule.next_lineup(self, waited: F64) -> F64 {
-  @lineup(min(@lineups_by(beats_in(waited)), @lineups.size - 1))
+pub fn Schedule.waited_at_next_lineup(self, seconds_waited: F64) -> F64 {
+  @waited_at_lineup(min(@lineups_by(beats_in(seconds_waited)), @lineups.size - 1))
 }
 
 // The Time slider stops at tenths of a second. The stop that's nearest a lineup stands for it.
-pub fn Schedule.snapped(self, waited: F64) -> F64 {
+pub fn Schedule.snapped(self, seconds_waited: F64) -> F64 {
   stop = beats_per_second / 10
-  scene = @lineups.find_where(it => (it.waited + stop / 2) / stop * stop == beats_in(waited))
-  @lineup(scene else return waited)
+  scene =
+    @lineups.find_where(it => (it.waited + stop / 2) / stop * stop == beats_in(seconds_waited))
+  @waited_at_lineup(scene else return seconds_waited)
 }
 
 // How many whole ticks the friend waits for a tick of the flight at which a scene is being written.
@@ -82,7 +84,9 @@ pub fn Schedule.ticks_waited(self, scene: Int, tick: Int) -> Int {
 }
 
 // How many of the flight's seconds have been flown once the friend has waited this many.
-pub fn Schedule.flown(self, waited: F64) -> F64 { seconds_in(@beats_flown(beats_in(waited))) }
+pub fn Schedule.seconds_flown(self, seconds_waited: F64) -> F64 {
+  seconds_in(@beats_flown(beats_in(seconds_waited)))
+}
 
 fn Schedule.beats_flown(self, waited: Int) -> Int {
   // Leisurely changes nothing. The others get the first scene written two or three times as fast.
@@ -116,6 +120,12 @@ fn Schedule.lineups_by(self, waited: Int) -> Int {
   @lineups.find_where(lineup => lineup.waited > waited) else @lineups.size
 }
 
+// Such as "1:05".
+pub fn clock(seconds_waited: F64) -> Text {
+  whole = seconds_waited.floor().to_int_clamped(0)
+  "{whole / 60}:{(whole % 60).zero_pad(2)}"
+}
+
 fn beats_in(seconds: F64) -> Int { (seconds * F64(beats_per_second)).round().to_int_clamped(0) }
 fn seconds_in(beats: Int) -> F64 { F64(beats) / F64(beats_per_second) }
 
@@ -131,7 +141,7 @@ pub proof fn writes_at_its_pace(schedule: Schedule, flight: Flight, scene: Int, 
   require schedule.is_for(flight), 0 <= scene < flight.scenes.size, 0 <= waited < 1 << 56
 
   spec flown = schedule.beats_flown(waited)
-  claim if flight.scenes[scene].first_puff() <= flown / beats_per_tick < flight.lineup(scene) {
+  claim if flight.scenes[scene].first_puff() <= flown / beats_per_tick < flight.lineup_tick(scene) {
     schedule.beats_flown(waited + 1) == flown + schedule.pace.factor
   }
 }
@@ -141,31 +151,42 @@ pub proof fn writes_after_the_lull(schedule: Schedule, flight: Flight, scene: In
   require schedule.is_for(flight), 0 <= scene < flight.scenes.size
 
   spec first_puff = schedule.ticks_waited(scene, flight.scenes[scene].first_puff())
-  claim 0 <= first_puff <= schedule.ticks_waited(scene, flight.lineup(scene))
+  claim 0 <= first_puff <= schedule.ticks_waited(scene, flight.lineup_tick(scene))
   claim if scene > 0 {
-    schedule.ticks_waited(scene - 1, flight.lineup(scene - 1)) + ticks_between_scenes <= first_puff
+    schedule.ticks_waited(scene - 1, flight.lineup_tick(scene - 1)) + ticks_between_scenes
+      <= first_puff
   }
 }
 
 // A scene is whole and alone for 300 ticks. Whatever the pace, those are the ticks that are shown
 // all through the friend's own five seconds.
-pub proof fn leaves_time_to_read(schedule: Schedule, flight: Flight, scene: Int, seconds: F64) {
-  require schedule.is_for(flight), 0 <= scene < flight.scenes.size, flight.lineup(scene) <= 864_000
-  require schedule.lineup(scene) <= seconds <= schedule.lineup(scene) + 4.999
+pub proof fn leaves_time_to_read(
+  schedule: Schedule,
+  flight: Flight,
+  scene: Int,
+  seconds_waited: F64,
+) {
+  require schedule.is_for(flight),
+    0 <= scene < flight.scenes.size,
+    flight.lineup_tick(scene) <= 864_000
+  require schedule.waited_at_lineup(scene)
+    <= seconds_waited
+    <= schedule.waited_at_lineup(scene) + 4.999
 
-  claim flight.lineup(scene)
-    <= timeline.tick_at(schedule.flown(seconds))
-    < flight.lineup(scene) + 300
+  claim flight.lineup_tick(scene)
+    <= timeline.tick_at(schedule.seconds_flown(seconds_waited))
+    < flight.lineup_tick(scene) + 300
 
-  (lineup, waited) = (schedule.lineups[scene], beats_in(seconds))
+  (lineup, waited) = (schedule.lineups[scene], beats_in(seconds_waited))
   prove 0 <= lineup.waited <= lineup.flown
-  rounds_closely(lineup.waited, seconds)
+  rounds_closely(lineup.waited, seconds_waited)
   finds_its_tick(schedule.beats_flown(waited))
 }
 
-proof fn rounds_closely(beats: Int, seconds: F64) {
-  require 0 <= beats <= 600_000_000, seconds_in(beats) <= seconds <= seconds_in(beats) + 4.999
-  claim beats <= beats_in(seconds) < beats + 5 * beats_per_second
+proof fn rounds_closely(beats: Int, seconds_waited: F64) {
+  require 0 <= beats <= 600_000_000,
+    seconds_in(beats) <= seconds_waited <= seconds_in(beats) + 4.999
+  claim beats <= beats_in(seconds_waited) < beats + 5 * beats_per_second
 }
 
 proof fn finds_its_tick(beats: Int) {
@@ -175,9 +196,9 @@ proof fn finds_its_tick(beats: Int) {
 
 // The show ends 20 seconds after its last lineup.
 pub proof fn ends_in_its_own_time(schedule: Schedule) {
-  spec last_lineup = schedule.lineup(schedule.lineups.size - 1)
+  spec waited_at_last_lineup = schedule.waited_at_lineup(schedule.lineups.size - 1)
 
-  require last_lineup <= 14_400.0
+  require waited_at_last_lineup <= 14_400.0
 
-  claim (schedule.length() - last_lineup - 20.0).abs() <= 1e-9
+  claim (schedule.waited_at_end() - waited_at_last_lineup - 20.0).abs() <= 1e-9
 }

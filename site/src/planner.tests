@@ -50,7 +50,7 @@ fn expect_good_show(scenes: [Strokes], limit: Limit, wind: Wind) {
 }
 
 fn lined_up(flight: Flight, scene: Int) -> List<Point> {
-  flight.puffs(scene, flight.lineup(scene)).map(puff => puff.spot.point())
+  flight.puffs(scene, flight.lineup_tick(scene)).map(puff => puff.spot.point())
 }
 
 // The proof that the smoke lines up on its waypoints assumes that the plane can fly through them.
@@ -223,7 +223,7 @@ test "any greeting that a link can hold is flown as it's written" (greeting: Gre
 
 // The sums are of every position, and were taken from the page as it was before it had scenes.
 test "a greeting with one scene flies just as it always has" {
-  (greeting, lineup, last_tick, expected_sum) = each(
+  (greeting, lineup_tick, last_tick, expected_sum) = each(
     (saying("Hi Jo"), 854, 1117, 418_366_819),
     (saying("Welcome home"), 2633, 2919, 741_033_907),
     (Greeting { ..saying(long_message), breeze: 5, limit: 60 }, 14_741, 15_065, 868_162_006),
@@ -235,7 +235,7 @@ test "a greeting with one scene flies just as it always has" {
     sum = (sum * 31 + at.x * 7 + at.y).floor_mod(1_000_000_007)
   }
 
-  expect (flight.lineup(0), flight.last_tick(), sum) == (lineup, last_tick, expected_sum)
+  expect (flight.lineup_tick(0), flight.last_tick(), sum) == (lineup_tick, last_tick, expected_sum)
 }
 
 test "the first scene is flown as it would be alone, and the others look as they would" {
@@ -243,12 +243,12 @@ test "the first scene is flown as it would be alone, and the others look as they
   expect flight.scenes.map(scene => scene.burns.size) == [32, 18, 26]
   first = flight_of(saying("Welcome home"))
   expect flight.scenes[0] == first.scenes[0]
-  for tick in 0..=first.lineup(0) { expect flight.position(tick) == first.position(tick) }
+  for tick in 0..=first.lineup_tick(0) { expect flight.position(tick) == first.position(tick) }
 
   for i in 1..3 {
     alone = flight_of(Greeting { scenes: [three_scenes.scenes[i]] })
     expect lined_up(flight, i) == lined_up(alone, 0)
-    expect 300 < flight.scenes[i].first_puff() - flight.lineup(i - 1) <= 720
+    expect 300 < flight.scenes[i].first_puff() - flight.lineup_tick(i - 1) <= 720
   }
 }
 

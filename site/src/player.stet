@@ -13,25 +13,25 @@ pub table Speed | label: Str | factor: F64 {
 const longest_frame = 250.0
 
 // This is the friend's clock, which says how long it takes to get here at 1×.
-pub var seconds = 0.0
+pub var seconds_waited = 0.0
 pub var is_playing = false
 pub var speed = Speed.normal
 pub var shows_route = false
 
 // The flight's own clock, which is ahead at a faster pace.
-pub live flown = showing.schedule?.flown(@seconds) else 0.0
+pub live seconds_flown = showing.schedule?.seconds_flown(@seconds_waited) else 0.0
 
-pub live length = showing.schedule?.length() else 0.0
-pub live is_over = @seconds >= @length
+pub live waited_at_end = showing.schedule?.waited_at_end() else 0.0
+pub live is_over = @seconds_waited >= @waited_at_end
 
 // The page opens part of the way through a flight, so that there's something to see at once.
 pub fn open_draft() {
   schedule = showing.schedule else return studio.write()
   studio.watch()
   if Window.matches_media("(prefers-reduced-motion: reduce)") {
-    pause_at(schedule.lineup(0))
+    pause_at(schedule.waited_at_lineup(0))
   } else {
-    play_from(schedule.lineup(0) * 0.6)
+    play_from(schedule.waited_at_lineup(0) * 0.6)
   }
 }
 
@@ -41,13 +41,13 @@ pub fn fly_draft() {
   play_from(0.0)
 }
 
-pub fn play_from(start: F64) {
-  @seconds = start
+pub fn play_from(seconds_waited: F64) {
+  @seconds_waited = seconds_waited
   @is_playing = true
 }
 
-pub fn pause_at(moment: F64) {
-  @seconds = moment.clamp(0.0, @length)
+pub fn pause_at(seconds_waited: F64) {
+  @seconds_waited = seconds_waited.clamp(0.0, @waited_at_end)
   @is_playing = false
 }
 
@@ -60,9 +60,9 @@ pub fn reset() {
 
 pub fn toggle() {
   if @is_playing {
-    pause_at(@seconds)
+    pause_at(@seconds_waited)
   } else {
-    play_from(if @is_over { 0.0 } else { @seconds })
+    play_from(if @is_over { 0.0 } else { @seconds_waited })
   }
 }
 
@@ -81,9 +81,9 @@ task advance {
   var last_frame = await Window.next_frame()
   loop {
     now = await Window.next_frame()
-    later = @seconds + min(now - last_frame, longest_frame) / 1000.0 * @speed.factor
+    later = @seconds_waited + min(now - last_frame, longest_frame) / 1000.0 * @speed.factor
     last_frame = now
-    if later >= @length { return pause_at(@length) }
-    @seconds = later
+    if later >= @waited_at_end { return pause_at(@waited_at_end) }
+    @seconds_waited = later
   }
 }

@@ -49,11 +49,12 @@ live layouts = [@first.layout, @second.layout, @third.layout, @fourth.layout]
 live plan = planner.join(@layouts, @limit, @wind)
 pub live flight = @plan?.flight
 
-// Each of the flight's scenes has a place in the greeting, which may have empty ones too.
+// A scene's number counts only those that are flown. Its place is where it is in the greeting,
+// which may have empty ones too.
 pub live places: List<Int> = @plan?.places else []
 
-// Which of the flight's scenes the author has chosen, unless theirs has nothing to fly.
-pub live chosen = @places.find(draft.chosen_place)
+// Which of the flight's scenes is at the author's chosen place, unless that has nothing to fly.
+pub live chosen_in_flight = @places.find(draft.chosen_place)
 
 pub live schedule = @flight.map(it => Schedule.of(it, @pace))
 pub live framing = @flight.map(it => Framing.of(it, @pace))

@@ -15,17 +15,17 @@ pub data Wisp { tick: Int, at: Point, home: Point, radius: F64, opacity: F64 }
 pub fn thickness_for(letter_height: F64) -> F64 { (letter_height / 170.0).clamp(0.55, 1.0) }
 
 // What there is of one scene in the sky.
-pub fn wisps(flight: Flight, scene: Int, seconds: F64, thickness: F64 = 1.0) -> List<Wisp> {
+pub fn wisps(flight: Flight, scene: Int, seconds_flown: F64, thickness: F64 = 1.0) -> List<Wisp> {
   require 0 <= scene < flight.scenes.size
 
   // Nothing is painted for a tick that had its smoke off, or that hasn't come yet.
-  spec tick = timeline.tick_at(seconds)
+  spec tick = timeline.tick_at(seconds_flown)
   claim every wisp in result {
     flight.scenes[scene].is_smoking(wisp.tick) and wisp.tick <= tick
   }
 
   // Until the scene has had its five seconds, each puff is painted, once.
-  claim if tick < flight.lineup(scene) + 5 * 60 {
+  claim if tick < flight.lineup_tick(scene) + 5 * 60 {
     result.map(wisp => wisp.tick) == flight.puffs(scene, tick).map(puff => puff.tick)
   }
 
@@ -46,13 +46,13 @@ pub fn wisps(flight: Flight, scene: Int, seconds: F64, thickness: F64 = 1.0) -> 
     if other != scene and is_being_read(flight, other, tick) { result.is_empty() }
   }
 
-  now = timeline.tick_at(seconds)
-  softness = timeline.softness(flight, scene, seconds)
-  fading = timeline.fading(flight, scene, seconds)
+  now = timeline.tick_at(seconds_flown)
+  softness = timeline.softness(flight, scene, seconds_flown)
+  fading = timeline.fading(flight, scene, seconds_flown)
   if fading == 1.0 { return [] }
   flight.puffs(scene, now).filter_map(puff => {
     home = flight.on_board(scene, puff.tick).point()
-    loose = loosened(puff, home, timeline.seconds_at(now - puff.tick), thickness)
+    loose = loosened(puff, home, timeline.flown_at(now - puff.tick), thickness)
     if softness == 0.0 { return some(loose) }
 
     // Wisps lie several deep, so each has to thin out well ahead of the whole.
@@ -64,7 +64,7 @@ pub fn wisps(flight: Flight, scene: Int, seconds: F64, thickness: F64 = 1.0) -> 
 spec fn is_being_read(flight: Flight, scene: Int, tick: Int) -> Bool {
   require 0 <= scene < flight.scenes.size
 
-  flight.lineup(scene) <= tick < flight.lineup(scene) + 5 * 60
+  flight.lineup_tick(scene) <= tick < flight.lineup_tick(scene) + 5 * 60
 }
 
 // Fresh smoke is a thin, bright line. It swells at once, and then slowly grows ragged.

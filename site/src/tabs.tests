@@ -5,6 +5,7 @@ import ./camera { Camera, Framing, Screen }
 import ./flight { Flight }
 import ./geometry { toward }
 import ./greeting { Greeting }
+import ./greetings { flight_of }
 import ./link
 import ./motion
 import ./pace { Pace, Schedule }
@@ -127,29 +128,29 @@ pub fn is_marked(tab: BrowserTab, x: F64, y: F64) -> Bool { color_on_board(tab, 
 // Nothing else in the sky is as red as the plane.
 pub fn is_plane_red(color: TestColor) -> Bool { color.r > 200 and color.g < 110 }
 
-pub fn camera_for(
-  tab: BrowserTab,
-  flight: Flight,
-  seconds: F64,
-  pace: Pace = :leisurely,
-) -> Camera {
+fn camera_for(tab: BrowserTab, flight: Flight, pace: Pace, seconds_waited: F64) -> Camera {
   box = tab.bounding_box(css("canvas"))
-  reach = Framing.of(flight, pace).reach_at(seconds)
+  reach = Framing.of(flight, pace).reach_at(seconds_waited)
   Camera(Screen { width: box.width, height: box.height }, reach)
+}
+
+pub fn camera_at_lineup(tab: BrowserTab, greeting: Greeting, scene: Int) -> Camera {
+  flight = flight_of(greeting)
+  camera_for(tab, flight, greeting.pace, Schedule.of(flight, greeting.pace).waited_at_lineup(scene))
 }
 
 // Moves the show to a time, and looks for the plane's nose just where that flight would have it.
 pub fn shows_plane_of(
   tab: BrowserTab,
   flight: Flight,
-  tenths_of_second: Int,
+  tenths_waited: Int,
   pace: Pace = :leisurely,
 ) -> Bool {
-  seconds = F64(tenths_of_second) / 10.0
-  tab.type("Time", seconds.to_fixed(1))
-  camera = camera_for(tab, flight, seconds, pace: pace)
-  flown = Schedule.of(flight, pace).flown(seconds)
-  seen = motion.sighting(flight, flown) else panic("the plane has gone by then")
+  seconds_waited = F64(tenths_waited) / 10.0
+  tab.type("Time", seconds_waited.to_fixed(1))
+  camera = camera_for(tab, flight, pace, seconds_waited)
+  seconds_flown = Schedule.of(flight, pace).seconds_flown(seconds_waited)
+  seen = motion.sighting(flight, seconds_flown) else panic("the plane has gone by then")
   nose = camera.to_screen(seen.at) + toward(seen.heading) * (14.0 * max(camera.scale, 0.5))
   is_plane_red(tab.color_at(css("canvas"), nose.x, nose.y))
 }

@@ -8,17 +8,17 @@ const red = "#e8402f"
 const dark_red = "#a82420"
 const cream = "#fff3dc"
 
-pub fn paint(pen: Pen, flight: Flight, seconds: F64, size: F64) {
-  seen = motion.sighting(flight, seconds) else return
+pub fn paint(pen: Pen, flight: Flight, seconds_flown: F64, size: F64) {
+  seen = motion.sighting(flight, seconds_flown) else return
   placed(pen, seen.at, size, () => {
     pen.global_alpha = seen.opacity
     pen.rotate(seen.heading)
-    airframe(pen, seen.bank, seconds)
+    airframe(pen, seen.bank, seconds_flown)
   })
 }
 
 // The smoke comes out at the origin, just behind the wings. Banking makes them look shorter.
-fn airframe(pen: Pen, bank: F64, seconds: F64) {
+fn airframe(pen: Pen, bank: F64, seconds_flown: F64) {
   span = bank.cos()
   wing(pen, 5.5, -bank * 2.5, 19.0 * span, 7.0, dark_red)
   wing(pen, -15.0, 0.0, 8.5 * span, 5.0, cream)
@@ -33,7 +33,7 @@ fn airframe(pen: Pen, bank: F64, seconds: F64) {
 
   oval(pen, 7.0, bank * 1.2, 7.0, 2.4)
   pen.fill_style = "#ffffffaa"
-  oval(pen, 19.0, 0.0, 0.9, 5.0 + 3.5 * (seconds * 70.0).sin().abs())
+  oval(pen, 19.0, 0.0, 0.9, 5.0 + 3.5 * (seconds_flown * 70.0).sin().abs())
 }
 
 fn wing(pen: Pen, x: F64, y: F64, half_span: F64, chord: F64, color: Str) {

@@ -24,7 +24,7 @@ fn Ridge.top(self, screen: Screen, across: F64) -> Point {
 }
 
 // `wind` goes from -1 to 1. `walked` goes from 0 to 1 as the friend comes up to the house.
-pub fn paint(pen: Pen, screen: Screen, sky: Sky, wind: F64, walked: F64, seconds: F64) {
+pub fn paint(pen: Pen, screen: Screen, sky: Sky, wind: F64, walked: F64, seconds_flown: F64) {
   size = screen.ground_height() / 100.0
   hills(pen, screen, far, sky.far_hills)
   hills(pen, screen, near, sky.near_hills)
@@ -35,9 +35,9 @@ pub fn paint(pen: Pen, screen: Screen, sky: Sky, wind: F64, walked: F64, seconds
   friend_at = 0.22 + (beside_home - 0.22 - 15.0 * size / screen.width) * walked
   placed(pen, front.top(screen, home), size, () => house(pen, sky.ground))
   placed(pen, front.top(screen, home + 46.0 * size / screen.width), size * 1.25, () => tree(pen))
-  placed(pen, front.top(screen, 0.08), size, () => windsock(pen, sky.ground, wind, seconds))
-  placed(pen, front.top(screen, beside_home), size, () => host(pen, sky.ground, seconds))
-  stride = if 0.0 < walked < 1.0 { (seconds * 7.0).sin() } else { 0.4 }
+  placed(pen, front.top(screen, 0.08), size, () => windsock(pen, sky.ground, wind, seconds_flown))
+  placed(pen, front.top(screen, beside_home), size, () => host(pen, sky.ground, seconds_flown))
+  stride = if 0.0 < walked < 1.0 { (seconds_flown * 7.0).sin() } else { 0.4 }
   placed(pen, front.top(screen, friend_at), size, () => friend(pen, sky.ground, stride))
 }
 
@@ -82,12 +82,12 @@ fn house(pen: Pen, color: Str) {
 }
 
 // It hangs limp in a calm, and lifts to point the way that the wind blows.
-fn windsock(pen: Pen, color: Str, wind: F64, seconds: F64) {
+fn windsock(pen: Pen, color: Str, wind: F64, seconds_flown: F64) {
   pen.fill_style = color
   pen.fill_rect(-0.8, -46, 1.6, 50)
   pen.translate(0, -43)
   pen.scale(if wind < 0.0 { -1 } else { 1 }, 1)
-  pen.rotate(1.35 - 1.25 * wind.abs().sqrt() + 0.07 * wind * (seconds * 5.0).sin())
+  pen.rotate(1.35 - 1.25 * wind.abs().sqrt() + 0.07 * wind * (seconds_flown * 5.0).sin())
   for band in 0..5 {
     (from, to) = (F64(band) * 4.6 + 1.0, F64(band) * 4.6 + 5.7)
     (wide, narrow) = (3.8 - from * 0.09, 3.8 - to * 0.09)
@@ -96,9 +96,10 @@ fn windsock(pen: Pen, color: Str, wind: F64, seconds: F64) {
   }
 }
 
-fn host(pen: Pen, color: Str, seconds: F64) {
+fn host(pen: Pen, color: Str, seconds_flown: F64) {
   person(pen, color, 0.4)
-  limb(pen, Point { x: -1.0, y: -15.0 }, Point { x: -6.0 + 1.6 * (seconds * 6.0).sin(), y: -22.0 })
+  hand = Point { x: -6.0 + 1.6 * (seconds_flown * 6.0).sin(), y: -22.0 }
+  limb(pen, Point { x: -1.0, y: -15.0 }, hand)
 }
 
 fn friend(pen: Pen, color: Str, stride: F64) {

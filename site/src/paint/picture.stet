@@ -29,29 +29,29 @@ pub fn show(
   camera: Camera,
   look: Look,
   flight: Flight,
-  seconds: F64,
+  seconds_flown: F64,
   shows_route: Bool,
 ) {
-  backdrop.paint(pen, screen, look.sky, seconds)
+  backdrop.paint(pen, screen, look.sky, seconds_flown)
   placed(pen, camera.origin, camera.scale, () => {
     if shows_route {
-      current = timeline.current(flight, seconds)
-      route.guide(pen, flight, current, timeline.tick_at(seconds), 1.0 / camera.scale)
+      current = timeline.current(flight, seconds_flown)
+      route.guide(pen, flight, current, timeline.tick_at(seconds_flown), 1.0 / camera.scale)
     }
 
     for scene, ink in look.inks {
       wisps.paint(
         pen,
-        smoke.wisps(flight, scene, seconds, thickness: ink.thickness),
+        smoke.wisps(flight, scene, seconds_flown, thickness: ink.thickness),
         colors.tints(ink.smoke, look.sky),
       )
     }
 
-    aircraft.paint(pen, flight, seconds, max(1.0, least_plane_scale / camera.scale))
+    aircraft.paint(pen, flight, seconds_flown, max(1.0, least_plane_scale / camera.scale))
   })
 
-  walked = min(seconds / timeline.last_lineup(flight), 1.0)
-  land.paint(pen, screen, look.sky, look.wind_share(), walked, seconds)
+  walked = min(seconds_flown / timeline.flown_at_last_lineup(flight), 1.0)
+  land.paint(pen, screen, look.sky, look.wind_share(), walked, seconds_flown)
 }
 
 // One scene's flight plan, which is what's shown while a greeting is being written.

@@ -50,7 +50,7 @@ pub fn plan(pen: Pen, flight: Flight, scene: Int, pixel: F64) {
 // Outlines a scene where it will end up, which shows how far upwind the smoke still is. The
 // route that's left to fly is dotted, and moves with the air as the smoke does.
 pub fn guide(pen: Pen, flight: Flight, scene: Int, now: Int, pixel: F64) {
-  if now >= flight.lineup(scene) { return }
+  if now >= flight.lineup_tick(scene) { return }
   pen.line_cap = :round
   pen.stroke_style = "#ffd27a99"
   pen.line_width = 1.5 * pixel
@@ -69,7 +69,7 @@ fn dotted(pen: Pen, flight: Flight, scene: Int, from: Int, pixel: F64) {
   pen.stroke_style = "#ffffff88"
   pen.line_width = 1.4 * pixel
   pen.set_line_dash([0.5 * pixel, 4.5 * pixel])
-  line(pen, stretch(flight, scene, from, flight.lineup(scene)).reversed())
+  line(pen, stretch(flight, scene, from, flight.lineup_tick(scene)).reversed())
   pen.set_line_dash(List<F64>())
 }
 

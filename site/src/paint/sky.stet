@@ -6,7 +6,7 @@ import ../geometry { Point }
 import ../noise
 import ./pen { Pen, disc, see_through }
 
-pub fn paint(pen: Pen, screen: Screen, sky: Sky, seconds: F64) {
+pub fn paint(pen: Pen, screen: Screen, sky: Sky, seconds_flown: F64) {
   horizon = screen.height - screen.ground_height() * 0.7
   wash(pen, screen, sky, horizon)
 
@@ -15,7 +15,7 @@ pub fn paint(pen: Pen, screen: Screen, sky: Sky, seconds: F64) {
     :day => glow(pen, Point { x: size * 0.45, y: size * 0.4 }, size * 0.16, sky)
     :sunset => glow(pen, Point { x: screen.width * 0.2, y: horizon - size * 0.2 }, size * 0.24, sky)
     :night => {
-      stars(pen, screen, seconds)
+      stars(pen, screen, seconds_flown)
       glow(pen, Point { x: screen.width * 0.14, y: horizon - size * 0.55 }, size * 0.13, sky)
     }
   }
@@ -51,11 +51,11 @@ fn glow(pen: Pen, at: Point, radius: F64, sky: Sky) {
   disc(pen, at.x, at.y, radius)
 }
 
-fn stars(pen: Pen, screen: Screen, seconds: F64) {
+fn stars(pen: Pen, screen: Screen, seconds_flown: F64) {
   pen.fill_style = "white"
   for star in 0..140 {
     depth = noise.unit(star, 1)
-    twinkle = 0.75 + 0.25 * (seconds * 1.5 + F64(star)).sin()
+    twinkle = 0.75 + 0.25 * (seconds_flown * 1.5 + F64(star)).sin()
     pen.global_alpha = (1.0 - depth) * twinkle * 0.8
     size = 0.5 + noise.unit(star, 2).powi(4)
     disc(pen, noise.unit(star, 3) * screen.width, depth * screen.height * 0.8, size)

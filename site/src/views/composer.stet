@@ -188,11 +188,11 @@ view Figures(flight: Flight) {
   schedule = showing.schedule else return
 
   <dl class="figures">
-    if showing.chosen is some(scene) {
+    if showing.chosen_in_flight is some(scene) {
       <div><dt>"Passes"</dt><dd>{flight.scenes[scene].burns.size}</dd></div>
-      <div><dt>"Lines up at"</dt><dd>{timeline.clock(schedule.lineup(scene))}</dd></div>
+      <div><dt>"Lines up at"</dt><dd>{pace.clock(schedule.waited_at_lineup(scene))}</dd></div>
       <div><dt>"Starts upwind"</dt><dd>"{flight.head_start(scene).to_fixed(0)} m"</dd></div>
     }
-    <div><dt>"Whole show"</dt><dd>{timeline.clock(schedule.length())}</dd></div>
+    <div><dt>"Whole show"</dt><dd>{pace.clock(schedule.waited_at_end())}</dd></div>
   </dl>
 }

@@ -14,7 +14,7 @@ pub view Desk() {
         "The smoke tank is empty. {way_to_free_smoke()} to draw more."
       } else if showing.flight is none {
         "The sky is empty. Draw inside the frame, or type a message."
-      } else if showing.chosen is none {
+      } else if showing.chosen_in_flight is none {
         "This scene is empty, so it won't be flown. Draw inside the frame, or type a message."
       } else {
         "Draw inside the frame to add to it. Dotted lines are turns with the smoke off."

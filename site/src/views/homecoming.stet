@@ -10,7 +10,7 @@ import ./transport { Transport }
 pub view Homecoming(flight: Flight, sender: Str) {
   var has_looked_up = false
 
-  live is_written = player.flown >= timeline.last_lineup(flight)
+  live is_written = player.seconds_flown >= timeline.flown_at_last_lineup(flight)
 
   task wait_for_friend { player.reset() }
 

@@ -42,7 +42,7 @@ const own_draft = Greeting {
 test "a friend's plane keeps to the link's limit and wind, and not to those of their own draft" {
   tab = look_up_at(sent, browser: "phone", draft: own_draft)
   flight = flight_of(sent)
-  for tenths in 30..flight.lineup(0) / 6 by 20 { expect shows_plane_of(tab, flight, tenths) }
+  for tenths in 30..flight.lineup_tick(0) / 6 by 20 { expect shows_plane_of(tab, flight, tenths) }
 
   expect not shows_plane_of(tab, flight_of(Greeting { ..sent, limit: own_draft.limit }), 70)
   expect not shows_plane_of(tab, flight_of(Greeting { ..sent, breeze: own_draft.breeze }), 70)

@@ -1,13 +1,13 @@
 // A friend watches a greeting that has several scenes.
 import codec
 import test_tabs { BrowserTab, TestColor, css, wait }
-import ../flight { Flight }
+import ../camera { Camera }
 import ../greeting { Greeting, Scene }
-import ../greetings { flight_of, long_message, strokes_of, telling, three_scenes }
+import ../greetings { flight_of, long_message, saying, strokes_of, telling, three_scenes }
 import ../link
 import ../tabs {
-  camera_for, caption, clock, clock_and_length, color_on_board, is_marked, is_plane_red, look_up_at,
-  open, save_picture, shows_plane_of, skip, sky_says,
+  camera_at_lineup, caption, clock, clock_and_length, color_on_board, is_marked, is_plane_red,
+  look_up_at, open, save_picture, shows_plane_of, skip, sky_says,
 }
 import ../timeline
 
@@ -53,9 +53,8 @@ test "a scene becomes current when the one before has had its five seconds" {
   expect announced(tab) == "Scene 1 of 3 · WELCOME HOME" and not tab.screen().contains("SIOBH")
 }
 
-// The sky's color in the middle of each of a scene's strokes, as the view is at a time.
-fn colors_of(tab: BrowserTab, scene: Scene, flight: Flight, seconds: F64) -> List<TestColor> {
-  camera = camera_for(tab, flight, seconds)
+// The sky's color in the middle of each of a scene's strokes.
+fn colors_of(tab: BrowserTab, scene: Scene, camera: Camera) -> List<TestColor> {
   strokes_of(scene).map(stroke => {
     at = camera.to_screen(stroke[(stroke.size - 1) / 2].blend(stroke[stroke.size / 2], 0.5))
     tab.color_at(css("canvas"), at.x, at.y)
@@ -69,14 +68,14 @@ fn is_rose(color: TestColor) -> Bool { color.r > 200 and 170 < color.g < color.b
 // The plane may be hiding one stroke.
 test "each scene lines up in its own color, with no smoke of the others" {
   set_time_limit(2m)
-  (tab, flight) = (look_up_at(three_scenes), flight_of(three_scenes))
+  tab = look_up_at(three_scenes)
   for i, scene in three_scenes.scenes {
     skip(tab)
-    seconds = timeline.lineup(flight, i)
-    own = colors_of(tab, scene, flight, seconds)
+    camera = camera_at_lineup(tab, three_scenes, i)
+    own = colors_of(tab, scene, camera)
     expect [own.count(is_white), own.count(is_gold), own.count(is_rose)][i] >= own.size - 1
 
-    all = three_scenes.scenes.flat_map(other => colors_of(tab, other, flight, seconds))
+    all = three_scenes.scenes.flat_map(other => colors_of(tab, other, camera))
     for j, count in [all.count(is_white), all.count(is_gold), all.count(is_rose)] {
       expect j == i or count <= 1
     }
@@ -161,6 +160,6 @@ test "a link from before there were scenes, or paces, flies as it did" {
   skip(tab)
   expect caption(tab) == "All lined up" and clock_and_length(tab) == "0:14 / 0:34"
   expect sky_says(tab) == "Written in the sky: HI JO" and tab.is_visible("from Al")
-  colors = colors_of(tab, Scene { message: "Hi Jo" }, flight_of(telling(["Hi Jo"])), 14.3)
+  colors = colors_of(tab, Scene { message: "Hi Jo" }, camera_at_lineup(tab, saying("Hi Jo"), 0))
   expect colors.count(is_gold) >= colors.size - 1
 }

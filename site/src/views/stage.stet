@@ -30,27 +30,29 @@ pub view Stage(is_writing: Bool) {
       sketch.wet_stroke,
       showing.shown,
       showing.look,
-      showing.chosen,
-      player.seconds,
+      showing.chosen_in_flight,
+      player.seconds_waited,
       player.shows_route
 
     size = @screen else return
     pen = pen_for(size) else return
     if not is_writing and showing.flight is some(flight) and showing.framing is some(framing) {
-      reach = framing.reach_at(player.seconds)
+      reach = framing.reach_at(player.seconds_waited)
       picture.show(
         pen,
         size,
         Camera(size, reach),
         showing.look,
         flight,
-        player.flown,
+        player.seconds_flown,
         player.shows_route,
       )
     } else {
       wet = sketch.wet_stroke?.points() else []
       view_of_board = Camera(size, camera.board_reach)
-      picture.plan(pen, size, view_of_board, showing.look, showing.flight, showing.chosen, wet)
+      picture.plan(
+        pen, size, view_of_board, showing.look, showing.flight, showing.chosen_in_flight, wet,
+      )
     }
   }
 
@@ -73,11 +75,12 @@ pub view Stage(is_writing: Bool) {
 fn describe(is_writing: Bool) -> Text {
   flight = showing.flight else return "An empty sky"
   if is_writing {
-    return "The flight plan for {showing.contents(showing.chosen else return "An empty sky")}"
+    chosen = showing.chosen_in_flight else return "An empty sky"
+    return "The flight plan for {showing.contents(chosen)}"
   }
 
-  scene = timeline.current(flight, player.flown)
-  if timeline.lineups_by(flight, player.flown) <= scene {
+  scene = timeline.current(flight, player.seconds_flown)
+  if timeline.lineups_by(flight, player.seconds_flown) <= scene {
     return "A small plane is writing in the sky"
   }
 

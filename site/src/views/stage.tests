@@ -4,10 +4,9 @@ import ../geometry { Point }
 import ../greeting { Greeting, Scene }
 import ../greetings { flight_of, fullest_message, strokes_of }
 import ../tabs {
-  address_of, camera_for, caption, color_on_board, draw, is_marked, is_plane_red, look_up_at, open,
-  open_empty, shows_plane_of, skip,
+  address_of, camera_at_lineup, caption, color_on_board, draw, is_marked, is_plane_red, look_up_at,
+  open, open_empty, shows_plane_of, skip,
 }
-import ../timeline
 
 with test_tabs
 
@@ -44,9 +43,9 @@ test "the plane is painted where the camera has it, all through the closing in" 
   greeting = Greeting { scenes: [Scene { message: "Welcome home, Sam" }], breeze: each(-5, 5) }
   flight = flight_of(greeting)
   tab = look_up_at(greeting)
-  lineup = flight.lineup(0) / 6
+  tenths_at_lineup = flight.lineup_tick(0) / 6
   for tenths_left in [300, 105, 95, 85, 75, 60, 45, 30, 15, 1, 0, -1] {
-    expect shows_plane_of(tab, flight, lineup - tenths_left)
+    expect shows_plane_of(tab, flight, tenths_at_lineup - tenths_left)
   }
 }
 
@@ -70,8 +69,8 @@ test "every stroke of a full tank and a long message is in the sky when they lin
   skip(tab)
   expect caption(tab) == "All lined up"
 
-  camera = camera_for(tab, flight, timeline.lineup(flight, 0))
-  plane = flight.position(flight.lineup(0))
+  camera = camera_at_lineup(tab, greeting, 0)
+  plane = flight.position(flight.lineup_tick(0))
   for stroke in strokes_of(greeting.scenes[0]) {
     middle = stroke[(stroke.size - 1) / 2].blend(stroke[stroke.size / 2], 0.5)
 

@@ -1,11 +1,11 @@
 import test_tabs { css, wait }
 import ../greetings { flight_of, telling, three_scenes }
 import ../link
+import ../pace { Schedule }
 import ../tabs {
   chosen, clock, draw, figures, fly_scenes, has_smoke, is_marked, listed, move_by_keys, open,
   open_touch_screen, open_with_scenes, point_on_board, sky_says, tank_level, write_scenes,
 }
-import ../timeline
 
 with test_tabs
 
@@ -54,7 +54,7 @@ test "an empty scene stays in the draft, but isn't flown" {
   tab = open_with_scenes(["Hi", "", "Jo"])
   expect fly_scenes(tab, 2) == ["HI", "JO"]
   tab.click("Scene 2: Empty")
-  length = timeline.clock(timeline.length(flight_of(telling(["Hi", "Jo"]))))
+  length = pace.clock(Schedule.of(flight_of(telling(["Hi", "Jo"])), :leisurely).waited_at_end())
   expect tab.has_text(css(".hint"), "This scene is empty") and figures(tab) == [length]
   tab.reload()
   expect listed(tab) == ["Hi", "Empty", "Jo"] and tab.is_enabled("Add a scene")

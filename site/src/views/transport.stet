@@ -5,6 +5,7 @@ import ../player
 import ../showing
 import ../timeline
 import ./stage
+import ../pace
 
 pub view Transport(flight: Flight) {
   live action_name = if player.is_playing {
@@ -23,8 +24,8 @@ pub view Transport(flight: Flight) {
     icons.play
   }
 
-  live current = timeline.current(flight, player.flown)
-  live lineups = timeline.lineups_by(flight, player.flown)
+  live current = timeline.current(flight, player.seconds_flown)
+  live lineups = timeline.lineups_by(flight, player.seconds_flown)
 
   schedule = showing.schedule else return
 
@@ -35,24 +36,25 @@ pub view Transport(flight: Flight) {
     <div class="progress">
       <p class="caption">
         if flight.scenes.size > 1 { <span>{title(flight, @current)}</span> }
-        {describe(flight, player.flown)}
+        {describe(flight, player.seconds_flown)}
       </p>
       <p class="clock number muted">
-        "{timeline.clock(player.seconds)} / {timeline.clock(player.length)}"
+        "{pace.clock(player.seconds_waited)} / {pace.clock(player.waited_at_end)}"
       </p>
       <div class="marks" aria-hidden="true">
         for scene in 0..flight.scenes.size {
-          <span style.left="{schedule.lineup(scene) / player.length.ceil() * 100.0}%"></span>
+          share = schedule.waited_at_lineup(scene) / player.waited_at_end.ceil()
+          <span style.left="{share * 100.0}%"></span>
         }
       </div>
       <input
         type="range"
         aria-label="Time"
-        aria-valuetext={timeline.clock(player.seconds)}
+        aria-valuetext={pace.clock(player.seconds_waited)}
         min="0"
-        max={player.length.ceil()}
+        max={player.waited_at_end.ceil()}
         step="0.1"
-        value={player.seconds}
+        value={player.seconds_waited}
         on.input={player.pause_at(schedule.snapped(value))}
       />
     </div>
@@ -76,7 +78,7 @@ pub view Transport(flight: Flight) {
         class="ghost icon"
         aria-label="Skip to the message"
         data-tip="Skip to the message"
-        on.click={player.pause_at(schedule.next_lineup(player.seconds))}
+        on.click={player.pause_at(schedule.waited_at_next_lineup(player.seconds_waited))}
       >
         <Icon name={icons.skip_forward}/>
       </button>
@@ -103,9 +105,9 @@ pub view Transport(flight: Flight) {
 
 fn title(flight: Flight, scene: Int) -> Text { "Scene {scene + 1} of {flight.scenes.size} · " }
 
-fn describe(flight: Flight, seconds: F64) -> Text {
-  passes = flight.scenes[timeline.current(flight, seconds)].burns.size
-  match timeline.phase(flight, seconds) {
+fn describe(flight: Flight, seconds_flown: F64) -> Text {
+  passes = flight.scenes[timeline.current(flight, seconds_flown)].burns.size
+  match timeline.phase(flight, seconds_flown) {
     :arriving => "Here comes the plane"
     :smoking(pass) => "Pass {pass} of {passes} · smoke on"
     :turning(pass) => "Pass {pass} of {passes} · turning"

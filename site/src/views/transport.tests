@@ -97,8 +97,8 @@ test "the slider covers the whole show, and marks each lineup" {
   slider = tab.bounding_box("Time")
   marks = tab.bounding_boxes(css(".marks span"))
   expect marks.size == 3
-  for i, seconds in [43.9, 81.2, 124.4] {
-    place = slider.x + 8.0 + (slider.width - 16.0) * seconds / 145.0
+  for i, seconds_waited in [43.9, 81.2, 124.4] {
+    place = slider.x + 8.0 + (slider.width - 16.0) * seconds_waited / 145.0
     expect (marks[i].x + 1.0).is_near(place, 2.0) and marks[i].overlaps(slider)
   }
 }
@@ -108,7 +108,7 @@ test "the slider's keys stop at a lineup, and go on past it both ways" {
   set_time_limit(2m)
   greetings = List.filled_by(46, i => Greeting { ..telling(["T", "I"]), limit: 15 + i })
   for ticks_past_stop in [0, 2, 3, 4] {
-    greeting = greetings.first_where(it => flight_of(it).lineup(0) % 6 == ticks_past_stop)
+    greeting = greetings.first_where(it => flight_of(it).lineup_tick(0) % 6 == ticks_past_stop)
     tab = look_up_at(greeting else panic("some turn lines it up then"))
     skip(tab)
     at_lineup = tab.value("Time")
