@@ -1,8 +1,8 @@
 // How the plane is shown to move. A frame usually falls between two ticks, so each tick is divided
 // into moments, which are whole numbers so that the rule here is exact.
+import ./easing
 import ./flight { Flight, steps_over_ground }
 import ./geometry { Point, angle_between }
-import ./noise
 import ./plane { Spot, ticks_per_second }
 
 const moments_per_tick = 100
@@ -28,7 +28,7 @@ pub fn sighting(flight: Flight, seconds_flown: F64) -> Sighting? {
     at: spot_at(flight, moment).point(),
     heading: heading_at(flight, moment),
     bank: (turn * 0.5).clamp(-0.8, 0.8),
-    opacity: noise.ease(F64(min(moment, moments_left)) / F64(fading_ticks * moments_per_tick)),
+    opacity: easing.ease(F64(min(moment, moments_left)) / F64(fading_ticks * moments_per_tick)),
   }
 }
 

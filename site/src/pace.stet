@@ -168,7 +168,7 @@ pub proof fn leaves_time_to_read(
 ) {
   require schedule.is_for(flight),
     0 <= scene < flight.scenes.size,
-    flight.lineup_tick(scene) <= 864_000
+    flight.lineup_tick(scene) <= timeline.most_ticks
   require schedule.waited_at_lineup(scene)
     <= seconds_waited
     <= schedule.waited_at_lineup(scene) + 4.999
@@ -183,14 +183,16 @@ pub proof fn leaves_time_to_read(
   finds_its_tick(schedule.beats_flown(waited))
 }
 
+// A scene is read after it lines up, so these steps have to reach past the latest lineup.
+const most_beats = 2 * timeline.most_ticks * beats_per_tick
+
 proof fn rounds_closely(beats: Int, seconds_waited: F64) {
-  require 0 <= beats <= 600_000_000,
-    seconds_in(beats) <= seconds_waited <= seconds_in(beats) + 4.999
+  require 0 <= beats <= most_beats, seconds_in(beats) <= seconds_waited <= seconds_in(beats) + 4.999
   claim beats <= beats_in(seconds_waited) < beats + 5 * beats_per_second
 }
 
 proof fn finds_its_tick(beats: Int) {
-  require 0 <= beats <= 600_000_000
+  require 0 <= beats <= most_beats
   claim timeline.tick_at(seconds_in(beats)) == beats / beats_per_tick
 }
 
@@ -198,7 +200,7 @@ proof fn finds_its_tick(beats: Int) {
 pub proof fn ends_in_its_own_time(schedule: Schedule) {
   spec waited_at_last_lineup = schedule.waited_at_lineup(schedule.lineups.size - 1)
 
-  require waited_at_last_lineup <= 14_400.0
+  require waited_at_last_lineup <= timeline.most_seconds
 
   claim (schedule.waited_at_end() - waited_at_last_lineup - 20.0).abs() <= 1e-9
 }

@@ -1,7 +1,7 @@
 // The greeting that's in the sky, and what's worked out from it.
-import ./camera { Framing }
 import ./draft
 import ./drawing { Drawing }
+import ./framing { Framing }
 import ./greeting
 import ./link
 import ./lettering as typesetting

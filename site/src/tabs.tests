@@ -1,8 +1,9 @@
 // What the page tests share.
 import json
 import test_tabs { BrowserTab, TestColor, TestFile, css, open_blank_tab, role, wait }
-import ./camera { Camera, Framing, Screen }
+import ./camera { Camera, Screen }
 import ./flight { Flight }
+import ./framing { Framing }
 import ./geometry { toward }
 import ./greeting { Greeting }
 import ./greetings { flight_of }

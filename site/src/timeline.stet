@@ -1,8 +1,8 @@
 // What's happening at each moment of a show. Each scene is written, and there's a pause to read it.
 // It then fades to make way for the next, or if it's the last, it turns into clouds. Time here is
 // the flight's own, in ticks or in seconds flown. pace.stet says how long the friend waits for it.
+import ./easing
 import ./flight { Flight }
-import ./noise
 import ./plane { ticks_per_second }
 
 pub const ticks_to_read = 5 * ticks_per_second
@@ -12,6 +12,10 @@ pub const ending_ticks = ticks_to_read + ticks_to_soften
 
 const seconds_to_read = flown_at(ticks_to_read)
 const seconds_to_soften = flown_at(ticks_to_soften)
+
+// Floats need bounds, so the proofs about time are for four hours, which is far beyond any flight.
+pub const most_ticks = 4 * 60 * 60 * ticks_per_second
+pub const most_seconds = flown_at(most_ticks)
 
 // Passes are numbered from 1, in the order that they're flown in their scene.
 pub type Phase = arriving | smoking(Int) | turning(Int) | lined_up | softening | clouds
@@ -60,7 +64,9 @@ pub fn current(flight: Flight, seconds_flown: F64) -> Int {
 // How far a scene has turned into clouds, from 0 to 1.
 pub fn softness(flight: Flight, scene: Int, seconds_flown: F64) -> F64 {
   if tick_at(seconds_flown) < flight.lineup_tick(scene) + ticks_to_read { return 0.0 }
-  noise.ease((seconds_flown - flown_at_lineup(flight, scene) - seconds_to_read) / seconds_to_soften)
+  easing.ease(
+    (seconds_flown - flown_at_lineup(flight, scene) - seconds_to_read) / seconds_to_soften
+  )
 }
 
 // How far a scene has faded, from 0 to 1. The last one never does.
@@ -74,7 +80,7 @@ pub fn fading(flight: Flight, scene: Int, seconds_flown: F64) -> F64 {
 
   ticks = tick_at(seconds_flown) - flight.lineup_tick(scene) - ticks_to_read
   if scene == flight.last_scene() or ticks <= 0 { return 0.0 }
-  if ticks >= ticks_to_fade { 1.0 } else { noise.ease(F64(ticks) / F64(ticks_to_fade)) }
+  if ticks >= ticks_to_fade { 1.0 } else { easing.ease(F64(ticks) / F64(ticks_to_fade)) }
 }
 
 // What's happening in the current scene.
@@ -104,6 +110,6 @@ pub fn phase(flight: Flight, seconds_flown: F64) -> Phase {
 
 // Rounding never turns a tick's own time, such as a lineup's, into the tick before it.
 pub proof fn time_leads_back(tick: Int) {
-  require 0 <= tick <= 864_000  // Four hours is far longer than any flight.
+  require 0 <= tick <= most_ticks
   claim tick_at(flown_at(tick)) == tick
 }
