@@ -16,7 +16,7 @@ fn placed(message: Str) -> List<Placed> {
   var letters = List<Placed>(), next = 0
   for line, text in set.lines {
     for char in unicode.nfd(text).chars {
-      count = font.letter(char).size + font.accent(char).size
+      count = font.letter(char).size + (font.accent(char)?.strokes.size else 0)
       points = set.strokes[next..next + count].flat_map(
         stroke => stroke.map(point => point * (12.0 / set.letter_height))
       )
@@ -81,7 +81,7 @@ test "every Latin letter's accents are at that letter, and clear of the ones bes
 
 // Any of the font's accents, on narrow and wide letters, in several words and lines.
 fn accented(pieces: [(u8, u8)]) -> Text {
-  accents = chars_from(0x300, 0x70).filter(char => not font.accent(char).is_empty())
+  accents = chars_from(0x300, 0x70).filter(char => font.is_accent(char))
 
   // U+34F can't be seen, but stops the accents round it from being put in their usual order.
   starts = "|||\u{302}|\u{34f}|I|I|E|U|W|Q|1|,|(| I|\nI".split('|').list()

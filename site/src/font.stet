@@ -72,31 +72,49 @@ table letter_outline(letter: Char) -> Str {
   else                => ""
 }
 
+// A hat is a circumflex or a breve. It's above its letter too, but moves any later accent aside.
+pub type AccentKind = hat | above | below | horn
+
+pub data Accent { kind: AccentKind, strokes: List<List<Point>> }
+
+pub fn Accent.start(self) -> Point { @strokes[0][0] }
+
 // The middle of the letter is at x = 0. An accent that's joined to its letter starts at the joint.
-table accent_outline(accent: Char) -> Str {
-  '\u{300}' => "-1.3,-4 1,-2"
-  '\u{301}' => "-1,-2 1.3,-4"
-  '\u{302}' => "-2.3,-2 0,-4 2.3,-2"
-  '\u{303}' => "-3,-2.2 -1,-3.6 1,-2.2 3,-3.6"
-  '\u{304}' => "-2.5,-2.5 2.5,-2.5"
-  '\u{306}' => "0,-4.8,2.8,2.8,160,20"
-  '\u{307}' => "0,-2.5"
-  '\u{308}' => "-1.8,-2.5 | 1.8,-2.5"
-  '\u{309}' => "-1,-4.2 1,-3.6 0,-2"
-  '\u{30a}' => "0,-4.2 -1.4,-2.8 0,-1.4 1.4,-2.8 0,-4.2"
-  '\u{30b}' => "-2,-2 -0.5,-4 | 1,-2 2.5,-4"
-  '\u{30c}' => "-2.3,-4 0,-2 2.3,-4"
-  '\u{31b}' => "4,1.6 6,0.6 6.2,-1.2"
-  '\u{323}' => "0,14.2"
-  '\u{326}' => "0.5,13.4 -0.5,15.4"
-  '\u{327}' => "0.6,12 0.9,13.8 -1,15"
-  '\u{328}' => "3.2,12 2.4,14 4.2,14.8"
-  else      => ""
+table accent_outline(accent: Char) -> (AccentKind, Str)? {
+  '\u{300}' => (:above, "-1.3,-4 1,-2")
+  '\u{301}' => (:above, "-1,-2 1.3,-4")
+  '\u{302}' => (:hat, "-2.3,-2 0,-4 2.3,-2")
+  '\u{303}' => (:above, "-3,-2.2 -1,-3.6 1,-2.2 3,-3.6")
+  '\u{304}' => (:above, "-2.5,-2.5 2.5,-2.5")
+  '\u{306}' => (:hat, "0,-4.8,2.8,2.8,160,20")
+  '\u{307}' => (:above, "0,-2.5")
+  '\u{308}' => (:above, "-1.8,-2.5 | 1.8,-2.5")
+  '\u{309}' => (:above, "-1,-4.2 1,-3.6 0,-2")
+  '\u{30a}' => (:above, "0,-4.2 -1.4,-2.8 0,-1.4 1.4,-2.8 0,-4.2")
+  '\u{30b}' => (:above, "-2,-2 -0.5,-4 | 1,-2 2.5,-4")
+  '\u{30c}' => (:above, "-2.3,-4 0,-2 2.3,-4")
+  '\u{31b}' => (:horn, "4,1.6 6,0.6 6.2,-1.2")
+  '\u{323}' => (:below, "0,14.2")
+  '\u{326}' => (:below, "0.5,13.4 -0.5,15.4")
+  '\u{327}' => (:below, "0.6,12 0.9,13.8 -1,15")
+  '\u{328}' => (:below, "3.2,12 2.4,14 4.2,14.8")
+  else      => none
 }
 
-// These return no strokes for a character that isn't in the font.
+// Returns no strokes for a character that isn't in the font.
 pub fn letter(char: Char) -> List<List<Point>> { strokes_of(letter_outline(char)) }
-pub fn accent(char: Char) -> List<List<Point>> { strokes_of(accent_outline(char)) }
+
+pub fn is_accent(char: Char) -> Bool { accent_outline(char) is not none }
+
+pub fn accent(char: Char) -> Accent? {
+  (kind, outline) = try accent_outline(char)
+  Accent { kind, strokes: strokes_of(outline) }
+}
+
+// The same strokes, this far to the right.
+pub fn moved(strokes: [List<Point>], x: F64) -> List<List<Point>> {
+  strokes.map(stroke => stroke.map(point => point + Point { x }))
+}
 
 fn strokes_of(outline: Str) -> List<List<Point>> {
   if outline.is_empty() { return [] }

@@ -1,23 +1,26 @@
 // Sets a typed message in the font, as large as it will go on the board.
 import unicode
 import unicode/wrapping
+import ./accents
 import ./board
-import ./font { cap_height }
+import ./font { Accent, cap_height }
 import ./geometry { Point }
 
 // These are in the font's units.
 const letter_gap = 3.2
 const word_gap = 9.5
 const line_height = 18.0
-const gap_beside_accent = 1.9
-const gap_between_accented_lines = 4.0
-const second_accent_shift = 4.2
-const second_accent_overhang = 1.0  // This is how far its middle may be past the end of its letter.
+
+// So are the columns that a message is wrapped to. Letters that fill the widest are already too
+// small to be clear, and the narrowest holds just two. Each is about half a letter narrower than
+// the last.
+const widest_column = 295
+const narrowest_column = 20
+const column_step = 5
 
 // These are in meters.
 const most_width = F64(board.width) - 80.0
-const most_height = F64(board.height) - 140.0         // This leaves room for accents.
-const furthest_accent = F64(board.width) / 2.0 - 1.0  // This is from the middle of the board.
+const most_height = F64(board.height) - 2.0 * accents.headroom
 const tallest_letter = 220.0
 const smallest_clear_letter = 60.0
 
@@ -35,17 +38,18 @@ pub data Lettering {
 pub fn Lettering.is_cramped(self) -> Bool { @letter_height < smallest_clear_letter }
 
 // Some letters side by side, in the font's units.
-data Row { strokes: List<List<Point>> = [], width: F64 = 0.0, has_accents: Bool = false }
+data Row { strokes: List<List<Point>> = [], width: F64 = 0.0 }
 
-// The room that a word or a line takes. `top` and `bottom` are from the top of a plain capital.
-data Bounds { width: F64, top: F64, bottom: F64, has_accents: Bool }
+// The room that a word or a line takes. `top` and `bottom` are from the top of a plain capital, and
+// other lines keep `clearance` away from them.
+data Bounds { width: F64, top: F64, bottom: F64, clearance: F64 }
+
+// A message's lines, how far each is below the first, and how many meters a unit of the font is.
+data Fit { lines: List<Text> = [], drops: List<F64> = [], scale: F64 = 0.0 }
 
 pub fn set(message: Str) -> Lettering {
   (spelled, left_out) = spell(message)
-  (lines, fitted_scale) = best_fit(spelled)
-  rows = lines.map(line => row_of(line))
-  scale = min(fitted_scale, furthest_accent / (rows.map(row => row.reach()).max() else 0.0))
-  drops = drops_of(rows.map(row => row.bounds()))
+  (Fit { lines, drops, scale }, rows) = fit_to_board(spelled)
   top = (F64(board.height) - height_of(drops) * scale) / 2.0
 
   var strokes = List<List<Point>>()
@@ -84,52 +88,63 @@ fn spell(message: Str) -> (Text, List<Text>) {
 // A letter with an accent that the font lacks would be a different letter, so that's left out too.
 fn is_in_font(character: Str) -> Bool {
   for char in unicode.nfd(character).chars {
-    is_drawn = not font.letter(char).is_empty() or not font.accent(char).is_empty()
+    is_drawn = not font.letter(char).is_empty() or font.is_accent(char)
     if not is_drawn and not unicode.is_default_ignorable(char) { return false }
   }
 
   not row_of(character).strokes.is_empty()
 }
 
-// Tries narrower and narrower columns, and keeps the first that gives the largest letters. Returns
-// its lines, and how many meters a unit of the font can be.
-fn best_fit(spelled: Str) -> (List<Text>, F64) {
+// An accent that hangs over the edge shrinks the letters, but has no say in where the lines break.
+fn fit_to_board(spelled: Str) -> (Fit, List<Row>) {
+  var fit = best_fit(spelled)
+  rows = fit.lines.map(line => row_of(line))
+  fit.scale = min(fit.scale, accents.most_scale_for(rows.map(row => row.reach()).max() else 0.0))
+  (fit, rows)
+}
+
+// Tries narrower and narrower columns, and keeps the first that gives the largest letters.
+fn best_fit(spelled: Str) -> Fit {
   var words = Map<Text, Bounds>()
-  for word in spelled.words() { words[word] = row_of(word).bounds() }
+  for word in spelled.words() { words[word] = bounds_of_word(word) }
 
-  var best = List<Text>(), best_scale = 0.0
-  for column in reverse 4..60 {
+  var best = Fit {}
+  for column in reverse narrowest_column..=widest_column by column_step {
     lines = wrapping
-      .at_spaces(spelled, F64(column) * 5.0, word => words.get(word)?.width else word_gap)
+      .at_spaces(spelled, F64(column), word => words.get(word)?.width else word_gap)
       .filter(line => not line.is_blank())
-    bounds = lines.map(line => bounds_of(line, words))
+    bounds = lines.map(line => side_by_side(line.words().list().map(word => words[word])))
     widest = bounds.map(line => line.width).max() else 0.0
-    scale = min(
-      min(most_width / widest, most_height / height_of(drops_of(bounds))),
-      tallest_letter / cap_height,
-    )
-    if scale > best_scale { (best, best_scale) = (lines, scale) }
+    drops = drops_of(bounds)
+    scale =
+      min(min(most_width / widest, most_height / height_of(drops)), tallest_letter / cap_height)
+    if scale > best.scale { best = Fit { lines, drops, scale } }
   }
 
-  (best, best_scale)
+  best
 }
 
-fn bounds_of(line: Str, words: Map<Text, Bounds>) -> Bounds {
-  parts = line.words().list().map(word => words[word])
+fn bounds_of_word(word: Str) -> Bounds {
+  row = row_of(word)
+  (top, bottom) = span(row.strokes, point => point.y)
+  Bounds { width: row.width, top, bottom, clearance: accents.clearance_of(word) }
+}
+
+fn side_by_side(words: [Bounds]) -> Bounds {
   Bounds {
-    width: parts.sum(word => word.width + word_gap) - word_gap,
-    top: parts.map(word => word.top).min() else 0.0,
-    bottom: parts.map(word => word.bottom).max() else 0.0,
-    has_accents: parts.any(word => word.has_accents),
+    width: words.sum(word => word.width + word_gap) - word_gap,
+    top: words.map(word => word.top).min() else 0.0,
+    bottom: words.map(word => word.bottom).max() else 0.0,
+    clearance: words.map(word => word.clearance).max() else 0.0,
   }
 }
 
-// How far each line is below the first. Two lines move apart if an accent needs the room.
+// How far each line is below the first. Two lines move apart if either needs the room.
 fn drops_of(lines: [Bounds]) -> List<F64> {
   var drops: List<F64> = [0.0]
   for i in 1..lines.size {
     (upper, lower) = (lines[i - 1], lines[i])
-    gap = if upper.has_accents or lower.has_accents { gap_between_accented_lines } else { 0.0 }
+    gap = max(upper.clearance, lower.clearance)
     drops.push(drops[i - 1] + max(line_height, upper.bottom + gap - lower.top))
   }
 
@@ -142,71 +157,40 @@ fn row_of(text: Str) -> Row {
   var row = Row {}, left = 0.0, ink_ends: F64? = none
   for letter in letters_of(text) {
     if letter.follows_space { left = row.width + word_gap }
+    width = span(letter.body, point => point.x).1
+    ink = letter.body + accents.placed_on(width, letter.accents)
 
     // Letters move apart if an accent would come too near its neighbor.
-    (ink_left, ink_right) = span(letter.strokes, point => point.x)
-    if ink_ends is some(end) { left = max(left, end + gap_beside_accent - ink_left) }
-    row.strokes.append(moved(letter.strokes, left))
-    (row.width, ink_ends) = (left + letter.width, left + ink_right)
-    if letter.has_accents { row.has_accents = true }
-    left += letter.width + letter_gap
+    (ink_left, ink_right) = span(ink, point => point.x)
+    if ink_ends is some(end) { left = max(left, end + accents.gap_beside - ink_left) }
+    row.strokes.append(font.moved(ink, left))
+    (row.width, ink_ends) = (left + width, left + ink_right)
+    left += width + letter_gap
   }
 
   row
 }
 
-fn Row.bounds(self) -> Bounds {
-  (top, bottom) = span(@strokes, point => point.y)
-  Bounds { width: @width, top, bottom, has_accents: @has_accents }
-}
-
-// How far it goes from its middle. An accent can hang well beyond the letters' own width.
+// How far it goes from its middle, accents and all.
 fn Row.reach(self) -> F64 { span(@strokes, point => (point.x - @width / 2.0).abs()).1 }
 
-// Its strokes include its accents, and its width doesn't. A hat is a circumflex or a breve.
-data Letter {
-  strokes: List<List<Point>>,
-  width: F64,
-  follows_space: Bool,
-  has_accents: Bool = false,
-  has_hat: Bool = false,
-}
+data Letter { body: List<List<Point>>, follows_space: Bool, accents: List<Accent> = [] }
 
 fn letters_of(text: Str) -> List<Letter> {
   var letters = List<Letter>(), follows_space = false
   for char in unicode.nfd(text).chars {
-    strokes = font.letter(char)
+    body = font.letter(char)
     if char == ' ' {
       follows_space = true
-    } else if not strokes.is_empty() {
-      letters.push(Letter { strokes, width: span(strokes, point => point.x).1, follows_space })
+    } else if not body.is_empty() {
+      letters.push(Letter { body, follows_space })
       follows_space = false
-    } else if not letters.is_empty() {
-      letters[letters.size - 1].add_accent(char)
+    } else if not letters.is_empty() and font.accent(char) is some(accent) {
+      letters[letters.size - 1].accents.push(accent)
     }
   }
 
   letters
-}
-
-fn Letter.add_accent(edit self, char: Char) {
-  accent = font.accent(char)
-  start = accent.first()?.first() else return
-  center = if @has_hat and start.y < 0.0 {
-    // Vietnamese puts a second accent beside a hat.
-    min(@width / 2.0 + second_accent_shift, @width + second_accent_overhang)
-  } else {
-    // A tail or a horn starts to the right of the middle, where a narrow letter has already ended.
-    min(@width / 2.0, @width - start.x)
-  }
-
-  @strokes.append(moved(accent, center))
-  @has_accents = true
-  if char is '\u{302}' | '\u{306}' { @has_hat = true }
-}
-
-fn moved(strokes: [List<Point>], x: F64) -> List<List<Point>> {
-  strokes.map(stroke => stroke.map(point => point + Point { x }))
 }
 
 // The least and the most that any point measures.

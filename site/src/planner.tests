@@ -109,7 +109,7 @@ fn every_character() -> List<Text> {
   for code in 0..0x20000 {
     char = Char.of(code) else continue
     if not font.letter(char).is_empty() { characters.push("{char}") }
-    if not font.accent(char).is_empty() { characters.push("A{char}") }
+    if font.is_accent(char) { characters.push("A{char}") }
   }
 
   characters
