@@ -1,7 +1,6 @@
 // The greeting that's being made. Only this file changes it, and each change is saved at once.
 import storage
 import ./colors { Sky, Smoke }
-import ./drawing { tank_size }
 import ./geometry { Point }
 import ./greeting { Breeze, Greeting, Scenes }
 import ./pace { Pace }
@@ -20,11 +19,6 @@ pub live chosen_scene = @value.scenes[@chosen_place]
 pub live can_undo = @editor.revisions.can_undo()
 pub live can_redo = @editor.revisions.can_redo()
 pub live can_undo_stroke = @editor.revisions.can_undo_stroke()
-
-// All the scenes draw on one tank.
-live drawn = @value.scenes.flat_map(scene => scene.drawing)
-pub live has_room = drawing.has_room(@drawn)
-pub live smoke_left = tank_size - drawing.smoke_used(@drawn)
 
 // A change is worked out from this, and not from `value`, since a tab that was frozen may have
 // missed another's save. `@saved.change` sees to that by itself.
@@ -59,9 +53,8 @@ pub fn make(wanted: Edit) {
 // Other pointers are ignored until a stroke is finished.
 pub fn begin_stroke(pointer: Int, at: Point) {
   if sketch.held_by is some(other) and other != pointer { return }
-  if drawing.has_room(newest().scenes.flat_map(scene => scene.drawing)) {
-    sketch.begin(pointer, at, @smoke_left)
-  }
+  smoke = newest().tank()
+  if smoke.has_room() { sketch.begin(pointer, at, smoke.left) }
 }
 
 pub fn finish_stroke(pointer: Int) {

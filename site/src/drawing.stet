@@ -1,12 +1,11 @@
 // What someone has drawn by hand. A stroke is kept as its start and then a byte for each little
-// nudge of the pen, which keeps a link short, and puts a limit on how long a flight can be.
+// nudge of the pen, which keeps a link short.
 import json { Json }
 import ./board
 import ./geometry { Point }
 
 // A nudge uses one unit of smoke. Each stroke uses some more, since the plane has to turn for it.
-pub const tank_size = 1600
-const cost_of_stroke = 20
+pub const cost_of_stroke = 20
 
 // In meters. A nudge's byte holds its x and its y, each from -8 to 7.
 const nudge_length = 7.0
@@ -16,27 +15,7 @@ pub data Stroke { x: Int, y: Int, nudges: List<u8> = [] }
 
 pub Stroke is Json
 
-pub type Drawing = List<Stroke> where fits_in_tank(it)
-
-// This counts down, so that no drawing in a link can make it overflow.
-fn fits_in_tank(strokes: [Stroke]) -> Bool {
-  claim result == (strokes.sum(stroke => cost_of_stroke + stroke.nudges.size) <= tank_size)
-  claim never panics
-
-  var left = tank_size
-  for stroke in strokes {
-    left -= stroke.cost()
-    if left < 0 { return false }
-  }
-
-  true
-}
-
-pub fn smoke_used(strokes: [Stroke]) -> Int { strokes.sum(stroke => stroke.cost()) }
-
 pub fn Stroke.cost(self) -> Int { cost_of_stroke + @nudges.size }
-
-pub fn has_room(drawing: [Stroke]) -> Bool { smoke_used(drawing) + cost_of_stroke <= tank_size }
 
 // Returns none if the point is off the board.
 pub fn Stroke.starting_at(point: Point) -> Stroke? {

@@ -1,11 +1,12 @@
 // Greetings that several tests share, and the flights that they should have.
-import ./drawing { Stroke, tank_size }
+import ./drawing { Stroke }
 import ./flight { Flight }
 import ./geometry { Point }
 import ./greeting { Greeting, Message, Scene }
 import ./lettering
 import ./plane { Limit, Wind }
 import ./planner { Plan }
+import ./tank { tank_size }
 
 // The stroke that a pointer leaves if it follows this path.
 pub fn drawn(path: [Point], smoke_left: Int = tank_size) -> Stroke {

@@ -1,5 +1,5 @@
 import math { tau }
-import ./drawing { Stroke, tank_size }
+import ./drawing { Stroke }
 import ./font
 import ./geometry { toward }
 import ./greeting { Greeting, Scene }
@@ -9,6 +9,7 @@ import ./greetings {
 }
 import ./lettering
 import ./shapes { all_along, first_alone, length_of, line, radius_through, scribble }
+import ./tank { tank_size }
 
 fn expect_good_flight(strokes: [List<Point>], limit: Limit, wind: Wind) {
   expect_good_show([strokes], limit, wind)
@@ -199,7 +200,7 @@ test "a full tank is flown beside the longest message" {
   dots = List.filled_by(80, i => Stroke { x: i * 15, y: i * 131 % 601 })
   jitter = Stroke { x: 600, y: 300, nudges: List.filled_by(1580, i => u8.wrap(i * i * 37 / 11)) }
   strokes = each([drawn(spiral(9.0))], dots, [jitter], busiest().scenes[0].drawing)
-  expect drawing.smoke_used(strokes) == tank_size
+  expect strokes.sum(stroke => stroke.cost()) == tank_size
 
   greeting = Greeting { scenes: [Scene { message: fullest_message, drawing: strokes }] }
   (limit, wind) = each((15, -125), (60, 125))

@@ -1,8 +1,7 @@
 // The greeting that's in the sky, and what's worked out from it.
 import ./draft
-import ./drawing { Drawing }
 import ./framing { Framing }
-import ./greeting
+import ./greeting { Drawing }
 import ./link
 import ./lettering as typesetting
 import ./pace { Schedule }

@@ -1,8 +1,7 @@
 // The changes to a greeting's scenes that Undo covers. Typing and colors aren't among them, so Undo
 // can't just bring back an earlier copy. It takes from that copy only what the change took away.
 import extra/undo
-import ../drawing { Drawing }
-import ../greeting { Scene, Scenes }
+import ../greeting { Drawing, Scene, Scenes }
 
 // Each says which place in the greeting it's about.
 pub type Change = redraw(Int, Drawing) | insert(Int, Scene) | remove(Int) | move(Int, Int)

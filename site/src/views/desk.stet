@@ -1,17 +1,17 @@
 // The tools under the sky while a greeting is being written.
 import icons { Icon }
 import ../draft
-import ../drawing { tank_size }
 import ../showing
 import ../sketch
+import ../tank
 
 pub view Desk() {
-  live share_left = F64(draft.smoke_left - (sketch.wet_stroke?.cost() else 0)) / F64(tank_size)
+  live smoke = draft.value.tank()
 
   <div class="bar">
     <p class="hint" role="status">
-      if not draft.has_room {
-        "The smoke tank is empty. {way_to_free_smoke()} to draw more."
+      if not @smoke.has_room() {
+        "The smoke tank is empty. {describe_remedy()} to draw more."
       } else if showing.flight is none {
         "The sky is empty. Draw inside the frame, or type a message."
       } else if showing.chosen_in_flight is none {
@@ -20,7 +20,7 @@ pub view Desk() {
         "Draw inside the frame to add to it. Dotted lines are turns with the smoke off."
       }
     </p>
-    <label class="tank">"Smoke left" <meter value={@share_left}></meter></label>
+    <label class="tank">"Smoke left" <meter value={@smoke.level(sketch.wet_stroke)}></meter></label>
     <div class="tools">
       <button
         class="ghost icon"
@@ -53,10 +53,10 @@ pub view Desk() {
   </div>
 }
 
-fn way_to_free_smoke() -> Text {
-  if draft.can_undo_stroke { return "Undo a stroke" }
-  first_drawn = draft.value.scenes.find_where(scene => not scene.drawing.is_empty())
-    else panic("the smoke has gone somewhere")
-  place = if draft.chosen_scene.drawing.is_empty() { first_drawn } else { draft.chosen_place }
-  "Erase the drawing in scene {place + 1}"
+fn describe_remedy() -> Text {
+  drawings = draft.value.scenes.map(scene => scene.drawing)
+  match tank.way_to_free_smoke(drawings, draft.chosen_place, draft.can_undo_stroke) {
+    :undo_stroke => "Undo a stroke"
+    :erase(place) => "Erase the drawing in scene {place + 1}"
+  }
 }

@@ -1,5 +1,5 @@
 import test_tabs { BrowserTab, css, wait }
-import ../drawing { Stroke, tank_size }
+import ../drawing { Stroke }
 import ../geometry { Point }
 import ../greeting { Greeting, Scene }
 import ../greetings { flight_of, fullest_message, strokes_of }
@@ -7,6 +7,7 @@ import ../tabs {
   address_of, camera_at_lineup, caption, color_on_board, draw, is_marked, is_plane_red, look_up_at,
   open, open_empty, shows_plane_of, skip,
 }
+import ../tank { tank_size }
 
 with test_tabs
 
@@ -57,7 +58,7 @@ test "every stroke of a full tank and a long message is in the sky when they lin
     nudges: List.filled(5, u8(0xc8)),
   })
 
-  expect drawing.smoke_used(dashes) == tank_size
+  expect dashes.sum(stroke => stroke.cost()) == tank_size
   greeting = Greeting {
     scenes: [Scene { message: fullest_message, drawing: dashes }],
     sky: :night,
